@@ -1,0 +1,29 @@
+// Frequencies, velocities, and the Doppler shift that links them.
+//
+// The shift follows the radio convention, observed = rest * (1 - velocity / c), so one velocity
+// moves every frequency by the same proportion. A positive velocity is away from the observer.
+
+pub const speed_of_light = 299_792_458  // in meters per second
+
+// In hertz, from 1 MHz to the near ultraviolet.
+pub type Frequency = Int where 1_000_000 <= it <= 1_000_000_000_000_000
+
+// In meters per second.
+pub type Velocity = Int where -speed_of_light < it < speed_of_light
+
+// Returns where a line appears when its source moves at `velocity`, to the nearest hertz.
+pub fn shifted(rest: Frequency, velocity: Velocity) -> Int {
+  claim 2 * (result * speed_of_light - rest * (speed_of_light - velocity)).abs() <= speed_of_light
+
+  rest.mul_div(speed_of_light - velocity, speed_of_light, :half_up)
+    else panic("a shift less than doubles a frequency")
+}
+
+// Returns the velocity that would move `rest` to `observed`, to the nearest meter per second. For
+// frequencies that are far apart, that's faster than light.
+pub fn implied_velocity(rest: Frequency, observed: Frequency) -> Int {
+  claim 2 * (result * rest - (rest - observed) * speed_of_light).abs() <= rest
+
+  (rest - observed).mul_div(speed_of_light, rest, :half_up)
+    else panic("no frequency is over a billion times another")
+}
