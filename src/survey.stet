@@ -1,0 +1,75 @@
+// What the telescope saw: the peaks, and the bands in which it looked.
+import ./doppler { Frequency, Velocity }
+
+// An intensity, a noise level or a line's strength. Within this range, one level times the ratio of
+// two others is always a finite number above zero.
+pub type Level = F64 where 1e-100 <= it <= 1e100
+
+// How far a line's velocity may be from its molecule's, in meters per second.
+pub type Tolerance = Velocity where it > 0
+
+pub data Peak { frequency: Frequency, intensity: Level }
+
+// Both edges belong to the band. The noise is the root mean square, in the peaks' unit.
+pub data Band { low: Frequency, high: Frequency, noise: Level }
+
+pub fn Band.covers(self, frequency: Int) -> Bool { @low <= frequency <= @high }
+
+pub type Survey {
+  pub readonly peaks: List<Peak>,  // by rising frequency
+  pub readonly bands: List<Band>,
+}
+
+pub fn Survey.new(peaks: [Peak], bands: [Band]) -> Survey {
+  Survey { peaks: peaks.sorted_by(peak => peak.frequency), bands: copy bands }
+}
+
+// Returns none for a frequency that wasn't observed. Where bands overlap, the quietest one counts,
+// since a line would have shown there.
+pub fn Survey.noise_at(self, frequency: Int) -> Level? {
+  claim if result is some(noise) {
+    any band in @bands { band.low <= frequency <= band.high and band.noise == noise }
+  }
+
+  claim every band in @bands {
+    if band.low <= frequency <= band.high { result is some(noise) and noise <= band.noise }
+  }
+
+  var quietest: Level? = none
+  for band in @bands {
+    if not band.covers(frequency) { continue }
+    if quietest is some(noise) and noise <= band.noise { continue }
+    quietest = band.noise
+  }
+
+  quietest
+}
+
+// Returns the index of the first peak at or above `frequency`, or the number of peaks.
+pub fn Survey.first_peak_from(self, frequency: Int) -> Size {
+  @peaks.partition_point(peak => peak.frequency < frequency)
+}
+
+// Returns the index of the peak that a line falls on at this velocity. That's the nearest one
+// within tolerance, or the lower of two that are equally near.
+pub fn Survey.peak_under(self, rest: Frequency, velocity: Velocity, tolerance: Tolerance) -> Size? {
+  claim if result is some(at) {
+    at < @peaks.size
+      and (doppler.implied_velocity(rest, @peaks[at].frequency) - velocity).abs() <= tolerance
+  }
+
+  predicted = doppler.shifted(rest, velocity)
+  above = @first_peak_from(predicted)
+  var nearest: Size? = none, least_distance = Int.max_value()
+  for at in max(above - 1, 0)..min(above + 1, @peaks.size) {
+    observed = @peaks[at].frequency
+    offset = doppler.implied_velocity(rest, observed) - velocity
+    distance = (observed - predicted).abs()
+    if offset.abs() <= tolerance and distance < least_distance {
+      nearest = at
+      least_distance = distance
+    }
+  }
+
+  nearest
+}
