@@ -1,0 +1,92 @@
+// Reads the three CSV files. Columns are found by name, and any others are ignored.
+import csv
+import ./catalog { Line, Molecule }
+import ./doppler { Frequency }
+import ./survey { Band, Level, Peak }
+
+pub data Mistake { line: Size, message: Text }
+
+type Megahertz = Decimal(6)
+
+fn mistake(row: csv.Reader, take message: Text) -> Mistake { Mistake { line: row.line, message } }
+
+fn read_rows<T: Owned>(
+  text: Str,
+  columns: [Str],
+  read_row: fn(csv.Reader) -> T fails Mistake,
+) -> List<T> {
+  var rows = List<T>()
+  {
+    var reader = csv.named_reader(text, ',')
+    reader.rename_columns(name => name.trim().lower_ascii())
+    if columns.first_where(column => not reader.names.has(column)) is some(missing) {
+      fail mistake(reader, "the header has no column named {missing}")
+    }
+
+    while reader.next() { rows.push(read_row(reader)) }
+  } catch csv.ParseError(e) {
+    fail Mistake { line: e.line, message: "{e.kind.message()}" }
+  }
+
+  rows
+}
+
+fn cell(row: csv.Reader, column: Str) -> Text {
+  (row.get(column) else panic("the header was checked for this column")).trim()
+}
+
+// Rounds to the nearest hertz, since other programs often write more digits than they know.
+fn parse_frequency(text: Str) -> Frequency? {
+  megahertz = try Megahertz.from_float(try text.to_float(), :half_even)
+  Frequency.of(megahertz.units)
+}
+
+fn parse_level(text: Str) -> Level? { Level.of(try text.to_float()) }
+
+fn frequency_in(row: csv.Reader, column: Str) -> Frequency {
+  parse_frequency(cell(row, column))
+    else fail mistake(row, "{column} has to be a number from 1 to 1e9")
+}
+
+fn level_in(row: csv.Reader, column: Str) -> Level {
+  parse_level(cell(row, column))
+    else fail mistake(row, "{column} has to be a positive number, from 1e-100 to 1e100")
+}
+
+pub fn read_peaks(text: Str) -> List<Peak> {
+  var line_by_frequency = Map<Int, Size>()
+  read_rows(text, ["frequency_mhz", "intensity"], row => {
+    frequency = frequency_in(row, "frequency_mhz")
+    if line_by_frequency.get(frequency) is some(earlier) {
+      fail mistake(row, "line {earlier} already has a peak at this frequency")
+    }
+
+    line_by_frequency[frequency] = row.line
+    Peak { frequency, intensity: level_in(row, "intensity") }
+  })
+}
+
+pub fn read_bands(text: Str) -> List<Band> {
+  read_rows(text, ["low_mhz", "high_mhz", "noise"], row => {
+    low = frequency_in(row, "low_mhz")
+    high = frequency_in(row, "high_mhz")
+    if low > high { fail mistake(row, "low_mhz is above high_mhz") }
+    Band { low, high, noise: level_in(row, "noise") }
+  })
+}
+
+pub fn read_catalog(text: Str) -> List<Molecule> {
+  rows = read_rows(text, ["molecule", "frequency_mhz", "strength"], row => {
+    name = cell(row, "molecule")
+    if name.is_empty() { fail mistake(row, "the molecule has no name") }
+    line = Line {
+      frequency: frequency_in(row, "frequency_mhz"),
+      strength: level_in(row, "strength"),
+      transition: (row.get("transition") else "").trim(),
+    }
+
+    (name, line)
+  })
+
+  catalog.molecules_of(rows)
+}

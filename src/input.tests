@@ -1,0 +1,66 @@
+test "columns are found by name, however a spreadsheet wrote them" {
+  text = "\u{feff}Intensity, width, Frequency_MHz\r\n2.5e-1, 3, 115271.2018\r\n\r\n"
+  expect read_peaks(text) == [Peak { frequency: 115_271_201_800, intensity: 0.25 }]
+}
+
+test "a frequency is rounded to the hertz" {
+  expect parse_frequency(each("115271.20180000001", "1.152712018e5")) == 115_271_201_800
+}
+
+test "every whole number of hertz reads back" (frequency: Frequency) {
+  expect parse_frequency(Megahertz.units(frequency).text()) == frequency
+}
+
+test "a number that's out of range, or isn't one, is refused" {
+  expect parse_frequency(each("", "x", "nan", "inf", "0.999", "-5", "1000000001", "1e300")) is none
+  expect parse_level(each("", "nan", "inf", "0", "-1", "1e-101", "1e101")) is none
+}
+
+test "a catalog's rows are gathered by molecule, and sorted" {
+  text = "molecule,frequency_mhz,strength,transition\nCo,3,1,\nCO,2,4,\"2,1\"\n CO ,1,1,1-0\n"
+  expect read_catalog(text) == [
+    Molecule {
+      name: "CO",
+      lines: [
+        Line { frequency: 1_000_000, strength: 1.0, transition: "1-0" },
+        Line { frequency: 2_000_000, strength: 4.0, transition: "2,1" },
+      ],
+    },
+    Molecule { name: "Co", lines: [Line { frequency: 3_000_000, strength: 1.0 }] },
+  ]
+}
+
+test "a band is read" {
+  expect read_bands("low_mhz,high_mhz,noise\n1,2,0.5")
+    == [Band { low: 1_000_000, high: 2_000_000, noise: 0.5 }]
+}
+
+test "a mistake names its line" {
+  expect read_peaks("frequency_mhz,intensity\n5,1\n6,1\n5.0,2\n") fails Mistake {
+    line: 4,
+    message: "line 2 already has a peak at this frequency",
+  }
+
+  expect read_peaks(each("", "100,1\n")) fails Mistake {
+    line: 1,
+    message: "the header has no column named frequency_mhz",
+  }
+
+  expect read_peaks("frequency_mhz,intensity\n5\n") fails Mistake { line: 2, .. }
+  expect read_bands("low_mhz,high_mhz,noise\n2,1,1") fails Mistake {
+    line: 2,
+    message: "low_mhz is above high_mhz",
+  }
+
+  expect read_catalog("molecule,frequency_mhz,strength\n ,1,1") fails Mistake {
+    line: 2,
+    message: "the molecule has no name",
+  }
+}
+
+test "a damaged catalog is read or refused, without a panic" (position: u8, new_byte: u8?) {
+  var bytes = copy "molecule,frequency_mhz,strength,transition\nCO,1.5e3,4,\"2,1\"\n".bytes
+  at = Int(position) % bytes.size
+  if new_byte is some(byte) { bytes[at] = byte } else { bytes.truncate(at) }
+  _ = read_catalog(bytes.utf8_lossy()) catch _ { return }
+}
