@@ -1,0 +1,167 @@
+// Compares one molecule with the survey, at one velocity.
+import ./catalog { Line }
+import ./criteria { Criteria }
+import ./doppler { Velocity }
+import ./survey { Survey }
+
+// What became of a line. A case's number is the index of a peak.
+pub type Outcome =
+  | matched(Size)   // It's on a peak of about the predicted intensity.
+  | buried(Size)    // It's detectable, but something much stronger is there too.
+  | too_weak(Size)  // It should have appeared, and the peak there is far too weak to be it.
+  | absent          // It should have appeared, and there's no peak.
+  | too_faint       // It wouldn't stand out from the noise.
+  | out_of_band
+
+pub fn Outcome.assigned_peak(self) -> Size? {
+  match self {
+    :matched(peak) | :buried(peak) => peak
+    :too_weak(_) | :absent | :too_faint | :out_of_band => none
+  }
+}
+
+pub fn Outcome.counts_against(self) -> Bool { self is :absent | :too_weak(_) }
+
+pub data Fit {
+  velocity: Velocity,
+  scale: F64,               // the predicted intensity of a line whose strength is 1
+  outcomes: List<Outcome>,  // one for each line
+  tally: Tally,
+}
+
+pub data Tally {
+  peaks: Size,       // distinct peaks with a matched line
+  lone_peaks: Size,  // those that have no second line of this molecule
+  absences: Size,
+  matched_strength: F64,
+  absent_strength: F64,
+}
+
+pub fn Tally.score(self) -> Int { @peaks - @absences }
+
+pub fn Tally.absent_percent(self) -> F64 {
+  100.0 * @absent_strength / (@matched_strength + @absent_strength)
+}
+
+// The slack keeps rounding from rejecting a molecule that's exactly at the limit.
+pub fn Tally.is_contradicted(self, criteria: Criteria) -> Bool {
+  @absent_percent() > F64(criteria.max_absent) * (1.0 + 1e-9)
+}
+
+// Whether there's enough evidence for these lines to make another molecule's peak a blend. One peak
+// isn't enough, since some velocity puts any line on any nearby peak.
+pub fn Tally.is_plausible(self, criteria: Criteria) -> Bool {
+  not @is_contradicted(criteria) and @peaks >= min(2, criteria.required_peaks)
+}
+
+// Of two fits of one molecule, the better has the greater merit.
+pub fn Tally.merit(self, criteria: Criteria) -> (Bool, Bool, Int, Int) {
+  is_plausible = @is_plausible(criteria)
+  could_be_accepted = is_plausible and @lone_peaks >= criteria.required_peaks
+  (could_be_accepted, is_plausible, @score(), @peaks)
+}
+
+// The lines of the molecule that fall on one peak.
+data Pile { total_strength: F64, top_strength: F64, intensity: F64 }
+
+// The scale at which the pile would be exactly as intense as its peak.
+fn Pile.scale(self) -> F64 { @intensity / @total_strength }
+
+fn piles_by_peak(lines: [Line], landings: [Size?], survey: Survey) -> Map<Size, Pile> {
+  var piles = Map<Size, Pile>()
+  for at, line in lines {
+    peak = landings[at] else continue
+    empty = Pile { total_strength: 0.0, top_strength: 0.0, intensity: survey.peaks[peak].intensity }
+    edit pile = piles.get_or_insert(peak, empty)
+    pile.total_strength += line.strength
+    pile.top_strength = max(pile.top_strength, line.strength)
+  }
+
+  piles
+}
+
+// Returns the median and the lowest of the three strongest piles' scales. Weaker piles have no say,
+// since a catalog has so many weak lines that some always fall on other molecules' peaks.
+fn trial_scales(piles: Map<Size, Pile>) -> (F64, F64)? {
+  by_strength = piles.values().sorted_by(pile => -pile.total_strength)
+  scales = by_strength.first_items(3).map(pile => pile.scale()).sorted_by(scale => scale)
+  lowest = try scales.first()
+  (scales[(scales.size - 1) / 2], lowest)
+}
+
+// `noise` is none outside the bands, and `landing` is the peak that the line falls on, if any.
+fn outcome_of(
+  line: Line,
+  scale: F64,
+  noise: F64?,
+  landing: (Size, Pile)?,
+  criteria: Criteria,
+) -> Outcome {
+  is_detectable = noise is some(level) and scale * line.strength >= criteria.sigma * level
+  if landing is some((peak, pile)) {
+    if pile.scale() * criteria.factor < scale {
+      if is_detectable { return :too_weak(peak) }
+    } else if pile.scale() > scale * criteria.factor {
+      if is_detectable { return :buried(peak) }
+    } else if is_detectable or line.strength * criteria.factor >= pile.top_strength {
+      return :matched(peak)
+    }
+  }
+
+  if is_detectable { :absent } else if noise is none { :out_of_band } else { :too_faint }
+}
+
+fn tally_of(lines: [Line], outcomes: [Outcome]) -> Tally {
+  claim result.absences == outcomes.count(outcome => outcome.counts_against())
+
+  var lines_by_peak = Map<Size, Int>(), matched_strength = 0.0, absent_strength = 0.0
+  for at, outcome in outcomes {
+    if outcome is :matched(peak) {
+      lines_by_peak.increment(peak)
+      matched_strength += lines[at].strength
+    } else if outcome.counts_against() {
+      absent_strength += lines[at].strength
+    }
+  }
+
+  Tally {
+    peaks: lines_by_peak.size,
+    lone_peaks: lines_by_peak.count((_, count) => count == 1),
+    absences: outcomes.count(outcome => outcome.counts_against()),
+    matched_strength,
+    absent_strength,
+  }
+}
+
+// Returns none if no line falls on a peak.
+pub fn fit_at(lines: [Line], survey: Survey, velocity: Velocity, criteria: Criteria) -> Fit? {
+  landings = lines.map(line => survey.peak_under(line.frequency, velocity, criteria.tolerance))
+  piles = piles_by_peak(lines, landings, survey)
+  (median, lowest) = try trial_scales(piles)
+
+  // Hidden blends only ever make peaks stronger. So before a line is called absent, the molecule
+  // gets a second chance at the lowest scale.
+  fit = fit_with_scale(lines, survey, velocity, criteria, landings, piles, median)
+  if fit.tally.absences == 0 or lowest == median { return fit }
+  fainter = fit_with_scale(lines, survey, velocity, criteria, landings, piles, lowest)
+  if fainter.tally.merit(criteria) > fit.tally.merit(criteria) { fainter } else { fit }
+}
+
+fn fit_with_scale(
+  lines: [Line],
+  survey: Survey,
+  velocity: Velocity,
+  criteria: Criteria,
+  landings: [Size?],
+  piles: Map<Size, Pile>,
+  scale: F64,
+) -> Fit {
+  outcomes = List.filled_by(lines.size, at => {
+    noise = survey.noise_at(doppler.shifted(lines[at].frequency, velocity))
+    landing =
+      landings[at].map(peak => (peak, piles.get(peak) else panic("each landing has a pile")))
+    outcome_of(lines[at], scale, noise, landing, criteria)
+  })
+
+  Fit { velocity, scale, tally: tally_of(lines, outcomes), outcomes }
+}

@@ -1,0 +1,76 @@
+import ./samples { line, observed, peak, usual }
+
+const three_lines: List<Line> = [line(90.0), line(91.0), line(92.0)]
+
+// Fits three lines that match their peaks exactly, along with the given lines and peaks.
+fn fit_with(lines: [Line], peaks: [survey.Peak], criteria: Criteria = usual) -> Fit {
+  spectrum = observed([peak(90.0), peak(91.0), peak(92.0)] + peaks)
+  fit_at(three_lines + lines, spectrum, 0, criteria) else panic("three lines match")
+}
+
+test "there's no fit where no line falls on a peak" {
+  expect fit_at(three_lines, observed([peak(90.0)]), 1001, usual) is none
+  expect fit_at(three_lines, observed([]), 0, usual) is none
+}
+
+test "a detectable line with no peak is absent" {
+  fit = fit_with([line(100.0, each(0.1875, 50.0))], [])
+  expect fit.outcomes == [:matched(0), :matched(1), :matched(2), :absent]
+  expect fit.tally.score() == 2
+}
+
+test "a line that's faint or outside the bands costs nothing" {
+  fit = fit_with([line(100.0, 0.187), line(120.001, 50.0), line(79.999, 50.0)], [])
+  expect fit.outcomes[3..] == [:too_faint, :out_of_band, :out_of_band]
+  expect fit.tally == fit_with([], []).tally
+}
+
+test "it's the shifted frequency that has to be in a band" {
+  lines = [line(90.0), line(80.001), line(120.001)]
+  fit = fit_at(lines, observed([peak(90.0, velocity: 9000)]), 9000, usual)
+  expect fit?.outcomes == [:matched(0), :out_of_band, :absent]
+}
+
+test "a peak has to be within the factor of its prediction" {
+  expect fit_with([line(100.0)], [peak(100.0, each(0.2, 5.0))]).outcomes[3] == :matched(3)
+  expect fit_with([line(100.0)], [peak(100.0, 5.1)]).outcomes[3] == :buried(3)
+  expect fit_with([line(100.0)], [peak(100.0, 0.19)]).outcomes[3] == :too_weak(3)
+}
+
+test "a faint line doesn't claim a strong peak, or blend with a strong line" {
+  fit = fit_with([line(92.0001, 0.001), line(100.0, 0.001)], [peak(100.0)])
+  expect fit.outcomes[3..] == [:too_faint, :too_faint]
+  expect fit.tally.lone_peaks == 3
+}
+
+test "lines on one peak add up, and count as one peak" {
+  fit = fit_with(List.filled(12, line(100.0, 0.0625)), [peak(100.0, 0.75)])
+  expect fit.outcomes[3..].all(outcome => outcome == :matched(3))
+  expect (fit.tally.peaks, fit.tally.lone_peaks) == (4, 3)
+}
+
+test "one odd intensity doesn't set the scale" {
+  spectrum = observed([peak(90.0, each(0.5, 40.0)), peak(91.0, 2.0), peak(92.0, 2.0)])
+  expect fit_at(three_lines, spectrum, 0, usual)?.scale == 2.0
+}
+
+test "two strong lines under other molecules' peaks don't make the weak ones absent" {
+  lines = three_lines + [line(93.0, 0.5), line(94.0, 0.5), line(95.0, 0.1)]
+  peaks = [peak(90.0, 40.0), peak(91.0, 50.0), peak(92.0), peak(93.0, 0.5), peak(94.0, 0.5)]
+  expect fit_at(lines, observed(peaks), 0, usual)?.outcomes
+    == [:buried(0), :buried(1), :matched(2), :matched(3), :matched(4), :too_faint]
+}
+
+test "absent lines contradict a molecule by their share of its strength" {
+  expect not fit_with([line(100.0, 0.75)], []).tally.is_contradicted(usual)
+  expect fit_with([line(100.0, 0.76)], []).tally.is_contradicted(usual)
+  expect fit_with([line(100.0, 0.2)], []).tally.is_contradicted(Criteria { ..usual, max_absent: 0 })
+  expect not fit_with([], []).tally.is_contradicted(Criteria { ..usual, max_absent: 0 })
+}
+
+test "the most extreme levels still give a share" {
+  lines = [line(90.0, each(1e-100, 1e100)), line(91.0, each(1e-100, 1e100))]
+  fit = fit_at(lines, observed([peak(90.0, each(1e-100, 1e100))]), 0, usual) else panic("it fits")
+  expect fit.outcomes[0] == :matched(0)
+  expect fit.tally.absent_percent().is_finite()
+}

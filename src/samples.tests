@@ -1,0 +1,33 @@
+// Helpers for writing small spectra in tests. Frequencies are given in gigahertz.
+import ./catalog { Line }
+import ./criteria { Criteria }
+import ./doppler { Frequency, Velocity }
+import ./survey { Band, Level, Peak, Survey }
+
+pub const usual = Criteria {
+  min_velocity: -100_000,
+  max_velocity: 100_000,
+  tolerance: 1000,
+  required_peaks: 3,
+  sigma: 3.0,
+  factor: 5.0,
+  max_absent: 20,
+}
+
+pub fn hertz(gigahertz: F64) -> Frequency {
+  (gigahertz * 1e9).round().to_int() else panic("the test's frequency is too high")
+}
+
+pub fn line(gigahertz: F64, strength: Level = 1.0) -> Line {
+  Line { frequency: hertz(gigahertz), strength }
+}
+
+// The peak that a line at `gigahertz` makes.
+pub fn peak(gigahertz: F64, intensity: Level = 1.0, velocity: Velocity = 0) -> Peak {
+  Peak { frequency: doppler.shifted(hertz(gigahertz), velocity), intensity }
+}
+
+// One band from 80 to 120 GHz, in which a line is detectable from an intensity of 0.1875.
+pub fn observed(peaks: [Peak]) -> Survey {
+  Survey(peaks, [Band { low: hertz(80.0), high: hertz(120.0), noise: 0.0625 }])
+}
