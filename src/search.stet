@@ -1,0 +1,114 @@
+// Finds the velocity that suits a molecule best.
+import ./catalog { Line }
+import ./criteria { Criteria }
+import ./doppler { Velocity }
+import ./fit { Fit }
+import ./survey { Survey }
+
+// Up to this many alignments are always tried one by one, even where a grid would be quicker.
+const few_alignments = 500
+
+// Returns the velocity of each pairing of a line with a peak that the range allows, in order.
+fn pairing_velocities(lines: [Line], survey: Survey, criteria: Criteria) -> List<Int> {
+  lowest = criteria.min_velocity - criteria.tolerance
+  highest = criteria.max_velocity + criteria.tolerance
+  var velocities = List<Int>()
+  for line in lines {
+    // The velocity falls as the peak's frequency rises.
+    first = survey.peaks.partition_point(peak => {
+      doppler.implied_velocity(line.frequency, peak.frequency) > highest
+    })
+
+    for peak in survey.peaks[first..] {
+      velocity = doppler.implied_velocity(line.frequency, peak.frequency)
+      if velocity < lowest { break }
+      velocities.push(velocity)
+    }
+  }
+
+  velocities.sort()
+  velocities
+}
+
+// An alignment is a run of pairings that one velocity can hold within tolerance, and that isn't
+// part of a longer run. Returns such a velocity for each.
+fn alignments(pairings: [Int], criteria: Criteria) -> List<Velocity> {
+  var velocities = List<Velocity>(), end = 0
+  for first in pairings {
+    previous_end = end
+    while end < pairings.size and pairings[end] - first <= 2 * criteria.tolerance { end += 1 }
+    if end == previous_end { continue }
+    middle = (first + pairings[end - 1]).floor_div(2)
+    velocities.push(middle.clamp(criteria.min_velocity, criteria.max_velocity))
+  }
+
+  velocities.dedup()
+  velocities
+}
+
+// A molecule with thousands of lines has an alignment almost everywhere, and trying them all would
+// take time in proportion to the square of its lines. It's tried on a grid instead, which comes
+// within a quarter of the tolerance of every velocity.
+fn trial_velocities(lines: [Line], survey: Survey, criteria: Criteria) -> List<Velocity> {
+  aligned = alignments(pairing_velocities(lines, survey, criteria), criteria)
+  step = max(criteria.tolerance / 2, 1)
+  steps = (criteria.max_velocity - criteria.min_velocity).ceil_div(step)
+  if aligned.size <= max(steps, few_alignments) { return aligned }
+  List.filled_by(steps + 1, at => min(criteria.min_velocity + at * step, criteria.max_velocity))
+}
+
+// Where the matched lines' own velocities lie.
+data Scatter { lowest: Int, median: Int, highest: Int }
+
+fn scatter_of(trial: Fit, lines: [Line], survey: Survey) -> Scatter {
+  var velocities = List<Int>()
+  for at, outcome in trial.outcomes {
+    :matched(peak) = outcome else continue
+    velocities.push(doppler.implied_velocity(lines[at].frequency, survey.peaks[peak].frequency))
+  }
+
+  velocities.sort()
+  lowest = velocities.first() else panic("the line that sets a fit's scale is matched")
+  last = velocities.size - 1
+  median = (velocities[last / 2] + velocities[(last + 1) / 2]).floor_div(2)
+  Scatter { lowest, median, highest: velocities[last] }
+}
+
+// Moves the velocity as near to the matched lines' median as it can go without losing one of them.
+fn centered(trial: Fit, lines: [Line], survey: Survey, criteria: Criteria) -> Velocity {
+  scatter = scatter_of(trial, lines, survey)
+  velocity = scatter.median.clamp(
+    max(scatter.highest - criteria.tolerance, criteria.min_velocity),
+    min(scatter.lowest + criteria.tolerance, criteria.max_velocity),
+  )
+
+  moved = fit.fit_at(lines, survey, velocity, criteria) else return trial.velocity
+  if moved.tally.merit(criteria) < trial.tally.merit(criteria) { trial.velocity } else { velocity }
+}
+
+// Between fits of equal merit, this prefers stronger lines, then closer agreement, and then the
+// middle of the range.
+fn tie_break(trial: Fit, lines: [Line], survey: Survey, criteria: Criteria) -> (F64, Int, Int) {
+  scatter = scatter_of(trial, lines, survey)
+  from_middle = (2 * trial.velocity - criteria.min_velocity - criteria.max_velocity).abs()
+  (trial.tally.matched_strength, scatter.lowest - scatter.highest, -from_middle)
+}
+
+fn is_better(trial: Fit, best: Fit, lines: [Line], survey: Survey, criteria: Criteria) -> Bool {
+  merit = trial.tally.merit(criteria)
+  best_merit = best.tally.merit(criteria)
+  if merit != best_merit { return merit > best_merit }
+  tie_break(trial, lines, survey, criteria) > tie_break(best, lines, survey, criteria)
+}
+
+// Returns none if no velocity in the range puts a line on a peak.
+pub fn best_velocity(lines: [Line], survey: Survey, criteria: Criteria) -> Velocity? {
+  var best: Fit? = none
+  for velocity in trial_velocities(lines, survey, criteria) {
+    trial = fit.fit_at(lines, survey, velocity, criteria) else continue
+    if best is some(so_far) and not is_better(trial, so_far, lines, survey, criteria) { continue }
+    best = trial
+  }
+
+  centered(try best, lines, survey, criteria)
+}

@@ -1,0 +1,72 @@
+import random
+import ./samples { line, observed, peak, usual }
+import ./survey { Peak }
+
+const three_lines: List<Line> = [line(90.0), line(100.0), line(110.0)]
+
+// The peaks of `three_lines`, each at its own velocity.
+fn peaks_at(velocities: [Velocity]) -> List<Peak> {
+  List.filled_by(velocities.size, at => peak(90.0 + 10.0 * F64(at), velocity: velocities[at]))
+}
+
+fn fit_of(lines: [Line], peaks: [Peak], criteria: Criteria = usual) -> Fit? {
+  velocity = try best_velocity(lines, observed(peaks), criteria)
+  fit.fit_at(lines, observed(peaks), velocity, criteria)
+}
+
+test "a shared velocity is found, up to the ends of the range" {
+  velocity = each(-100_000, -5, 0, 5830, 100_000)
+  expect fit_of(three_lines, peaks_at([velocity; 3]))?.velocity == velocity
+}
+
+test "the velocity stays in the range" {
+  expect fit_of(three_lines, peaks_at([101_000; 3]))?.velocity == 100_000
+  expect fit_of(three_lines, peaks_at([each(101_001, -101_001); 3])) is none
+}
+
+test "the velocity is the median, unless that would lose a line" {
+  expect fit_of(three_lines, peaks_at([5000, 5100, 5900]))?.velocity == 5100
+  expect fit_of(three_lines, peaks_at([5000, 5100, 7000]))?.velocity == 6000
+}
+
+test "lines that are over two tolerances apart aren't assigned together" {
+  expect fit_of(three_lines, peaks_at([5000, 6000, 7000]))?.tally.peaks == 3
+  expect fit_of(three_lines, peaks_at([5000, 6000, 7001]))?.tally.peaks == 2
+}
+
+test "more coincidences don't win if the strong lines are absent there" {
+  weak = [91.0, 92.0, 93.0, 94.0]
+  lines = three_lines + weak.map(gigahertz => line(gigahertz, 0.01))
+  peaks = peaks_at([5000; 3]) + weak.map(gigahertz => peak(gigahertz, velocity: -40_000))
+  expect fit_of(lines, peaks)?.velocity == 5000
+}
+
+test "a tie goes to the closer agreement, and then to the middle of the range" {
+  expect fit_of(three_lines, peaks_at([0, 0, 300]) + peaks_at([50_000; 3]))?.velocity == 50_000
+  two_clouds = peaks_at([-20_000; 3]) + peaks_at([30_000; 3])
+  expect fit_of(three_lines, two_clouds)?.velocity == -20_000
+  expect fit_of(three_lines, two_clouds, Criteria { ..usual, min_velocity: -25_000 })?.velocity
+    == 30_000
+}
+
+test "any set of pairings that one velocity holds is held by an alignment" (
+  offsets: List<i8>,
+  velocity: i8,
+) {
+  criteria = Criteria { ..usual, min_velocity: -128, max_velocity: 127, tolerance: 20 }
+  pairings = offsets.map(offset => Int(offset)).sorted()
+  held = pairings.filter(pairing => (pairing - Int(velocity)).abs() <= 20)
+  if held.is_empty() { return }
+  expect alignments(pairings, criteria).any(trial => held.all(it => (it - trial).abs() <= 20))
+}
+
+test "three strong lines are found among a crowd of weak ones" {
+  var rng = random.new(each(0..3))
+  velocity = rng.between(-90_000, 90_000)
+  lines = three_lines + List.filled_by(400, _ => line(80.0 + 40.0 * rng.float(), 0.001))
+  peaks = peaks_at([velocity - 750, velocity, velocity + 750])
+    + List.filled_by(3000, _ => peak(80.0 + 40.0 * rng.float(), 10.0))
+
+  expect trial_velocities(lines, observed(peaks), usual).size == 401  // It takes the grid.
+  expect fit_of(lines, peaks)?.velocity == velocity
+}
