@@ -1,0 +1,89 @@
+import ./samples { line, observed, peak, usual }
+import ./survey { Peak }
+
+fn molecule(name: Str, frequencies: [F64]) -> Molecule {
+  Molecule { name, lines: frequencies.map(gigahertz => line(gigahertz)) }
+}
+
+fn peaks_at(frequencies: [F64]) -> List<Peak> { frequencies.map(gigahertz => peak(gigahertz)) }
+
+// Each candidate's name, verdict and number of unblended peaks, in the order of the ranking.
+fn ranking(molecules: [Molecule], peaks: [Peak], criteria: Criteria = usual) -> Text {
+  identify(molecules, observed(peaks), criteria).candidates
+    .map(it => "{it.molecule.name} {it.verdict.name} {it.unblended_peaks.size}")
+    .join(", ")
+}
+
+const first = molecule("A", [90.0, 91.0, 92.0])
+
+test "a molecule needs the required number of peaks" {
+  peaks = peaks_at([90.0, 91.0, 92.0])
+  expect ranking([first], peaks) == "A accepted 3"
+  expect ranking([first], peaks, Criteria { ..usual, required_peaks: 4 }) == "A tentative 3"
+}
+
+test "several lines on one peak aren't several peaks" {
+  lines = molecule("A", [90.0, 90.0, 90.0001, 91.0, 92.0])
+  expect ranking([lines], [peak(90.0, 3.0), peak(91.0), peak(92.0)]) == "A tentative 2"
+}
+
+test "a shared peak counts for neither molecule, in either order" {
+  second = molecule("B", [92.0, 93.0, 94.0, 95.0])
+  peaks = peaks_at([90.0, 91.0, 92.0, 93.0, 94.0, 95.0])
+  expect ranking(each([first, second], [second, first]), peaks) == "B accepted 3, A tentative 2"
+}
+
+test "molecules at different velocities blend where their shifted lines meet" {
+  second = molecule("B", [92.0092073, 93.0, 94.0])
+  peaks = peaks_at([90.0, 91.0, 92.0]) + [peak(93.0, 1.0, 30_000), peak(94.0, 1.0, 30_000)]
+  expect ranking([first, second], peaks) == "A tentative 2, B tentative 2"
+}
+
+test "of two molecules that can't be told apart, neither is accepted" {
+  twins = [first, Molecule { ..first, name: "B" }]
+  expect ranking(twins, peaks_at([90.0, 91.0, 92.0])) == "A tentative 0, B tentative 0"
+}
+
+test "a rejected molecule, or one with a single peak, doesn't make a blend" {
+  others = [molecule("B", [91.0, 92.0, 100.0]), molecule("C", [90.001])]
+  expect ranking(others + [first], peaks_at([90.0, 91.0, 92.0]))
+    == "A accepted 3, C tentative 0, B rejected 0"
+}
+
+test "if one peak is enough, then one peak makes a blend" {
+  rivals = [molecule("A", [90.0]), molecule("B", [90.001])]
+  criteria = Criteria { ..usual, required_peaks: 1 }
+  expect ranking(rivals[..1], [peak(90.0)], criteria) == "A accepted 1"
+  expect ranking(rivals, [peak(90.0)], criteria) == "A tentative 0, B tentative 0"
+}
+
+test "a weak but detectable line makes a strong peak a blend" {
+  second = molecule("B", [92.0, 93.0, 94.0])
+  peaks = [90.0, 91.0, 92.0].map(gigahertz => peak(gigahertz, 20.0)) + peaks_at([93.0, 94.0])
+  expect ranking([first, second], peaks) == "A tentative 2, B tentative 2"
+}
+
+test "an absent line lowers a molecule's rank, and enough of them reject it" {
+  flawed = molecule("A", [100.0, 101.0, 102.0, 103.0, 104.0, 105.0])
+  clean = molecule("B", [90.0, 91.0, 92.0, 93.0, 94.0])
+  peaks = peaks_at([90.0, 91.0, 92.0, 93.0, 94.0, 100.0, 101.0, 102.0, 103.0, 104.0])
+  expect ranking([flawed, clean], peaks) == "B accepted 5, A accepted 5"
+  expect ranking([flawed, clean], peaks[..9]) == "B accepted 5, A rejected 4"
+}
+
+test "a peak is unidentified unless an accepted molecule explains it" {
+  molecules = [
+    molecule("A", [90.0, 91.0, 92.0, 93.0]),
+    molecule("B", [100.0, 101.0]),
+    molecule("C", [115.0]),
+  ]
+  peaks = peaks_at([90.0, 91.0, 92.0, 100.0, 101.0, 110.0]) + [peak(93.0, 50.0)]
+  found = identify(molecules, observed(peaks), usual)
+  expect found.unidentified == [3, 4, 5, 6]
+  expect found.unmatched == ["C"]
+}
+
+test "an empty catalog or an empty spectrum is no mistake" {
+  expect identify([], observed([peak(90.0)]), usual).unidentified == [0]
+  expect identify([first], observed([]), usual).unmatched == ["A"]
+}
