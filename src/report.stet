@@ -1,0 +1,179 @@
+// Writes an identification for a person to read.
+import printf
+import unicode { Align }
+import ./catalog { Line }
+import ./criteria { Criteria }
+import ./doppler
+import ./identify { Candidate, Identification }
+import ./survey { Peak, Survey }
+
+// A wrong molecule can have thousands of absent lines, and its strongest few make the case.
+const absent_lines_shown = 3
+
+type Thousandths = Decimal(3)
+type Millionths = Decimal(6)
+
+fn megahertz(hertz: Int) -> Text { Millionths.units(hertz).text() }
+fn kilometers_per_second(velocity: Int) -> Text { Thousandths.units(velocity).text() }
+fn level(value: F64) -> Text { printf.format_double(value, 'g', 4) }
+
+// A heading that starts with > is of a column that's aligned right.
+fn section(title: Str, headings: [Str], take rows: List<List<Text>>) -> Text {
+  safe_title = printf.replace_control_chars(title)
+  if rows.is_empty() { return "{safe_title}: none\n" }
+  alignments = headings.map(heading => if heading.starts_with(">") { Align.right } else { :left })
+  rows.insert(0, headings.map(heading => "{heading.trim_prefix(">")}"))
+  "{safe_title}\n{unicode.format_table(rows, alignments)}"
+}
+
+fn ranking(found: Identification) -> Text {
+  var rows = List<List<Text>>()
+  for at, candidate in found.candidates {
+    tally = candidate.fit.tally
+    rows.push([
+      "{at + 1}",
+      candidate.molecule.name,
+      candidate.verdict.name,
+      kilometers_per_second(candidate.fit.velocity),
+      "{tally.score()}",
+      "{tally.peaks}",
+      "{candidate.unblended_peaks.size}",
+      "{tally.absences}",
+      "{tally.absent_percent().to_fixed(1)}%",
+    ])
+  }
+
+  var text = section(
+    "Molecules",
+    [
+      ">rank", "molecule", "verdict", ">km/s", ">score", ">peaks", ">unblended", ">absent",
+      ">share",
+    ],
+    rows,
+  )
+  if not found.unmatched.is_empty() {
+    text.add("No peak matches: {printf.replace_control_chars(found.unmatched.join(", "))}\n")
+  }
+
+  text
+}
+
+// One of a candidate's lines.
+data Assignment { candidate: read Candidate, line: read Line }
+
+// For each peak, the lines on it of the molecules that weren't rejected.
+fn assignments_by_peak(found: Identification, survey: Survey) -> List<List<Assignment>> {
+  var by_peak = List.filled_by(survey.peaks.size, _ => List<Assignment>())
+  for candidate in found.candidates {
+    if candidate.verdict is :rejected { continue }
+    for at, outcome in candidate.fit.outcomes {
+      peak = outcome.assigned_peak() else continue
+      by_peak[peak].push(Assignment { candidate, line: candidate.molecule.lines[at] })
+    }
+  }
+
+  by_peak
+}
+
+fn Assignment.is_plausible(self, criteria: Criteria) -> Bool {
+  @candidate.fit.tally.is_plausible(criteria)
+}
+
+fn Assignment.row(self, peak: Peak, is_blend: Bool) -> List<Text> {
+  var notes = List<Text>()
+  if is_blend { notes.push("blend") }
+  if @candidate.verdict is :tentative { notes.push("tentative") }
+  [
+    megahertz(peak.frequency),
+    level(peak.intensity),
+    @candidate.molecule.name,
+    @line.transition,
+    megahertz(@line.frequency),
+    kilometers_per_second(doppler.implied_velocity(@line.frequency, peak.frequency)),
+    level(@candidate.fit.scale * @line.strength),
+    notes.join(", "),
+  ]
+}
+
+fn peak_sections(found: Identification, survey: Survey, criteria: Criteria) -> List<Text> {
+  unidentified = Set.of(found.unidentified)
+  var assigned_rows = List<List<Text>>(), unidentified_rows = List<List<Text>>()
+  for at, assignments in assignments_by_peak(found, survey) {
+    peak = survey.peaks[at]
+    plausible = assignments.filter(it => it.is_plausible(criteria))
+    is_blend = plausible.size > 1
+    if unidentified.has(at) {
+      var names = assignments.map(it => copy it.candidate.molecule.name)
+      names.dedup()
+      note = if is_blend { "blend" } else { "" }
+      unidentified_rows.push([
+        megahertz(peak.frequency),
+        level(peak.intensity),
+        names.join(", "),
+        note,
+      ])
+    } else {
+      assigned_rows.extend(plausible.map(it => it.row(peak, is_blend)))
+    }
+  }
+
+  [
+    section(
+      "Assigned peaks",
+      [
+        ">peak MHz", ">intensity", "molecule", "transition", ">rest MHz", ">km/s", ">predicted",
+        "note",
+      ],
+      assigned_rows,
+    ),
+    section(
+      "Unidentified peaks",
+      [">peak MHz", ">intensity", "may include", "note"],
+      unidentified_rows,
+    ),
+  ]
+}
+
+fn absent_rows(candidate: Candidate, survey: Survey) -> List<List<Text>> {
+  Candidate { molecule, fit, .. } = candidate
+  var absent = List<Size>()
+  for at, outcome in fit.outcomes {
+    if outcome.counts_against() { absent.push(at) }
+  }
+
+  absent.sort_by(at => -molecule.lines[at].strength)
+  var rows = List<List<Text>>()
+  for at in absent.first_items(absent_lines_shown) {
+    line = molecule.lines[at]
+    expected = doppler.shifted(line.frequency, fit.velocity)
+    rows.push([
+      molecule.name,
+      line.transition,
+      megahertz(line.frequency),
+      megahertz(expected),
+      level(fit.scale * line.strength),
+      level(survey.noise_at(expected) else panic("an absent line is in a band")),
+      if fit.outcomes[at] is :too_weak(peak) {
+        level(survey.peaks[peak].intensity)
+      } else {
+        "none"
+      },
+    ])
+  }
+
+  if absent.size > rows.size {
+    rows.push([molecule.name, "({absent.size - rows.size} more)"])
+  }
+
+  rows
+}
+
+pub fn summary(found: Identification, survey: Survey, criteria: Criteria) -> Text {
+  absent_lines = section(
+    "Absent lines",
+    ["molecule", "transition", ">rest MHz", ">expected MHz", ">predicted", ">noise", ">peak"],
+    found.candidates.flat_map(candidate => absent_rows(candidate, survey)),
+  )
+
+  ([ranking(found)] + peak_sections(found, survey, criteria) + [absent_lines]).join("\n")
+}
