@@ -23,6 +23,7 @@ data Options {
   max_absent: Percent = 20,  // the share of a molecule's strength that may be absent
   sigma: Multiple = 3.0,  // a line should appear from N times the noise
   factor: Multiple = 5.0,  // a peak may be N times more or less than predicted
+  explain: Text?,  // list every line of this molecule, in place of the report
 }
   where min_velocity <= max_velocity, "--min-velocity is above --max-velocity",
     tolerance > 0, "--tolerance has to be above 0"
@@ -38,6 +39,7 @@ Options is cli.Cli {
   max_absent as "--max-absent PERCENT"
   sigma as "--sigma N"
   factor as "--factor N"
+  explain as "--explain MOLECULE"
 }
 
 fn Options.criteria(self) -> Criteria {
@@ -77,7 +79,13 @@ fn run(options: Options) {
 
   thresholds = options.criteria()
   found = identify.identify(molecules, spectrum, thresholds)
-  output = report.summary(found, spectrum, thresholds)
+  output = if options.explain is some(name) {
+    report.explanation(found, name, spectrum, thresholds)
+      else fail Failure { exit_code: 2, message: "the catalog has no molecule named {name}" }
+  } else {
+    report.summary(found, spectrum, thresholds)
+  }
+
   io.with_stdout(add => add(output)) catch e {
     fail Failure { exit_code: 3, message: "the output is incomplete: {e.text()}" }
   }

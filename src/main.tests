@@ -46,6 +46,28 @@ test "each option changes a verdict" with scenarios {
   })
 }
 
+test "--explain says what became of each line" with scenarios {
+  with_example(() => {
+    rows = run_command("peaks catalog bands --explain HC3N").stdout.lines().map(row => "{row}")
+    expect rows[0] == "HC3N is accepted at 5.814 km/s"
+    expect rows[2..].map(row => (row.split_text("  ").last() else "").trim())
+      == ["unblended", "unblended", "blended", "unblended", "outside the bands"]
+    expect run_command("peaks catalog bands --explain CCS").stdout.count("too faint") == 1
+    expect run_command("peaks catalog bands --explain SiO").stdout == "SiO matches no peak\n"
+    expect run_command("peaks catalog bands --explain H2O")
+      == refusal(2, "the catalog has no molecule named H2O")
+  })
+}
+
+test "a peak that's too weak is shown beside its absent line" with scenarios {
+  with_example(() => {
+    write_file("peaks", concat([example_peaks, "99006.935,0.07\n"]))
+    expect run_command("peaks catalog bands --factor 2").stdout.contains("0.36   0.03  0.07\n")
+    expect run_command("peaks catalog bands --factor 2 --explain Decoy").stdout
+      .contains("0.07  absent: the peak is too weak\n")
+  })
+}
+
 test "a bad option is refused" with scenarios {
   option = each(
     "--min-peaks 0",

@@ -4,6 +4,7 @@ import unicode { Align }
 import ./catalog { Line }
 import ./criteria { Criteria }
 import ./doppler
+import ./fit { Outcome }
 import ./identify { Candidate, Identification }
 import ./survey { Peak, Survey }
 
@@ -176,4 +177,51 @@ pub fn summary(found: Identification, survey: Survey, criteria: Criteria) -> Tex
   )
 
   ([ranking(found)] + peak_sections(found, survey, criteria) + [absent_lines]).join("\n")
+}
+
+fn describe(outcome: Outcome, candidate: Candidate) -> Str {
+  match outcome {
+    :matched(peak) => if candidate.unblended_peaks.has(peak) { "unblended" } else { "blended" }
+    :buried(_) => "under a stronger peak"
+    :too_weak(_) => "absent: the peak is too weak"
+    :absent => "absent"
+    :too_faint => "too faint"
+    :out_of_band => "outside the bands"
+  }
+}
+
+// Says what became of each of one molecule's lines. Returns none if it isn't in the catalog.
+pub fn explanation(found: Identification, name: Str, survey: Survey, criteria: Criteria) -> Text? {
+  if found.unmatched.has(name) {
+    return "{printf.replace_control_chars(name)} matches no peak\n"
+  }
+
+  candidate = try found.candidates.first_where(it => it.molecule.name == name)
+  velocity = candidate.fit.velocity
+  var rows = List<List<Text>>()
+  for at, outcome in candidate.fit.outcomes {
+    line = candidate.molecule.lines[at]
+    expected = doppler.shifted(line.frequency, velocity)
+    peak =
+      survey.peak_under(line.frequency, velocity, criteria.tolerance).map(it => survey.peaks[it])
+    rows.push([
+      line.transition,
+      megahertz(line.frequency),
+      megahertz(expected),
+      level(candidate.fit.scale * line.strength),
+      survey.noise_at(expected).map(noise => level(noise)) else "",
+      peak.map(it => megahertz(it.frequency)) else "",
+      peak.map(it => level(it.intensity)) else "",
+      describe(outcome, candidate),
+    ])
+  }
+
+  section(
+    "{name} is {candidate.verdict.name} at {kilometers_per_second(velocity)} km/s",
+    [
+      "transition", ">rest MHz", ">expected MHz", ">predicted", ">noise", ">peak MHz", ">intensity",
+      "outcome",
+    ],
+    rows,
+  )
 }
