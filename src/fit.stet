@@ -54,11 +54,17 @@ pub fn Tally.is_plausible(self, criteria: Criteria) -> Bool {
   not @is_contradicted(criteria) and @peaks >= min(2, criteria.required_peaks)
 }
 
+// How far a fit gets by itself, before other molecules' lines are considered. Later is better.
+pub type Standing = implausible | plausible | acceptable
+
+pub fn Tally.standing(self, criteria: Criteria) -> Standing {
+  if not @is_plausible(criteria) { return :implausible }
+  if @lone_peaks >= criteria.required_peaks { :acceptable } else { :plausible }
+}
+
 // Of two fits of one molecule, the better has the greater merit.
-pub fn Tally.merit(self, criteria: Criteria) -> (Bool, Bool, Int, Int) {
-  is_plausible = @is_plausible(criteria)
-  could_be_accepted = is_plausible and @lone_peaks >= criteria.required_peaks
-  (could_be_accepted, is_plausible, @score(), @peaks)
+pub fn Tally.merit(self, criteria: Criteria) -> (Int, Int, Int) {
+  (Int(@standing(criteria)), @score(), @peaks)
 }
 
 // The lines of the molecule that fall on one peak.

@@ -74,16 +74,28 @@ fn scatter_of(trial: Fit, lines: [Line], survey: Survey) -> Scatter {
   Scatter { lowest, median, highest: velocities[last] }
 }
 
-// Moves the velocity as near to the matched lines' median as it can go without losing one of them.
+// Whether the molecule stands as well at another velocity, with none of its matched lines absent.
+fn can_move(trial: Fit, to: Velocity, lines: [Line], survey: Survey, criteria: Criteria) -> Bool {
+  moved = fit.fit_at(lines, survey, to, criteria) else return false
+  for at, outcome in trial.outcomes {
+    if outcome is :matched(_) and moved.outcomes[at].counts_against() { return false }
+  }
+
+  Int(moved.tally.standing(criteria)) >= Int(trial.tally.standing(criteria))
+}
+
+// The best score is often off center, where it gains a faint line by coincidence or pushes an
+// absent one out of its band. So the answer is the matched lines' median, or else the nearest
+// velocity to it that keeps them all.
 fn centered(trial: Fit, lines: [Line], survey: Survey, criteria: Criteria) -> Velocity {
   scatter = scatter_of(trial, lines, survey)
-  velocity = scatter.median.clamp(
-    max(scatter.highest - criteria.tolerance, criteria.min_velocity),
-    min(scatter.lowest + criteria.tolerance, criteria.max_velocity),
-  )
+  median = scatter.median.clamp(criteria.min_velocity, criteria.max_velocity)
+  nearest = median.clamp(scatter.highest - criteria.tolerance, scatter.lowest + criteria.tolerance)
+  for velocity in [median, nearest] {
+    if can_move(trial, velocity, lines, survey, criteria) { return velocity }
+  }
 
-  moved = fit.fit_at(lines, survey, velocity, criteria) else return trial.velocity
-  if moved.tally.merit(criteria) < trial.tally.merit(criteria) { trial.velocity } else { velocity }
+  trial.velocity
 }
 
 // Between fits of equal merit, this prefers stronger lines, then closer agreement, and then the

@@ -29,6 +29,17 @@ test "the velocity is the median, unless that would lose a line" {
   expect fit_of(three_lines, peaks_at([5000, 5100, 7000]))?.velocity == 6000
 }
 
+test "a faint line's coincidence doesn't drag the velocity" {
+  lines = three_lines + [line(95.0, 0.1)]
+  expect fit_of(lines, peaks_at([5000; 3]) + [peak(95.0, 0.3, 6800)])?.velocity == 5000
+}
+
+test "the velocity doesn't stray to push an absent line out of its band" {
+  lines = three_lines + [line(95.0, 0.1), line(80.0015, 0.5)]
+  found = fit_of(lines, peaks_at([5000; 3]) + [peak(95.0, 0.3, 6800)])
+  expect found?.velocity == 5000 and found?.tally.absences == 1
+}
+
 test "lines that are over two tolerances apart aren't assigned together" {
   expect fit_of(three_lines, peaks_at([5000, 6000, 7000]))?.tally.peaks == 3
   expect fit_of(three_lines, peaks_at([5000, 6000, 7001]))?.tally.peaks == 2
