@@ -20,6 +20,11 @@ pub fn Outcome.assigned_peak(self) -> Size? {
   }
 }
 
+// The peak that the line was judged by, whether or not it was assigned there.
+pub fn Outcome.peak(self) -> Size? {
+  if self is :too_weak(peak) { peak } else { @assigned_peak() }
+}
+
 pub fn Outcome.counts_against(self) -> Bool { self is :absent | :too_weak(_) }
 
 pub data Fit {
@@ -31,7 +36,7 @@ pub data Fit {
 
 pub data Tally {
   peaks: Size,       // distinct peaks with a matched line
-  lone_peaks: Size,  // those that have no second line of this molecule
+  lone_peaks: Size,  // those that have no second matched line of this molecule
   absences: Size,
   matched_strength: F64,
   absent_strength: F64,
@@ -163,10 +168,24 @@ fn fit_with_scale(
   scale: F64,
 ) -> Fit {
   outcomes = List.filled_by(lines.size, at => {
-    noise = survey.noise_at(doppler.shifted(lines[at].frequency, velocity))
+    line = lines[at]
+    noise = survey.noise_at(doppler.shifted(line.frequency, velocity))
     landing =
       landings[at].map(peak => (peak, piles.get(peak) else panic("each landing has a pile")))
-    outcome_of(lines[at], scale, noise, landing, criteria)
+    outcome = outcome_of(line, scale, noise, landing, criteria)
+    :too_weak(nearest) = outcome else return outcome
+
+    // A weak peak that happens to be nearer mustn't hide the line's own.
+    strongest = survey.strongest_peak_under(line.frequency, velocity, criteria.tolerance)
+      else panic("the nearest peak is within tolerance")
+    if strongest == nearest { return outcome }
+    alone = Pile {
+      total_strength: line.strength,
+      top_strength: line.strength,
+      intensity: survey.peaks[strongest].intensity,
+    }
+
+    outcome_of(line, scale, noise, (strongest, alone), criteria)
   })
 
   Fit { velocity, scale, tally: tally_of(lines, outcomes), outcomes }

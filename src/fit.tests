@@ -37,6 +37,13 @@ test "a peak has to be within the factor of its prediction" {
   expect fit_with([line(100.0)], [peak(100.0, 0.19)]).outcomes[3] == :too_weak(3)
 }
 
+test "a line passes over a nearer peak that's too weak to be it" {
+  expect fit_with([line(100.0)], [peak(100.0, 0.1), peak(100.0, 1.0, -1000)]).outcomes[3]
+    == :matched(4)
+  expect fit_with([line(100.0)], [peak(100.0, 0.1), peak(100.0, 1.0, -1001)]).outcomes[3]
+    == :too_weak(3)
+}
+
 test "a faint line doesn't claim a strong peak, or blend with a strong line" {
   fit = fit_with([line(92.0001, 0.001), line(100.0, 0.001)], [peak(100.0)])
   expect fit.outcomes[3..] == [:too_faint, :too_faint]

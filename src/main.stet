@@ -80,7 +80,7 @@ fn run(options: Options) {
   thresholds = options.criteria()
   found = identify.identify(molecules, spectrum, thresholds)
   output = if options.explain is some(name) {
-    report.explanation(found, name, spectrum, thresholds)
+    report.explanation(found, name, spectrum)
       else fail Failure { exit_code: 2, message: "the catalog has no molecule named {name}" }
   } else {
     report.summary(found, spectrum, thresholds)

@@ -191,7 +191,7 @@ fn describe(outcome: Outcome, candidate: Candidate) -> Str {
 }
 
 // Says what became of each of one molecule's lines. Returns none if it isn't in the catalog.
-pub fn explanation(found: Identification, name: Str, survey: Survey, criteria: Criteria) -> Text? {
+pub fn explanation(found: Identification, name: Str, survey: Survey) -> Text? {
   if found.unmatched.has(name) {
     return "{printf.replace_control_chars(name)} matches no peak\n"
   }
@@ -202,8 +202,7 @@ pub fn explanation(found: Identification, name: Str, survey: Survey, criteria: C
   for at, outcome in candidate.fit.outcomes {
     line = candidate.molecule.lines[at]
     expected = doppler.shifted(line.frequency, velocity)
-    peak =
-      survey.peak_under(line.frequency, velocity, criteria.tolerance).map(it => survey.peaks[it])
+    peak = outcome.peak().map(it => survey.peaks[it])
     rows.push([
       line.transition,
       megahertz(line.frequency),

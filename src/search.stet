@@ -14,15 +14,9 @@ fn pairing_velocities(lines: [Line], survey: Survey, criteria: Criteria) -> List
   highest = criteria.max_velocity + criteria.tolerance
   var velocities = List<Int>()
   for line in lines {
-    // The velocity falls as the peak's frequency rises.
-    first = survey.peaks.partition_point(peak => {
-      doppler.implied_velocity(line.frequency, peak.frequency) > highest
-    })
-
-    for peak in survey.peaks[first..] {
-      velocity = doppler.implied_velocity(line.frequency, peak.frequency)
-      if velocity < lowest { break }
-      velocities.push(velocity)
+    (first, end) = survey.peaks_in_reach(line.frequency, lowest, highest)
+    for peak in survey.peaks[first..end] {
+      velocities.push(doppler.implied_velocity(line.frequency, peak.frequency))
     }
   }
 

@@ -45,9 +45,13 @@ pub fn Survey.noise_at(self, frequency: Int) -> Level? {
   quietest
 }
 
-// Returns the index of the first peak at or above `frequency`, or the number of peaks.
-pub fn Survey.first_peak_from(self, frequency: Int) -> Size {
-  @peaks.partition_point(peak => peak.frequency < frequency)
+// Returns the first index, and one past the last, of the peaks that a line could reach at
+// velocities from `lowest` to `highest`. The velocity falls as the peak's frequency rises.
+pub fn Survey.peaks_in_reach(self, rest: Frequency, lowest: Int, highest: Int) -> (Size, Size) {
+  (
+    @peaks.partition_point(peak => doppler.implied_velocity(rest, peak.frequency) > highest),
+    @peaks.partition_point(peak => doppler.implied_velocity(rest, peak.frequency) >= lowest),
+  )
 }
 
 // Returns the index of the peak that a line falls on at this velocity. That's the nearest one
@@ -59,7 +63,7 @@ pub fn Survey.peak_under(self, rest: Frequency, velocity: Velocity, tolerance: T
   }
 
   predicted = doppler.shifted(rest, velocity)
-  above = @first_peak_from(predicted)
+  above = @peaks.partition_point(peak => peak.frequency < predicted)
   var nearest: Size? = none, least_distance = Int.max_value()
   for at in max(above - 1, 0)..min(above + 1, @peaks.size) {
     observed = @peaks[at].frequency
@@ -72,4 +76,15 @@ pub fn Survey.peak_under(self, rest: Frequency, velocity: Velocity, tolerance: T
   }
 
   nearest
+}
+
+// Like `peak_under`, but for the most intense peak within tolerance.
+pub fn Survey.strongest_peak_under(
+  self,
+  rest: Frequency,
+  velocity: Velocity,
+  tolerance: Tolerance,
+) -> Size? {
+  (first, end) = @peaks_in_reach(rest, velocity - tolerance, velocity + tolerance)
+  first + try @peaks[first..end].find_max_by(peak => peak.intensity)
 }
