@@ -8,13 +8,17 @@ import ./survey { Survey }
 // Up to this many alignments are always tried one by one, even where a grid would be quicker.
 const few_alignments = 500
 
-// Returns the velocity of each pairing of a line with a peak that the range allows, in order.
-fn pairing_velocities(lines: [Line], survey: Survey, criteria: Criteria) -> List<Int> {
+fn peaks_in_range(line: Line, survey: Survey, criteria: Criteria) -> (Size, Size) {
   lowest = criteria.min_velocity - criteria.tolerance
   highest = criteria.max_velocity + criteria.tolerance
+  survey.peaks_in_reach(line.frequency, lowest, highest)
+}
+
+// Returns the velocity of each pairing of a line with a peak that the range allows, in order.
+fn pairing_velocities(lines: [Line], survey: Survey, criteria: Criteria) -> List<Int> {
   var velocities = List<Int>()
   for line in lines {
-    (first, end) = survey.peaks_in_reach(line.frequency, lowest, highest)
+    (first, end) = peaks_in_range(line, survey, criteria)
     for peak in survey.peaks[first..end] {
       velocities.push(doppler.implied_velocity(line.frequency, peak.frequency))
     }
@@ -107,8 +111,18 @@ fn is_better(trial: Fit, best: Fit, lines: [Line], survey: Survey, criteria: Cri
   tie_break(trial, lines, survey, criteria) > tie_break(best, lines, survey, criteria)
 }
 
+// Whether some velocity in the range puts the line on a peak or in a band.
+fn can_matter(line: Line, survey: Survey, criteria: Criteria) -> Bool {
+  (first, end) = peaks_in_range(line, survey, criteria)
+  low = doppler.shifted(line.frequency, criteria.max_velocity)
+  high = doppler.shifted(line.frequency, criteria.min_velocity)
+  first < end or survey.bands.any(band => band.low <= high and low <= band.high)
+}
+
 // Returns none if no velocity in the range puts a line on a peak.
-pub fn best_velocity(lines: [Line], survey: Survey, criteria: Criteria) -> Velocity? {
+pub fn best_velocity(all_lines: [Line], survey: Survey, criteria: Criteria) -> Velocity? {
+  // Most of a catalog is usually far from the bands.
+  lines = all_lines.filter(line => can_matter(line, survey, criteria))
   var best: Fit? = none
   for velocity in trial_velocities(lines, survey, criteria) {
     trial = fit.fit_at(lines, survey, velocity, criteria) else continue

@@ -15,13 +15,33 @@ pub data Band { low: Frequency, high: Frequency, noise: Level }
 
 pub fn Band.covers(self, frequency: Int) -> Bool { @low <= frequency <= @high }
 
+// The noise from this frequency up to the next step's.
+data Step { from: Int, noise: Level? }
+
 pub type Survey {
   pub readonly peaks: List<Peak>,  // by rising frequency
   pub readonly bands: List<Band>,
+  steps: List<Step>,  // one at each band's start and one past its end, by rising frequency
+}
+
+fn quietest_noise(bands: [Band], frequency: Int) -> Level? {
+  var quietest: Level? = none
+  for band in bands {
+    if not band.covers(frequency) { continue }
+    if quietest is some(noise) and noise <= band.noise { continue }
+    quietest = band.noise
+  }
+
+  quietest
 }
 
 pub fn Survey.new(peaks: [Peak], bands: [Band]) -> Survey {
-  Survey { peaks: peaks.sorted_by(peak => peak.frequency), bands: copy bands }
+  edges = bands.map(band => Int(band.low)) + bands.map(band => band.high + 1)
+  Survey {
+    peaks: peaks.sorted_by(peak => peak.frequency),
+    bands: copy bands,
+    steps: edges.sorted().map(from => Step { from, noise: quietest_noise(bands, from) }),
+  }
 }
 
 // Returns none for a frequency that wasn't observed. Where bands overlap, the quietest one counts,
@@ -35,14 +55,8 @@ pub fn Survey.noise_at(self, frequency: Int) -> Level? {
     if band.low <= frequency <= band.high { result is some(noise) and noise <= band.noise }
   }
 
-  var quietest: Level? = none
-  for band in @bands {
-    if not band.covers(frequency) { continue }
-    if quietest is some(noise) and noise <= band.noise { continue }
-    quietest = band.noise
-  }
-
-  quietest
+  passed = @steps.partition_point(step => step.from <= frequency)
+  if passed == 0 { none } else { @steps[passed - 1].noise }
 }
 
 // Returns the first index, and one past the last, of the peaks that a line could reach at
