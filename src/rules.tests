@@ -1,0 +1,159 @@
+// Tries the rules in NOTES.md on small, crowded spectra, with arithmetic of its own.
+import random
+import ./catalog { Line }
+import ./criteria { Criteria }
+import ./identify { Candidate, Identification }
+import ./report
+import ./survey { Band, Peak, Survey }
+
+// Near this frequency, a velocity of one meter per second lowers a line by exactly one hertz, once
+// that's rounded.
+const base = 299_792_458
+
+data World { rows: List<(Text, Line)>, peaks: List<Peak>, bands: List<Band>, criteria: Criteria }
+
+// Powers of two keep the sums exact, and make ties common.
+fn any_level(edit rng: random.Rng) -> F64 { 2.0.powi(rng.between(-3, 3)) }
+
+// Most lines make a peak near their molecule's velocity, and the rest are absent.
+fn world_from(seed: u64) -> World {
+  var rng = random.new(seed)
+  var rows = List<(Text, Line)>(), intensities = Map<Int, F64>()
+  for name in ["A", "B", "C"] {
+    velocity = rng.between(-12, 12)
+    for _ in 0..rng.below(8) {
+      line = Line { frequency: base + rng.below(150), strength: any_level(edit rng) }
+      rows.push((name, line))
+      if rng.chance(0.2) { continue }
+      intensity = if rng.chance(0.2) { any_level(edit rng) } else { line.strength }
+      intensities.get_or_insert(line.frequency - velocity + rng.between(-2, 2), 0.0) += intensity
+    }
+  }
+
+  var bands = List<Band>()
+  for _ in 0..rng.below(4) {
+    low = base + rng.between(-20, 100)
+    bands.push(Band { low, high: low + rng.below(120), noise: any_level(edit rng) / 4.0 })
+  }
+
+  criteria = Criteria {
+    min_velocity: -10,
+    max_velocity: 10,
+    tolerance: rng.between(1, 3),
+    required_peaks: rng.between(1, 3),
+    sigma: F64(rng.between(1, 3)),
+    factor: F64(rng.between(1, 5)),
+    max_absent: 20 * rng.below(6),
+  }
+
+  peaks = intensities.map((frequency, intensity) => Peak { frequency, intensity })
+  World { rows, peaks: peaks.sorted_by(peak => peak.frequency), bands, criteria }
+}
+
+fn World.survey(self) -> Survey { Survey(@peaks, @bands) }
+
+fn World.identify(self) -> Identification {
+  identify.identify(catalog.molecules_of(@rows), @survey(), @criteria)
+}
+
+fn World.report(self) -> Text { report.summary(@identify(), @survey(), @criteria) }
+
+// Rules 1, 3 and 4.
+fn check_lines(candidate: Candidate, world: World) {
+  criteria = world.criteria
+  expect criteria.min_velocity <= candidate.fit.velocity <= criteria.max_velocity
+  var absences = 0, absent_strength = 0.0, matched_strength = 0.0
+  for at, line in candidate.molecule.lines {
+    outcome = candidate.fit.outcomes[at]
+    frequency = line.frequency - candidate.fit.velocity
+    intensity = candidate.fit.scale * line.strength
+    should_appear = world.bands.any(band => {
+      band.low <= frequency <= band.high and intensity >= criteria.sigma * band.noise
+    })
+
+    near = world.peaks.filter(peak => (peak.frequency - frequency).abs() <= criteria.tolerance)
+    if outcome is :matched(peak) | :buried(peak) {
+      expect near.has(world.peaks[peak])
+      if outcome is :matched(_) { matched_strength += line.strength }
+    } else {
+      expect (outcome is :absent | :too_weak(_)) == should_appear
+      if outcome is :absent { expect near.is_empty() }
+      if should_appear {
+        absences += 1
+        absent_strength += line.strength
+      }
+    }
+  }
+
+  expect candidate.fit.tally.absences == absences
+  allowed = F64(criteria.max_absent) * (absent_strength + matched_strength)
+  expect (candidate.verdict is :rejected) == (100.0 * absent_strength > allowed)
+}
+
+fn matched_peaks(candidate: Candidate) -> Set<Size> {
+  Set.of(candidate.fit.outcomes.filter_map(it => if it is :matched(peak) { peak } else { none }))
+}
+
+// Rule 2.
+fn check_verdict(candidate: Candidate, found: Identification, criteria: Criteria) {
+  if candidate.verdict is :rejected { return }
+  rivals = found.candidates.filter(other => {
+    has_peaks = matched_peaks(other).size >= min(2, criteria.required_peaks)
+    other.molecule.name == candidate.molecule.name or (other.verdict is not :rejected and has_peaks)
+  })
+
+  lines = rivals.flat_map(rival => copy rival.fit.outcomes)
+  unblended = matched_peaks(candidate)
+    .count(peak => lines.count(it => it == :matched(peak) or it == :buried(peak)) == 1)
+  expect candidate.unblended_peaks.size == unblended
+  expect (candidate.verdict is :accepted) == (unblended >= criteria.required_peaks)
+}
+
+fn check_rules(world: World) -> Identification {
+  found = world.identify()
+  for candidate in found.candidates {
+    check_lines(candidate, world)
+    check_verdict(candidate, found, world.criteria)
+  }
+
+  // Rule 5, in the report itself.
+  sections = world.report().split_text("\n\n").list().map(section => "{section}")
+  for at, peak in world.peaks {
+    is_explained = found.candidates.any(it => it.verdict is :accepted and matched_peaks(it).has(at))
+    row_start = "\n299.{(peak.frequency % 1_000_000).zero_pad(6)} "
+    expect sections[1].contains(row_start) == is_explained
+    expect sections[2].count(row_start) == if is_explained { 0 } else { 1 }
+  }
+
+  found
+}
+
+test "the rules hold in any small world" (seed: u64) { _ = check_rules(world_from(seed)) }
+
+test "the rules hold in 2,000 worlds, which reach every verdict" {
+  var verdicts = Map<Text, Int>()
+  for seed in 0..2000 {
+    for it in check_rules(world_from(u64(seed))).candidates { verdicts.increment(it.verdict.name) }
+  }
+
+  expect verdicts.size == 3 and verdicts.all((_, count) => count > 100)
+}
+
+test "the order of the rows doesn't change the report" (seed: u64) {
+  world = world_from(seed)
+  var shuffled = copy world, rng = random.new(seed)
+  rng.shuffle(edit shuffled.rows)
+  rng.shuffle(edit shuffled.peaks)
+  rng.shuffle(edit shuffled.bands)
+  expect shuffled.report() == world.report()
+}
+
+test "a strong line far outside the bands doesn't change the report" (seed: u64) {
+  world = world_from(seed)
+  var more = copy world
+  for (name, _) in world.rows {
+    more.rows.push((name, Line { frequency: 2 * base, strength: 1e6 }))
+  }
+
+  expect more.report() == world.report()
+}
