@@ -15,16 +15,40 @@ pub data Band { low: Frequency, high: Frequency, noise: Level }
 
 pub fn Band.covers(self, frequency: Int) -> Bool { @low <= frequency <= @high }
 
+// `noise` is that of the quietest band that covers the frequency, or none if there's no such band.
+pub spec fn is_quietest(noise: Level?, bands: [Band], frequency: Int) -> Bool {
+  match noise {
+    none => every band in bands { not band.covers(frequency) }
+    some(level) => (any band in bands { band.covers(frequency) and band.noise == level })
+      and every band in bands {
+        if band.covers(frequency) { level <= band.noise }
+      }
+  }
+}
+
 // The noise from this frequency up to the next step's.
 data Step { from: Int, noise: Level? }
 
 pub type Survey {
   pub readonly peaks: List<Peak>,  // by rising frequency
   pub readonly bands: List<Band>,
-  steps: List<Step>,  // one at each band's start and one past its end, by rising frequency
+  steps: List<Step>,
 }
+  claim every i in 0..@peaks.size {
+    every j in i..@peaks.size { @peaks[i].frequency <= @peaks[j].frequency }
+  }
+  claim every i in 0..@steps.size {
+    every j in i..@steps.size { @steps[i].from <= @steps[j].from }
+  }
+  claim every step in @steps { is_quietest(step.noise, @bands, step.from) }
+  claim every band in @bands {
+    (any step in @steps { step.from == band.low })
+      and any step in @steps { step.from == band.high + 1 }
+  }
 
 fn quietest_noise(bands: [Band], frequency: Int) -> Level? {
+  claim is_quietest(result, bands, frequency)
+
   var quietest: Level? = none
   for band in bands {
     if not band.covers(frequency) { continue }
@@ -36,6 +60,8 @@ fn quietest_noise(bands: [Band], frequency: Int) -> Level? {
 }
 
 pub fn Survey.new(peaks: [Peak], bands: [Band]) -> Survey {
+  claim is_permutation(result.peaks, peaks) and result.bands == bands
+
   edges = bands.map(band => Int(band.low)) + bands.map(band => band.high + 1)
   Survey {
     peaks: peaks.sorted_by(peak => peak.frequency),
@@ -47,13 +73,7 @@ pub fn Survey.new(peaks: [Peak], bands: [Band]) -> Survey {
 // Returns none for a frequency that wasn't observed. Where bands overlap, the quietest one counts,
 // since a line would have shown there.
 pub fn Survey.noise_at(self, frequency: Int) -> Level? {
-  claim if result is some(noise) {
-    any band in @bands { band.low <= frequency <= band.high and band.noise == noise }
-  }
-
-  claim every band in @bands {
-    if band.low <= frequency <= band.high { result is some(noise) and noise <= band.noise }
-  }
+  claim is_quietest(result, @bands, frequency)
 
   passed = @steps.partition_point(step => step.from <= frequency)
   if passed == 0 { none } else { @steps[passed - 1].noise }
@@ -62,19 +82,27 @@ pub fn Survey.noise_at(self, frequency: Int) -> Level? {
 // Returns the first index, and one past the last, of the peaks that a line could reach at
 // velocities from `lowest` to `highest`. The velocity falls as the peak's frequency rises.
 pub fn Survey.peaks_in_reach(self, rest: Frequency, lowest: Int, highest: Int) -> (Size, Size) {
+  claim result.1 <= @peaks.size
+  claim every at in result.0..result.1 {
+    lowest <= doppler.implied_velocity(rest, @peaks[at].frequency) <= highest
+  }
+
   (
     @peaks.partition_point(peak => doppler.implied_velocity(rest, peak.frequency) > highest),
     @peaks.partition_point(peak => doppler.implied_velocity(rest, peak.frequency) >= lowest),
   )
 }
 
+// There's a peak at this index, and as the line at `rest` it has this velocity, within tolerance.
+pub spec fn Survey.is_near(self, at: Int, rest: Frequency, velocity: Int, tolerance: Int) -> Bool {
+  0 <= at < @peaks.size
+    and (doppler.implied_velocity(rest, @peaks[at].frequency) - velocity).abs() <= tolerance
+}
+
 // Returns the index of the peak that a line falls on at this velocity. That's the nearest one
 // within tolerance, or the lower of two that are equally near.
 pub fn Survey.peak_under(self, rest: Frequency, velocity: Velocity, tolerance: Tolerance) -> Size? {
-  claim if result is some(at) {
-    at < @peaks.size
-      and (doppler.implied_velocity(rest, @peaks[at].frequency) - velocity).abs() <= tolerance
-  }
+  claim if result is some(at) { @is_near(at, rest, velocity, tolerance) }
 
   predicted = doppler.shifted(rest, velocity)
   above = @peaks.partition_point(peak => peak.frequency < predicted)
@@ -99,6 +127,8 @@ pub fn Survey.strongest_peak_under(
   velocity: Velocity,
   tolerance: Tolerance,
 ) -> Size? {
+  claim if result is some(at) { @is_near(at, rest, velocity, tolerance) }
+
   (first, end) = @peaks_in_reach(rest, velocity - tolerance, velocity + tolerance)
   first + try @peaks[first..end].find_max_by(peak => peak.intensity)
 }
