@@ -108,7 +108,7 @@ fn outcome_of(
   landing: (Size, Pile)?,
   criteria: Criteria,
 ) -> Outcome {
-  is_detectable = noise is some(level) and scale * line.strength >= criteria.sigma * level
+  is_detectable = noise is some(level) and scale * line.strength / criteria.sigma >= level
   if landing is some((peak, pile)) {
     if pile.scale() * criteria.factor < scale {
       if is_detectable { return :too_weak(peak) }
@@ -144,8 +144,33 @@ fn tally_of(lines: [Line], outcomes: [Outcome]) -> Tally {
   }
 }
 
+// Some band covers the shifted line, and the line is predicted at sigma times that band's noise.
+spec fn should_appear(line: Line, fit: Fit, survey: Survey, criteria: Criteria) -> Bool {
+  frequency = doppler.shifted(line.frequency, fit.velocity)
+  any band in survey.bands {
+    band.low <= frequency <= band.high and fit.scale * line.strength / criteria.sigma >= band.noise
+  }
+}
+
+// Rules 1, 3 and 4 of NOTES.md. An assigned line is within tolerance of the fit's velocity, and any
+// other counts against the molecule exactly if it should have appeared.
+pub spec fn Fit.is_fair(self, lines: [Line], survey: Survey, criteria: Criteria) -> Bool {
+  @outcomes.size == lines.size
+    and @tally.absences == @outcomes.count(outcome => outcome.counts_against())
+    and every at in 0..lines.size {
+      match @outcomes[at] {
+        :matched(peak) | :buried(peak) =>
+          survey.is_near(peak, lines[at].frequency, @velocity, criteria.tolerance)
+        :absent | :too_weak(_) => should_appear(lines[at], self, survey, criteria)
+        :too_faint | :out_of_band => not should_appear(lines[at], self, survey, criteria)
+      }
+    }
+}
+
 // Returns none if no line falls on a peak.
 pub fn fit_at(lines: [Line], survey: Survey, velocity: Velocity, criteria: Criteria) -> Fit? {
+  claim if result is some(fit) { fit.is_fair(lines, survey, criteria) }
+
   landings = lines.map(line => survey.peak_under(line.frequency, velocity, criteria.tolerance))
   piles = piles_by_peak(lines, landings, survey)
   (median, lowest) = try trial_scales(piles)
@@ -167,6 +192,15 @@ fn fit_with_scale(
   piles: Map<Size, Pile>,
   scale: F64,
 ) -> Fit {
+  proved require landings.size == lines.size
+  proved require every at in 0..lines.size {
+    if landings[at] is some(peak) {
+      survey.is_near(peak, lines[at].frequency, velocity, criteria.tolerance)
+    }
+  }
+
+  claim result.is_fair(lines, survey, criteria)
+
   outcomes = List.filled_by(lines.size, at => {
     line = lines[at]
     noise = survey.noise_at(doppler.shifted(line.frequency, velocity))
