@@ -50,7 +50,7 @@ pub fn Tally.absent_percent(self) -> F64 {
 
 // The slack keeps rounding from rejecting a molecule that's exactly at the limit.
 pub fn Tally.is_contradicted(self, criteria: Criteria) -> Bool {
-  @absent_percent() > F64(criteria.max_absent) * (1.0 + 1e-9)
+  @absences > 0 and @absent_percent() > F64(criteria.max_absent) * (1.0 + 1e-9)
 }
 
 // Whether there's enough evidence for these lines to make another molecule's peak a blend. One peak

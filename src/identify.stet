@@ -23,20 +23,59 @@ pub data Identification {
 
 data Fitted { molecule: Molecule, fit: Fit }
 
+spec fn lines_on(peak: Size, outcomes: [Outcome]) -> Int {
+  outcomes.count(outcome => outcome == :matched(peak) or outcome == :buried(peak))
+}
+
+spec fn plausible_lines_on(peak: Size, fit: Fit, criteria: Criteria) -> Int {
+  if fit.tally.is_plausible(criteria) { lines_on(peak, fit.outcomes) } else { 0 }
+}
+
+// Rule 2 of NOTES.md. An accepted molecule has enough peaks on which its own line is the only one
+// of any plausible molecule. It's plausible itself, so two accepted ones can't count the same peak.
+spec fn acceptances_are_earned(candidates: [Candidate], criteria: Criteria) -> Bool {
+  every candidate in candidates {
+    if candidate.verdict is :accepted {
+      candidate.fit.tally.is_plausible(criteria)
+        and candidate.unblended_peaks.size >= criteria.required_peaks
+        and every peak in candidate.unblended_peaks {
+          candidate.fit.outcomes.has(:matched(peak))
+            and candidates.sum(other => plausible_lines_on(peak, other.fit, criteria)) == 1
+        }
+    }
+  }
+}
+
+spec fn is_explained(peak: Size, candidates: [Candidate]) -> Bool {
+  any candidate in candidates {
+    candidate.verdict is :accepted and candidate.fit.outcomes.has(:matched(peak))
+  }
+}
+
 fn verdict_for(tally: Tally, unblended_peaks: Size, criteria: Criteria) -> Verdict {
   if tally.is_contradicted(criteria) { return :rejected }
-  if unblended_peaks >= criteria.required_peaks { :accepted } else { :tentative }
+  has_enough_peaks = tally.is_plausible(criteria) and unblended_peaks >= criteria.required_peaks
+  if has_enough_peaks { :accepted } else { :tentative }
 }
 
 // Adds to the number of lines on each peak.
 fn count_lines(edit counts: Map<Size, Int>, outcomes: [Outcome]) {
+  claim every peak: Size {
+    (counts.get(peak) else 0) == ((old counts).get(peak) else 0) + lines_on(peak, outcomes)
+  }
+
   for outcome in outcomes {
-    if outcome.assigned_peak() is some(peak) { counts.increment(peak) }
+    if outcome.assigned_peak() is some(peak) { counts.get_or_insert(peak, 0) += 1 }
   }
 }
 
 // `crowd` counts the lines of all the plausible molecules on each peak.
 fn unblended_peaks_of(fit: Fit, crowd: Map<Size, Int>, criteria: Criteria) -> Set<Size> {
+  claim every peak in result { fit.outcomes.has(:matched(peak)) }
+  claim if fit.tally.is_plausible(criteria) {
+    every peak in result { crowd.get(peak) == 1 }
+  }
+
   var uncounted = Map<Size, Int>()
   if not fit.tally.is_plausible(criteria) { count_lines(edit uncounted, fit.outcomes) }
 
@@ -51,12 +90,34 @@ fn unblended_peaks_of(fit: Fit, crowd: Map<Size, Int>, criteria: Criteria) -> Se
 
 // Blends are counted among the plausible molecules and not the accepted ones. Acceptance depends on
 // blends, so otherwise the first of two rivals to be judged would take their shared peaks.
-fn judge(fits: [Fitted], criteria: Criteria) -> List<Candidate> {
+fn crowd_of(fits: [Fitted], criteria: Criteria) -> Map<Size, Int> {
+  claim every peak: Size {
+    (result.get(peak) else 0) == fits.sum(other => plausible_lines_on(peak, other.fit, criteria))
+  }
+
   var crowd = Map<Size, Int>()
-  for fitted in fits {
+  for at, fitted in fits {
+    invariant every peak: Size {
+      (crowd.get(peak) else 0)
+        == fits[..at].sum(other => plausible_lines_on(peak, other.fit, criteria))
+    }
+
     if fitted.fit.tally.is_plausible(criteria) { count_lines(edit crowd, fitted.fit.outcomes) }
   }
 
+  crowd
+}
+
+fn judge(fits: [Fitted], criteria: Criteria) -> List<Candidate> {
+  claim result.size == fits.size
+  claim every at in 0..fits.size {
+    identical(result[at].molecule, fits[at].molecule) and identical(result[at].fit, fits[at].fit)
+  }
+
+  claim acceptances_are_earned(result, criteria)
+  claim every it in result { it.verdict is not :rejected or it.fit.tally.absences > 0 }
+
+  crowd = crowd_of(fits, criteria)
   fits.map(fitted => {
     unblended_peaks = unblended_peaks_of(fitted.fit, crowd, criteria)
     verdict = verdict_for(fitted.fit.tally, unblended_peaks.size, criteria)
@@ -75,17 +136,38 @@ fn rank(edit candidates: List<Candidate>) {
   )
 }
 
-fn unidentified_peaks(candidates: [Candidate], peak_count: Size) -> List<Size> {
+fn explained_peaks(candidates: [Candidate]) -> Set<Size> {
+  claim every peak: Size { result.has(peak) == is_explained(peak, candidates) }
+
   var explained = Set<Size>()
-  for candidate in candidates {
+  for at, candidate in candidates {
+    invariant every peak: Size { explained.has(peak) == is_explained(peak, candidates[..at]) }
+
     if candidate.verdict is not :accepted { continue }
-    for outcome in candidate.fit.outcomes {
+    for done, outcome in candidate.fit.outcomes {
+      invariant every peak: Size {
+        explained.has(peak)
+          == (is_explained(peak, candidates[..at])
+            or candidate.fit.outcomes[..done].has(:matched(peak)))
+      }
+
       if outcome is :matched(peak) { explained.add(peak) }
     }
   }
 
+  explained
+}
+
+fn unidentified_peaks(candidates: [Candidate], peak_count: Size) -> List<Size> {
+  claim every peak in 0..peak_count { result.has(peak) != is_explained(peak, candidates) }
+
+  explained = explained_peaks(candidates)
   var peaks = List<Size>()
   for peak in 0..peak_count {
+    invariant every other: Size {
+      peaks.has(other) == (other < peak and not explained.has(other))
+    }
+
     if not explained.has(peak) { peaks.push(peak) }
   }
 
@@ -93,6 +175,23 @@ fn unidentified_peaks(candidates: [Candidate], peak_count: Size) -> List<Size> {
 }
 
 pub fn identify(molecules: [Molecule], survey: Survey, criteria: Criteria) -> Identification {
+  claim every candidate in result.candidates {
+    candidate.fit.is_fair(candidate.molecule.lines, survey, criteria)
+  }
+
+  claim acceptances_are_earned(result.candidates, criteria)
+
+  // However bad a molecule looks, it takes a line that should have appeared to reject it.
+  claim every candidate in result.candidates {
+    if candidate.verdict is :rejected { candidate.fit.outcomes.any(it => it.counts_against()) }
+  }
+
+  claim every peak in 0..survey.peaks.size {
+    result.unidentified.has(peak) != is_explained(peak, result.candidates)
+  }
+
+  claim result.candidates.size + result.unmatched.size == molecules.size
+
   velocities = parallel.map(molecules, it => search.best_velocity(it.lines, survey, criteria))
 
   var fits = List<Fitted>(), unmatched = List<Text>()
