@@ -96,12 +96,7 @@ fn crowd_of(fits: [Fitted], criteria: Criteria) -> Map<Size, Int> {
   }
 
   var crowd = Map<Size, Int>()
-  for at, fitted in fits {
-    invariant every peak: Size {
-      (crowd.get(peak) else 0)
-        == fits[..at].sum(other => plausible_lines_on(peak, other.fit, criteria))
-    }
-
+  for fitted in fits {
     if fitted.fit.tally.is_plausible(criteria) { count_lines(edit crowd, fitted.fit.outcomes) }
   }
 
@@ -141,8 +136,6 @@ fn explained_peaks(candidates: [Candidate]) -> Set<Size> {
 
   var explained = Set<Size>()
   for at, candidate in candidates {
-    invariant every peak: Size { explained.has(peak) == is_explained(peak, candidates[..at]) }
-
     if candidate.verdict is not :accepted { continue }
     for done, outcome in candidate.fit.outcomes {
       invariant every peak: Size {
@@ -196,6 +189,9 @@ pub fn identify(molecules: [Molecule], survey: Survey, criteria: Criteria) -> Id
 
   var fits = List<Fitted>(), unmatched = List<Text>()
   for at, molecule in molecules {
+    // Without this, the proof takes a minute.
+    invariant every it in fits { it.fit.is_fair(it.molecule.lines, survey, criteria) }
+
     if velocities[at] is some(velocity) {
       best = fit.fit_at(molecule.lines, survey, velocity, criteria)
         else panic("the search found a fit at this velocity")
@@ -206,6 +202,9 @@ pub fn identify(molecules: [Molecule], survey: Survey, criteria: Criteria) -> Id
   }
 
   var candidates = judge(fits, criteria)
+
+  // Fairness is quicker to show before the sort, while the candidates line up with the fits.
+  prove every it in candidates { it.fit.is_fair(it.molecule.lines, survey, criteria) }
   rank(edit candidates)
   unidentified = unidentified_peaks(candidates, survey.peaks.size)
   Identification { candidates, unmatched, unidentified }
