@@ -13,3 +13,18 @@
 4. A strong line that should have appeared, and didn't, always counts against its molecule.
 5. No peak is lost: each is either explained by an accepted molecule or listed as unidentified, and never both.
 6. The order of the rows in my files doesn't change the answer.
+
+## Other rules that a user would notice
+- Frequencies are from 1 to 1e9 MHz, and are rounded to the hertz. Intensities, strengths and noise are from 1e-100 to 1e100, so absorption isn't supported.
+- Two peaks at the same frequency are a mistake in the file. Two catalog lines at the same frequency are a blend.
+- Names are case-sensitive, since CO isn't Co.
+- A band includes its edges, and where bands overlap, the quietest counts. It's a line's shifted frequency that has to be in the band.
+- Every listed peak is used, even if it's below the noise or outside the bands. Those outside get a warning.
+- A line takes the nearest peak within tolerance, or the lower of two that tie. If that one is too weak for a detectable line, it takes the strongest within tolerance.
+- A molecule's lines on one peak are added up before they're compared with it. One that's too faint to detect is assigned only if that sum agrees with the peak, and it's within `--factor` of the strongest there.
+- A detectable line under a far stronger peak makes that peak a blend. It counts neither for nor against its molecule, and doesn't explain the peak.
+- The scale is the median of the three strongest peaks' scales, going by catalog strength. If that leaves lines absent, the lowest of the three is used where it fits better.
+- If no velocity could see a molecule accepted, one that makes it plausible is preferred. Ties go to more peaks, stronger lines, closer agreement, and then the middle of the range.
+- The reported velocity is the median of the matched lines', unless that would make one of them absent or lower the molecule's standing.
+- A molecule with over 500 possible alignments is tried in steps of half the tolerance, if that's fewer. Lines that scatter by over three quarters of the tolerance may then be missed.
+- A peak that only tentative molecules match is unidentified, and names them.
