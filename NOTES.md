@@ -4,6 +4,7 @@
 - **How many unblended peaks are required?** The spec gives no number. It's 3 unless the user says otherwise.
 - **How much absence rules a molecule out?** One bad catalog entry shouldn't, and a missing main line should. So absent lines are weighed by strength, and may hold 20% of it unless the user says otherwise.
 - **Whose lines make a peak a blend?** Any single line can be shifted onto any nearby peak, so a molecule with one peak is no evidence of a blend. Lines count if their molecule isn't rejected and has two peaks (or one, if only one is required), whether or not it's accepted in the end.
+- **Does a line below the noise make its own molecule's peak a blend?** The spec asks for unblended peaks, and also says that such a line never counts against its molecule. I let "never" win, so it doesn't. That holds for two such lines on one peak too, if either could account for it alone.
 - **Can a molecule have two velocities?** The spec says that its lines share one, so a second component's peaks are left unidentified.
 
 ## Rules that must always hold
@@ -21,7 +22,8 @@
 - A band includes its edges, and where bands overlap, the quietest counts. It's a line's shifted frequency that has to be in the band.
 - Every listed peak is used, even if it's below the noise or outside the bands. Those outside get a warning.
 - A line takes the nearest peak within tolerance, or the lower of two that tie. If that one is too weak for a detectable line, it takes the strongest within tolerance.
-- A molecule's lines on one peak are added up before they're compared with it. One that's too faint to detect is assigned only if that sum agrees with the peak, and it's within `--factor` of the strongest there.
+- A molecule's detectable lines on one peak are added up before they're compared with it.
+- An undetectable line is assigned only to a peak that has none of its molecule's detectable lines. The strongest that agrees with the peak takes it alone. If the peak is too strong for each, but not for their sum, they share it.
 - A detectable line under a far stronger peak makes that peak a blend. It counts neither for nor against its molecule, and doesn't explain the peak.
 - The scale is the median of the three strongest peaks' scales, going by catalog strength. If that leaves lines absent, the lowest of the three is used where it fits better.
 - If no velocity could see a molecule accepted, one that makes it plausible is preferred. Ties go to more peaks, stronger lines, closer agreement, and then the middle of the range.

@@ -2,7 +2,8 @@
 import ./catalog { Line }
 import ./criteria { Criteria }
 import ./doppler { Velocity }
-import ./survey { Survey }
+import ./placement { Pile, Placement }
+import ./survey { Peak, Survey }
 
 // What became of a line. A case's number is the index of a peak.
 pub type Outcome =
@@ -72,54 +73,82 @@ pub fn Tally.merit(self, criteria: Criteria) -> (Int, Int, Int) {
   (Int(@standing(criteria)), @score(), @peaks)
 }
 
-// The lines of the molecule that fall on one peak.
-data Pile { total_strength: F64, top_strength: F64, intensity: F64 }
+// How a peak compares with what's predicted for the lines on it.
+type Agreement = too_weak | agrees | too_strong
 
-// The scale at which the pile would be exactly as intense as its peak.
-fn Pile.scale(self) -> F64 { @intensity / @total_strength }
+fn agreement(peak: Peak, strength: F64, scale: F64, criteria: Criteria) -> Agreement {
+  own_scale = peak.intensity / strength
+  if own_scale * criteria.factor < scale { return :too_weak }
+  if own_scale > scale * criteria.factor { :too_strong } else { :agrees }
+}
 
-fn piles_by_peak(lines: [Line], landings: [Size?], survey: Survey) -> Map<Size, Pile> {
-  var piles = Map<Size, Pile>()
-  for at, line in lines {
-    peak = landings[at] else continue
-    empty = Pile { total_strength: 0.0, top_strength: 0.0, intensity: survey.peaks[peak].intensity }
-    edit pile = piles.get_or_insert(peak, empty)
-    pile.total_strength += line.strength
-    pile.top_strength = max(pile.top_strength, line.strength)
+// The total strength of the detectable lines that fall on each peak.
+fn loads_of(placements: [Placement], scale: F64, criteria: Criteria) -> Map<Size, F64> {
+  var loads = Map<Size, F64>()
+  for line in placements {
+    peak = line.peak else continue
+    if line.is_detectable(scale, criteria) { loads.get_or_insert(peak, 0.0) += line.strength }
   }
 
-  piles
+  loads
 }
 
-// Returns the median and the lowest of the three strongest piles' scales. Weaker piles have no say,
-// since a catalog has so many weak lines that some always fall on other molecules' peaks.
-fn trial_scales(piles: Map<Size, Pile>) -> (F64, F64)? {
-  by_strength = piles.values().sorted_by(pile => -pile.total_strength)
-  scales = by_strength.first_items(3).map(pile => pile.scale()).sorted_by(scale => scale)
-  lowest = try scales.first()
-  (scales[(scales.size - 1) / 2], lowest)
-}
-
-// `noise` is none outside the bands, and `landing` is the peak that the line falls on, if any.
+// Judges a detectable line. No undetectable one has any part in this.
 fn outcome_of(
-  line: Line,
+  line: Placement,
+  loads: Map<Size, F64>,
+  survey: Survey,
+  velocity: Velocity,
   scale: F64,
-  noise: F64?,
-  landing: (Size, Pile)?,
   criteria: Criteria,
 ) -> Outcome {
-  is_detectable = noise is some(level) and scale * line.strength / criteria.sigma >= level
-  if landing is some((peak, pile)) {
-    if pile.scale() * criteria.factor < scale {
-      if is_detectable { return :too_weak(peak) }
-    } else if pile.scale() > scale * criteria.factor {
-      if is_detectable { return :buried(peak) }
-    } else if is_detectable or line.strength * criteria.factor >= pile.top_strength {
-      return :matched(peak)
+  var peak = line.peak else return :absent
+  var load = loads.get(peak) else panic("the line is part of its peak's load")
+
+  // A weak peak that happens to be nearer mustn't hide the line's own.
+  if agreement(survey.peaks[peak], load, scale, criteria) is :too_weak {
+    strongest = survey.strongest_peak_under(line.frequency, velocity, criteria.tolerance)
+      else panic("the nearest peak is within tolerance")
+    if strongest != peak {
+      peak = strongest
+      load = line.strength
     }
   }
 
-  if is_detectable { :absent } else if noise is none { :out_of_band } else { :too_faint }
+  match agreement(survey.peaks[peak], load, scale, criteria) {
+    :too_weak => :too_weak(peak)
+    :agrees => :matched(peak)
+    :too_strong => :buried(peak)
+  }
+}
+
+// Returns the undetectable lines that could account for their peaks. Where one line is enough, the
+// others are left out, since they would turn its peak into a blend.
+fn faint_matches(
+  piles: [Pile],
+  placements: [Placement],
+  survey: Survey,
+  scale: F64,
+  criteria: Criteria,
+) -> Set<Size> {
+  var matches = Set<Size>()
+  for pile in piles {
+    peak = survey.peaks[pile.peak]
+    faint = pile.lines.filter(at => {
+      not placements[at].is_detectable(scale, criteria)
+        and agreement(peak, placements[at].strength, scale, criteria) is not :too_weak
+    })
+
+    strongest = faint.max_by(at => placements[at].strength) else continue
+    total = faint.sum(at => F64(placements[at].strength))
+    if agreement(peak, placements[strongest].strength, scale, criteria) is :agrees {
+      matches.add(strongest)
+    } else if agreement(peak, total, scale, criteria) is not :too_strong {
+      matches.extend(faint)
+    }
+  }
+
+  matches
 }
 
 fn tally_of(lines: [Line], outcomes: [Outcome]) -> Tally {
@@ -167,60 +196,47 @@ pub spec fn Fit.is_fair(self, lines: [Line], survey: Survey, criteria: Criteria)
     }
 }
 
-// Returns none if no line falls on a peak.
+// Returns none if no line matches a peak.
 pub fn fit_at(lines: [Line], survey: Survey, velocity: Velocity, criteria: Criteria) -> Fit? {
   claim if result is some(fit) { fit.is_fair(lines, survey, criteria) }
 
-  landings = lines.map(line => survey.peak_under(line.frequency, velocity, criteria.tolerance))
-  piles = piles_by_peak(lines, landings, survey)
-  (median, lowest) = try trial_scales(piles)
-
-  // Hidden blends only ever make peaks stronger. So before a line is called absent, the molecule
-  // gets a second chance at the lowest scale.
-  fit = fit_with_scale(lines, survey, velocity, criteria, landings, piles, median)
-  if fit.tally.absences == 0 or lowest == median { return fit }
-  fainter = fit_with_scale(lines, survey, velocity, criteria, landings, piles, lowest)
-  if fainter.tally.merit(criteria) > fit.tally.merit(criteria) { fainter } else { fit }
-}
-
-fn fit_with_scale(
-  lines: [Line],
-  survey: Survey,
-  velocity: Velocity,
-  criteria: Criteria,
-  landings: [Size?],
-  piles: Map<Size, Pile>,
-  scale: F64,
-) -> Fit {
-  proved require landings.size == lines.size
-  proved require every at in 0..lines.size {
-    if landings[at] is some(peak) {
-      survey.is_near(peak, lines[at].frequency, velocity, criteria.tolerance)
-    }
+  placements = lines.map(line => Placement(line, survey, velocity, criteria))
+  piles = placement.piles_of(placements)
+  var best: Fit? = none
+  for scale in placement.trial_scales(piles, placements, survey) {
+    outcomes = outcomes_of(placements, piles, survey, velocity, scale, criteria)
+    tally = tally_of(lines, outcomes)
+    if tally.peaks == 0 { continue }
+    if best is some(so_far) and tally.merit(criteria) <= so_far.tally.merit(criteria) { continue }
+    best = Fit { velocity, scale, outcomes, tally }
+    if tally.absences == 0 { break }
   }
 
-  claim result.is_fair(lines, survey, criteria)
+  best
+}
 
-  outcomes = List.filled_by(lines.size, at => {
-    line = lines[at]
-    noise = survey.noise_at(doppler.shifted(line.frequency, velocity))
-    landing =
-      landings[at].map(peak => (peak, piles.get(peak) else panic("each landing has a pile")))
-    outcome = outcome_of(line, scale, noise, landing, criteria)
-    :too_weak(nearest) = outcome else return outcome
-
-    // A weak peak that happens to be nearer mustn't hide the line's own.
-    strongest = survey.strongest_peak_under(line.frequency, velocity, criteria.tolerance)
-      else panic("the nearest peak is within tolerance")
-    if strongest == nearest { return outcome }
-    alone = Pile {
-      total_strength: line.strength,
-      top_strength: line.strength,
-      intensity: survey.peaks[strongest].intensity,
-    }
-
-    outcome_of(line, scale, noise, (strongest, alone), criteria)
+// The detectable lines are judged first, as if there were no others. An undetectable line can then
+// take only a peak that they left, so that it may help its molecule but can't harm it.
+fn outcomes_of(
+  placements: [Placement],
+  piles: [Pile],
+  survey: Survey,
+  velocity: Velocity,
+  scale: F64,
+  criteria: Criteria,
+) -> List<Outcome> {
+  loads = loads_of(placements, scale, criteria)
+  var outcomes = placements.map(line => {
+    if line.noise is none { return Outcome.out_of_band }
+    if not line.is_detectable(scale, criteria) { return :too_faint }
+    outcome_of(line, loads, survey, velocity, scale, criteria)
   })
 
-  Fit { velocity, scale, tally: tally_of(lines, outcomes), outcomes }
+  taken = Set.of(outcomes.filter_map(outcome => outcome.assigned_peak()))
+  for at in faint_matches(piles, placements, survey, scale, criteria) {
+    peak = placements[at].peak else panic("a pile's lines are on its peak")
+    if not taken.has(peak) { outcomes[at] = :matched(peak) }
+  }
+
+  outcomes
 }

@@ -50,6 +50,27 @@ test "a faint line doesn't claim a strong peak, or blend with a strong line" {
   expect fit.tally.lone_peaks == 3
 }
 
+test "an undetectable line doesn't blend with a line that's nearly as faint" {
+  fit = fit_with([line(100.0, each(0.2, 0.1)), line(100.0001, 0.09)], [peak(100.0, 0.2)])
+  expect fit.outcomes[3..] == [:matched(3), :too_faint]
+  expect fit.tally.lone_peaks == 4
+}
+
+test "a strong line just outside the band doesn't blend with one inside, or make it absent" {
+  fit = fit_with([line(120.0), line(120.0001, each(1.0, 50.0))], [peak(120.0)])
+  expect fit.outcomes[3..] == [:matched(3), :out_of_band]
+}
+
+test "undetectable lines don't add up to make a peak too weak" {
+  fit = fit_with([line(100.0, 0.5)] + List.filled(3, line(100.0, 0.125)), [peak(100.0, 0.125)])
+  expect fit.outcomes[3..] == [:matched(3), :too_faint, :too_faint, :too_faint]
+}
+
+test "an undetectable line doesn't share the peak that a line passed on to" {
+  fit = fit_with([line(100.0), line(100.0004, 0.125)], [peak(100.0, 0.1), peak(100.0, 0.5, -900)])
+  expect fit.outcomes[3..] == [:matched(4), :too_faint]
+}
+
 test "lines on one peak add up, and count as one peak" {
   fit = fit_with(List.filled(12, line(100.0, 0.0625)), [peak(100.0, 0.75)])
   expect fit.outcomes[3..].all(outcome => outcome == :matched(3))

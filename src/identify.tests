@@ -1,5 +1,5 @@
 import ./samples { line, observed, peak, usual }
-import ./survey { Peak }
+import ./survey { Band, Peak }
 
 fn molecule(name: Str, frequencies: [F64]) -> Molecule {
   Molecule { name, lines: frequencies.map(gigahertz => line(gigahertz)) }
@@ -61,6 +61,14 @@ test "a weak but detectable line makes a strong peak a blend" {
   second = molecule("B", [92.0, 93.0, 94.0])
   peaks = [90.0, 91.0, 92.0].map(gigahertz => peak(gigahertz, 20.0)) + peaks_at([93.0, 94.0])
   expect ranking([first, second], peaks) == "A tentative 2, B tentative 2"
+}
+
+test "a line below the noise doesn't cost its molecule an unblended peak" {
+  lines: List<catalog.Line> = [line(90.0), line(100.0), line(110.0, 0.2), line(110.0001, 0.04)]
+  band = Band { low: samples.hertz(80.0), high: samples.hertz(120.0), noise: 0.05 }
+  spectrum = Survey([peak(90.0), peak(100.0), peak(110.0, 0.2)], [band])
+  found = identify([Molecule { name: "A", lines: lines[..each(3, 4)] }], spectrum, usual)
+  expect found.candidates[0].verdict == :accepted
 }
 
 test "an absent line lowers a molecule's rank, and enough of them reject it" {
