@@ -196,20 +196,21 @@ pub spec fn Fit.is_fair(self, lines: [Line], survey: Survey, criteria: Criteria)
     }
 }
 
-// Returns none if no line matches a peak.
+// Takes the first trial scale that leaves nothing wanting, or else the one that fits best. Returns
+// none if no line matches a peak.
 pub fn fit_at(lines: [Line], survey: Survey, velocity: Velocity, criteria: Criteria) -> Fit? {
   claim if result is some(fit) { fit.is_fair(lines, survey, criteria) }
 
   placements = lines.map(line => Placement(line, survey, velocity, criteria))
   piles = placement.piles_of(placements)
   var best: Fit? = none
-  for scale in placement.trial_scales(piles, placements, survey) {
+  for scale in placement.trial_scales(piles, placements, survey, criteria) {
     outcomes = outcomes_of(placements, piles, survey, velocity, scale, criteria)
     tally = tally_of(lines, outcomes)
     if tally.peaks == 0 { continue }
     if best is some(so_far) and tally.merit(criteria) <= so_far.tally.merit(criteria) { continue }
     best = Fit { velocity, scale, outcomes, tally }
-    if tally.absences == 0 { break }
+    if tally.absences == 0 and tally.standing(criteria) is :acceptable { break }
   }
 
   best

@@ -1,9 +1,10 @@
-import ./samples { line, observed, peak, usual }
+import ./samples { hertz, line, observed, peak, usual }
+import ./survey { Band }
 
 const three_lines: List<Line> = [line(90.0), line(91.0), line(92.0)]
 
 // Fits three lines that match their peaks exactly, along with the given lines and peaks.
-fn fit_with(lines: [Line], peaks: [survey.Peak], criteria: Criteria = usual) -> Fit {
+fn fit_with(lines: [Line], peaks: [Peak], criteria: Criteria = usual) -> Fit {
   spectrum = observed([peak(90.0), peak(91.0), peak(92.0)] + peaks)
   fit_at(three_lines + lines, spectrum, 0, criteria) else panic("three lines match")
 }
@@ -80,6 +81,27 @@ test "lines on one peak add up, and count as one peak" {
 test "one odd intensity doesn't set the scale" {
   spectrum = observed([peak(90.0, each(0.5, 40.0)), peak(91.0, 2.0), peak(92.0, 2.0)])
   expect fit_at(three_lines, spectrum, 0, usual)?.scale == 2.0
+}
+
+test "strong lines that couldn't be detected don't take over the scale" {
+  far = [130.0, 131.0, 132.0]
+  noisy_band = Band { low: hertz(125.0), high: hertz(135.0), noise: 10.0 }
+  peaks = [peak(90.0), peak(91.0), peak(92.0)] + far.map(gigahertz => peak(gigahertz, 100.0))
+  spectrum = Survey(peaks, observed([]).bands + [noisy_band].first_items(each(0, 1)))
+  fit = fit_at(three_lines + far.map(gigahertz => line(gigahertz, 2.0)), spectrum, 0, usual)
+  expect fit?.scale == 1.0 and fit?.tally.standing(usual) == :acceptable
+}
+
+test "undetectable lines don't drag down the scale of the peaks that they're on" {
+  faint = [line(90.0, 0.125), line(91.0, 0.125), line(92.0, 0.125)]
+  fit = fit_with(faint, [], Criteria { ..usual, factor: 1.0 })
+  expect fit.scale == 1.0 and fit.tally.lone_peaks == 3
+}
+
+test "lines that are only detectable together set the scale by their sum" {
+  lines = [90.0, 91.0, 92.0].flat_map(gigahertz => List.filled(8, line(gigahertz, 0.125)))
+  fit = fit_at(lines, observed([peak(90.0), peak(91.0), peak(92.0)]), 0, usual)
+  expect fit?.scale == 1.0 and fit?.tally.peaks == 3
 }
 
 test "two strong lines under other molecules' peaks don't make the weak ones absent" {
