@@ -21,7 +21,7 @@
 - Names are case-sensitive, since CO isn't Co.
 - A band includes its edges, and where bands overlap, the quietest counts. It's a line's shifted frequency that has to be in the band.
 - Every listed peak is used, even if it's below the noise or outside the bands. Those outside get a warning.
-- A line takes the nearest peak within tolerance, or the lower of two that tie. If that one is too weak for a detectable line, it takes the strongest within tolerance.
+- A line takes the nearest peak within tolerance, or the lower of two that tie. If that one is too weak for its detectable lines, each takes the strongest other peak within tolerance, if that's enough for it alone. Those that stay are compared with the first peak again.
 - A molecule's detectable lines on one peak are added up before they're compared with it.
 - An undetectable line is assigned only to a peak that has none of its molecule's detectable lines. The strongest that agrees with the peak takes it alone. If the peak is too strong for each, but not for their sum, they share it.
 - A detectable line under a far stronger peak makes that peak a blend. It counts neither for nor against its molecule, and doesn't explain the peak.

@@ -73,7 +73,7 @@ pub fn Tally.merit(self, criteria: Criteria) -> (Int, Int, Int) {
   (Int(@standing(criteria)), @score(), @peaks)
 }
 
-// How a peak compares with what's predicted for the lines on it.
+// How a peak compares with what's predicted for lines of this total strength.
 type Agreement = too_weak | agrees | too_strong
 
 fn agreement(peak: Peak, strength: F64, scale: F64, criteria: Criteria) -> Agreement {
@@ -82,43 +82,74 @@ fn agreement(peak: Peak, strength: F64, scale: F64, criteria: Criteria) -> Agree
   if own_scale > scale * criteria.factor { :too_strong } else { :agrees }
 }
 
-// The total strength of the detectable lines that fall on each peak.
-fn loads_of(placements: [Placement], scale: F64, criteria: Criteria) -> Map<Size, F64> {
-  var loads = Map<Size, F64>()
-  for line in placements {
-    peak = line.peak else continue
-    if line.is_detectable(scale, criteria) { loads.get_or_insert(peak, 0.0) += line.strength }
+fn outcome_on(
+  peak: Size,
+  strength: F64,
+  survey: Survey,
+  scale: F64,
+  criteria: Criteria,
+) -> Outcome {
+  match agreement(survey.peaks[peak], strength, scale, criteria) {
+    :too_weak => :too_weak(peak)
+    :agrees => :matched(peak)
+    :too_strong => :buried(peak)
   }
-
-  loads
 }
 
-// Judges a detectable line. No undetectable one has any part in this.
-fn outcome_of(
-  line: Placement,
-  loads: Map<Size, F64>,
+// Judges again each line whose peak is called too weak, by the total strength of such lines there.
+fn weigh_together(
+  outcomes: [Outcome],
+  placements: [Placement],
+  survey: Survey,
+  scale: F64,
+  criteria: Criteria,
+) -> List<Outcome> {
+  var loads = Map<Size, F64>()
+  for at, outcome in outcomes {
+    if outcome is :too_weak(peak) { loads.get_or_insert(peak, 0.0) += placements[at].strength }
+  }
+
+  outcomes.map(outcome => {
+    :too_weak(peak) = outcome else return outcome
+    load = loads.get(peak) else panic("the line is part of its peak's load")
+    outcome_on(peak, load, survey, scale, criteria)
+  })
+}
+
+// Judges the detectable lines, as if there were no others.
+fn detectable_outcomes(
+  placements: [Placement],
   survey: Survey,
   velocity: Velocity,
   scale: F64,
   criteria: Criteria,
-) -> Outcome {
-  var peak = line.peak else return :absent
-  var load = loads.get(peak) else panic("the line is part of its peak's load")
+) -> List<Outcome> {
+  // A peak is taken to be too weak for its lines until they've been weighed.
+  unweighed = placements.map(line => {
+    if line.noise is none { return Outcome.out_of_band }
+    if not line.is_detectable(scale, criteria) { return :too_faint }
+    if line.peak is some(peak) { :too_weak(peak) } else { :absent }
+  })
+
+  var outcomes = weigh_together(unweighed, placements, survey, scale, criteria)
 
   // A weak peak that happens to be nearer mustn't hide the line's own.
-  if agreement(survey.peaks[peak], load, scale, criteria) is :too_weak {
-    strongest = survey.strongest_peak_under(line.frequency, velocity, criteria.tolerance)
-      else panic("the nearest peak is within tolerance")
-    if strongest != peak {
-      peak = strongest
-      load = line.strength
-    }
+  var has_moved = false
+  for at, line in placements {
+    :too_weak(nearest) = outcomes[at] else continue
+    other = survey.strongest_other_peak(nearest, line.frequency, velocity, criteria.tolerance)
+      else continue
+    outcome = outcome_on(other, line.strength, survey, scale, criteria)
+    if outcome is :too_weak(_) { continue }
+    outcomes[at] = outcome
+    has_moved = true
   }
 
-  match agreement(survey.peaks[peak], load, scale, criteria) {
-    :too_weak => :too_weak(peak)
-    :agrees => :matched(peak)
-    :too_strong => :buried(peak)
+  // A peak may be enough for the lines that stayed on it.
+  if has_moved {
+    weigh_together(outcomes, placements, survey, scale, criteria)
+  } else {
+    outcomes
   }
 }
 
@@ -216,8 +247,8 @@ pub fn fit_at(lines: [Line], survey: Survey, velocity: Velocity, criteria: Crite
   best
 }
 
-// The detectable lines are judged first, as if there were no others. An undetectable line can then
-// take only a peak that they left, so that it may help its molecule but can't harm it.
+// An undetectable line can take only a peak that the detectable ones left, so that it may help its
+// molecule but can't harm it.
 fn outcomes_of(
   placements: [Placement],
   piles: [Pile],
@@ -226,13 +257,7 @@ fn outcomes_of(
   scale: F64,
   criteria: Criteria,
 ) -> List<Outcome> {
-  loads = loads_of(placements, scale, criteria)
-  var outcomes = placements.map(line => {
-    if line.noise is none { return Outcome.out_of_band }
-    if not line.is_detectable(scale, criteria) { return :too_faint }
-    outcome_of(line, loads, survey, velocity, scale, criteria)
-  })
-
+  var outcomes = detectable_outcomes(placements, survey, velocity, scale, criteria)
   taken = Set.of(outcomes.filter_map(outcome => outcome.assigned_peak()))
   for at in faint_matches(piles, placements, survey, scale, criteria) {
     peak = placements[at].peak else panic("a pile's lines are on its peak")

@@ -45,6 +45,14 @@ test "a line passes over a nearer peak that's too weak to be it" {
     == :too_weak(3)
 }
 
+test "lines that are too much for one peak together spread out to a weaker one nearby" {
+  lines = [line(100.0), line(100.0005)]
+  shared_peak = peak(100.0, 0.375, -700)
+  expect fit_with(lines, [shared_peak]).outcomes[3..] == [:too_weak(3), :too_weak(3)]
+  expect fit_with(lines, [shared_peak, peak(100.0, 0.25, 900)]).outcomes[3..]
+    == [:matched(3), :matched(4)]
+}
+
 test "a faint line doesn't claim a strong peak, or blend with a strong line" {
   fit = fit_with([line(92.0001, 0.001), line(100.0, 0.001)], [peak(100.0)])
   expect fit.outcomes[3..] == [:too_faint, :too_faint]

@@ -58,6 +58,21 @@ fn World.identify(self) -> Identification {
 
 fn World.report(self) -> Text { report.summary(@identify(), @survey(), @criteria) }
 
+// The line's peak is too weak for the lines that were left on it, and every other that's near is
+// too weak for the line alone.
+fn check_too_weak(candidate: Candidate, line: Line, weak: Size, near: [Peak], world: World) {
+  var load = 0.0
+  for at, other in candidate.molecule.lines {
+    if candidate.fit.outcomes[at] == :too_weak(weak) { load += other.strength }
+  }
+
+  expect near.has(world.peaks[weak])
+  for peak in near {
+    strength = if peak == world.peaks[weak] { load } else { F64(line.strength) }
+    expect peak.intensity / strength * world.criteria.factor < candidate.fit.scale
+  }
+}
+
 // Rules 1, 3 and 4.
 fn check_lines(candidate: Candidate, world: World) {
   criteria = world.criteria
@@ -78,6 +93,7 @@ fn check_lines(candidate: Candidate, world: World) {
     } else {
       expect (outcome is :absent | :too_weak(_)) == should_appear
       if outcome is :absent { expect near.is_empty() }
+      if outcome is :too_weak(weak) { check_too_weak(candidate, line, weak, near, world) }
       if should_appear {
         absences += 1
         absent_strength += line.strength

@@ -120,9 +120,10 @@ pub fn Survey.peak_under(self, rest: Frequency, velocity: Velocity, tolerance: T
   nearest
 }
 
-// Like `peak_under`, but for the most intense peak within tolerance.
-pub fn Survey.strongest_peak_under(
+// Returns the most intense peak within tolerance, other than the one at `except`.
+pub fn Survey.strongest_other_peak(
   self,
+  except: Size,
   rest: Frequency,
   velocity: Velocity,
   tolerance: Tolerance,
@@ -130,5 +131,12 @@ pub fn Survey.strongest_peak_under(
   claim if result is some(at) { @is_near(at, rest, velocity, tolerance) }
 
   (first, end) = @peaks_in_reach(rest, velocity - tolerance, velocity + tolerance)
-  first + try @peaks[first..end].find_max_by(peak => peak.intensity)
+  var strongest: Size? = none
+  for at in first..end {
+    if at == except { continue }
+    if strongest is some(other) and @peaks[at].intensity <= @peaks[other].intensity { continue }
+    strongest = at
+  }
+
+  strongest
 }
