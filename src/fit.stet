@@ -1,7 +1,7 @@
 // Compares one molecule with the survey, at one velocity.
 import ./catalog { Line }
 import ./criteria { Criteria }
-import ./doppler { Velocity }
+import ./doppler { Frequency, Velocity }
 import ./placement { Pile, Placement }
 import ./survey { Peak, Survey }
 
@@ -32,12 +32,13 @@ pub data Fit {
   velocity: Velocity,
   scale: F64,               // the predicted intensity of a line whose strength is 1
   outcomes: List<Outcome>,  // one for each line
+  lone_peaks: Set<Size>,    // the matched peaks that aren't blends of this molecule's own lines
   tally: Tally,
 }
 
 pub data Tally {
-  peaks: Size,       // distinct peaks with a matched line
-  lone_peaks: Size,  // those that have no second matched line of this molecule
+  peaks: Size,  // distinct peaks with a matched line
+  lone_peaks: Size,
   absences: Size,
   matched_strength: F64,
   absent_strength: F64,
@@ -182,13 +183,62 @@ fn faint_matches(
   matches
 }
 
-fn tally_of(lines: [Line], outcomes: [Outcome]) -> Tally {
+pub spec fn lines_on(peak: Size, outcomes: [Outcome]) -> Int {
+  outcomes.count(outcome => outcome == :matched(peak) or outcome == :buried(peak))
+}
+
+// Adds to the number of lines on each peak.
+pub fn count_lines(edit counts: Map<Size, Int>, outcomes: [Outcome]) {
+  claim every peak: Size {
+    (counts.get(peak) else 0) == ((old counts).get(peak) else 0) + lines_on(peak, outcomes)
+  }
+
+  for outcome in outcomes {
+    if outcome.assigned_peak() is some(peak) { counts.get_or_insert(peak, 0) += 1 }
+  }
+}
+
+// Whether some velocity would put both the line and one of the sorted `others` on the peak.
+fn could_share(peak: Peak, line: Line, others: [Frequency], criteria: Criteria) -> Bool {
+  own = doppler.implied_velocity(line.frequency, peak.frequency)
+  reach = 2 * criteria.tolerance
+  at = others.partition_point(it => doppler.implied_velocity(it, peak.frequency) < own - reach)
+  at < others.size and doppler.implied_velocity(others[at], peak.frequency) <= own + reach
+}
+
+// An absent line that could share a peak makes it a blend too. Otherwise the search could unblend
+// a peak by straying until one of its two lines was out of tolerance.
+fn lone_peaks_of(
+  lines: [Line],
+  outcomes: [Outcome],
+  survey: Survey,
+  criteria: Criteria,
+) -> Set<Size> {
+  var counts = Map<Size, Int>(), absent = List<Frequency>()
+  count_lines(edit counts, outcomes)
+  for at, outcome in outcomes {
+    if outcome.counts_against() { absent.push(lines[at].frequency) }
+  }
+
+  absent.sort()
+  var peaks = Set<Size>()
+  for at, outcome in outcomes {
+    :matched(peak) = outcome else continue
+    if counts.get(peak) == 1 and not could_share(survey.peaks[peak], lines[at], absent, criteria) {
+      peaks.add(peak)
+    }
+  }
+
+  peaks
+}
+
+fn tally_of(lines: [Line], outcomes: [Outcome], lone_peaks: Size) -> Tally {
   claim result.absences == outcomes.count(outcome => outcome.counts_against())
 
-  var lines_by_peak = Map<Size, Int>(), matched_strength = 0.0, absent_strength = 0.0
+  var peaks = Set<Size>(), matched_strength = 0.0, absent_strength = 0.0
   for at, outcome in outcomes {
     if outcome is :matched(peak) {
-      lines_by_peak.increment(peak)
+      peaks.add(peak)
       matched_strength += lines[at].strength
     } else if outcome.counts_against() {
       absent_strength += lines[at].strength
@@ -196,8 +246,8 @@ fn tally_of(lines: [Line], outcomes: [Outcome]) -> Tally {
   }
 
   Tally {
-    peaks: lines_by_peak.size,
-    lone_peaks: lines_by_peak.count((_, count) => count == 1),
+    peaks: peaks.size,
+    lone_peaks,
     absences: outcomes.count(outcome => outcome.counts_against()),
     matched_strength,
     absent_strength,
@@ -237,10 +287,11 @@ pub fn fit_at(lines: [Line], survey: Survey, velocity: Velocity, criteria: Crite
   var best: Fit? = none
   for scale in placement.trial_scales(piles, placements, survey, criteria) {
     outcomes = outcomes_of(placements, piles, survey, velocity, scale, criteria)
-    tally = tally_of(lines, outcomes)
+    lone_peaks = lone_peaks_of(lines, outcomes, survey, criteria)
+    tally = tally_of(lines, outcomes, lone_peaks.size)
     if tally.peaks == 0 { continue }
     if best is some(so_far) and tally.merit(criteria) <= so_far.tally.merit(criteria) { continue }
-    best = Fit { velocity, scale, outcomes, tally }
+    best = Fit { velocity, scale, outcomes, lone_peaks, tally }
     if tally.absences == 0 and tally.standing(criteria) is :acceptable { break }
   }
 

@@ -86,6 +86,19 @@ test "lines on one peak add up, and count as one peak" {
   expect (fit.tally.peaks, fit.tally.lone_peaks) == (4, 3)
 }
 
+test "a peak isn't a line's own if an absent line is near enough to have shared it" {
+  expect fit_with([line(92.0006, 0.5)], []).lone_peaks == Set.of([0, 1])  // 1.96 km/s away
+  expect fit_with([line(91.9994, 0.5)], []).lone_peaks == Set.of([0, 1])
+  expect fit_with([line(each(91.9993, 92.0007), 0.5)], []).lone_peaks == Set.of([0, 1, 2])
+  expect fit_with([line(92.0006, 0.1)], []).lone_peaks == Set.of([0, 1, 2])
+}
+
+test "a peak isn't a line's own if another of the molecule's is buried under it" {
+  fit = fit_with([line(100.0, 8.0), line(99.9998)], [peak(100.0, 8.0), peak(99.9998, 0.1)])
+  expect fit.outcomes[3..] == [:matched(4), :buried(4)]
+  expect fit.tally.lone_peaks == 3
+}
+
 test "one odd intensity doesn't set the scale" {
   spectrum = observed([peak(90.0, each(0.5, 40.0)), peak(91.0, 2.0), peak(92.0, 2.0)])
   expect fit_at(three_lines, spectrum, 0, usual)?.scale == 2.0

@@ -3,7 +3,7 @@
 import parallel
 import ./catalog { Molecule }
 import ./criteria { Criteria }
-import ./fit { Fit, Outcome, Tally }
+import ./fit { Fit, Tally, count_lines, lines_on }
 import ./search
 import ./survey { Survey }
 
@@ -22,10 +22,6 @@ pub data Identification {
 }
 
 data Fitted { molecule: Molecule, fit: Fit }
-
-spec fn lines_on(peak: Size, outcomes: [Outcome]) -> Int {
-  outcomes.count(outcome => outcome == :matched(peak) or outcome == :buried(peak))
-}
 
 spec fn plausible_lines_on(peak: Size, fit: Fit, criteria: Criteria) -> Int {
   if fit.tally.is_plausible(criteria) { lines_on(peak, fit.outcomes) } else { 0 }
@@ -58,17 +54,6 @@ fn verdict_for(tally: Tally, unblended_peaks: Size, criteria: Criteria) -> Verdi
   if has_enough_peaks { :accepted } else { :tentative }
 }
 
-// Adds to the number of lines on each peak.
-fn count_lines(edit counts: Map<Size, Int>, outcomes: [Outcome]) {
-  claim every peak: Size {
-    (counts.get(peak) else 0) == ((old counts).get(peak) else 0) + lines_on(peak, outcomes)
-  }
-
-  for outcome in outcomes {
-    if outcome.assigned_peak() is some(peak) { counts.get_or_insert(peak, 0) += 1 }
-  }
-}
-
 // `crowd` counts the lines of all the plausible molecules on each peak.
 fn unblended_peaks_of(fit: Fit, crowd: Map<Size, Int>, criteria: Criteria) -> Set<Size> {
   claim every peak in result { fit.outcomes.has(:matched(peak)) }
@@ -76,13 +61,10 @@ fn unblended_peaks_of(fit: Fit, crowd: Map<Size, Int>, criteria: Criteria) -> Se
     every peak in result { crowd.get(peak) == 1 }
   }
 
-  var uncounted = Map<Size, Int>()
-  if not fit.tally.is_plausible(criteria) { count_lines(edit uncounted, fit.outcomes) }
-
+  own_lines = if fit.tally.is_plausible(criteria) { 1 } else { 0 }
   var peaks = Set<Size>()
-  for outcome in fit.outcomes {
-    :matched(peak) = outcome else continue
-    if (crowd.get(peak) else 0) + (uncounted.get(peak) else 0) == 1 { peaks.add(peak) }
+  for peak in fit.lone_peaks {
+    if (crowd.get(peak) else 0) == own_lines { peaks.add(peak) }
   }
 
   peaks

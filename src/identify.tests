@@ -27,6 +27,12 @@ test "several lines on one peak aren't several peaks" {
   expect ranking([lines], [peak(90.0, 3.0), peak(91.0), peak(92.0)]) == "A tentative 2"
 }
 
+test "a blend of a molecule's own lines isn't undone by a velocity that loses one of them" {
+  lines = Molecule { ..first, lines: first.lines + [line(92.0001, 0.5)] }
+  off_center = Criteria { ..usual, min_velocity: -900, max_velocity: -900 }
+  expect ranking([lines], peaks_at([90.0, 91.0, 92.0]), each(usual, off_center)) == "A tentative 2"
+}
+
 test "a shared peak counts for neither molecule, in either order" {
   second = molecule("B", [92.0, 93.0, 94.0, 95.0])
   peaks = peaks_at([90.0, 91.0, 92.0, 93.0, 94.0, 95.0])

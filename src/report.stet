@@ -60,7 +60,7 @@ fn ranking(found: Identification) -> Text {
 }
 
 // One of a candidate's lines.
-data Assignment { candidate: read Candidate, line: read Line }
+data Assignment { candidate: read Candidate, line: read Line, outcome: Outcome }
 
 // For each peak, the lines on it of the molecules that weren't rejected.
 fn assignments_by_peak(found: Identification, survey: Survey) -> List<List<Assignment>> {
@@ -69,7 +69,7 @@ fn assignments_by_peak(found: Identification, survey: Survey) -> List<List<Assig
     if candidate.verdict is :rejected { continue }
     for at, outcome in candidate.fit.outcomes {
       peak = outcome.assigned_peak() else continue
-      by_peak[peak].push(Assignment { candidate, line: candidate.molecule.lines[at] })
+      by_peak[peak].push(Assignment { candidate, line: candidate.molecule.lines[at], outcome })
     }
   }
 
@@ -78,6 +78,10 @@ fn assignments_by_peak(found: Identification, survey: Survey) -> List<List<Assig
 
 fn Assignment.is_plausible(self, criteria: Criteria) -> Bool {
   @candidate.fit.tally.is_plausible(criteria)
+}
+
+fn Assignment.is_own_blend(self, peak: Size) -> Bool {
+  @outcome is :matched(_) and not @candidate.fit.lone_peaks.has(peak)
 }
 
 fn Assignment.row(self, peak: Peak, is_blend: Bool) -> List<Text> {
@@ -102,7 +106,7 @@ fn peak_sections(found: Identification, survey: Survey, criteria: Criteria) -> L
   for at, assignments in assignments_by_peak(found, survey) {
     peak = survey.peaks[at]
     plausible = assignments.filter(it => it.is_plausible(criteria))
-    is_blend = plausible.size > 1
+    is_blend = plausible.size > 1 or plausible.any(it => it.is_own_blend(at))
     if unidentified.has(at) {
       var names = assignments.map(it => copy it.candidate.molecule.name)
       names.dedup()

@@ -110,6 +110,17 @@ fn matched_peaks(candidate: Candidate) -> Set<Size> {
   Set.of(candidate.fit.outcomes.filter_map(it => if it is :matched(peak) { peak } else { none }))
 }
 
+fn has_absent_neighbor(candidate: Candidate, peak: Size, criteria: Criteria) -> Bool {
+  Candidate { molecule, fit, .. } = candidate
+  own = molecule.lines[fit.outcomes.find(:matched(peak)) else panic("the peak is matched")]
+  for at, line in molecule.lines {
+    is_near = (line.frequency - own.frequency).abs() <= 2 * criteria.tolerance
+    if is_near and fit.outcomes[at] is :absent | :too_weak(_) { return true }
+  }
+
+  false
+}
+
 // Rule 2.
 fn check_verdict(candidate: Candidate, found: Identification, criteria: Criteria) {
   if candidate.verdict is :rejected { return }
@@ -119,8 +130,11 @@ fn check_verdict(candidate: Candidate, found: Identification, criteria: Criteria
   })
 
   lines = rivals.flat_map(rival => copy rival.fit.outcomes)
-  unblended = matched_peaks(candidate)
-    .count(peak => lines.count(it => it == :matched(peak) or it == :buried(peak)) == 1)
+  unblended = matched_peaks(candidate).count(peak => {
+    lines.count(it => it == :matched(peak) or it == :buried(peak)) == 1
+      and not has_absent_neighbor(candidate, peak, criteria)
+  })
+
   expect candidate.unblended_peaks.size == unblended
   expect (candidate.verdict is :accepted) == (unblended >= criteria.required_peaks)
 }
@@ -139,6 +153,11 @@ fn check_rules(world: World) -> Identification {
     row_start = "\n299.{(peak.frequency % 1_000_000).zero_pad(6)} "
     expect sections[1].contains(row_start) == is_explained
     expect sections[2].count(row_start) == if is_explained { 0 } else { 1 }
+    if not is_explained { continue }
+    is_unblended =
+      found.candidates.any(it => it.verdict is :accepted and it.unblended_peaks.has(at))
+    rows = sections[1].lines().filter(row => row.starts_with(row_start[1..]))
+    expect rows.all(row => row.contains("blend") != is_unblended)
   }
 
   found
