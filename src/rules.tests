@@ -3,60 +3,8 @@ import random
 import ./catalog { Line }
 import ./criteria { Criteria }
 import ./identify { Candidate, Identification }
-import ./report
-import ./survey { Band, Peak, Survey }
-
-// Near this frequency, a velocity of one meter per second lowers a line by exactly one hertz, once
-// that's rounded.
-const base = 299_792_458
-
-data World { rows: List<(Text, Line)>, peaks: List<Peak>, bands: List<Band>, criteria: Criteria }
-
-// Powers of two keep the sums exact, and make ties common.
-fn any_level(edit rng: random.Rng) -> F64 { 2.0.powi(rng.between(-3, 3)) }
-
-// Most lines make a peak near their molecule's velocity, and the rest are absent.
-fn world_from(seed: u64) -> World {
-  var rng = random.new(seed)
-  var rows = List<(Text, Line)>(), intensities = Map<Int, F64>()
-  for name in ["A", "B", "C"] {
-    velocity = rng.between(-12, 12)
-    for _ in 0..rng.below(8) {
-      line = Line { frequency: base + rng.below(150), strength: any_level(edit rng) }
-      rows.push((name, line))
-      if rng.chance(0.2) { continue }
-      intensity = if rng.chance(0.2) { any_level(edit rng) } else { line.strength }
-      intensities.get_or_insert(line.frequency - velocity + rng.between(-2, 2), 0.0) += intensity
-    }
-  }
-
-  var bands = List<Band>()
-  for _ in 0..rng.below(4) {
-    low = base + rng.between(-20, 100)
-    bands.push(Band { low, high: low + rng.below(120), noise: any_level(edit rng) / 4.0 })
-  }
-
-  criteria = Criteria {
-    min_velocity: -10,
-    max_velocity: 10,
-    tolerance: rng.between(1, 3),
-    required_peaks: rng.between(1, 3),
-    sigma: F64(rng.between(1, 3)),
-    factor: F64(rng.between(1, 5)),
-    max_absent: 20 * rng.below(6),
-  }
-
-  peaks = intensities.map((frequency, intensity) => Peak { frequency, intensity })
-  World { rows, peaks: peaks.sorted_by(peak => peak.frequency), bands, criteria }
-}
-
-fn World.survey(self) -> Survey { Survey(@peaks, @bands) }
-
-fn World.identify(self) -> Identification {
-  identify.identify(catalog.molecules_of(@rows), @survey(), @criteria)
-}
-
-fn World.report(self) -> Text { report.summary(@identify(), @survey(), @criteria) }
+import ./survey { Peak }
+import ./worlds { World, base, world_from }
 
 // The line's peak is too weak for the lines that were left on it, and every other that's near is
 // too weak for the line alone.
