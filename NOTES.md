@@ -14,6 +14,7 @@
 4. A strong line that should have appeared, and didn't, always counts against its molecule.
 5. No peak is lost: each is either explained by an accepted molecule or listed as unidentified, and never both.
 6. The order of the rows in my files doesn't change the answer.
+7. If some velocity in the range would see a molecule accepted, were it the only one in the catalog, then it gets such a velocity.
 
 ## Other rules that a user would notice
 - Frequencies are from 1 to 1e9 MHz, and are rounded to the hertz. Intensities, strengths and noise are from 1e-100 to 1e100, so absorption isn't supported.
@@ -28,5 +29,5 @@
 - The scale is the median of three peaks' scales. They're the peaks of the lines that are strongest against their noise, and lines outside the bands come last. If that leaves lines absent or too few peaks, each of the three is tried, with and without its undetectable lines, and the one that fits best is used.
 - If no velocity could see a molecule accepted, one that makes it plausible is preferred. Ties go to more peaks, stronger lines, closer agreement, and then the middle of the range.
 - The reported velocity is the median of the matched lines', unless that would make one of them absent or lower the molecule's standing.
-- A molecule with over 500 possible alignments is tried in steps of half the tolerance, if that's fewer. Lines that scatter by over three quarters of the tolerance may then be missed.
+- The score is compared only in the middle of each alignment of lines with peaks. A molecule with over 500 alignments is tried in steps of half the tolerance, if that's fewer. Any other velocity is taken only if the molecule stands better there.
 - A peak that only tentative molecules match is unidentified, and names them.

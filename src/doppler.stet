@@ -27,3 +27,11 @@ pub fn implied_velocity(rest: Frequency, observed: Frequency) -> Int {
   (rest - observed).mul_div(speed_of_light, rest, :half_up)
     else panic("no frequency is over a billion times another")
 }
+
+// Returns the lowest velocity that shifts `rest` to below `frequency`.
+pub fn first_velocity_below(rest: Frequency, frequency: Int) -> Int {
+  // A shifted line rounds to below the frequency once it's over half a hertz short of it.
+  boundary = (2 * frequency - 1).mul_div(speed_of_light, 2 * rest, :ceiling)
+    else panic("no frequency is over a billion times another")
+  speed_of_light - boundary + 1
+}

@@ -23,3 +23,15 @@ test "a shift gives back its velocity" (rest: Microwave, velocity: Velocity) {
   observed = Frequency.of(shifted(rest, velocity)) else return
   expect implied_velocity(rest, observed) == velocity
 }
+
+test "a line drops below a frequency at just the velocity that's given" (
+  rest: Frequency,
+  velocity: Velocity,
+) {
+  frequency = shifted(rest, velocity)
+  first = first_velocity_below(rest, frequency)
+  expect first > velocity
+  if first < speed_of_light {
+    expect shifted(rest, first) < frequency <= shifted(rest, first - 1)
+  }
+}

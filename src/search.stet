@@ -2,31 +2,12 @@
 import ./catalog { Line }
 import ./criteria { Criteria }
 import ./doppler { Velocity }
-import ./fit { Fit }
+import ./fit { Fit, Standing }
 import ./survey { Survey }
+import ./sweep { Pairing }
 
 // Up to this many alignments are always tried one by one, even where a grid would be quicker.
 const few_alignments = 500
-
-fn peaks_in_range(line: Line, survey: Survey, criteria: Criteria) -> (Size, Size) {
-  lowest = criteria.min_velocity - criteria.tolerance
-  highest = criteria.max_velocity + criteria.tolerance
-  survey.peaks_in_reach(line.frequency, lowest, highest)
-}
-
-// Returns the velocity of each pairing of a line with a peak that the range allows, in order.
-fn pairing_velocities(lines: [Line], survey: Survey, criteria: Criteria) -> List<Int> {
-  var velocities = List<Int>()
-  for line in lines {
-    (first, end) = peaks_in_range(line, survey, criteria)
-    for peak in survey.peaks[first..end] {
-      velocities.push(doppler.implied_velocity(line.frequency, peak.frequency))
-    }
-  }
-
-  velocities.sort()
-  velocities
-}
 
 // An alignment is a run of pairings that one velocity can hold within tolerance, and that isn't
 // part of a longer run. Returns such a velocity for each.
@@ -47,8 +28,8 @@ fn alignments(pairings: [Int], criteria: Criteria) -> List<Velocity> {
 // A molecule with thousands of lines has an alignment almost everywhere, and trying them all would
 // take time in proportion to the square of its lines. It's tried on a grid instead, which comes
 // within a quarter of the tolerance of every velocity.
-fn trial_velocities(lines: [Line], survey: Survey, criteria: Criteria) -> List<Velocity> {
-  aligned = alignments(pairing_velocities(lines, survey, criteria), criteria)
+fn trial_velocities(pairings: [Pairing], criteria: Criteria) -> List<Velocity> {
+  aligned = alignments(pairings.map(pairing => pairing.velocity), criteria)
   step = max(criteria.tolerance / 2, 1)
   steps = (criteria.max_velocity - criteria.min_velocity).ceil_div(step)
   if aligned.size <= max(steps, few_alignments) { return aligned }
@@ -66,7 +47,7 @@ fn scatter_of(trial: Fit, lines: [Line], survey: Survey) -> Scatter {
   }
 
   velocities.sort()
-  lowest = velocities.first() else panic("the line that sets a fit's scale is matched")
+  lowest = velocities.first() else panic("every fit has a matched line")
   last = velocities.size - 1
   median = (velocities[last / 2] + velocities[(last + 1) / 2]).floor_div(2)
   Scatter { lowest, median, highest: velocities[last] }
@@ -113,21 +94,37 @@ fn is_better(trial: Fit, best: Fit, lines: [Line], survey: Survey, criteria: Cri
 
 // Whether some velocity in the range puts the line on a peak or in a band.
 fn can_matter(line: Line, survey: Survey, criteria: Criteria) -> Bool {
-  (first, end) = peaks_in_range(line, survey, criteria)
+  (first, end) = sweep.peaks_in_range(line, survey, criteria)
   low = doppler.shifted(line.frequency, criteria.max_velocity)
   high = doppler.shifted(line.frequency, criteria.min_velocity)
   first < end or survey.bands.any(band => band.low <= high and low <= band.high)
 }
 
-// Returns none if no velocity in the range puts a line on a peak.
-pub fn best_velocity(all_lines: [Line], survey: Survey, criteria: Criteria) -> Velocity? {
-  // Most of a catalog is usually far from the bands.
-  lines = all_lines.filter(line => can_matter(line, survey, criteria))
+fn best_fit(velocities: [Velocity], lines: [Line], survey: Survey, criteria: Criteria) -> Fit? {
   var best: Fit? = none
-  for velocity in trial_velocities(lines, survey, criteria) {
+  for velocity in velocities {
     trial = fit.fit_at(lines, survey, velocity, criteria) else continue
     if best is some(so_far) and not is_better(trial, so_far, lines, survey, criteria) { continue }
     best = trial
+  }
+
+  best
+}
+
+// Returns a velocity at which the molecule stands as well as at any in the range, or none if no
+// velocity matches a line to a peak.
+pub fn best_velocity(all_lines: [Line], survey: Survey, criteria: Criteria) -> Velocity? {
+  // Most of a catalog is usually far from the bands.
+  lines = all_lines.filter(line => can_matter(line, survey, criteria))
+  pairings = sweep.pairings_of(lines, survey, criteria)
+  var best = best_fit(trial_velocities(pairings, criteria), lines, survey, criteria)
+
+  // The trials can miss a better standing, since lines change peaks and bands between them.
+  next_standing = if best is some(so_far) { Int(so_far.tally.standing(criteria)) + 1 } else { 0 }
+  if Standing.all.get(next_standing) is some(goal) {
+    velocities = sweep.velocities_that_could_reach(goal, lines, pairings, survey, criteria)
+    missed = best_fit(velocities, lines, survey, criteria)
+    if missed is some(it) and Int(it.tally.standing(criteria)) >= Int(goal) { best = it }
   }
 
   centered(try best, lines, survey, criteria)

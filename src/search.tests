@@ -1,6 +1,7 @@
 import random
-import ./samples { line, observed, peak, usual }
-import ./survey { Peak }
+import ./samples { hertz, line, observed, peak, usual }
+import ./survey { Band, Peak }
+import ./worlds { World, world_from }
 
 const three_lines: List<Line> = [line(90.0), line(100.0), line(110.0)]
 
@@ -78,6 +79,53 @@ test "three strong lines are found among a crowd of weak ones" {
   peaks = peaks_at([velocity - 750, velocity, velocity + 750])
     + List.filled_by(3000, _ => peak(80.0 + 40.0 * rng.float(), 10.0))
 
-  expect trial_velocities(lines, observed(peaks), usual).size == 401  // It takes the grid.
+  pairings = sweep.pairings_of(lines, observed(peaks), usual)
+  expect trial_velocities(pairings, usual).size == 401  // It takes the grid.
   expect fit_of(lines, peaks)?.velocity == velocity
+}
+
+test "nearer peaks in the middle of an alignment don't hide the velocity that's accepted" {
+  peaks = [peak(89.9995, 0.5), peak(90.0), peak(100.0), peak(109.9998, 20.0), peak(110.0)]
+  spectrum = Survey(peaks, [Band { low: hertz(80.0), high: hertz(120.0), noise: 0.05 }])
+  velocity = best_velocity(three_lines, spectrum, usual) else panic("three lines match")
+  expect velocity == 0
+  expect fit.fit_at(three_lines, spectrum, velocity, usual)?.tally.standing(usual) == :acceptable
+}
+
+test "lines that only one velocity holds are found between the steps of the grid" {
+  var rng = random.new(0)
+  lines = three_lines + List.filled_by(400, _ => line(80.0 + 40.0 * rng.float(), 0.001))
+  peaks =
+    peaks_at([4123, 5123, 6123]) + List.filled_by(3000, _ => peak(80.0 + 40.0 * rng.float(), 10.0))
+
+  expect fit_of(lines, peaks)?.velocity == 5123
+}
+
+// The best standing at any of these velocities, or -1 if there's no fit.
+fn best_standing(lines: [Line], world: World, velocities: [Int]) -> Int {
+  spectrum = world.survey()
+  fits = velocities.filter_map(velocity => fit.fit_at(lines, spectrum, velocity, world.criteria))
+  fits.map(it => Int(it.tally.standing(world.criteria))).max() else -1
+}
+
+fn check_against_every_velocity(world: World) {
+  Criteria { min_velocity, max_velocity, .. } = world.criteria
+  all = List.filled_by(max_velocity - min_velocity + 1, at => min_velocity + at)
+  for molecule in catalog.molecules_of(world.rows) {
+    found = best_velocity(molecule.lines, world.survey(), world.criteria)
+    expect best_standing(molecule.lines, world, all.filter(velocity => velocity == found))
+      == best_standing(molecule.lines, world, all)
+  }
+}
+
+test "no velocity sees a molecule stand better than the one that's found" (seed: u64) {
+  world = world_from(seed)
+  check_against_every_velocity(world)
+  check_against_every_velocity(world.moved(41_000_000, 1, 7))
+  check_against_every_velocity(world.moved(90_000_000_000, 1100, 4))
+}
+
+test "no velocity sees a molecule stand better in 1,000 worlds" {
+  set_time_limit(120s)
+  for seed in 0..1000 { check_against_every_velocity(world_from(u64(seed))) }
 }

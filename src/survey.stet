@@ -79,6 +79,13 @@ pub fn Survey.noise_at(self, frequency: Int) -> Level? {
   if passed == 0 { none } else { @steps[passed - 1].noise }
 }
 
+// Returns each frequency above `low`, and up to `high`, at which the noise may change.
+pub fn Survey.edges_between(self, low: Int, high: Int) -> List<Int> {
+  first = @steps.partition_point(step => step.from <= low)
+  end = @steps.partition_point(step => step.from <= high)
+  @steps[first..end].map(step => step.from)
+}
+
 // Returns the first index, and one past the last, of the peaks that a line could reach at
 // velocities from `lowest` to `highest`. The velocity falls as the peak's frequency rises.
 pub fn Survey.peaks_in_reach(self, rest: Frequency, lowest: Int, highest: Int) -> (Size, Size) {

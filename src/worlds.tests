@@ -55,6 +55,32 @@ pub fn world_from(seed: u64) -> World {
   World { rows, peaks: peaks.sorted_by(peak => peak.frequency), bands, criteria }
 }
 
+// The same world at another frequency, where hertz and meters per second don't round to each other.
+pub fn World.moved(self, new_base: Int, hertz_per_step: Int, velocity_per_step: Int) -> World {
+  var moved = copy self
+  for edit row in moved.rows {
+    row.1.frequency = new_base + (row.1.frequency - base) * hertz_per_step
+  }
+
+  for edit peak in moved.peaks {
+    peak.frequency = new_base + (peak.frequency - base) * hertz_per_step
+  }
+
+  for edit band in moved.bands {
+    band.low = new_base + (band.low - base) * hertz_per_step
+    band.high = new_base + (band.high - base) * hertz_per_step
+  }
+
+  moved.criteria = Criteria {
+    ..@criteria,
+    min_velocity: @criteria.min_velocity * velocity_per_step,
+    max_velocity: @criteria.max_velocity * velocity_per_step,
+    tolerance: @criteria.tolerance * velocity_per_step,
+  }
+
+  moved
+}
+
 pub fn World.survey(self) -> Survey { Survey(@peaks, @bands) }
 
 pub fn World.identify(self) -> Identification {

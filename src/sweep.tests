@@ -1,0 +1,38 @@
+import ./worlds { World, world_from }
+import ./samples
+
+// Each velocity has the fit of the turning point at or before it, and the bound keeps that point
+// for every goal that the fit reaches.
+fn check_sweep(lines: [Line], world: World) {
+  spectrum = world.survey()
+  criteria = world.criteria
+  pairings = pairings_of(lines, spectrum, criteria)
+  points = turning_points(lines, pairings, spectrum, criteria)
+  kept =
+    Standing.all.map(it => velocities_that_could_reach(it, lines, pairings, spectrum, criteria))
+  for velocity in criteria.min_velocity..=criteria.max_velocity {
+    here = fit.fit_at(lines, spectrum, velocity, criteria) else continue
+    point = points.last_where(it => it <= velocity) else panic("the range starts at a point")
+    expect fit.fit_at(lines, spectrum, point, criteria) == fit.Fit { ..here, velocity: point }
+    for goal in 0..=Int(here.tally.standing(criteria)) { expect kept[goal].has(point) }
+  }
+}
+
+test "the sweep leaves out no fit that reaches its goal" {
+  set_time_limit(120s)
+  for seed in 0..200 {
+    world = world_from(u64(seed))
+    for it in [copy world, world.moved(41_000_000, 1, 7), world.moved(90_000_000_000, 1100, 4)] {
+      for molecule in catalog.molecules_of(it.rows) { check_sweep(molecule.lines, it) }
+    }
+  }
+}
+
+test "the bound rules out the velocities at which a strong line has no peak" {
+  lines = [samples.line(90.0), samples.line(91.0), samples.line(100.0, each(0.5, 2.0))]
+  spectrum = samples.observed([samples.peak(90.0), samples.peak(91.0)])
+  pairings = pairings_of(lines, spectrum, samples.usual)
+  expected: List<Velocity> = if lines[2].strength < 1.0 { [-1000] } else { [] }
+  expect velocities_that_could_reach(:plausible, lines, pairings, spectrum, samples.usual)
+    == expected
+}
