@@ -27,7 +27,7 @@
 - An undetectable line is assigned only to a peak that has none of its molecule's detectable lines. The strongest that agrees with the peak takes it alone. If the peak is too strong for each, but not for their sum, they share it.
 - A detectable line under a far stronger peak makes that peak a blend. It counts neither for nor against its molecule, and doesn't explain the peak.
 - The scale is the median of three peaks' scales. They're the peaks of the lines that are strongest against their noise, and lines outside the bands come last. If that leaves lines absent or too few peaks, each of the three is tried, with and without its undetectable lines, and the one that fits best is used.
-- If no velocity could see a molecule accepted, one that makes it plausible is preferred. Ties go to more peaks, stronger lines, closer agreement, and then the middle of the range.
+- If no velocity could see a molecule accepted, one that makes it plausible is preferred, and then one that doesn't reject it. Ties go to more peaks, stronger lines, closer agreement, and then the middle of the range.
 - The reported velocity is the median of the matched lines', unless that would make one of them absent or lower the molecule's standing.
 - The score is compared only in the middle of each alignment of lines with peaks. A molecule with over 500 alignments is tried in steps of half the tolerance, if that's fewer. Any other velocity is taken only if the molecule stands better there.
 - A peak that only tentative molecules match is unidentified, and names them.

@@ -62,17 +62,18 @@ pub fn Tally.is_plausible(self, criteria: Criteria) -> Bool {
 }
 
 // How far a fit gets by itself, before other molecules' lines are considered. Later is better.
-pub type Standing = implausible | plausible | acceptable
+pub type Standing = contradicted | implausible | plausible | acceptable
 
 pub fn Standing.least_peaks(self, criteria: Criteria) -> Int {
   match self {
-    :implausible => 1
+    :contradicted | :implausible => 1
     :plausible => min(2, criteria.required_peaks)
     :acceptable => criteria.required_peaks
   }
 }
 
 pub fn Tally.standing(self, criteria: Criteria) -> Standing {
+  if @is_contradicted(criteria) { return :contradicted }
   if not @is_plausible(criteria) { return :implausible }
   if @lone_peaks >= criteria.required_peaks { :acceptable } else { :plausible }
 }

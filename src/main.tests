@@ -61,10 +61,17 @@ test "--explain says what became of each line" with scenarios {
 
 test "a peak that's too weak is shown beside its absent line" with scenarios {
   with_example(() => {
-    write_file("peaks", concat([example_peaks, "99006.935,0.07\n"]))
-    expect run_command("peaks catalog bands --factor 2").stdout.contains("0.375   0.03  0.07\n")
+    write_file("peaks", concat([example_peaks, "99006.935,0.11\n"]))
+    expect run_command("peaks catalog bands --factor 2").stdout.contains("0.375   0.03  0.11\n")
     expect run_command("peaks catalog bands --factor 2 --explain Decoy").stdout
-      .contains("0.07  absent: the peak is too weak\n")
+      .contains("0.11  absent: the peak is too weak\n")
+  })
+}
+
+test "a molecule isn't rejected if one peak puts its other lines below the noise" with scenarios {
+  with_example(() => {
+    write_file("peaks", concat([example_peaks, "99006.935,0.07\n"]))
+    expect verdict_of("Decoy", "--factor 2") == "tentative"
   })
 }
 

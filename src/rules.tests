@@ -1,10 +1,23 @@
 // Tries the rules in NOTES.md on small, crowded spectra, with arithmetic of its own.
 import random
-import ./catalog { Line }
+import ./catalog { Line, Molecule }
 import ./criteria { Criteria }
+import ./fit { Fit }
 import ./identify { Candidate, Identification }
 import ./survey { Peak }
-import ./worlds { World, base, world_from }
+import ./worlds { World, any_level, base, world_from }
+
+fn is_detectable(line: Line, fit: Fit, world: World) -> Bool {
+  world.bands.any(band => {
+    band.low <= line.frequency - fit.velocity <= band.high
+      and fit.scale * line.strength >= world.criteria.sigma * band.noise
+  })
+}
+
+fn peaks_near(line: Line, fit: Fit, world: World) -> List<Peak> {
+  frequency = line.frequency - fit.velocity
+  world.peaks.filter(peak => (peak.frequency - frequency).abs() <= world.criteria.tolerance)
+}
 
 // The line's peak is too weak for the lines that were left on it, and every other that's near is
 // too weak for the line alone.
@@ -28,13 +41,8 @@ fn check_lines(candidate: Candidate, world: World) {
   var absences = 0, absent_strength = 0.0, matched_strength = 0.0
   for at, line in candidate.molecule.lines {
     outcome = candidate.fit.outcomes[at]
-    frequency = line.frequency - candidate.fit.velocity
-    intensity = candidate.fit.scale * line.strength
-    should_appear = world.bands.any(band => {
-      band.low <= frequency <= band.high and intensity >= criteria.sigma * band.noise
-    })
-
-    near = world.peaks.filter(peak => (peak.frequency - frequency).abs() <= criteria.tolerance)
+    should_appear = is_detectable(line, candidate.fit, world)
+    near = peaks_near(line, candidate.fit, world)
     if outcome is :matched(peak) | :buried(peak) {
       expect near.has(world.peaks[peak])
       if outcome is :matched(_) { matched_strength += line.strength }
@@ -139,4 +147,51 @@ test "a strong line far outside the bands doesn't change the report" (seed: u64)
   }
 
   expect more.report() == world.report()
+}
+
+fn judged_alone(molecule: Molecule, world: World) -> Candidate? {
+  identify.identify([molecule], world.survey(), world.criteria).candidates.first()
+}
+
+// Rule 3, by its harm. Gives each molecule more lines that can't be detected at its velocity and
+// scale, aimed at the peaks, and expects no worse a verdict. Returns how many it tried.
+fn check_undetectable_lines(seed: u64) -> Int {
+  world = world_from(seed)
+  var rng = random.new(seed), tried = 0
+  for molecule in catalog.molecules_of(world.rows) {
+    before = judged_alone(molecule, world) else continue
+
+    // One undetectable line may undo the help of another, as NOTES.md says.
+    has_help = molecule.lines.any(line => {
+      not is_detectable(line, before.fit, world)
+        and not peaks_near(line, before.fit, world).is_empty()
+    })
+
+    if has_help { continue }
+    var more = copy molecule
+    for _ in 0..rng.between(1, 12) {
+      target = rng.choice(world.peaks) else panic("the molecule has a peak")
+      line = Line {
+        frequency: target.frequency + before.fit.velocity + rng.between(-4, 4),
+        strength: any_level(edit rng) / F64(rng.between(1, 8)),
+      }
+
+      if is_detectable(line, before.fit, world) { continue }
+      more.lines.push(line)
+      after = judged_alone(more, world) else panic("a line made its molecule match nothing")
+      expect Int(after.verdict) <= Int(before.verdict)
+      tried += 1
+    }
+  }
+
+  tried
+}
+
+test "undetectable lines never lower a verdict" (seed: u64) { _ = check_undetectable_lines(seed) }
+
+test "undetectable lines never lower a verdict in 3,000 worlds" {
+  set_time_limit(120s)
+  var tried = 0
+  for seed in 0..3000 { tried += check_undetectable_lines(u64(seed)) }
+  expect tried > 3000
 }

@@ -91,7 +91,7 @@ fn Sweep.could_reach_goal(self, low: Velocity, high: Velocity) -> Bool {
 
   needed = @goal.least_peaks(@criteria)
   if loads.size < needed { return false }
-  if @goal is :implausible { return true }
+  if @goal is :contradicted { return true }
 
   // The scale is some peak's own, and it has to be high enough to agree with the needed peaks.
   scales = loads.map((peak, load) => @survey.peaks[peak].intensity / load).sorted_by(scale => scale)
