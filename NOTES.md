@@ -5,6 +5,7 @@
 - **How much absence rules a molecule out?** One bad catalog entry shouldn't, and a missing main line should. So absent lines are weighed by strength, and may hold 20% of it unless the user says otherwise.
 - **Whose lines make a peak a blend?** Any single line can be shifted onto any nearby peak, so a molecule with one peak is no evidence of a blend. Lines count if their molecule isn't rejected and has two peaks (or one, if only one is required), whether or not it's accepted in the end.
 - **Does a line below the noise make its own molecule's peak a blend?** The spec asks for unblended peaks, and also says that such a line never counts against its molecule. I let "never" win, so it doesn't. That holds for two such lines on one peak too, if either could account for it alone.
+- **How far does "never counts against it" go?** Adding lines that are undetectable at a molecule's velocity and scale doesn't lower its verdict, with two exceptions. Both arise because such lines are evidence where they fall on a listed peak. First, if its scale or its share already rested on undetectable lines, more of them can undo that help. Second, they can move it to a velocity or a scale that's as good by itself, but where other molecules blend with it. Ruling both out would mean ignoring peaks below the noise.
 - **Can a molecule have two velocities?** The spec says that its lines share one, so a second component's peaks are left unidentified.
 
 ## Rules that must always hold
@@ -28,6 +29,7 @@
 - A detectable line under a far stronger peak makes that peak a blend. It counts neither for nor against its molecule, and doesn't explain the peak.
 - The scale is the median of three peaks' scales. They're the peaks of the lines that are strongest against their noise, and lines outside the bands come last. If that leaves lines absent or too few peaks, each of the three is tried, with and without its undetectable lines, and the one that fits best is used.
 - If no velocity could see a molecule accepted, one that makes it plausible is preferred, and then one that doesn't reject it. Ties go to more peaks, stronger lines, closer agreement, and then the middle of the range.
+- So a molecule is rejected only if every velocity and scale that's tried rejects it. One whose main line has a very weak peak can be tentative on that peak alone, if the other lines would then be buried or undetectable.
 - The reported velocity is the median of the matched lines', unless that would make one of them absent or lower the molecule's standing.
 - The score is compared only in the middle of each alignment of lines with peaks. A molecule with over 500 alignments is tried in steps of half the tolerance, if that's fewer. Any other velocity is taken only if the molecule stands better there.
 - A peak that only tentative molecules match is unidentified, and names them.

@@ -153,6 +153,28 @@ fn judged_alone(molecule: Molecule, world: World) -> Candidate? {
   identify.identify([molecule], world.survey(), world.criteria).candidates.first()
 }
 
+// Whether some peak's detectable lines give the scale, and no undetectable lines share a match.
+fn rests_on_detectable_lines(candidate: Candidate, world: World) -> Bool {
+  Candidate { molecule, fit, .. } = candidate
+  var loads = Map<Int, F64>()
+  for at, line in molecule.lines {
+    outcome = fit.outcomes[at]
+    if not is_detectable(line, fit, world) {
+      if outcome is :matched(_) and fit.outcomes.count(it => it == outcome) > 1 { return false }
+      continue
+    }
+
+    frequency = line.frequency - fit.velocity
+    nearest =
+      peaks_near(line, fit, world).min_by(it => (it.frequency - frequency).abs()) else continue
+    loads.get_or_insert(nearest.frequency, 0.0) += line.strength
+  }
+
+  world.peaks.any(
+    peak => loads.get(peak.frequency) is some(load) and peak.intensity / load == fit.scale
+  )
+}
+
 // Rule 3, by its harm. Gives each molecule more lines that can't be detected at its velocity and
 // scale, aimed at the peaks, and expects no worse a verdict. Returns how many it tried.
 fn check_undetectable_lines(seed: u64) -> Int {
@@ -161,13 +183,8 @@ fn check_undetectable_lines(seed: u64) -> Int {
   for molecule in catalog.molecules_of(world.rows) {
     before = judged_alone(molecule, world) else continue
 
-    // One undetectable line may undo the help of another, as NOTES.md says.
-    has_help = molecule.lines.any(line => {
-      not is_detectable(line, before.fit, world)
-        and not peaks_near(line, before.fit, world).is_empty()
-    })
-
-    if has_help { continue }
+    // This is the first exception to rule 3 in NOTES.md.
+    if not rests_on_detectable_lines(before, world) { continue }
     var more = copy molecule
     for _ in 0..rng.between(1, 12) {
       target = rng.choice(world.peaks) else panic("the molecule has a peak")
@@ -193,5 +210,5 @@ test "undetectable lines never lower a verdict in 3,000 worlds" {
   set_time_limit(120s)
   var tried = 0
   for seed in 0..3000 { tried += check_undetectable_lines(u64(seed)) }
-  expect tried > 3000
+  expect tried > 5000
 }
