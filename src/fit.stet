@@ -163,8 +163,8 @@ fn detectable_outcomes(
   }
 }
 
-// Returns the undetectable lines that could account for their peaks. Where one line is enough, the
-// others are left out, since they would turn its peak into a blend.
+// Returns the undetectable lines that could account for their peaks. One that's enough, and is
+// twice as strong as the rest, takes its peak alone. Lines that are more alike are a real blend.
 fn faint_matches(
   piles: [Pile],
   placements: [Placement],
@@ -182,7 +182,8 @@ fn faint_matches(
 
     strongest = faint.max_by(at => placements[at].strength) else continue
     total = faint.sum(at => F64(placements[at].strength))
-    if agreement(peak, placements[strongest].strength, scale, criteria) is :agrees {
+    top = placements[strongest].strength
+    if top >= 2.0 * (total - top) and agreement(peak, top, scale, criteria) is :agrees {
       matches.add(strongest)
     } else if agreement(peak, total, scale, criteria) is not :too_strong {
       matches.extend(faint)

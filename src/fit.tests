@@ -59,10 +59,17 @@ test "a faint line doesn't claim a strong peak, or blend with a strong line" {
   expect fit.tally.lone_peaks == 3
 }
 
-test "an undetectable line doesn't blend with a line that's nearly as faint" {
-  fit = fit_with([line(100.0, each(0.2, 0.1)), line(100.0001, 0.09)], [peak(100.0, 0.2)])
+test "an undetectable line doesn't blend with a detectable one, or one twice as strong" {
+  (stronger, weaker) = each((0.1875, 0.187), (0.125, 0.0625))
+  fit = fit_with([line(100.0, stronger), line(100.0001, weaker)], [peak(100.0, 0.2)])
   expect fit.outcomes[3..] == [:matched(3), :too_faint]
   expect fit.tally.lone_peaks == 4
+}
+
+test "a peak that two undetectable lines make between them is a blend" {
+  fit = fit_with([line(100.0, 0.125), line(100.0, each(0.125, 0.07))], [peak(100.0, 0.25)])
+  expect fit.outcomes[3..] == [:matched(3), :matched(3)]
+  expect fit.tally.lone_peaks == 3
 }
 
 test "a strong line just outside the band doesn't blend with one inside, or make it absent" {

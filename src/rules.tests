@@ -153,14 +153,14 @@ fn judged_alone(molecule: Molecule, world: World) -> Candidate? {
   identify.identify([molecule], world.survey(), world.criteria).candidates.first()
 }
 
-// Whether some peak's detectable lines give the scale, and no undetectable lines share a match.
+// Whether some peak's detectable lines give the scale, and no undetectable line is matched.
 fn rests_on_detectable_lines(candidate: Candidate, world: World) -> Bool {
   Candidate { molecule, fit, .. } = candidate
   var loads = Map<Int, F64>()
   for at, line in molecule.lines {
     outcome = fit.outcomes[at]
     if not is_detectable(line, fit, world) {
-      if outcome is :matched(_) and fit.outcomes.count(it => it == outcome) > 1 { return false }
+      if outcome is :matched(_) { return false }
       continue
     }
 
@@ -211,4 +211,13 @@ test "undetectable lines never lower a verdict in 3,000 worlds" {
   var tried = 0
   for seed in 0..3000 { tried += check_undetectable_lines(u64(seed)) }
   expect tried > 5000
+}
+
+// Rule 2, by its harm.
+test "a molecule whose lines all come in identical pairs is never accepted" {
+  for seed in 0..500 {
+    var world = world_from(u64(seed))
+    world.rows = world.rows + world.rows
+    expect world.identify().candidates.all(it => it.unblended_peaks.is_empty())
+  }
 }
