@@ -4,7 +4,7 @@ import ./criteria { Criteria }
 import ./doppler { Velocity }
 import ./fit { Fit, Standing }
 import ./survey { Survey }
-import ./sweep { Pairing }
+import ./sweep { Pairing, Sweep }
 
 // Up to this many alignments are always tried one by one, even where a grid would be quicker.
 const few_alignments = 500
@@ -100,9 +100,20 @@ fn can_matter(line: Line, survey: Survey, criteria: Criteria) -> Bool {
   first < end or survey.bands.any(band => band.low <= high and low <= band.high)
 }
 
-fn best_fit(velocities: [Velocity], lines: [Line], survey: Survey, criteria: Criteria) -> Fit? {
+fn best_fit(
+  velocities: [Velocity],
+  bound: Sweep,
+  lines: [Line],
+  survey: Survey,
+  criteria: Criteria,
+) -> Fit? {
   var best: Fit? = none
   for velocity in velocities {
+    if best is some(so_far)
+        and not bound.could_reach(so_far.tally.standing(criteria), velocity, velocity) {
+      continue
+    }
+
     trial = fit.fit_at(lines, survey, velocity, criteria) else continue
     if best is some(so_far) and not is_better(trial, so_far, lines, survey, criteria) { continue }
     best = trial
@@ -116,14 +127,13 @@ fn best_fit(velocities: [Velocity], lines: [Line], survey: Survey, criteria: Cri
 pub fn best_velocity(all_lines: [Line], survey: Survey, criteria: Criteria) -> Velocity? {
   // Most of a catalog is usually far from the bands.
   lines = all_lines.filter(line => can_matter(line, survey, criteria))
-  pairings = sweep.pairings_of(lines, survey, criteria)
-  var best = best_fit(trial_velocities(pairings, criteria), lines, survey, criteria)
+  bound = Sweep(lines, survey, criteria)
+  var best = best_fit(trial_velocities(bound.pairings, criteria), bound, lines, survey, criteria)
 
   // The trials can miss a better standing, since lines change peaks and bands between them.
   next_standing = if best is some(so_far) { Int(so_far.tally.standing(criteria)) + 1 } else { 0 }
   if Standing.all.get(next_standing) is some(goal) {
-    velocities = sweep.velocities_that_could_reach(goal, lines, pairings, survey, criteria)
-    missed = best_fit(velocities, lines, survey, criteria)
+    missed = best_fit(bound.promising_velocities(goal), bound, lines, survey, criteria)
     if missed is some(it) and Int(it.tally.standing(criteria)) >= Int(goal) { best = it }
   }
 

@@ -79,7 +79,7 @@ test "three strong lines are found among a crowd of weak ones" {
   peaks = peaks_at([velocity - 750, velocity, velocity + 750])
     + List.filled_by(3000, _ => peak(80.0 + 40.0 * rng.float(), 10.0))
 
-  pairings = sweep.pairings_of(lines, observed(peaks), usual)
+  pairings = copy Sweep(lines, observed(peaks), usual).pairings
   expect trial_velocities(pairings, usual).size == 401  // It takes the grid.
   expect fit_of(lines, peaks)?.velocity == velocity
 }

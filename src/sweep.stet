@@ -20,7 +20,7 @@ pub fn peaks_in_range(line: Line, survey: Survey, criteria: Criteria) -> (Size, 
 }
 
 // Returns each pairing that the range allows, by rising velocity.
-pub fn pairings_of(lines: [Line], survey: Survey, criteria: Criteria) -> List<Pairing> {
+fn pairings_of(lines: [Line], survey: Survey, criteria: Criteria) -> List<Pairing> {
   var pairings = List<Pairing>()
   for at, line in lines {
     (first, end) = peaks_in_range(line, survey, criteria)
@@ -68,34 +68,43 @@ fn turning_points(
   points.map(point => Velocity(point))
 }
 
-data Sweep {
+pub type Sweep {
+  pub readonly pairings: List<Pairing>,
   lines: [Line],
   strongest_first: List<Size>,
-  pairings: [Pairing],
   survey: read Survey,
   criteria: Criteria,
-  goal: Standing,
+}
+
+pub fn Sweep.new(lines: [Line], survey: Survey, criteria: Criteria) -> Sweep {
+  strongest_first = List.filled_by(lines.size, at => Size(at)).sorted_by(at => -lines[at].strength)
+  Sweep { pairings: pairings_of(lines, survey, criteria), lines, strongest_first, survey, criteria }
 }
 
 // Returns false only if no velocity from `low` to `high` reaches the goal. It supposes that every
-// line near a peak is matched, and that the scale is as low as it could be.
-fn Sweep.could_reach_goal(self, low: Velocity, high: Velocity) -> Bool {
+// line near a strong enough peak is matched, and that the scale is as low as it could be.
+pub fn Sweep.could_reach(self, goal: Standing, low: Velocity, high: Velocity) -> Bool {
   first = @pairings.partition_point(it => it.velocity < low - @criteria.tolerance)
   end = @pairings.partition_point(it => it.velocity <= high + @criteria.tolerance)
-  var loads = Map<Size, F64>(), paired = Set<Size>(), paired_strength = 0.0
-  for pairing in @pairings[first..end] {
-    strength = @lines[pairing.line].strength
-    loads.get_or_insert(pairing.peak, 0.0) += strength
-    if paired.add(pairing.line) { paired_strength += strength }
+  var loads = Map<Size, F64>()
+  for it in @pairings[first..end] {
+    loads.get_or_insert(it.peak, 0.0) += @lines[it.line].strength
   }
 
-  needed = @goal.least_peaks(@criteria)
+  needed = goal.least_peaks(@criteria)
   if loads.size < needed { return false }
-  if @goal is :contradicted { return true }
+  if goal is :contradicted { return true }
 
   // The scale is some peak's own, and it has to be high enough to agree with the needed peaks.
   scales = loads.map((peak, load) => @survey.peaks[peak].intensity / load).sorted_by(scale => scale)
   scale = max(scales[0], scales[needed - 1] / @criteria.factor) / slack
+  var paired = Set<Size>(), paired_strength = 0.0
+  for it in @pairings[first..end] {
+    strength = @lines[it.line].strength
+    if @survey.peaks[it.peak].intensity / strength * @criteria.factor < scale { continue }
+    if paired.add(it.line) { paired_strength += strength }
+  }
+
   var tally = Tally {
     peaks: loads.size,
     lone_peaks: loads.size,
@@ -122,25 +131,17 @@ fn Sweep.stays_detectable(self, line: Line, scale: F64, low: Velocity, high: Vel
     and @survey.edges_between(lowest, doppler.shifted(line.frequency, low)).is_empty()
 }
 
-fn Sweep.collect(self, points: [Velocity], edit promising: List<Velocity>) {
-  if not @could_reach_goal(points[0], points[points.size - 1]) { return }
+fn Sweep.collect(self, goal: Standing, points: [Velocity], edit promising: List<Velocity>) {
+  if not @could_reach(goal, points[0], points[points.size - 1]) { return }
   if points.size == 1 { return promising.push(points[0]) }
-  @collect(points[..points.size / 2], edit promising)
-  @collect(points[points.size / 2..], edit promising)
+  @collect(goal, points[..points.size / 2], edit promising)
+  @collect(goal, points[points.size / 2..], edit promising)
 }
 
 // If the lines stand as well as `goal` or better at any velocity in the range, then they have that
 // same fit at one of the velocities that this returns.
-pub fn velocities_that_could_reach(
-  goal: Standing,
-  lines: [Line],
-  pairings: [Pairing],
-  survey: Survey,
-  criteria: Criteria,
-) -> List<Velocity> {
-  strongest_first = List.filled_by(lines.size, at => Size(at)).sorted_by(at => -lines[at].strength)
-  sweep = Sweep { lines, strongest_first, pairings, survey, criteria, goal }
+pub fn Sweep.promising_velocities(self, goal: Standing) -> List<Velocity> {
   var promising = List<Velocity>()
-  sweep.collect(turning_points(lines, pairings, survey, criteria), edit promising)
+  @collect(goal, turning_points(@lines, @pairings, @survey, @criteria), edit promising)
   promising
 }

@@ -6,15 +6,16 @@ import ./samples
 fn check_sweep(lines: [Line], world: World) {
   spectrum = world.survey()
   criteria = world.criteria
-  pairings = pairings_of(lines, spectrum, criteria)
-  points = turning_points(lines, pairings, spectrum, criteria)
-  kept =
-    Standing.all.map(it => velocities_that_could_reach(it, lines, pairings, spectrum, criteria))
+  bound = Sweep(lines, spectrum, criteria)
+  points = turning_points(lines, bound.pairings, spectrum, criteria)
+  kept = Standing.all.map(it => bound.promising_velocities(it))
   for velocity in criteria.min_velocity..=criteria.max_velocity {
     here = fit.fit_at(lines, spectrum, velocity, criteria) else continue
     point = points.last_where(it => it <= velocity) else panic("the range starts at a point")
     expect fit.fit_at(lines, spectrum, point, criteria) == fit.Fit { ..here, velocity: point }
-    for goal in 0..=Int(here.tally.standing(criteria)) { expect kept[goal].has(point) }
+    for goal in 0..=Int(here.tally.standing(criteria)) {
+      expect kept[goal].has(point) and bound.could_reach(Standing.all[goal], velocity, velocity)
+    }
   }
 }
 
@@ -31,8 +32,6 @@ test "the sweep leaves out no fit that reaches its goal" {
 test "the bound rules out the velocities at which a strong line has no peak" {
   lines = [samples.line(90.0), samples.line(91.0), samples.line(100.0, each(0.5, 2.0))]
   spectrum = samples.observed([samples.peak(90.0), samples.peak(91.0)])
-  pairings = pairings_of(lines, spectrum, samples.usual)
   expected: List<Velocity> = if lines[2].strength < 1.0 { [-1000] } else { [] }
-  expect velocities_that_could_reach(:plausible, lines, pairings, spectrum, samples.usual)
-    == expected
+  expect Sweep(lines, spectrum, samples.usual).promising_velocities(:plausible) == expected
 }
