@@ -14,6 +14,7 @@ pub type Velocity = Int where -speed_of_light < it < speed_of_light
 // Returns where a line appears when its source moves at `velocity`, to the nearest hertz.
 pub fn shifted(rest: Frequency, velocity: Velocity) -> Int {
   claim 2 * (result * speed_of_light - rest * (speed_of_light - velocity)).abs() <= speed_of_light
+  claim 2 * (result * speed_of_light - rest * (speed_of_light - velocity)) > -speed_of_light
 
   rest.mul_div(speed_of_light - velocity, speed_of_light, :half_up)
     else panic("a shift less than doubles a frequency")
@@ -26,6 +27,32 @@ pub fn implied_velocity(rest: Frequency, observed: Frequency) -> Int {
 
   (rest - observed).mul_div(speed_of_light, rest, :half_up)
     else panic("no frequency is over a billion times another")
+}
+
+// If a peak is within tolerance of a line, then so is any that lies between the two. The rounding
+// of frequencies and of velocities could have spoiled that.
+pub proof fn nearer_is_near(
+  rest: Frequency,
+  velocity: Velocity,
+  tolerance: Int,
+  nearer: Frequency,
+  farther: Frequency,
+) {
+  spec predicted = shifted(rest, velocity)
+  spec near_offset = implied_velocity(rest, nearer) - velocity
+  spec far_offset = implied_velocity(rest, farther) - velocity
+  claim if far_offset.abs() <= tolerance
+      and (predicted <= nearer <= farther or farther <= nearer < predicted) {
+    near_offset.abs() <= tolerance
+  }
+
+  if nearer < predicted { prove near_offset >= 0 }
+  if farther < nearer { prove near_offset <= far_offset }
+  if nearer < farther { prove near_offset >= far_offset }
+  if predicted <= nearer < farther {
+    prove (near_offset + far_offset) * rest < rest
+    prove near_offset + far_offset <= 0
+  }
 }
 
 // Returns the lowest velocity that shifts `rest` to below `frequency`.

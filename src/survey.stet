@@ -86,14 +86,25 @@ pub fn Survey.edges_between(self, low: Int, high: Int) -> List<Int> {
   @steps[first..end].map(step => step.from)
 }
 
+proof fn Survey.velocities_fall(self, rest: Frequency) {
+  claim every i in 0..@peaks.size {
+    every j in i..@peaks.size {
+      doppler.implied_velocity(rest, @peaks[i].frequency)
+        >= doppler.implied_velocity(rest, @peaks[j].frequency)
+    }
+  }
+}
+
 // Returns the first index, and one past the last, of the peaks that a line could reach at
 // velocities from `lowest` to `highest`. The velocity falls as the peak's frequency rises.
 pub fn Survey.peaks_in_reach(self, rest: Frequency, lowest: Int, highest: Int) -> (Size, Size) {
   claim result.1 <= @peaks.size
-  claim every at in result.0..result.1 {
-    lowest <= doppler.implied_velocity(rest, @peaks[at].frequency) <= highest
+  claim every at in 0..@peaks.size {
+    (result.0 <= at < result.1)
+      == (lowest <= doppler.implied_velocity(rest, @peaks[at].frequency) <= highest)
   }
 
+  proof @velocities_fall(rest)
   (
     @peaks.partition_point(peak => doppler.implied_velocity(rest, peak.frequency) > highest),
     @peaks.partition_point(peak => doppler.implied_velocity(rest, peak.frequency) >= lowest),
@@ -110,11 +121,37 @@ pub spec fn Survey.is_near(self, at: Int, rest: Frequency, velocity: Int, tolera
 // within tolerance, or the lower of two that are equally near.
 pub fn Survey.peak_under(self, rest: Frequency, velocity: Velocity, tolerance: Tolerance) -> Size? {
   claim if result is some(at) { @is_near(at, rest, velocity, tolerance) }
+  claim if result is none {
+    every at in 0..@peaks.size { not @is_near(at, rest, velocity, tolerance) }
+  }
 
   predicted = doppler.shifted(rest, velocity)
   above = @peaks.partition_point(peak => peak.frequency < predicted)
+  prove every at in above..@peaks.size {
+    if @is_near(at, rest, velocity, tolerance) { @is_near(above, rest, velocity, tolerance) }
+  } by {
+    doppler.nearer_is_near(rest, velocity, tolerance, @peaks[above].frequency, @peaks[at].frequency)
+  }
+
+  prove every at in 0..above {
+    if @is_near(at, rest, velocity, tolerance) { @is_near(above - 1, rest, velocity, tolerance) }
+  } by {
+    doppler.nearer_is_near(
+      rest,
+      velocity,
+      tolerance,
+      @peaks[above - 1].frequency,
+      @peaks[at].frequency,
+    )
+  }
+
   var nearest: Size? = none, least_distance = Int.max_value()
   for at in max(above - 1, 0)..min(above + 1, @peaks.size) {
+    invariant if nearest is none {
+      least_distance == Int.max_value()
+        and every done in max(above - 1, 0)..at { not @is_near(done, rest, velocity, tolerance) }
+    }
+
     observed = @peaks[at].frequency
     offset = doppler.implied_velocity(rest, observed) - velocity
     distance = (observed - predicted).abs()
