@@ -92,14 +92,23 @@ fn agreement(peak: Peak, strength: F64, scale: F64, criteria: Criteria) -> Agree
   if own_scale > scale * criteria.factor { :too_strong } else { :agrees }
 }
 
-fn outcome_on(
-  peak: Size,
-  strength: F64,
-  survey: Survey,
-  scale: F64,
+// A molecule at one velocity, ready to be judged at any scale.
+type Trial {
+  lines: [Line],
+  survey: read Survey,
+  velocity: Velocity,
   criteria: Criteria,
-) -> Outcome {
-  match agreement(survey.peaks[peak], strength, scale, criteria) {
+  placements: List<Placement>,
+  piles: List<Pile>,
+}
+
+fn Trial.new(lines: [Line], survey: Survey, velocity: Velocity, criteria: Criteria) -> Trial {
+  placements = lines.map(line => Placement(line, survey, velocity, criteria))
+  Trial { lines, survey, velocity, criteria, piles: placement.piles_of(placements), placements }
+}
+
+fn Trial.outcome_on(self, peak: Size, strength: F64, scale: F64) -> Outcome {
+  match agreement(@survey.peaks[peak], strength, scale, @criteria) {
     :too_weak => :too_weak(peak)
     :agrees => :matched(peak)
     :too_strong => :buried(peak)
@@ -107,90 +116,98 @@ fn outcome_on(
 }
 
 // Judges again each line whose peak is called too weak, by the total strength of such lines there.
-fn weigh_together(
-  outcomes: [Outcome],
-  placements: [Placement],
-  survey: Survey,
-  scale: F64,
-  criteria: Criteria,
-) -> List<Outcome> {
+fn Trial.weigh_together(self, outcomes: [Outcome], scale: F64) -> List<Outcome> {
   var loads = Map<Size, F64>()
   for at, outcome in outcomes {
-    if outcome is :too_weak(peak) { loads.get_or_insert(peak, 0.0) += placements[at].strength }
+    if outcome is :too_weak(peak) { loads.get_or_insert(peak, 0.0) += @lines[at].strength }
   }
 
   outcomes.map(outcome => {
     :too_weak(peak) = outcome else return outcome
-    load = loads.get(peak) else panic("the line is part of its peak's load")
-    outcome_on(peak, load, survey, scale, criteria)
+    @outcome_on(peak, loads.get(peak) else panic("the line is part of its peak's load"), scale)
   })
 }
 
+// Returns the most intense peak within tolerance that's enough for the line, other than `except`.
+fn Trial.other_peak_for(self, line: Line, except: Size, scale: F64) -> Size? {
+  tolerance = @criteria.tolerance
+  (first, end) =
+    @survey.peaks_in_reach(line.frequency, @velocity - tolerance, @velocity + tolerance)
+  var strongest: Size? = none
+  for at in first..end {
+    peak = @survey.peaks[at]
+    if at == except or agreement(peak, line.strength, scale, @criteria) is :too_weak { continue }
+    if strongest is some(other) and peak.intensity <= @survey.peaks[other].intensity { continue }
+    strongest = at
+  }
+
+  strongest
+}
+
 // Judges the detectable lines, as if there were no others.
-fn detectable_outcomes(
-  placements: [Placement],
-  survey: Survey,
-  velocity: Velocity,
-  scale: F64,
-  criteria: Criteria,
-) -> List<Outcome> {
+fn Trial.detectable_outcomes(self, scale: F64) -> List<Outcome> {
   // A peak is taken to be too weak for its lines until they've been weighed.
-  unweighed = placements.map(line => {
+  unweighed = @placements.map(line => {
     if line.noise is none { return Outcome.out_of_band }
-    if not line.is_detectable(scale, criteria) { return :too_faint }
+    if not line.is_detectable(scale, @criteria) { return :too_faint }
     if line.peak is some(peak) { :too_weak(peak) } else { :absent }
   })
 
-  var outcomes = weigh_together(unweighed, placements, survey, scale, criteria)
+  var outcomes = @weigh_together(unweighed, scale)
 
   // A weak peak that happens to be nearer mustn't hide the line's own.
-  var has_moved = false
-  for at, line in placements {
+  for at, line in @lines {
     :too_weak(nearest) = outcomes[at] else continue
-    other = survey.strongest_other_peak(nearest, line.frequency, velocity, criteria.tolerance)
-      else continue
-    outcome = outcome_on(other, line.strength, survey, scale, criteria)
-    if outcome is :too_weak(_) { continue }
-    outcomes[at] = outcome
-    has_moved = true
+    other = @other_peak_for(line, nearest, scale) else continue
+    outcomes[at] = @outcome_on(other, line.strength, scale)
   }
 
   // A peak may be enough for the lines that stayed on it.
-  if has_moved {
-    weigh_together(outcomes, placements, survey, scale, criteria)
-  } else {
-    outcomes
-  }
+  @weigh_together(outcomes, scale)
 }
 
 // Returns the undetectable lines that could account for their peaks. One that's enough, and is
 // twice as strong as the rest, takes its peak alone. Lines that are more alike are a real blend.
-fn faint_matches(
-  piles: [Pile],
-  placements: [Placement],
-  survey: Survey,
-  scale: F64,
-  criteria: Criteria,
-) -> Set<Size> {
+fn Trial.faint_matches(self, scale: F64) -> Set<Size> {
   var matches = Set<Size>()
-  for pile in piles {
-    peak = survey.peaks[pile.peak]
+  for pile in @piles {
+    peak = @survey.peaks[pile.peak]
     faint = pile.lines.filter(at => {
-      not placements[at].is_detectable(scale, criteria)
-        and agreement(peak, placements[at].strength, scale, criteria) is not :too_weak
+      not @placements[at].is_detectable(scale, @criteria)
+        and agreement(peak, @lines[at].strength, scale, @criteria) is not :too_weak
     })
 
-    strongest = faint.max_by(at => placements[at].strength) else continue
-    total = faint.sum(at => F64(placements[at].strength))
-    top = placements[strongest].strength
-    if top >= 2.0 * (total - top) and agreement(peak, top, scale, criteria) is :agrees {
+    strongest = faint.max_by(at => @lines[at].strength) else continue
+    total = faint.sum(at => F64(@lines[at].strength))
+    top = @lines[strongest].strength
+    if top >= 2.0 * (total - top) and agreement(peak, top, scale, @criteria) is :agrees {
       matches.add(strongest)
-    } else if agreement(peak, total, scale, criteria) is not :too_strong {
+    } else if agreement(peak, total, scale, @criteria) is not :too_strong {
       matches.extend(faint)
     }
   }
 
   matches
+}
+
+// An undetectable line can take only a peak that the detectable ones left, so that it may help its
+// molecule but can't harm it.
+fn Trial.outcomes(self, scale: F64) -> List<Outcome> {
+  judged = @detectable_outcomes(scale)
+  taken = Set.of(judged.filter_map(outcome => outcome.assigned_peak()))
+  faint = @faint_matches(scale)
+  List.filled_by(judged.size, at => {
+    peak = @placements[at].peak else return judged[at]
+    is_free = judged[at] is :too_faint | :out_of_band and not taken.has(peak)
+    if is_free and faint.has(at) { :matched(peak) } else { judged[at] }
+  })
+}
+
+fn Trial.fit(self, scale: F64) -> Fit {
+  outcomes = @outcomes(scale)
+  lone_peaks = lone_peaks_of(@lines, outcomes, @survey, @criteria)
+  tally = tally_of(@lines, outcomes, lone_peaks.size)
+  Fit { velocity: @velocity, scale, outcomes, lone_peaks, tally }
 }
 
 pub spec fn lines_on(peak: Size, outcomes: [Outcome]) -> Int {
@@ -292,38 +309,16 @@ pub spec fn Fit.is_fair(self, lines: [Line], survey: Survey, criteria: Criteria)
 pub fn fit_at(lines: [Line], survey: Survey, velocity: Velocity, criteria: Criteria) -> Fit? {
   claim if result is some(fit) { fit.is_fair(lines, survey, criteria) }
 
-  placements = lines.map(line => Placement(line, survey, velocity, criteria))
-  piles = placement.piles_of(placements)
+  trial = Trial(lines, survey, velocity, criteria)
   var best: Fit? = none
-  for scale in placement.trial_scales(piles, placements, survey, criteria) {
-    outcomes = outcomes_of(placements, piles, survey, velocity, scale, criteria)
-    lone_peaks = lone_peaks_of(lines, outcomes, survey, criteria)
-    tally = tally_of(lines, outcomes, lone_peaks.size)
+  for scale in placement.trial_scales(trial.piles, trial.placements, survey, criteria) {
+    fit = trial.fit(scale)
+    tally = fit.tally
     if tally.peaks == 0 { continue }
     if best is some(so_far) and tally.merit(criteria) <= so_far.tally.merit(criteria) { continue }
-    best = Fit { velocity, scale, outcomes, lone_peaks, tally }
+    best = fit
     if tally.absences == 0 and tally.standing(criteria) is :acceptable { break }
   }
 
   best
-}
-
-// An undetectable line can take only a peak that the detectable ones left, so that it may help its
-// molecule but can't harm it.
-fn outcomes_of(
-  placements: [Placement],
-  piles: [Pile],
-  survey: Survey,
-  velocity: Velocity,
-  scale: F64,
-  criteria: Criteria,
-) -> List<Outcome> {
-  var outcomes = detectable_outcomes(placements, survey, velocity, scale, criteria)
-  taken = Set.of(outcomes.filter_map(outcome => outcome.assigned_peak()))
-  for at in faint_matches(piles, placements, survey, scale, criteria) {
-    peak = placements[at].peak else panic("a pile's lines are on its peak")
-    if not taken.has(peak) { outcomes[at] = :matched(peak) }
-  }
-
-  outcomes
 }

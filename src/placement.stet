@@ -1,11 +1,10 @@
 // Where a molecule's lines fall at one velocity, and the scales that their peaks suggest.
 import ./catalog { Line }
 import ./criteria { Criteria }
-import ./doppler { Frequency, Velocity }
+import ./doppler { Velocity }
 import ./survey { Level, Survey }
 
 pub data Placement {
-  frequency: Frequency,  // at rest
   strength: Level,
   noise: Level?,  // none outside the bands
   peak: Size?,    // the nearest within tolerance
@@ -18,7 +17,6 @@ pub fn Placement.new(
   criteria: Criteria,
 ) -> Placement {
   Placement {
-    frequency: line.frequency,
     strength: line.strength,
     noise: survey.noise_at(doppler.shifted(line.frequency, velocity)),
     peak: survey.peak_under(line.frequency, velocity, criteria.tolerance),

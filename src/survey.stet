@@ -163,24 +163,3 @@ pub fn Survey.peak_under(self, rest: Frequency, velocity: Velocity, tolerance: T
 
   nearest
 }
-
-// Returns the most intense peak within tolerance, other than the one at `except`.
-pub fn Survey.strongest_other_peak(
-  self,
-  except: Size,
-  rest: Frequency,
-  velocity: Velocity,
-  tolerance: Tolerance,
-) -> Size? {
-  claim if result is some(at) { @is_near(at, rest, velocity, tolerance) }
-
-  (first, end) = @peaks_in_reach(rest, velocity - tolerance, velocity + tolerance)
-  var strongest: Size? = none
-  for at in first..end {
-    if at == except { continue }
-    if strongest is some(other) and @peaks[at].intensity <= @peaks[other].intensity { continue }
-    strongest = at
-  }
-
-  strongest
-}

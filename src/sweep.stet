@@ -126,7 +126,7 @@ pub fn Sweep.could_reach(self, goal: Standing, low: Velocity, high: Velocity) ->
 fn Sweep.stays_detectable(self, line: Line, scale: F64, low: Velocity, high: Velocity) -> Bool {
   lowest = doppler.shifted(line.frequency, high)
   noise = @survey.noise_at(lowest)
-  placed = Placement { frequency: line.frequency, strength: line.strength, noise, peak: none }
+  placed = Placement { strength: line.strength, noise, peak: none }
   placed.is_detectable(scale, @criteria)
     and @survey.edges_between(lowest, doppler.shifted(line.frequency, low)).is_empty()
 }
