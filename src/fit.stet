@@ -2,6 +2,7 @@
 import ./catalog { Line }
 import ./criteria { Criteria }
 import ./doppler { Frequency, Velocity }
+import ./fairness { Setting, is_on, load_on }
 import ./placement { Pile, Placement }
 import ./survey { Peak, Survey }
 
@@ -101,6 +102,14 @@ type Trial {
   placements: List<Placement>,
   piles: List<Pile>,
 }
+  claim @placements.size == @lines.size
+  claim every at in 0..@lines.size {
+    @placements[at].describes(@lines[at], @survey, @velocity, @criteria)
+  }
+
+spec fn Trial.setting(self, scale: F64) -> Setting {
+  Setting { survey: @survey, criteria: @criteria, velocity: @velocity, scale }
+}
 
 fn Trial.new(lines: [Line], survey: Survey, velocity: Velocity, criteria: Criteria) -> Trial {
   placements = lines.map(line => Placement(line, survey, velocity, criteria))
@@ -117,19 +126,67 @@ fn Trial.outcome_on(self, peak: Size, strength: F64, scale: F64) -> Outcome {
 
 // Judges again each line whose peak is called too weak, by the total strength of such lines there.
 fn Trial.weigh_together(self, outcomes: [Outcome], scale: F64) -> List<Outcome> {
+  proved require outcomes.size == @lines.size
+
+  claim result.size == outcomes.size
+  claim every at in 0..outcomes.size {
+    match outcomes[at] {
+      :too_weak(peak) => is_on(peak, result[at]) or result[at] == outcomes[at]
+      else => result[at] == outcomes[at]
+    }
+  }
+
+  claim every at in 0..outcomes.size {
+    if result[at] is :too_weak(peak) {
+      @setting(scale).is_too_weak(peak, load_on(peak, @lines, result, @lines.size))
+    }
+  }
+
   var loads = Map<Size, F64>()
   for at, outcome in outcomes {
+    invariant every peak: Size {
+      identical(loads.get(peak) else 0.0, load_on(peak, @lines, outcomes, at))
+    }
+
     if outcome is :too_weak(peak) { loads.get_or_insert(peak, 0.0) += @lines[at].strength }
   }
 
-  outcomes.map(outcome => {
+  weighed = outcomes.map(outcome => {
     :too_weak(peak) = outcome else return outcome
     @outcome_on(peak, loads.get(peak) else panic("the line is part of its peak's load"), scale)
   })
+
+  prove every at in 0..outcomes.size {
+    if outcomes[at] is :too_weak(peak) {
+      (weighed[at] == :too_weak(peak))
+        == @setting(scale).is_too_weak(peak, load_on(peak, @lines, outcomes, @lines.size))
+    }
+  }
+
+  prove every at in 0..outcomes.size {
+    if weighed[at] is :too_weak(peak) {
+      identical(
+        load_on(peak, @lines, outcomes, @lines.size),
+        load_on(peak, @lines, weighed, @lines.size),
+      )
+    }
+  } by {
+    if weighed[at] is :too_weak(peak) {
+      fairness.same_load(peak, @lines, outcomes, weighed, @lines.size)
+    }
+  }
+
+  weighed
 }
 
 // Returns the most intense peak within tolerance that's enough for the line, other than `except`.
 fn Trial.other_peak_for(self, line: Line, except: Size, scale: F64) -> Size? {
+  claim match result {
+    some(peak) =>
+      @setting(scale).is_near(peak, line) and not @setting(scale).is_too_weak(peak, line.strength)
+    none => @setting(scale).has_no_other_peak(line, except)
+  }
+
   tolerance = @criteria.tolerance
   (first, end) =
     @survey.peaks_in_reach(line.frequency, @velocity - tolerance, @velocity + tolerance)
@@ -146,6 +203,11 @@ fn Trial.other_peak_for(self, line: Line, except: Size, scale: F64) -> Size? {
 
 // Judges the detectable lines, as if there were no others.
 fn Trial.detectable_outcomes(self, scale: F64) -> List<Outcome> {
+  claim @setting(scale).judges_fairly(@lines, result)
+  claim every at in 0..@lines.size {
+    if result[at] is :matched(_) { @setting(scale).should_appear(@lines[at]) }
+  }
+
   // A peak is taken to be too weak for its lines until they've been weighed.
   unweighed = @placements.map(line => {
     if line.noise is none { return Outcome.out_of_band }
@@ -153,10 +215,26 @@ fn Trial.detectable_outcomes(self, scale: F64) -> List<Outcome> {
     if line.peak is some(peak) { :too_weak(peak) } else { :absent }
   })
 
+  spec setting = @setting(scale)
+  prove every at in 0..@lines.size {
+    @placements[at].is_detectable(scale, @criteria) == setting.should_appear(@lines[at])
+  }
+
+  prove every at in 0..@lines.size { setting.allows(unweighed[at], @lines[at]) }
   var outcomes = @weigh_together(unweighed, scale)
 
   // A weak peak that happens to be nearer mustn't hide the line's own.
   for at, line in @lines {
+    invariant outcomes.size == @lines.size
+    invariant every it in 0..@lines.size { setting.allows(outcomes[it], @lines[it]) }
+    invariant every it in 0..@lines.size {
+      if outcomes[it] is :matched(_) { setting.should_appear(@lines[it]) }
+    }
+
+    invariant every done in 0..at {
+      if outcomes[done] is :too_weak(peak) { setting.has_no_other_peak(@lines[done], peak) }
+    }
+
     :too_weak(nearest) = outcomes[at] else continue
     other = @other_peak_for(line, nearest, scale) else continue
     outcomes[at] = @outcome_on(other, line.strength, scale)
@@ -193,17 +271,41 @@ fn Trial.faint_matches(self, scale: F64) -> Set<Size> {
 // An undetectable line can take only a peak that the detectable ones left, so that it may help its
 // molecule but can't harm it.
 fn Trial.outcomes(self, scale: F64) -> List<Outcome> {
+  claim @setting(scale).judges_fairly(@lines, result)
+  claim @setting(scale).keeps_faint_lines_apart(@lines, result)
+
   judged = @detectable_outcomes(scale)
   taken = Set.of(judged.filter_map(outcome => outcome.assigned_peak()))
   faint = @faint_matches(scale)
-  List.filled_by(judged.size, at => {
+  outcomes = List.filled_by(judged.size, at => {
     peak = @placements[at].peak else return judged[at]
     is_free = judged[at] is :too_faint | :out_of_band and not taken.has(peak)
     if is_free and faint.has(at) { :matched(peak) } else { judged[at] }
   })
+
+  prove every at in 0..@lines.size {
+    if judged[at].assigned_peak() is some(peak) { taken.has(peak) }
+  }
+
+  prove every at in 0..@lines.size {
+    if outcomes[at] is :too_weak(peak) {
+      identical(
+        load_on(peak, @lines, judged, @lines.size),
+        load_on(peak, @lines, outcomes, @lines.size),
+      )
+    }
+  } by {
+    if outcomes[at] is :too_weak(peak) {
+      fairness.same_load(peak, @lines, judged, outcomes, @lines.size)
+    }
+  }
+
+  outcomes
 }
 
 fn Trial.fit(self, scale: F64) -> Fit {
+  claim result.is_fair(@lines, @survey, @criteria)
+
   outcomes = @outcomes(scale)
   lone_peaks = lone_peaks_of(@lines, outcomes, @survey, @criteria)
   tally = tally_of(@lines, outcomes, lone_peaks.size)
@@ -281,27 +383,12 @@ fn tally_of(lines: [Line], outcomes: [Outcome], lone_peaks: Size) -> Tally {
   }
 }
 
-// Some band covers the shifted line, and the line is predicted at sigma times that band's noise.
-spec fn should_appear(line: Line, fit: Fit, survey: Survey, criteria: Criteria) -> Bool {
-  frequency = doppler.shifted(line.frequency, fit.velocity)
-  any band in survey.bands {
-    band.low <= frequency <= band.high and fit.scale * line.strength / criteria.sigma >= band.noise
-  }
-}
-
-// Rules 1, 3 and 4 of NOTES.md. An assigned line is within tolerance of the fit's velocity, and any
-// other counts against the molecule exactly if it should have appeared.
 pub spec fn Fit.is_fair(self, lines: [Line], survey: Survey, criteria: Criteria) -> Bool {
-  @outcomes.size == lines.size
+  opaque
+  setting = Setting { survey, criteria, velocity: @velocity, scale: @scale }
+  setting.judges_fairly(lines, @outcomes)
+    and setting.keeps_faint_lines_apart(lines, @outcomes)
     and @tally.absences == @outcomes.count(outcome => outcome.counts_against())
-    and every at in 0..lines.size {
-      match @outcomes[at] {
-        :matched(peak) | :buried(peak) =>
-          survey.is_near(peak, lines[at].frequency, @velocity, criteria.tolerance)
-        :absent | :too_weak(_) => should_appear(lines[at], self, survey, criteria)
-        :too_faint | :out_of_band => not should_appear(lines[at], self, survey, criteria)
-      }
-    }
 }
 
 // Takes the first trial scale that leaves nothing wanting, or else the one that fits best. Returns

@@ -2,12 +2,29 @@
 import ./catalog { Line }
 import ./criteria { Criteria }
 import ./doppler { Velocity }
-import ./survey { Level, Survey }
+import ./survey { Level, Survey, is_quietest }
 
 pub data Placement {
   strength: Level,
   noise: Level?,  // none outside the bands
   peak: Size?,    // the nearest within tolerance
+}
+
+pub spec fn Placement.describes(
+  self,
+  line: Line,
+  survey: Survey,
+  velocity: Velocity,
+  criteria: Criteria,
+) -> Bool {
+  identical(@strength, line.strength)
+    and is_quietest(@noise, survey.bands, doppler.shifted(line.frequency, velocity))
+    and match @peak {
+      some(peak) => survey.is_near(peak, line.frequency, velocity, criteria.tolerance)
+      none => every peak in 0..survey.peaks.size {
+        not survey.is_near(peak, line.frequency, velocity, criteria.tolerance)
+      }
+    }
 }
 
 pub fn Placement.new(
@@ -16,6 +33,8 @@ pub fn Placement.new(
   velocity: Velocity,
   criteria: Criteria,
 ) -> Placement {
+  claim result.describes(line, survey, velocity, criteria)
+
   Placement {
     strength: line.strength,
     noise: survey.noise_at(doppler.shifted(line.frequency, velocity)),
