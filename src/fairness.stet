@@ -2,9 +2,9 @@
 // calls the code that it judges.
 import ./catalog { Line }
 import ./criteria { Criteria }
-import ./doppler { Velocity }
-import ./fit { Outcome }
-import ./survey { Survey }
+import ./doppler { Frequency, Velocity }
+import ./fit { Outcome, Tally }
+import ./survey { Peak, Survey }
 
 // What a molecule's lines are judged against.
 pub spec data Setting { survey: Survey, criteria: Criteria, velocity: Velocity, scale: F64 }
@@ -88,4 +88,89 @@ pub proof fn same_load(peak: Size, lines: [Line], a: [Outcome], b: [Outcome], co
   claim identical(load_on(peak, lines, a, count), load_on(peak, lines, b, count))
 
   if count > 0 { same_load(peak, lines, a, b, count - 1) }
+}
+
+pub spec fn is_absent(outcome: Outcome) -> Bool { outcome is :absent | :too_weak(_) }
+
+// These three are of the first `count` lines.
+pub spec fn distinct_peaks(outcomes: [Outcome], count: Int) -> Int {
+  if not (0 < count <= outcomes.size) { return 0 }
+  last = outcomes[count - 1]
+  is_new = last is :matched(_) and not outcomes[..count - 1].has(last)
+  distinct_peaks(outcomes, count - 1) + if is_new { 1 } else { 0 }
+}
+
+pub spec fn matched_strength(lines: [Line], outcomes: [Outcome], count: Int) -> F64 {
+  if not (0 < count <= min(lines.size, outcomes.size)) { return 0.0 }
+  before = matched_strength(lines, outcomes, count - 1)
+  if outcomes[count - 1] is :matched(_) { before + lines[count - 1].strength } else { before }
+}
+
+pub spec fn absent_strength(lines: [Line], outcomes: [Outcome], count: Int) -> F64 {
+  if not (0 < count <= min(lines.size, outcomes.size)) { return 0.0 }
+  before = absent_strength(lines, outcomes, count - 1)
+  if is_absent(outcomes[count - 1]) { before + lines[count - 1].strength } else { before }
+}
+
+pub spec fn adds_up(tally: Tally, lines: [Line], outcomes: [Outcome]) -> Bool {
+  tally.peaks == distinct_peaks(outcomes, outcomes.size)
+    and tally.absences == outcomes.count(outcome => is_absent(outcome))
+    and identical(tally.matched_strength, matched_strength(lines, outcomes, outcomes.size))
+    and identical(tally.absent_strength, absent_strength(lines, outcomes, outcomes.size))
+}
+
+// In percent.
+pub spec fn share(lines: [Line], outcomes: [Outcome]) -> F64 {
+  absent = absent_strength(lines, outcomes, outcomes.size)
+  100.0 * absent / (matched_strength(lines, outcomes, outcomes.size) + absent)
+}
+
+// The share is over the limit, by more than a billionth of it.
+pub spec fn deserves_rejection(lines: [Line], outcomes: [Outcome], criteria: Criteria) -> Bool {
+  outcomes.count(outcome => is_absent(outcome)) > 0
+    and share(lines, outcomes) > F64(criteria.max_absent) * (1.0 + 1e-9)
+}
+
+pub spec fn is_plausible(lines: [Line], outcomes: [Outcome], criteria: Criteria) -> Bool {
+  peaks = distinct_peaks(outcomes, outcomes.size)
+  not deserves_rejection(lines, outcomes, criteria)
+    and (peaks >= 2 or peaks >= criteria.required_peaks)
+}
+
+pub spec fn lines_on(peak: Size, outcomes: [Outcome]) -> Int {
+  outcomes.count(outcome => is_on(peak, outcome))
+}
+
+// As that peak, the two lines would have velocities within two tolerances of each other.
+pub spec fn are_neighbors(a: Frequency, b: Frequency, peak: Peak, criteria: Criteria) -> Bool {
+  gap = doppler.implied_velocity(a, peak.frequency) - doppler.implied_velocity(b, peak.frequency)
+  gap.abs() <= 2 * criteria.tolerance
+}
+
+// Each of the `lone` peaks has one line, which is matched. Any other such peak is left out only
+// for an absent line next to its own.
+pub spec fn are_lone_peaks(
+  lone: Set<Size>,
+  lines: [Line],
+  outcomes: [Outcome],
+  survey: Survey,
+  criteria: Criteria,
+) -> Bool {
+  outcomes.size == lines.size
+    and (every peak in lone {
+      outcomes.has(:matched(peak)) and lines_on(peak, outcomes) == 1
+    })
+    and every at in 0..lines.size {
+      if outcomes[at] is :matched(peak) and lines_on(peak, outcomes) == 1 and not lone.has(peak) {
+        peak < survey.peaks.size and any other in 0..lines.size {
+          is_absent(outcomes[other])
+            and are_neighbors(
+              lines[at].frequency,
+              lines[other].frequency,
+              survey.peaks[peak],
+              criteria,
+            )
+        }
+      }
+    }
 }

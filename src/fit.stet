@@ -2,7 +2,7 @@
 import ./catalog { Line }
 import ./criteria { Criteria }
 import ./doppler { Frequency, Velocity }
-import ./fairness { Setting, is_on, load_on }
+import ./fairness { Setting, are_neighbors, is_absent, is_on, lines_on, load_on }
 import ./placement { Pile, Placement }
 import ./survey { Peak, Survey }
 
@@ -312,10 +312,6 @@ fn Trial.fit(self, scale: F64) -> Fit {
   Fit { velocity: @velocity, scale, outcomes, lone_peaks, tally }
 }
 
-pub spec fn lines_on(peak: Size, outcomes: [Outcome]) -> Int {
-  outcomes.count(outcome => outcome == :matched(peak) or outcome == :buried(peak))
-}
-
 // Adds to the number of lines on each peak.
 pub fn count_lines(edit counts: Map<Size, Int>, outcomes: [Outcome]) {
   claim every peak: Size {
@@ -329,6 +325,10 @@ pub fn count_lines(edit counts: Map<Size, Int>, outcomes: [Outcome]) {
 
 // Whether some velocity would put both the line and one of the sorted `others` on the peak.
 fn could_share(peak: Peak, line: Line, others: [Frequency], criteria: Criteria) -> Bool {
+  claim if result {
+    any other in others { are_neighbors(line.frequency, other, peak, criteria) }
+  }
+
   own = doppler.implied_velocity(line.frequency, peak.frequency)
   reach = 2 * criteria.tolerance
   at = others.partition_point(it => doppler.implied_velocity(it, peak.frequency) < own - reach)
@@ -343,15 +343,41 @@ fn lone_peaks_of(
   survey: Survey,
   criteria: Criteria,
 ) -> Set<Size> {
+  proved require outcomes.size == lines.size
+
+  claim fairness.are_lone_peaks(result, lines, outcomes, survey, criteria)
+
   var counts = Map<Size, Int>(), absent = List<Frequency>()
   count_lines(edit counts, outcomes)
   for at, outcome in outcomes {
+    invariant every frequency in absent {
+      any other in 0..lines.size {
+        is_absent(outcomes[other]) and lines[other].frequency == frequency
+      }
+    }
+
     if outcome.counts_against() { absent.push(lines[at].frequency) }
   }
 
   absent.sort()
   var peaks = Set<Size>()
   for at, outcome in outcomes {
+    invariant every done in 0..at {
+      if outcomes[done] is :matched(peak)
+          and lines_on(peak, outcomes) == 1
+          and not peaks.has(peak) {
+        peak < survey.peaks.size and any other in 0..lines.size {
+          is_absent(outcomes[other])
+            and are_neighbors(
+              lines[done].frequency,
+              lines[other].frequency,
+              survey.peaks[peak],
+              criteria,
+            )
+        }
+      }
+    }
+
     :matched(peak) = outcome else continue
     if counts.get(peak) == 1 and not could_share(survey.peaks[peak], lines[at], absent, criteria) {
       peaks.add(peak)
@@ -362,10 +388,17 @@ fn lone_peaks_of(
 }
 
 fn tally_of(lines: [Line], outcomes: [Outcome], lone_peaks: Size) -> Tally {
-  claim result.absences == outcomes.count(outcome => outcome.counts_against())
+  proved require outcomes.size == lines.size
+
+  claim fairness.adds_up(result, lines, outcomes) and result.lone_peaks == lone_peaks
 
   var peaks = Set<Size>(), matched_strength = 0.0, absent_strength = 0.0
   for at, outcome in outcomes {
+    invariant every peak: Size { peaks.has(peak) == outcomes[..at].has(:matched(peak)) }
+    invariant peaks.size == fairness.distinct_peaks(outcomes, at)
+    invariant identical(matched_strength, fairness.matched_strength(lines, outcomes, at))
+    invariant identical(absent_strength, fairness.absent_strength(lines, outcomes, at))
+
     if outcome is :matched(peak) {
       peaks.add(peak)
       matched_strength += lines[at].strength
@@ -388,7 +421,9 @@ pub spec fn Fit.is_fair(self, lines: [Line], survey: Survey, criteria: Criteria)
   setting = Setting { survey, criteria, velocity: @velocity, scale: @scale }
   setting.judges_fairly(lines, @outcomes)
     and setting.keeps_faint_lines_apart(lines, @outcomes)
-    and @tally.absences == @outcomes.count(outcome => outcome.counts_against())
+    and fairness.adds_up(@tally, lines, @outcomes)
+    and fairness.are_lone_peaks(@lone_peaks, lines, @outcomes, survey, criteria)
+    and @tally.lone_peaks == @lone_peaks.size
 }
 
 // Takes the first trial scale that leaves nothing wanting, or else the one that fits best. Returns

@@ -3,7 +3,8 @@
 import parallel
 import ./catalog { Molecule }
 import ./criteria { Criteria }
-import ./fit { Fit, Tally, count_lines, lines_on }
+import ./fairness { lines_on }
+import ./fit { Fit, Tally, count_lines }
 import ./search
 import ./survey { Survey }
 
@@ -42,6 +43,31 @@ spec fn acceptances_are_earned(candidates: [Candidate], criteria: Criteria) -> B
   }
 }
 
+// The converse. A plausible molecule is denied one of its lone peaks only for another's line on it.
+spec fn blends_are_real(candidates: [Candidate], criteria: Criteria) -> Bool {
+  every candidate in candidates {
+    if candidate.fit.tally.is_plausible(criteria) {
+      every peak in candidate.fit.lone_peaks {
+        candidate.unblended_peaks.has(peak)
+          == (candidates.sum(other => plausible_lines_on(peak, other.fit, criteria)) == 1)
+      }
+    }
+  }
+}
+
+// The verdict, the share that's printed, and who is plausible all follow from the lines' outcomes.
+spec fn follows_from_outcomes(candidate: Candidate, criteria: Criteria) -> Bool {
+  opaque
+  lines = candidate.molecule.lines
+  Fit { outcomes, tally, .. } = candidate.fit
+  is_plausible = fairness.is_plausible(lines, outcomes, criteria)
+  tally.is_plausible(criteria) == is_plausible
+    and identical(tally.absent_percent(), fairness.share(lines, outcomes))
+    and (candidate.verdict is :rejected) == fairness.deserves_rejection(lines, outcomes, criteria)
+    and (candidate.verdict is :accepted)
+      == (is_plausible and candidate.unblended_peaks.size >= criteria.required_peaks)
+}
+
 spec fn is_explained(peak: Size, candidates: [Candidate]) -> Bool {
   any candidate in candidates {
     candidate.verdict is :accepted and candidate.fit.outcomes.has(:matched(peak))
@@ -56,9 +82,9 @@ fn verdict_for(tally: Tally, unblended_peaks: Size, criteria: Criteria) -> Verdi
 
 // `crowd` counts the lines of all the plausible molecules on each peak.
 fn unblended_peaks_of(fit: Fit, crowd: Map<Size, Int>, criteria: Criteria) -> Set<Size> {
-  claim every peak in result { fit.outcomes.has(:matched(peak)) }
+  claim every peak in result { fit.lone_peaks.has(peak) }
   claim if fit.tally.is_plausible(criteria) {
-    every peak in result { crowd.get(peak) == 1 }
+    every peak in fit.lone_peaks { result.has(peak) == (crowd.get(peak) == 1) }
   }
 
   own_lines = if fit.tally.is_plausible(criteria) { 1 } else { 0 }
@@ -86,13 +112,19 @@ fn crowd_of(fits: [Fitted], criteria: Criteria) -> Map<Size, Int> {
 }
 
 fn judge(fits: [Fitted], criteria: Criteria) -> List<Candidate> {
+  proved require every it in fits {
+    fairness.adds_up(it.fit.tally, it.molecule.lines, it.fit.outcomes)
+      and every peak in it.fit.lone_peaks { it.fit.outcomes.has(:matched(peak)) }
+  }
+
   claim result.size == fits.size
   claim every at in 0..fits.size {
     identical(result[at].molecule, fits[at].molecule) and identical(result[at].fit, fits[at].fit)
   }
 
   claim acceptances_are_earned(result, criteria)
-  claim every it in result { it.verdict is not :rejected or it.fit.tally.absences > 0 }
+  claim blends_are_real(result, criteria)
+  claim every it in result { follows_from_outcomes(it, criteria) }
 
   crowd = crowd_of(fits, criteria)
   fits.map(fitted => {
@@ -154,11 +186,13 @@ pub fn identify(molecules: [Molecule], survey: Survey, criteria: Criteria) -> Id
     candidate.fit.is_fair(candidate.molecule.lines, survey, criteria)
   }
 
+  claim every candidate in result.candidates { follows_from_outcomes(candidate, criteria) }
   claim acceptances_are_earned(result.candidates, criteria)
+  claim blends_are_real(result.candidates, criteria)
 
   // However bad a molecule looks, it takes a line that should have appeared to reject it.
   claim every candidate in result.candidates {
-    if candidate.verdict is :rejected { candidate.fit.outcomes.any(it => it.counts_against()) }
+    if candidate.verdict is :rejected { candidate.fit.outcomes.any(it => fairness.is_absent(it)) }
   }
 
   claim every peak in 0..survey.peaks.size {
