@@ -34,6 +34,21 @@ fn check_too_weak(candidate: Candidate, line: Line, weak: Size, near: [Peak], wo
   }
 }
 
+// An assigned line's peak is strong enough for it. If it's matched, the peak isn't too strong for
+// all the lines that are near it. If it's buried, the peak is too strong for it.
+fn check_intensity(candidate: Candidate, at: Size, peak: Peak, world: World) {
+  Candidate { molecule, fit, .. } = candidate
+  factor = world.criteria.factor
+  own_scale = peak.intensity / molecule.lines[at].strength
+  expect own_scale * factor >= fit.scale
+  if fit.outcomes[at] is :buried(_) {
+    expect own_scale > fit.scale * factor
+  } else {
+    near = molecule.lines.filter(line => peaks_near(line, fit, world).has(peak))
+    expect peak.intensity / near.sum(line => F64(line.strength)) <= fit.scale * factor
+  }
+}
+
 // Rules 1, 3 and 4.
 fn check_lines(candidate: Candidate, world: World) {
   criteria = world.criteria
@@ -45,6 +60,7 @@ fn check_lines(candidate: Candidate, world: World) {
     near = peaks_near(line, candidate.fit, world)
     if outcome is :matched(peak) | :buried(peak) {
       expect near.has(world.peaks[peak])
+      check_intensity(candidate, at, world.peaks[peak], world)
       if outcome is :matched(_) { matched_strength += line.strength }
     } else {
       expect (outcome is :absent | :too_weak(_)) == should_appear
@@ -95,12 +111,23 @@ fn check_verdict(candidate: Candidate, found: Identification, criteria: Criteria
   expect (candidate.verdict is :accepted) == (unblended >= criteria.required_peaks)
 }
 
+// Better is lower.
+fn rank_of(candidate: Candidate) -> (Int, Int, Int, Text) {
+  absences = candidate.fit.outcomes.count(it => it is :absent | :too_weak(_))
+  score = matched_peaks(candidate).size - absences
+  (Int(candidate.verdict), -score, -candidate.unblended_peaks.size, candidate.molecule.name)
+}
+
 fn check_rules(world: World) -> Identification {
   found = world.identify()
   for candidate in found.candidates {
     check_lines(candidate, world)
     check_verdict(candidate, found, world.criteria)
   }
+
+  expect found.candidates.map(candidate => rank_of(candidate)).is_sorted()
+  names = found.candidates.map(it => copy it.molecule.name) + found.unmatched
+  expect names.sorted() == Set.of(world.rows.map(row => copy row.0)).keys().sorted()
 
   // Rule 5, in the report itself.
   sections = world.report().split_text("\n\n").list().map(section => "{section}")
@@ -175,6 +202,20 @@ fn rests_on_detectable_lines(candidate: Candidate, world: World) -> Bool {
   )
 }
 
+// Where the added lines leave the velocity and the scale alone, they cost no unblended peak.
+fn check_among_rivals(molecule: Molecule, more: Molecule, world: World) {
+  rivals = catalog.molecules_of(world.rows).filter(it => it.name != molecule.name)
+  [before, after] = [copy molecule, copy more].map(own => {
+    identify.identify(rivals + [own], world.survey(), world.criteria).candidates
+        .first_where(it => it.molecule.name == own.name)
+      else panic("it fits by itself")
+  }) else panic("there are two")
+
+  if (before.fit.velocity, before.fit.scale) != (after.fit.velocity, after.fit.scale) { return }
+  expect after.unblended_peaks.has_all(before.unblended_peaks)
+  expect Int(after.verdict) <= Int(before.verdict)
+}
+
 // Rule 3, by its harm. Gives each molecule more lines that can't be detected at its velocity and
 // scale, aimed at the peaks, and expects no worse a verdict. Returns how many it tried.
 fn check_undetectable_lines(seed: u64) -> Int {
@@ -197,6 +238,7 @@ fn check_undetectable_lines(seed: u64) -> Int {
       more.lines.push(line)
       after = judged_alone(more, world) else panic("a line made its molecule match nothing")
       expect Int(after.verdict) <= Int(before.verdict)
+      check_among_rivals(molecule, more, world)
       tried += 1
     }
   }
