@@ -45,6 +45,11 @@ test "a line passes over a nearer peak that's too weak to be it" {
     == :too_weak(3)
 }
 
+test "a line that passes over a weak peak takes the strongest of the others" {
+  peaks = [peak(100.0, 0.5, 600), peak(100.0, 0.1), peak(100.0, 2.0, -700), peak(100.0, 1.0, -800)]
+  expect fit_with([line(100.0)], peaks).outcomes[3] == :matched(5)
+}
+
 test "lines that are too much for one peak together spread out to a weaker one nearby" {
   lines = [line(100.0), line(100.0005)]
   shared_peak = peak(100.0, 0.375, -700)
@@ -109,6 +114,10 @@ test "a peak isn't a line's own if another of the molecule's is buried under it"
 test "one odd intensity doesn't set the scale" {
   spectrum = observed([peak(90.0, each(0.5, 40.0)), peak(91.0, 2.0), peak(92.0, 2.0)])
   expect fit_at(three_lines, spectrum, 0, usual)?.scale == 2.0
+}
+
+test "of two peaks' scales, the lower is used" {
+  expect fit_at(three_lines[..2], observed([peak(90.0, 2.0), peak(91.0)]), 0, usual)?.scale == 1.0
 }
 
 test "strong lines that couldn't be detected don't take over the scale" {

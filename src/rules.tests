@@ -118,6 +118,23 @@ fn rank_of(candidate: Candidate) -> (Int, Int, Int, Text) {
   (Int(candidate.verdict), -score, -candidate.unblended_peaks.size, candidate.molecule.name)
 }
 
+// The ranking prints what the outcomes add up to, and no absent line goes unmentioned.
+fn check_printed(found: Identification, sections: [Text]) {
+  for at, candidate in found.candidates {
+    name = candidate.molecule.name
+    peaks = matched_peaks(candidate).size
+    absences = candidate.fit.outcomes.count(it => it is :absent | :too_weak(_))
+    row = sections[0].lines()[at + 2].words().map(word => "{word}")
+    expect row[..3].join(" ") == "{at + 1} {name} {candidate.verdict.name}"
+    expect row[4..8].join(" ")
+      == "{peaks - absences} {peaks} {candidate.unblended_peaks.size} {absences}"
+
+    absent_rows = sections[3].lines().filter(it => it.starts_with("{name} "))
+    expect absent_rows.size == min(absences, 4)
+    if absences > 3 { expect absent_rows[3].contains("({absences - 3} more)") }
+  }
+}
+
 fn check_rules(world: World) -> Identification {
   found = world.identify()
   for candidate in found.candidates {
@@ -129,8 +146,10 @@ fn check_rules(world: World) -> Identification {
   names = found.candidates.map(it => copy it.molecule.name) + found.unmatched
   expect names.sorted() == Set.of(world.rows.map(row => copy row.0)).keys().sorted()
 
-  // Rule 5, in the report itself.
   sections = world.report().split_text("\n\n").list().map(section => "{section}")
+  check_printed(found, sections)
+
+  // Rule 5, in the report itself.
   for at, peak in world.peaks {
     is_explained = found.candidates.any(it => it.verdict is :accepted and matched_peaks(it).has(at))
     row_start = "\n299.{(peak.frequency % 1_000_000).zero_pad(6)} "

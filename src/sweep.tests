@@ -35,3 +35,11 @@ test "the bound rules out the velocities at which a strong line has no peak" {
   expected: List<Velocity> = if lines[2].strength < 1.0 { [-1000] } else { [] }
   expect Sweep(lines, spectrum, samples.usual).promising_velocities(:plausible) == expected
 }
+
+test "the bound allows for peaks at both ends of the factor" {
+  lines = [samples.line(90.0), samples.line(91.0), samples.line(92.0)]
+  peaks = [samples.peak(90.0, 1.0), samples.peak(91.0, 5.0), samples.peak(92.0, each(25.0, 26.0))]
+  spectrum = samples.observed(peaks)
+  expect Sweep(lines, spectrum, samples.usual).could_reach(:acceptable, 0, 0)
+    == (peaks[2].intensity == 25.0)
+}
