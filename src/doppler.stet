@@ -45,14 +45,6 @@ pub proof fn nearer_is_near(
       and (predicted <= nearer <= farther or farther <= nearer < predicted) {
     near_offset.abs() <= tolerance
   }
-
-  if nearer < predicted { prove near_offset >= 0 }
-  if farther < nearer { prove near_offset <= far_offset }
-  if nearer < farther { prove near_offset >= far_offset }
-  if predicted <= nearer < farther {
-    prove (near_offset + far_offset) * rest < rest
-    prove near_offset + far_offset <= 0
-  }
 }
 
 // Returns the lowest velocity that shifts `rest` to below `frequency`.

@@ -216,10 +216,6 @@ fn Trial.detectable_outcomes(self, scale: F64) -> List<Outcome> {
   })
 
   spec setting = @setting(scale)
-  prove every at in 0..@lines.size {
-    @placements[at].is_detectable(scale, @criteria) == setting.should_appear(@lines[at])
-  }
-
   prove every at in 0..@lines.size { setting.allows(unweighed[at], @lines[at]) }
   var outcomes = @weigh_together(unweighed, scale)
 

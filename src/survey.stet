@@ -127,12 +127,15 @@ pub fn Survey.peak_under(self, rest: Frequency, velocity: Velocity, tolerance: T
 
   predicted = doppler.shifted(rest, velocity)
   above = @peaks.partition_point(peak => peak.frequency < predicted)
+
+  // If any peak above the line is within tolerance, then the first one is.
   prove every at in above..@peaks.size {
     if @is_near(at, rest, velocity, tolerance) { @is_near(above, rest, velocity, tolerance) }
   } by {
     doppler.nearer_is_near(rest, velocity, tolerance, @peaks[above].frequency, @peaks[at].frequency)
   }
 
+  // Likewise below it.
   prove every at in 0..above {
     if @is_near(at, rest, velocity, tolerance) { @is_near(above - 1, rest, velocity, tolerance) }
   } by {
