@@ -161,3 +161,17 @@ test "the most extreme levels still give a share" {
   expect fit.outcomes[0] == :matched(0)
   expect fit.tally.absent_percent().is_finite()
 }
+
+test "a line at exactly sigma times the noise is detectable" {
+  (noise, strength) = each((0.05, 0.15), (0.1, 0.3), (0.2, 0.6))
+  band = Band { low: hertz(80.0), high: hertz(120.0), noise }
+  spectrum = Survey([peak(90.0), peak(91.0), peak(92.0)], [band])
+  expect fit_at(three_lines + [line(100.0, strength)], spectrum, 0, usual)?.outcomes[3] == :absent
+}
+
+test "peaks in exact proportion to their lines agree, even with a factor of 1" {
+  lines = [line(90.0, 2.0), line(91.0, 3.0), line(92.0, 7.0)]
+  spectrum = observed([peak(90.0, 0.2), peak(91.0, 0.3), peak(92.0, 0.7)])
+  expect fit_at(lines, spectrum, 0, Criteria { ..usual, factor: 1.0 })?.outcomes
+    == [:matched(0), :matched(1), :matched(2)]
+}
