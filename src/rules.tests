@@ -2,7 +2,7 @@
 import random
 import ./catalog { Line, Molecule }
 import ./criteria { Criteria }
-import ./fit { Fit }
+import ./fit { Fit, Outcome }
 import ./identify { Candidate, Identification }
 import ./survey { Peak }
 import ./worlds { World, any_level, base, world_from }
@@ -183,6 +183,35 @@ test "the order of the rows doesn't change the report" (seed: u64) {
   rng.shuffle(edit shuffled.peaks)
   rng.shuffle(edit shuffled.bands)
   expect shuffled.report() == world.report()
+}
+
+// The worlds' levels are powers of two, which often put a line exactly at a limit. In other units
+// they're rounded.
+test "the units of intensity and strength don't change a line's outcome" {
+  (intensity_unit, strength_unit) = each((0.1, 1.0), (1.0, 0.7), (1e-3, 3e7))
+  for seed in 0..150 {
+    world = world_from(u64(seed))
+    var converted = copy world
+    for edit peak in converted.peaks { peak.intensity *= intensity_unit }
+    for edit band in converted.bands { band.noise *= intensity_unit }
+    for edit row in converted.rows { row.1.strength *= strength_unit }
+    expect all_outcomes(converted) == all_outcomes(world)
+  }
+}
+
+// What becomes of each molecule's lines, at each velocity in the range.
+fn all_outcomes(world: World) -> List<List<Outcome>> {
+  spectrum = world.survey()
+  var outcomes = List<List<Outcome>>()
+  for molecule in catalog.molecules_of(world.rows) {
+    for velocity in world.criteria.min_velocity..=world.criteria.max_velocity {
+      outcomes.push(
+        fit.fit_at(molecule.lines, spectrum, velocity, world.criteria)?.outcomes else []
+      )
+    }
+  }
+
+  outcomes
 }
 
 test "a strong line far outside the bands doesn't change the report" (seed: u64) {
