@@ -19,6 +19,7 @@
 
 ## Other rules that a user would notice
 - Frequencies are from 1 to 1e9 MHz, and are rounded to the hertz. Intensities, strengths and noise are from 1e-100 to 1e100, so absorption isn't supported.
+- A value within a billionth of the limit that `--sigma`, `--factor` or `--max-absent` sets counts as meeting it.
 - Two peaks at the same frequency are a mistake in the file. Two catalog lines at the same frequency are a blend, unless the weaker is left out as undetectable.
 - Names are case-sensitive, since CO isn't Co.
 - A band includes its edges, and where bands overlap, the quietest counts. It's a line's shifted frequency that has to be in the band.

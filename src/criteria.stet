@@ -6,6 +6,10 @@ pub type PeakCount = Int where it >= 1
 pub type Percent = Int where 0 <= it <= 100
 pub type Multiple = F64 where 1.0 <= it <= 1e6, "has to be from 1 to 1e6"
 
+// A value that's exactly at a limit meets it. Comparisons allow this much for rounding, which could
+// otherwise put it on either side.
+pub const leeway = 1.0 + 1e-9
+
 pub data Criteria {
   min_velocity: Velocity,
   max_velocity: Velocity,

@@ -6,6 +6,9 @@ import ./doppler { Frequency, Velocity }
 import ./fit { Outcome, Tally }
 import ./survey { Peak, Survey }
 
+// A limit is missed only by more than a billionth of it.
+const margin = 1.0 + 1e-9
+
 // What a molecule's lines are judged against.
 pub spec data Setting { survey: Survey, criteria: Criteria, velocity: Velocity, scale: F64 }
 
@@ -17,13 +20,14 @@ pub spec fn Setting.is_near(self, peak: Int, line: Line) -> Bool {
 pub spec fn Setting.should_appear(self, line: Line) -> Bool {
   frequency = doppler.shifted(line.frequency, @velocity)
   any band in @survey.bands {
-    band.low <= frequency <= band.high and @scale * line.strength / @criteria.sigma >= band.noise
+    band.low <= frequency <= band.high
+      and @scale * line.strength / @criteria.sigma * margin >= band.noise
   }
 }
 
 pub spec fn Setting.is_too_weak(self, peak: Int, strength: F64) -> Bool {
   0 <= peak < @survey.peaks.size
-    and @survey.peaks[peak].intensity / strength * @criteria.factor < @scale
+    and @survey.peaks[peak].intensity / strength * (@criteria.factor * margin) < @scale
 }
 
 // Rules 1, 3 and 4 of NOTES.md, for one line.
@@ -125,10 +129,9 @@ pub spec fn share(lines: [Line], outcomes: [Outcome]) -> F64 {
   100.0 * absent / (matched_strength(lines, outcomes, outcomes.size) + absent)
 }
 
-// The share is over the limit, by more than a billionth of it.
 pub spec fn deserves_rejection(lines: [Line], outcomes: [Outcome], criteria: Criteria) -> Bool {
   outcomes.count(outcome => is_absent(outcome)) > 0
-    and share(lines, outcomes) > F64(criteria.max_absent) * (1.0 + 1e-9)
+    and share(lines, outcomes) > F64(criteria.max_absent) * margin
 }
 
 pub spec fn is_plausible(lines: [Line], outcomes: [Outcome], criteria: Criteria) -> Bool {

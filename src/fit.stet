@@ -1,6 +1,6 @@
 // Compares one molecule with the survey, at one velocity.
 import ./catalog { Line }
-import ./criteria { Criteria }
+import ./criteria { Criteria, leeway }
 import ./doppler { Frequency, Velocity }
 import ./fairness { Setting, are_neighbors, is_absent, is_on, lines_on, load_on }
 import ./placement { Pile, Placement }
@@ -51,9 +51,8 @@ pub fn Tally.absent_percent(self) -> F64 {
   100.0 * @absent_strength / (@matched_strength + @absent_strength)
 }
 
-// The slack keeps rounding from rejecting a molecule that's exactly at the limit.
 pub fn Tally.is_contradicted(self, criteria: Criteria) -> Bool {
-  @absences > 0 and @absent_percent() > F64(criteria.max_absent) * (1.0 + 1e-9)
+  @absences > 0 and @absent_percent() > F64(criteria.max_absent) * leeway
 }
 
 // Whether there's enough evidence for these lines to make another molecule's peak a blend. One peak
@@ -89,8 +88,9 @@ type Agreement = too_weak | agrees | too_strong
 
 fn agreement(peak: Peak, strength: F64, scale: F64, criteria: Criteria) -> Agreement {
   own_scale = peak.intensity / strength
-  if own_scale * criteria.factor < scale { return :too_weak }
-  if own_scale > scale * criteria.factor { :too_strong } else { :agrees }
+  factor = criteria.factor * leeway
+  if own_scale * factor < scale { return :too_weak }
+  if own_scale > scale * factor { :too_strong } else { :agrees }
 }
 
 // A molecule at one velocity, ready to be judged at any scale.
@@ -254,7 +254,7 @@ fn Trial.faint_matches(self, scale: F64) -> Set<Size> {
     strongest = faint.max_by(at => @lines[at].strength) else continue
     total = faint.sum(at => F64(@lines[at].strength))
     top = @lines[strongest].strength
-    if top >= 2.0 * (total - top) and agreement(peak, top, scale, @criteria) is :agrees {
+    if top * leeway >= 2.0 * (total - top) and agreement(peak, top, scale, @criteria) is :agrees {
       matches.add(strongest)
     } else if agreement(peak, total, scale, @criteria) is not :too_strong {
       matches.extend(faint)

@@ -1,6 +1,6 @@
 // Where a molecule's lines fall at one velocity, and the scales that their peaks suggest.
 import ./catalog { Line }
-import ./criteria { Criteria }
+import ./criteria { Criteria, leeway }
 import ./doppler { Velocity }
 import ./survey { Level, Survey, is_quietest }
 
@@ -43,7 +43,7 @@ pub fn Placement.new(
 }
 
 pub fn Placement.is_detectable(self, scale: F64, criteria: Criteria) -> Bool {
-  @noise is some(level) and scale * @strength / criteria.sigma >= level
+  @noise is some(level) and scale * @strength / criteria.sigma * leeway >= level
 }
 
 // Lines become detectable in falling order of this, as the scale rises.

@@ -7,7 +7,8 @@ import ./fit { Standing, Tally }
 import ./placement { Placement }
 import ./survey { Survey }
 
-// The bound adds strengths in another order than a fit does, so it leaves this much for rounding.
+// The bound adds strengths in another order than a fit does, so it leaves this much for rounding,
+// and for a fit's own leeway.
 const slack = 1.000001
 
 // A line and a peak, by their indexes, and the velocity that puts one exactly on the other.
