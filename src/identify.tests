@@ -77,6 +77,33 @@ test "a line below the noise doesn't cost its molecule an unblended peak" {
   expect found.candidates[0].verdict == :accepted
 }
 
+test "a second undetectable line on a peak doesn't change the verdict" {
+  gigahertz = each(110.0, 125.0)  // below the noise, or outside the band
+  lines: List<catalog.Line> = [line(90.0), line(100.0), line(gigahertz, 0.1), line(gigahertz, 0.08)]
+  peaks = [peak(90.0), peak(100.0), peak(gigahertz, 0.1)]
+  expect ranking([Molecule { name: "A", lines }], peaks)
+    == ranking([Molecule { name: "A", lines: lines[..3] }], peaks)
+}
+
+test "a line below the noise doesn't draw its molecule onto a rival's peaks" {
+  rival_peaks = [90.0, 91.0, 92.0].map(gigahertz => peak(gigahertz, velocity: 30_000))
+  rival = Molecule {
+    name: "B",
+    lines: rival_peaks.map(it => catalog.Line { frequency: it.frequency, strength: 1.0 })
+      + [line(105.0)],
+  }
+
+  peaks = peaks_at([90.0, 91.0, 92.0, 105.0]) + rival_peaks + [peak(110.0, 0.2, 30_000)]
+  own = Molecule { ..first, lines: first.lines + [line(110.0, 0.05)].first_items(each(0, 1)) }
+  expect ranking([own, rival], peaks) == "B accepted 4, A accepted 3"
+}
+
+test "a molecule isn't accepted on lines whose absence would have been excused" {
+  lines = [line(90.0)] + List.filled_by(20, at => line(91.0 + F64(at), 0.8))
+  peaks = [peak(90.0, 0.2), peak(91.0, 0.6), peak(92.0, 0.6)]
+  expect ranking([Molecule { name: "A", lines }], peaks) == "A tentative 1"
+}
+
 test "an absent line lowers a molecule's rank, and enough of them reject it" {
   flawed = molecule("A", [100.0, 101.0, 102.0, 103.0, 104.0, 105.0])
   clean = molecule("B", [90.0, 91.0, 92.0, 93.0, 94.0])
