@@ -30,12 +30,11 @@ pub spec fn Setting.is_too_weak(self, peak: Int, strength: F64) -> Bool {
     and @survey.peaks[peak].intensity / strength * (@criteria.factor * margin) < @scale
 }
 
-// Rules 1, 3 and 4 of NOTES.md, for one line.
+// Rules 1, 3 and 4 of NOTES.md, for one line. Only one that should appear is ever counted, for its
+// molecule or against it.
 pub spec fn Setting.allows(self, outcome: Outcome, line: Line) -> Bool {
   match outcome {
-    :matched(peak) => @is_near(peak, line)
-    :buried(peak) => @is_near(peak, line) and @should_appear(line)
-    :too_weak(peak) => @is_near(peak, line) and @should_appear(line)
+    :matched(peak) | :buried(peak) | :too_weak(peak) => @is_near(peak, line) and @should_appear(line)
     :absent => @should_appear(line)
       and every peak in 0..@survey.peaks.size { not @is_near(peak, line) }
     :too_faint | :out_of_band => not @should_appear(line)

@@ -228,28 +228,6 @@ fn judged_alone(molecule: Molecule, world: World) -> Candidate? {
   identify.identify([molecule], world.survey(), world.criteria).candidates.first()
 }
 
-// Whether some peak's detectable lines give the scale, and no undetectable line is matched.
-fn rests_on_detectable_lines(candidate: Candidate, world: World) -> Bool {
-  Candidate { molecule, fit, .. } = candidate
-  var loads = Map<Int, F64>()
-  for at, line in molecule.lines {
-    outcome = fit.outcomes[at]
-    if not is_detectable(line, fit, world) {
-      if outcome is :matched(_) { return false }
-      continue
-    }
-
-    frequency = line.frequency - fit.velocity
-    nearest =
-      peaks_near(line, fit, world).min_by(it => (it.frequency - frequency).abs()) else continue
-    loads.get_or_insert(nearest.frequency, 0.0) += line.strength
-  }
-
-  world.peaks.any(
-    peak => loads.get(peak.frequency) is some(load) and peak.intensity / load == fit.scale
-  )
-}
-
 // Where the added lines leave the velocity and the scale alone, they cost no unblended peak.
 fn check_among_rivals(molecule: Molecule, more: Molecule, world: World) {
   rivals = catalog.molecules_of(world.rows).filter(it => it.name != molecule.name)
@@ -271,9 +249,6 @@ fn check_undetectable_lines(seed: u64) -> Int {
   var rng = random.new(seed), tried = 0
   for molecule in catalog.molecules_of(world.rows) {
     before = judged_alone(molecule, world) else continue
-
-    // This is the first exception to rule 3 in NOTES.md.
-    if not rests_on_detectable_lines(before, world) { continue }
     var more = copy molecule
     for _ in 0..rng.between(1, 12) {
       target = rng.choice(world.peaks) else panic("the molecule has a peak")
