@@ -4,8 +4,8 @@
 - **How many unblended peaks are required?** The spec gives no number. It's 3 unless the user says otherwise.
 - **How much absence rules a molecule out?** One bad catalog entry shouldn't, and a missing main line should. So absent lines are weighed by strength, and may hold 20% of it unless the user says otherwise.
 - **Whose lines make a peak a blend?** Any single line can be shifted onto any nearby peak, so a molecule with one peak is no evidence of a blend. Lines count if their molecule isn't rejected and has two peaks (or one, if only one is required), whether or not it's accepted in the end.
-- **Does a line below the noise make its own molecule's peak a blend?** The spec asks for unblended peaks, and also says that such a line never counts against its molecule. I let "never" win, so it doesn't. But a peak that only such lines make is a blend, unless one of them is twice as strong as the rest.
-- **How far does "never counts against it" go?** Adding lines that are undetectable at a molecule's velocity and scale doesn't lower its verdict, with two exceptions. Both arise because such lines are evidence where they fall on a listed peak. First, if it already owed a peak or its scale to undetectable lines, more of them can undo that help. Second, they can move it to a velocity or a scale that's as good by itself, but where other molecules blend with it. Ruling both out would mean ignoring peaks below the noise.
+- **May a line below the noise, or outside the bands, count for its molecule?** The spec only says that it never counts against. I let it explain a peak, but not count toward acceptance. If it did, a second such line on that peak would either blend with it, and so count against the molecule, or let a blend pass as unblended. So peaks that are all below `--sigma` times the noise identify nothing.
+- **Should rivals have a say in a molecule's velocity?** They have none. If a molecule could be accepted at two velocities or scales, it gets the better by itself, even if rivals blend with it there and not at the other. An undetectable line can change which of the two is picked, and that's the one way left in which it can lower a verdict. The alternative is to move a molecule to where it's unblended, which would accept more coincidences.
 - **Can a molecule have two velocities?** The spec says that its lines share one, so a second component's peaks are left unidentified.
 
 ## Rules that must always hold
@@ -23,14 +23,14 @@
 - Two peaks at the same frequency are a mistake in the file. Two catalog lines at the same frequency are a blend, unless the weaker is left out as undetectable.
 - Names are case-sensitive, since CO isn't Co.
 - A band includes its edges, and where bands overlap, the quietest counts. It's a line's shifted frequency that has to be in the band.
-- Every listed peak is used, even if it's below the noise or outside the bands. Those outside get a warning.
+- Any listed peak can be assigned, even if it's below the noise or outside the bands. Those outside get a warning.
 - A line takes the nearest peak within tolerance, or the lower of two that tie. If that one is too weak for its detectable lines, each takes the strongest other peak within tolerance, if that's enough for it alone. Those that stay are compared with the first peak again.
 - A molecule's detectable lines on one peak are added up before they're compared with it.
-- An undetectable line is assigned only to a peak that has none of its molecule's detectable lines. One that agrees with the peak, and is twice as strong as the rest, takes it alone. Otherwise they share it, unless it's too strong for their sum.
+- An undetectable line is assigned only to a peak that has none of its molecule's detectable lines. One that agrees with the peak, and is twice as strong as the rest, takes it alone. Otherwise they share it, unless it's too strong for their sum. It blends with other molecules' lines there.
 - A detectable line under a far stronger peak makes that peak a blend. It counts neither for nor against its molecule, and doesn't explain the peak.
-- The scale is the median of three peaks' scales. They're the peaks of the lines that are strongest against their noise, and lines outside the bands come last. If that leaves lines absent or too few peaks, each of the three is tried, with and without its undetectable lines, and the one that fits best is used.
+- The scale is the median of three peaks' scales. They're the peaks of the lines that are strongest against their noise, and only lines that would be detectable at a peak's scale go into it. If that leaves lines absent or too few peaks, each of the three is tried, and the one that fits best is used. So a peak of many lines that are each below the noise gives too high a scale, and may not be matched.
 - If no velocity could see a molecule accepted, one that makes it plausible is preferred, and then one that doesn't reject it. Ties go to more peaks, stronger lines, closer agreement, and then the middle of the range.
-- So a molecule is rejected only if every velocity and scale that's tried rejects it. One whose main line has a very weak peak can be tentative on that peak alone, if the other lines would then be buried or undetectable.
+- So a molecule is rejected only if every velocity and scale that's tried rejects it. One whose main line has a barely detectable peak can be tentative on that peak alone, if the other lines would then be buried or undetectable.
 - The reported velocity is the median of the matched lines', unless that would make one of them absent or lower the molecule's standing.
 - The score is compared only in the middle of each alignment of lines with peaks. A molecule with over 500 alignments is tried in steps of half the tolerance, if that's fewer. Any other velocity is taken only if the molecule stands better there.
 - A peak that only tentative molecules match is unidentified, and names them.

@@ -6,7 +6,7 @@ rank  molecule  verdict       km/s  score  peaks  unblended  absent  share
    4  Rival     tentative    7.501      3      3          2       0   0.0%
    5  CS        tentative    5.801      1      1          1       0   0.0%
    6  Decoy     rejected   -21.000      1      3          3       2  57.6%
-No peak matches: SiO
+No detectable line matches: SiO
 
 Assigned peaks
      peak MHz  intensity  molecule  transition       rest MHz   km/s  predicted  note

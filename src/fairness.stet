@@ -34,9 +34,11 @@ pub spec fn Setting.is_too_weak(self, peak: Int, strength: F64) -> Bool {
 // molecule or against it.
 pub spec fn Setting.allows(self, outcome: Outcome, line: Line) -> Bool {
   match outcome {
-    :matched(peak) | :buried(peak) | :too_weak(peak) => @is_near(peak, line) and @should_appear(line)
+    :matched(peak) | :buried(peak) | :too_weak(peak) =>
+      @is_near(peak, line) and @should_appear(line)
     :absent => @should_appear(line)
       and every peak in 0..@survey.peaks.size { not @is_near(peak, line) }
+    :uncounted(peak) => @is_near(peak, line) and not @should_appear(line)
     :too_faint | :out_of_band => not @should_appear(line)
   }
 }
@@ -68,14 +70,14 @@ pub spec fn Setting.judges_fairly(self, lines: [Line], outcomes: [Outcome]) -> B
 }
 
 pub spec fn is_on(peak: Size, outcome: Outcome) -> Bool {
-  outcome == :matched(peak) or outcome == :buried(peak)
+  outcome == :matched(peak) or outcome == :buried(peak) or outcome == :uncounted(peak)
 }
 
 // Rule 3 again. A line that shouldn't appear never makes a blend of a peak that has one that
 // should.
 pub spec fn Setting.keeps_faint_lines_apart(self, lines: [Line], outcomes: [Outcome]) -> Bool {
   outcomes.size == lines.size and every faint in 0..lines.size {
-    if outcomes[faint] is :matched(peak) and not @should_appear(lines[faint]) {
+    if outcomes[faint] is :uncounted(peak) {
       every at in 0..lines.size {
         if is_on(peak, outcomes[at]) { not @should_appear(lines[at]) }
       }

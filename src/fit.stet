@@ -8,16 +8,17 @@ import ./survey { Peak, Survey }
 
 // What became of a line. A case's number is the index of a peak.
 pub type Outcome =
-  | matched(Size)   // It's on a peak of about the predicted intensity.
-  | buried(Size)    // It's detectable, but something much stronger is there too.
-  | too_weak(Size)  // It should have appeared, and the peak there is far too weak to be it.
-  | absent          // It should have appeared, and there's no peak.
-  | too_faint       // It wouldn't stand out from the noise.
+  | matched(Size)    // It's detectable, and on a peak of about the predicted intensity.
+  | buried(Size)     // It's detectable, but something much stronger is there too.
+  | too_weak(Size)   // It should have appeared, and the peak there is far too weak to be it.
+  | absent           // It should have appeared, and there's no peak.
+  | uncounted(Size)  // It would account for the peak, but isn't detectable, so it's no evidence.
+  | too_faint        // It wouldn't stand out from the noise.
   | out_of_band
 
 pub fn Outcome.assigned_peak(self) -> Size? {
   match self {
-    :matched(peak) | :buried(peak) => peak
+    :matched(peak) | :buried(peak) | :uncounted(peak) => peak
     :too_weak(_) | :absent | :too_faint | :out_of_band => none
   }
 }
@@ -131,7 +132,8 @@ fn Trial.weigh_together(self, outcomes: [Outcome], scale: F64) -> List<Outcome> 
   claim result.size == outcomes.size
   claim every at in 0..outcomes.size {
     match outcomes[at] {
-      :too_weak(peak) => is_on(peak, result[at]) or result[at] == outcomes[at]
+      :too_weak(peak) =>
+        result[at] == :matched(peak) or result[at] == :buried(peak) or result[at] == outcomes[at]
       else => result[at] == outcomes[at]
     }
   }
@@ -204,9 +206,7 @@ fn Trial.other_peak_for(self, line: Line, except: Size, scale: F64) -> Size? {
 // Judges the detectable lines, as if there were no others.
 fn Trial.detectable_outcomes(self, scale: F64) -> List<Outcome> {
   claim @setting(scale).judges_fairly(@lines, result)
-  claim every at in 0..@lines.size {
-    if result[at] is :matched(_) { @setting(scale).should_appear(@lines[at]) }
-  }
+  claim every at in 0..@lines.size { result[at] is not :uncounted(_) }
 
   // A peak is taken to be too weak for its lines until they've been weighed.
   unweighed = @placements.map(line => {
@@ -223,10 +223,7 @@ fn Trial.detectable_outcomes(self, scale: F64) -> List<Outcome> {
   for at, line in @lines {
     invariant outcomes.size == @lines.size
     invariant every it in 0..@lines.size { setting.allows(outcomes[it], @lines[it]) }
-    invariant every it in 0..@lines.size {
-      if outcomes[it] is :matched(_) { setting.should_appear(@lines[it]) }
-    }
-
+    invariant every it in 0..@lines.size { outcomes[it] is not :uncounted(_) }
     invariant every done in 0..at {
       if outcomes[done] is :too_weak(peak) { setting.has_no_other_peak(@lines[done], peak) }
     }
@@ -264,8 +261,8 @@ fn Trial.faint_matches(self, scale: F64) -> Set<Size> {
   matches
 }
 
-// An undetectable line can take only a peak that the detectable ones left, so that it may help its
-// molecule but can't harm it.
+// An undetectable line can take only a peak that the detectable ones left. It doesn't count for its
+// molecule, since its absence wouldn't have counted against it.
 fn Trial.outcomes(self, scale: F64) -> List<Outcome> {
   claim @setting(scale).judges_fairly(@lines, result)
   claim @setting(scale).keeps_faint_lines_apart(@lines, result)
@@ -276,7 +273,7 @@ fn Trial.outcomes(self, scale: F64) -> List<Outcome> {
   outcomes = List.filled_by(judged.size, at => {
     peak = @placements[at].peak else return judged[at]
     is_free = judged[at] is :too_faint | :out_of_band and not taken.has(peak)
-    if is_free and faint.has(at) { :matched(peak) } else { judged[at] }
+    if is_free and faint.has(at) { :uncounted(peak) } else { judged[at] }
   })
 
   prove every at in 0..@lines.size {
@@ -423,7 +420,7 @@ pub spec fn Fit.is_fair(self, lines: [Line], survey: Survey, criteria: Criteria)
 }
 
 // Takes the first trial scale that leaves nothing wanting, or else the one that fits best. Returns
-// none if no line matches a peak.
+// none if no detectable line matches a peak.
 pub fn fit_at(lines: [Line], survey: Survey, velocity: Velocity, criteria: Criteria) -> Fit? {
   claim if result is some(fit) { fit.is_fair(lines, survey, criteria) }
 

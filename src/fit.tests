@@ -65,16 +65,17 @@ test "a faint line doesn't claim a strong peak, or blend with a strong line" {
 }
 
 test "an undetectable line doesn't blend with a detectable one, or one twice as strong" {
-  (stronger, weaker) = each((0.1875, 0.187), (0.125, 0.0625))
+  (stronger, weaker, outcome, lone_peaks) =
+    each((0.1875, 0.187, Outcome.matched(3), 4), (0.125, 0.0625, Outcome.uncounted(3), 3))
   fit = fit_with([line(100.0, stronger), line(100.0001, weaker)], [peak(100.0, 0.2)])
-  expect fit.outcomes[3..] == [:matched(3), :too_faint]
-  expect fit.tally.lone_peaks == 4
+  expect fit.outcomes[3..] == [outcome, :too_faint]
+  expect fit.tally.lone_peaks == lone_peaks
 }
 
-test "a peak that two undetectable lines make between them is a blend" {
+test "a peak that two undetectable lines make between them is assigned to both" {
   fit = fit_with([line(100.0, 0.125), line(100.0, each(0.125, 0.07))], [peak(100.0, 0.25)])
-  expect fit.outcomes[3..] == [:matched(3), :matched(3)]
-  expect fit.tally.lone_peaks == 3
+  expect fit.outcomes[3..] == [:uncounted(3), :uncounted(3)]
+  expect fit.tally == fit_with([], []).tally
 }
 
 test "a strong line just outside the band doesn't blend with one inside, or make it absent" {
@@ -93,9 +94,14 @@ test "an undetectable line doesn't share the peak that a line passed on to" {
 }
 
 test "lines on one peak add up, and count as one peak" {
-  fit = fit_with(List.filled(12, line(100.0, 0.0625)), [peak(100.0, 0.75)])
+  fit = fit_with(List.filled(12, line(100.0, 0.25)), [peak(100.0, 3.0)])
   expect fit.outcomes[3..].all(outcome => outcome == :matched(3))
   expect (fit.tally.peaks, fit.tally.lone_peaks) == (4, 3)
+}
+
+test "undetectable lines add up to account for a peak" {
+  fit = fit_with(List.filled(12, line(100.0, 0.0625)), [peak(100.0, 0.75)])
+  expect fit.outcomes[3..].all(outcome => outcome == :uncounted(3))
 }
 
 test "a peak isn't a line's own if an absent line is near enough to have shared it" {
@@ -135,10 +141,10 @@ test "undetectable lines don't drag down the scale of the peaks that they're on"
   expect fit.scale == 1.0 and fit.tally.lone_peaks == 3
 }
 
-test "lines that are only detectable together set the scale by their sum" {
+test "lines that are only detectable together set a scale at which each one is" {
   lines = [90.0, 91.0, 92.0].flat_map(gigahertz => List.filled(8, line(gigahertz, 0.125)))
   fit = fit_at(lines, observed([peak(90.0), peak(91.0), peak(92.0)]), 0, usual)
-  expect fit?.scale == 1.0 and fit?.tally.peaks == 3
+  expect fit?.scale == 1.6 and fit?.tally.peaks == 3 and fit?.tally.lone_peaks == 0
 }
 
 test "two strong lines under other molecules' peaks don't make the weak ones absent" {
@@ -157,7 +163,9 @@ test "absent lines contradict a molecule by their share of its strength" {
 
 test "the most extreme levels still give a share" {
   lines = [line(90.0, each(1e-100, 1e100)), line(91.0, each(1e-100, 1e100))]
-  fit = fit_at(lines, observed([peak(90.0, each(1e-100, 1e100))]), 0, usual) else panic("it fits")
+  band = Band { low: hertz(80.0), high: hertz(120.0), noise: 1e-100 }
+  spectrum = Survey([peak(90.0, each(1e-100, 1e100))], [band])
+  fit = fit_at(lines, spectrum, 0, Criteria { ..usual, sigma: 1.0 }) else panic("it fits")
   expect fit.outcomes[0] == :matched(0)
   expect fit.tally.absent_percent().is_finite()
 }

@@ -4,7 +4,7 @@ import parallel
 import ./catalog { Molecule }
 import ./criteria { Criteria }
 import ./fairness { lines_on }
-import ./fit { Fit, Tally, count_lines }
+import ./fit { Fit, Outcome, Tally, count_lines }
 import ./search
 import ./survey { Survey }
 
@@ -18,7 +18,7 @@ pub data Candidate { molecule: Molecule, fit: Fit, unblended_peaks: Set<Size>, v
 
 pub data Identification {
   candidates: List<Candidate>,  // best first
-  unmatched: List<Text>,        // the molecules that match no peak at any velocity
+  unmatched: List<Text>,        // the molecules that never have a matched line
   unidentified: List<Size>,     // the peaks that no accepted molecule explains
 }
 
@@ -68,9 +68,13 @@ spec fn follows_from_outcomes(candidate: Candidate, criteria: Criteria) -> Bool 
       == (is_plausible and candidate.unblended_peaks.size >= criteria.required_peaks)
 }
 
+spec fn accounts_for(peak: Size, outcomes: [Outcome]) -> Bool {
+  outcomes.has(:matched(peak)) or outcomes.has(:uncounted(peak))
+}
+
 spec fn is_explained(peak: Size, candidates: [Candidate]) -> Bool {
   any candidate in candidates {
-    candidate.verdict is :accepted and candidate.fit.outcomes.has(:matched(peak))
+    candidate.verdict is :accepted and accounts_for(peak, candidate.fit.outcomes)
   }
 }
 
@@ -155,10 +159,10 @@ fn explained_peaks(candidates: [Candidate]) -> Set<Size> {
       invariant every peak: Size {
         explained.has(peak)
           == (is_explained(peak, candidates[..at])
-            or candidate.fit.outcomes[..done].has(:matched(peak)))
+            or accounts_for(peak, candidate.fit.outcomes[..done]))
       }
 
-      if outcome is :matched(peak) { explained.add(peak) }
+      if outcome is :matched(peak) | :uncounted(peak) { explained.add(peak) }
     }
   }
 

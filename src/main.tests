@@ -42,7 +42,8 @@ test "each option changes a verdict" with scenarios {
     expect verdict_of("OCS", "--factor 1") != "accepted"
     expect verdict_of("Decoy", "") == "rejected"
     expect verdict_of("Decoy", "--max-absent 60") == "accepted"
-    expect verdict_of("Decoy", "--sigma 20") == "accepted"
+    expect verdict_of("OCS", "--sigma 10") == "tentative"
+    expect verdict_of("Decoy", "--sigma 20") is none
   })
 }
 
@@ -53,7 +54,8 @@ test "--explain says what became of each line" with scenarios {
     expect rows[2..].map(row => (row.split_text("  ").last() else "").trim())
       == ["unblended", "unblended", "blended", "unblended", "outside the bands"]
     expect run_command("peaks catalog bands --explain CCS").stdout.count("too faint") == 1
-    expect run_command("peaks catalog bands --explain SiO").stdout == "SiO matches no peak\n"
+    expect run_command("peaks catalog bands --explain SiO").stdout
+      == "SiO has no detectable line that matches a peak\n"
     expect run_command("peaks catalog bands --explain H2O")
       == refusal(2, "the catalog has no molecule named H2O")
   })
@@ -68,10 +70,21 @@ test "a peak that's too weak is shown beside its absent line" with scenarios {
   })
 }
 
-test "a molecule isn't rejected if one peak puts its other lines below the noise" with scenarios {
+test "a peak below the noise doesn't excuse a molecule's absent lines" with scenarios {
   with_example(() => {
     write_file("peaks", concat([example_peaks, "99006.935,0.07\n"]))
-    expect verdict_of("Decoy", "--factor 2") == "tentative"
+    expect verdict_of("Decoy", "--factor 2") == "rejected"
+  })
+}
+
+test "an undetectable line explains its peak, but isn't counted" with scenarios {
+  with_example(() => {
+    write_file("peaks", concat([example_peaks, "90684.593,0.07\n"]))
+    report = run_command("peaks catalog bands").stdout
+    expect report.lines()[..9] == example_report.utf8_lossy().lines()[..9]
+    expect report.contains("90686.381000  5.911      0.024  not counted\n")
+    expect run_command("peaks catalog bands --explain CCS").stdout
+      .contains("0.07  assigned, but not counted\n")
   })
 }
 

@@ -67,42 +67,38 @@ pub fn piles_of(placements: [Placement]) -> List<Pile> {
   lines_by_peak.map((peak, lines) => Pile { peak, lines })
 }
 
-// The scale at which all of the pile's lines together would be exactly as intense as its peak.
-fn Pile.scale(self, placements: [Placement], survey: Survey) -> F64 {
-  survey.peaks[@peak].intensity / @lines.sum(at => F64(placements[at].strength))
-}
-
-// The same for just its first line, and any others that would be detectable at the result.
-fn Pile.detectable_scale(self, placements: [Placement], survey: Survey, criteria: Criteria) -> F64 {
+// The scale at which the pile's first line, with any others that are detectable at the result, is
+// exactly as intense as its peak. Returns none if even the first isn't detectable then.
+fn Pile.scale(self, placements: [Placement], survey: Survey, criteria: Criteria) -> F64? {
   intensity = survey.peaks[@peak].intensity
-  var total = F64(placements[@lines[0]].strength)
-  for at in @lines[1..] {
-    line = placements[at]
-    if not line.is_detectable(intensity / (total + line.strength), criteria) { break }
-    total += line.strength
+  var scale: F64? = none, total = 0.0
+  for at in @lines {
+    total += placements[at].strength
+    if not placements[at].is_detectable(intensity / total, criteria) { break }
+    scale = intensity / total
   }
 
-  intensity / total
+  scale
 }
 
 // Returns the scales of the three most prominent piles: the median, and then the others from the
 // lowest. Other piles have no say, since a catalog has so many weak lines that some always fall on
 // other molecules' peaks.
 //
-// For rule 3, a scale that detectable lines set has to stay in this list when undetectable lines
-// are added. Those are less prominent, so they can't push its pile out of the first three, and
-// `detectable_scale` leaves them out of its sum.
+// For rule 3, a scale has to stay in this list when lines are added that are undetectable at it.
+// Those are less prominent, so they can't push its pile out of the first three, and `Pile.scale`
+// leaves them out of its sum.
 pub fn trial_scales(
   piles: [Pile],
   placements: [Placement],
   survey: Survey,
   criteria: Criteria,
 ) -> List<F64> {
-  leaders = piles.first_items(3)
-  if leaders.is_empty() { return [] }
-  whole = leaders.map(pile => pile.scale(placements, survey)).sorted_by(scale => scale)
-  detectable = leaders.map(pile => pile.detectable_scale(placements, survey, criteria))
-  var scales: List<F64> = [whole[(whole.size - 1) / 2]]
-  for scale in (whole + detectable).sorted_by(scale => scale) { scales.push_unique(scale) }
+  rising = piles.first_items(3)
+    .filter_map(pile => pile.scale(placements, survey, criteria))
+    .sorted_by(scale => scale)
+  if rising.is_empty() { return [] }
+  var scales: List<F64> = [rising[(rising.size - 1) / 2]]
+  for scale in rising { scales.push_unique(scale) }
   scales
 }

@@ -53,7 +53,9 @@ fn ranking(found: Identification) -> Text {
     rows,
   )
   if not found.unmatched.is_empty() {
-    text.add("No peak matches: {printf.replace_control_chars(found.unmatched.join(", "))}\n")
+    text.add(
+      "No detectable line matches: {printf.replace_control_chars(found.unmatched.join(", "))}\n"
+    )
   }
 
   text
@@ -87,6 +89,7 @@ fn Assignment.is_own_blend(self, peak: Size) -> Bool {
 fn Assignment.row(self, peak: Peak, is_blend: Bool) -> List<Text> {
   var notes = List<Text>()
   if is_blend { notes.push("blend") }
+  if @outcome is :uncounted(_) { notes.push("not counted") }
   if @candidate.verdict is :tentative { notes.push("tentative") }
   [
     megahertz(peak.frequency),
@@ -189,6 +192,7 @@ fn describe(outcome: Outcome, candidate: Candidate) -> Str {
     :buried(_) => "under a stronger peak"
     :too_weak(_) => "absent: the peak is too weak"
     :absent => "absent"
+    :uncounted(_) => "assigned, but not counted"
     :too_faint => "too faint"
     :out_of_band => "outside the bands"
   }
@@ -197,7 +201,7 @@ fn describe(outcome: Outcome, candidate: Candidate) -> Str {
 // Says what became of each of one molecule's lines. Returns none if it isn't in the catalog.
 pub fn explanation(found: Identification, name: Str, survey: Survey) -> Text? {
   if found.unmatched.has(name) {
-    return "{printf.replace_control_chars(name)} matches no peak\n"
+    return "{printf.replace_control_chars(name)} has no detectable line that matches a peak\n"
   }
 
   candidate = try found.candidates.first_where(it => it.molecule.name == name)

@@ -58,8 +58,9 @@ fn check_lines(candidate: Candidate, world: World) {
     outcome = candidate.fit.outcomes[at]
     should_appear = is_detectable(line, candidate.fit, world)
     near = peaks_near(line, candidate.fit, world)
-    if outcome is :matched(peak) | :buried(peak) {
+    if outcome is :matched(peak) | :buried(peak) | :uncounted(peak) {
       expect near.has(world.peaks[peak])
+      expect (outcome is :uncounted(_)) != should_appear
       check_intensity(candidate, at, world.peaks[peak], world)
       if outcome is :matched(_) { matched_strength += line.strength }
     } else {
@@ -103,7 +104,7 @@ fn check_verdict(candidate: Candidate, found: Identification, criteria: Criteria
 
   lines = rivals.flat_map(rival => copy rival.fit.outcomes)
   unblended = matched_peaks(candidate).count(peak => {
-    lines.count(it => it == :matched(peak) or it == :buried(peak)) == 1
+    lines.count(it => it == :matched(peak) or it == :buried(peak) or it == :uncounted(peak)) == 1
       and not has_absent_neighbor(candidate, peak, criteria)
   })
 
@@ -151,14 +152,17 @@ fn check_rules(world: World) -> Identification {
 
   // Rule 5, in the report itself.
   for at, peak in world.peaks {
-    is_explained = found.candidates.any(it => it.verdict is :accepted and matched_peaks(it).has(at))
+    accepted = found.candidates.filter(it => it.verdict is :accepted)
+    is_uncounted = accepted.any(it => it.fit.outcomes.has(:uncounted(at)))
+    is_explained = is_uncounted or accepted.any(it => matched_peaks(it).has(at))
     row_start = "\n299.{(peak.frequency % 1_000_000).zero_pad(6)} "
     expect sections[1].contains(row_start) == is_explained
     expect sections[2].count(row_start) == if is_explained { 0 } else { 1 }
     if not is_explained { continue }
-    is_unblended =
-      found.candidates.any(it => it.verdict is :accepted and it.unblended_peaks.has(at))
     rows = sections[1].lines().filter(row => row.starts_with(row_start[1..]))
+    is_unblended =
+      accepted.any(it => it.unblended_peaks.has(at)) or (is_uncounted and rows.size == 1)
+    if is_uncounted { expect rows.any(row => row.contains("not counted")) }
     expect rows.all(row => row.contains("blend") != is_unblended)
   }
 
