@@ -33,6 +33,12 @@ test "a blend of a molecule's own lines isn't undone by a velocity that loses on
   expect ranking([lines], peaks_at([90.0, 91.0, 92.0]), each(usual, off_center)) == "A tentative 2"
 }
 
+test "a blend of a molecule's own lines isn't undone by a velocity that splits them" {
+  lines = Molecule { ..first, lines: first.lines + [line(92.00001)] }  // 0.03 km/s apart
+  stranger = peak(92.0, each(1.0, 50.0), each(-1500, 1500))
+  expect ranking([lines], [peak(90.0), peak(91.0), peak(92.0, 2.0), stranger]) == "A tentative 2"
+}
+
 test "a shared peak counts for neither molecule, in either order" {
   second = molecule("B", [92.0, 93.0, 94.0, 95.0])
   peaks = peaks_at([90.0, 91.0, 92.0, 93.0, 94.0, 95.0])
