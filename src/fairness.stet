@@ -145,14 +145,28 @@ pub spec fn lines_on(peak: Size, outcomes: [Outcome]) -> Int {
   outcomes.count(outcome => is_on(peak, outcome))
 }
 
-// As that peak, the two lines would have velocities within two tolerances of each other.
-pub spec fn are_neighbors(a: Frequency, b: Frequency, peak: Peak, criteria: Criteria) -> Bool {
-  gap = doppler.implied_velocity(a, peak.frequency) - doppler.implied_velocity(b, peak.frequency)
-  gap.abs() <= 2 * criteria.tolerance
+// Whether a detectable line, with this outcome, makes a blend of the peak that `own` is on. As that
+// peak, the two would have velocities within two tolerances. And it has no peak, or has one that's
+// over twice as far from this peak as the lines are from each other.
+pub spec fn spoils(
+  line: Frequency,
+  outcome: Outcome,
+  own: Frequency,
+  peak: Peak,
+  survey: Survey,
+  criteria: Criteria,
+) -> Bool {
+  velocity = doppler.implied_velocity(line, peak.frequency)
+  gap = (velocity - doppler.implied_velocity(own, peak.frequency)).abs()
+  gap <= 2 * criteria.tolerance and match outcome {
+    :absent | :too_weak(_) => true
+    :matched(other) | :buried(other) => other < survey.peaks.size
+      and 2 * gap < (velocity - doppler.implied_velocity(line, survey.peaks[other].frequency)).abs()
+    :uncounted(_) | :too_faint | :out_of_band => false
+  }
 }
 
-// Each of the `lone` peaks has one line, which is matched. Any other such peak is left out only
-// for an absent line next to its own.
+// The `lone` peaks are exactly those with one line, which is matched, and no line that spoils them.
 pub spec fn are_lone_peaks(
   lone: Set<Size>,
   lines: [Line],
@@ -165,16 +179,22 @@ pub spec fn are_lone_peaks(
       outcomes.has(:matched(peak)) and lines_on(peak, outcomes) == 1
     })
     and every at in 0..lines.size {
-      if outcomes[at] is :matched(peak) and lines_on(peak, outcomes) == 1 and not lone.has(peak) {
-        peak < survey.peaks.size and any other in 0..lines.size {
-          is_absent(outcomes[other])
-            and are_neighbors(
-              lines[at].frequency,
-              lines[other].frequency,
-              survey.peaks[peak],
-              criteria,
-            )
-        }
+      if outcomes[at] is :matched(peak) and lines_on(peak, outcomes) == 1 {
+        peak < survey.peaks.size
+          and lone.has(peak) != is_spoiled(lines[at].frequency, survey.peaks[peak], lines, outcomes, survey, criteria)
       }
     }
+}
+
+pub spec fn is_spoiled(
+  own: Frequency,
+  peak: Peak,
+  lines: [Line],
+  outcomes: [Outcome],
+  survey: Survey,
+  criteria: Criteria,
+) -> Bool {
+  any at in 0..min(lines.size, outcomes.size) {
+    spoils(lines[at].frequency, outcomes[at], own, peak, survey, criteria)
+  }
 }

@@ -2,7 +2,7 @@
 import ./catalog { Line }
 import ./criteria { Criteria, leeway }
 import ./doppler { Frequency, Velocity }
-import ./fairness { Setting, are_neighbors, is_absent, is_on, lines_on, load_on }
+import ./fairness { Setting, lines_on, load_on }
 import ./placement { Pile, Placement }
 import ./survey { Peak, Survey }
 
@@ -318,10 +318,6 @@ pub fn count_lines(edit counts: Map<Size, Int>, outcomes: [Outcome]) {
 
 // Whether some velocity would put both the line and one of the sorted `others` on the peak.
 fn could_share(peak: Peak, line: Line, others: [Frequency], criteria: Criteria) -> Bool {
-  claim if result {
-    any other in others { are_neighbors(line.frequency, other, peak, criteria) }
-  }
-
   own = doppler.implied_velocity(line.frequency, peak.frequency)
   reach = 2 * criteria.tolerance
   at = others.partition_point(it => doppler.implied_velocity(it, peak.frequency) < own - reach)
@@ -343,34 +339,12 @@ fn lone_peaks_of(
   var counts = Map<Size, Int>(), absent = List<Frequency>()
   count_lines(edit counts, outcomes)
   for at, outcome in outcomes {
-    invariant every frequency in absent {
-      any other in 0..lines.size {
-        is_absent(outcomes[other]) and lines[other].frequency == frequency
-      }
-    }
-
     if outcome.counts_against() { absent.push(lines[at].frequency) }
   }
 
   absent.sort()
   var peaks = Set<Size>()
   for at, outcome in outcomes {
-    invariant every done in 0..at {
-      if outcomes[done] is :matched(peak)
-          and lines_on(peak, outcomes) == 1
-          and not peaks.has(peak) {
-        peak < survey.peaks.size and any other in 0..lines.size {
-          is_absent(outcomes[other])
-            and are_neighbors(
-              lines[done].frequency,
-              lines[other].frequency,
-              survey.peaks[peak],
-              criteria,
-            )
-        }
-      }
-    }
-
     :matched(peak) = outcome else continue
     if counts.get(peak) == 1 and not could_share(survey.peaks[peak], lines[at], absent, criteria) {
       peaks.add(peak)

@@ -4,7 +4,7 @@ import ./catalog { Line, Molecule }
 import ./criteria { Criteria }
 import ./fit { Fit, Outcome }
 import ./identify { Candidate, Identification }
-import ./survey { Peak }
+import ./survey { Band, Peak }
 import ./worlds { World, any_level, base, world_from }
 
 fn is_detectable(line: Line, fit: Fit, world: World) -> Bool {
@@ -287,6 +287,19 @@ test "a molecule whose lines all come in identical pairs is never accepted" {
   for seed in 0..500 {
     var world = world_from(u64(seed))
     world.rows = world.rows + world.rows
+    expect world.identify().candidates.all(it => it.unblended_peaks.is_empty())
+  }
+}
+
+test "a molecule whose lines all come in pairs, far closer than any two peaks, is never accepted" {
+  for seed in 0..500 {
+    // Its peaks are at least 10 m/s apart, and no band's edge comes between a pair.
+    var world = world_from(u64(seed)).moved(base, 10, 10)
+    world.bands = [Band { low: base - 5000, high: base + 5000, noise: 0.0625 }]
+    twins = world.rows.map(
+      ((name, line)) => (copy name, Line { ..line, frequency: line.frequency + 1 + seed % 4 })
+    )
+    world.rows = world.rows + twins
     expect world.identify().candidates.all(it => it.unblended_peaks.is_empty())
   }
 }
