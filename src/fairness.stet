@@ -166,7 +166,31 @@ pub spec fn spoils(
   }
 }
 
-// The `lone` peaks are exactly those with one line, which is matched, and no line that spoils them.
+// The line at `at` is matched to the peak, is the only one there, and no other spoils it.
+pub spec fn has_to_itself(
+  at: Int,
+  peak: Size,
+  lines: [Line],
+  outcomes: [Outcome],
+  survey: Survey,
+  criteria: Criteria,
+) -> Bool {
+  0 <= at < min(lines.size, outcomes.size)
+    and peak < survey.peaks.size
+    and outcomes[at] == :matched(peak)
+    and lines_on(peak, outcomes) == 1
+    and every other in 0..min(lines.size, outcomes.size) {
+      not spoils(
+        lines[other].frequency,
+        outcomes[other],
+        lines[at].frequency,
+        survey.peaks[peak],
+        survey,
+        criteria,
+      )
+    }
+}
+
 pub spec fn are_lone_peaks(
   lone: Set<Size>,
   lines: [Line],
@@ -174,27 +198,8 @@ pub spec fn are_lone_peaks(
   survey: Survey,
   criteria: Criteria,
 ) -> Bool {
-  outcomes.size == lines.size
-    and (every peak in lone {
-      outcomes.has(:matched(peak)) and lines_on(peak, outcomes) == 1
-    })
-    and every at in 0..lines.size {
-      if outcomes[at] is :matched(peak) and lines_on(peak, outcomes) == 1 {
-        peak < survey.peaks.size
-          and lone.has(peak) != is_spoiled(lines[at].frequency, survey.peaks[peak], lines, outcomes, survey, criteria)
-      }
-    }
-}
-
-pub spec fn is_spoiled(
-  own: Frequency,
-  peak: Peak,
-  lines: [Line],
-  outcomes: [Outcome],
-  survey: Survey,
-  criteria: Criteria,
-) -> Bool {
-  any at in 0..min(lines.size, outcomes.size) {
-    spoils(lines[at].frequency, outcomes[at], own, peak, survey, criteria)
+  every peak: Size {
+    lone.has(peak)
+      == any at in 0..lines.size { has_to_itself(at, peak, lines, outcomes, survey, criteria) }
   }
 }

@@ -316,16 +316,89 @@ pub fn count_lines(edit counts: Map<Size, Int>, outcomes: [Outcome]) {
   }
 }
 
-// Whether some velocity would put both the line and one of the sorted `others` on the peak.
-fn could_share(peak: Peak, line: Line, others: [Frequency], criteria: Criteria) -> Bool {
-  own = doppler.implied_velocity(line.frequency, peak.frequency)
-  reach = 2 * criteria.tolerance
-  at = others.partition_point(it => doppler.implied_velocity(it, peak.frequency) < own - reach)
-  at < others.size and doppler.implied_velocity(others[at], peak.frequency) <= own + reach
+data Judged { frequency: Frequency, outcome: Outcome }
+
+// Returns the lines that are detectable, by rising frequency.
+fn detectable_lines(lines: [Line], outcomes: [Outcome]) -> List<Judged> {
+  proved require outcomes.size == lines.size
+
+  claim every i in 0..result.size {
+    every j in i..result.size { result[i].frequency <= result[j].frequency }
+  }
+
+  claim every it in result {
+    it.outcome is :matched(_) | :buried(_) | :too_weak(_) | :absent and any at in 0..lines.size {
+      it == Judged { frequency: lines[at].frequency, outcome: outcomes[at] }
+    }
+  }
+
+  claim every at in 0..lines.size {
+    if outcomes[at] is :matched(_) | :buried(_) | :too_weak(_) | :absent {
+      result.has(Judged { frequency: lines[at].frequency, outcome: outcomes[at] })
+    }
+  }
+
+  var detectable = List<Judged>()
+  for at, outcome in outcomes {
+    if outcome is :uncounted(_) | :too_faint | :out_of_band { continue }
+    detectable.push(Judged { frequency: lines[at].frequency, outcome })
+  }
+
+  detectable.sorted_by(line => line.frequency)
 }
 
-// An absent line that could share a peak makes it a blend too. Otherwise the search could unblend
-// a peak by straying until one of its two lines was out of tolerance.
+proof fn velocities_rise(lines: [Judged], peak: Peak) {
+  claim every i in 0..lines.size {
+    every j in 0..lines.size {
+      if lines[i].frequency <= lines[j].frequency {
+        doppler.implied_velocity(lines[i].frequency, peak.frequency)
+          <= doppler.implied_velocity(lines[j].frequency, peak.frequency)
+      }
+    }
+  }
+}
+
+// Whether another line could be on the peak with `own`, and has no peak that tells them apart.
+// Without this, the search could unblend a peak by straying until one of its two lines was out of
+// tolerance, or was nearer to a stranger's peak.
+fn has_unresolved_neighbor(
+  own: Frequency,
+  peak: Peak,
+  detectable: [Judged],
+  survey: Survey,
+  criteria: Criteria,
+) -> Bool {
+  proved require every i in 0..detectable.size {
+    every j in i..detectable.size { detectable[i].frequency <= detectable[j].frequency }
+  }
+
+  proved require every it in detectable {
+    it.outcome is :matched(_) | :buried(_) | :too_weak(_) | :absent
+  }
+
+  claim result == any it in detectable {
+    fairness.spoils(it.frequency, it.outcome, own, peak, survey, criteria)
+  }
+
+  proof velocities_rise(detectable, peak)
+  own_velocity = doppler.implied_velocity(own, peak.frequency)
+  reach = 2 * criteria.tolerance
+  first = detectable.partition_point(
+    it => doppler.implied_velocity(it.frequency, peak.frequency) < own_velocity - reach
+  )
+  for at in first..detectable.size {
+    line = detectable[at]
+    velocity = doppler.implied_velocity(line.frequency, peak.frequency)
+    if velocity > own_velocity + reach { break }
+    other_peak = line.outcome.assigned_peak() else return true
+    between_peaks =
+      velocity - doppler.implied_velocity(line.frequency, survey.peaks[other_peak].frequency)
+    if between_peaks.abs() > 2 * (velocity - own_velocity).abs() { return true }
+  }
+
+  false
+}
+
 fn lone_peaks_of(
   lines: [Line],
   outcomes: [Outcome],
@@ -336,17 +409,25 @@ fn lone_peaks_of(
 
   claim fairness.are_lone_peaks(result, lines, outcomes, survey, criteria)
 
-  var counts = Map<Size, Int>(), absent = List<Frequency>()
+  var counts = Map<Size, Int>(), peaks = Set<Size>()
   count_lines(edit counts, outcomes)
+  detectable = detectable_lines(lines, outcomes)
   for at, outcome in outcomes {
-    if outcome.counts_against() { absent.push(lines[at].frequency) }
-  }
+    invariant every peak: Size {
+      peaks.has(peak) == any done in 0..at {
+        fairness.has_to_itself(done, peak, lines, outcomes, survey, criteria)
+      }
+    }
 
-  absent.sort()
-  var peaks = Set<Size>()
-  for at, outcome in outcomes {
     :matched(peak) = outcome else continue
-    if counts.get(peak) == 1 and not could_share(survey.peaks[peak], lines[at], absent, criteria) {
+    if counts.get(peak) == 1
+        and not has_unresolved_neighbor(
+          lines[at].frequency,
+          survey.peaks[peak],
+          detectable,
+          survey,
+          criteria,
+        ) {
       peaks.add(peak)
     }
   }

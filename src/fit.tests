@@ -111,6 +111,12 @@ test "a peak isn't a line's own if an absent line is near enough to have shared 
   expect fit_with([line(92.0006, 0.1)], []).lone_peaks == Set.of([0, 1, 2])
 }
 
+test "close lines are resolved if their peaks are at most twice as far apart" {
+  lines = [line(100.0), line(100.0001)]  // 0.3 km/s apart
+  expect fit_with(lines, [peak(100.0, 1.0, 100), peak(100.0, 1.0, -500)]).tally.lone_peaks == 5
+  expect fit_with(lines, [peak(100.0, 1.0, 100), peak(100.0, 1.0, -501)]).tally.lone_peaks == 3
+}
+
 test "a peak isn't a line's own if another of the molecule's is buried under it" {
   fit = fit_with([line(100.0, 8.0), line(99.9998)], [peak(100.0, 8.0), peak(99.9998, 0.1)])
   expect fit.outcomes[3..] == [:matched(4), :buried(4)]

@@ -37,6 +37,7 @@ spec fn acceptances_are_earned(candidates: [Candidate], criteria: Criteria) -> B
         and candidate.unblended_peaks.size >= criteria.required_peaks
         and every peak in candidate.unblended_peaks {
           candidate.fit.outcomes.has(:matched(peak))
+            and candidate.fit.lone_peaks.has(peak)
             and candidates.sum(other => plausible_lines_on(peak, other.fit, criteria)) == 1
         }
     }

@@ -1,7 +1,6 @@
 // Tries the rules in NOTES.md on small, crowded spectra, with arithmetic of its own.
 import random
 import ./catalog { Line, Molecule }
-import ./criteria { Criteria }
 import ./fit { Fit, Outcome }
 import ./identify { Candidate, Identification }
 import ./survey { Band, Peak }
@@ -83,20 +82,26 @@ fn matched_peaks(candidate: Candidate) -> Set<Size> {
   Set.of(candidate.fit.outcomes.filter_map(it => if it is :matched(peak) { peak } else { none }))
 }
 
-fn has_absent_neighbor(candidate: Candidate, peak: Size, criteria: Criteria) -> Bool {
+fn has_unresolved_neighbor(candidate: Candidate, peak: Size, world: World) -> Bool {
   Candidate { molecule, fit, .. } = candidate
   own = molecule.lines[fit.outcomes.find(:matched(peak)) else panic("the peak is matched")]
   for at, line in molecule.lines {
-    is_near = (line.frequency - own.frequency).abs() <= 2 * criteria.tolerance
-    if is_near and fit.outcomes[at] is :absent | :too_weak(_) { return true }
+    gap = (line.frequency - own.frequency).abs()
+    if gap > 2 * world.criteria.tolerance { continue }
+    if fit.outcomes[at] is :absent | :too_weak(_) { return true }
+    if fit.outcomes[at] is :matched(other) | :buried(other)
+        and (world.peaks[other].frequency - world.peaks[peak].frequency).abs() > 2 * gap {
+      return true
+    }
   }
 
   false
 }
 
 // Rule 2.
-fn check_verdict(candidate: Candidate, found: Identification, criteria: Criteria) {
+fn check_verdict(candidate: Candidate, found: Identification, world: World) {
   if candidate.verdict is :rejected { return }
+  criteria = world.criteria
   rivals = found.candidates.filter(other => {
     has_peaks = matched_peaks(other).size >= min(2, criteria.required_peaks)
     other.molecule.name == candidate.molecule.name or (other.verdict is not :rejected and has_peaks)
@@ -105,7 +110,7 @@ fn check_verdict(candidate: Candidate, found: Identification, criteria: Criteria
   lines = rivals.flat_map(rival => copy rival.fit.outcomes)
   unblended = matched_peaks(candidate).count(peak => {
     lines.count(it => it == :matched(peak) or it == :buried(peak) or it == :uncounted(peak)) == 1
-      and not has_absent_neighbor(candidate, peak, criteria)
+      and not has_unresolved_neighbor(candidate, peak, world)
   })
 
   expect candidate.unblended_peaks.size == unblended
@@ -140,7 +145,7 @@ fn check_rules(world: World) -> Identification {
   found = world.identify()
   for candidate in found.candidates {
     check_lines(candidate, world)
-    check_verdict(candidate, found, world.criteria)
+    check_verdict(candidate, found, world)
   }
 
   expect found.candidates.map(candidate => rank_of(candidate)).is_sorted()
