@@ -1,0 +1,29 @@
+#!/usr/bin/env python3
+"""Runs $PROGRAM on large files. Each run takes about a second, unless its time is quadratic."""
+import os
+import subprocess
+
+LIMIT_SECONDS = 20
+LOW_MHZ, HIGH_MHZ = 80000, 116000
+
+
+def check(name, bands):
+    """Finds one molecule, in a survey that's cut into this many bands."""
+    width = (HIGH_MHZ - LOW_MHZ) / bands
+    files = {
+        "peaks.csv": ["frequency_mhz,intensity", "90000,1", "100000,1", "110000,1"],
+        "catalog.csv": ["molecule,frequency_mhz,strength", "A,90000,1", "A,100000,1", "A,110000,1"],
+        "bands.csv": ["low_mhz,high_mhz,noise"]
+        + [f"{LOW_MHZ + i * width},{LOW_MHZ + (i + 1) * width},0.0{1 + i % 3}" for i in range(bands)],
+    }
+    for path, rows in files.items():
+        with open(path, "w") as file:
+            file.write("\n".join(rows))
+
+    print(name, flush=True)
+    command = [os.environ["PROGRAM"], *files]
+    report = subprocess.check_output(command, text=True, timeout=LIMIT_SECONDS)
+    assert report.splitlines()[2].split()[:4] == ["1", "A", "accepted", "0.000"], report[:500]
+
+
+check("a band for each channel", bands=400_000)
