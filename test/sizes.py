@@ -5,14 +5,18 @@ import subprocess
 
 LIMIT_SECONDS = 20
 LOW_MHZ, HIGH_MHZ = 80000, 116000
+LARGE = 400_000
 
 
-def check(name, bands):
-    """Finds one molecule, in a survey that's cut into this many bands."""
+def check(name, bands=1, peaks=0, lines=0, molecules=0):
+    """Finds one molecule in this many bands, among other peaks, lines and molecules."""
     width = (HIGH_MHZ - LOW_MHZ) / bands
     files = {
-        "peaks.csv": ["frequency_mhz,intensity", "90000,1", "100000,1", "110000,1"],
-        "catalog.csv": ["molecule,frequency_mhz,strength", "A,90000,1", "A,100000,1", "A,110000,1"],
+        "peaks.csv": ["frequency_mhz,intensity", "90000,1", "100000,1", "110000,1"]
+        + [f"{81000 + i / 100},1" for i in range(peaks)],
+        "catalog.csv": ["molecule,frequency_mhz,strength", "A,90000,1", "A,100000,1", "A,110000,1"]
+        + [f"A,{111000 + i / 50},0.001" for i in range(lines)]
+        + [f"M{i},{111000 + i / 50},1" for i in range(molecules)],
         "bands.csv": ["low_mhz,high_mhz,noise"]
         + [f"{LOW_MHZ + i * width},{LOW_MHZ + (i + 1) * width},0.0{1 + i % 3}" for i in range(bands)],
     }
@@ -26,4 +30,7 @@ def check(name, bands):
     assert report.splitlines()[2].split()[:4] == ["1", "A", "accepted", "0.000"], report[:500]
 
 
-check("a band for each channel", bands=400_000)
+check("peaks, lines and molecules", peaks=LARGE, lines=LARGE, molecules=LARGE)
+check("a band for each channel", bands=LARGE)
+check("bands, peaks and molecules", bands=LARGE, peaks=LARGE, molecules=LARGE)
+check("bands and lines", bands=LARGE // 10, lines=LARGE)
