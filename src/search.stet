@@ -97,7 +97,7 @@ fn can_matter(line: Line, survey: Survey, criteria: Criteria) -> Bool {
   (first, end) = sweep.peaks_in_range(line, survey, criteria)
   low = doppler.shifted(line.frequency, criteria.max_velocity)
   high = doppler.shifted(line.frequency, criteria.min_velocity)
-  first < end or survey.bands.any(band => band.low <= high and low <= band.high)
+  first < end or survey.observes_any(low, high)
 }
 
 fn best_fit(

@@ -13,7 +13,7 @@ pub data Peak { frequency: Frequency, intensity: Level }
 // Both edges belong to the band. The noise is the root mean square, in the peaks' unit.
 pub data Band { low: Frequency, high: Frequency, noise: Level }
 
-pub fn Band.covers(self, frequency: Int) -> Bool { @low <= frequency <= @high }
+spec fn Band.covers(self, frequency: Int) -> Bool { @low <= frequency <= @high }
 
 // `noise` is that of the quietest band that covers the frequency, or none if there's no such band.
 pub spec fn is_quietest(noise: Level?, bands: [Band], frequency: Int) -> Bool {
@@ -46,27 +46,50 @@ pub type Survey {
       and any step in @steps { step.from == band.high + 1 }
   }
 
-fn quietest_noise(bands: [Band], frequency: Int) -> Level? {
-  claim is_quietest(result, bands, frequency)
-
-  var quietest: Level? = none
-  for band in bands {
-    if not band.covers(frequency) { continue }
-    if quietest is some(noise) and noise <= band.noise { continue }
-    quietest = band.noise
+// Returns the noise at each of the edges. A band visits only those that it covers.
+fn quietest_noises(bands: [Band], edges: [Int]) -> List<Level?> {
+  proved require every i in 0..edges.size {
+    every j in i..edges.size { edges[i] <= edges[j] }
   }
 
-  quietest
+  claim result.size == edges.size
+  claim every at in 0..edges.size { is_quietest(result[at], bands, edges[at]) }
+
+  var noises = List<Level?>.filled(edges.size, none)
+  for done, band in bands {
+    invariant noises.size == edges.size
+    invariant every it in 0..edges.size { is_quietest(noises[it], bands[..done], edges[it]) }
+
+    first = edges.partition_point(edge => edge < band.low)
+    end = edges.partition_point(edge => edge <= band.high)
+    spec before = noises
+    for at in first..end {
+      invariant noises.size == edges.size
+      invariant every it in 0..edges.size {
+        if first <= it < at {
+          is_quietest(noises[it], bands[..done + 1], edges[it])
+        } else {
+          identical(noises[it], before[it])
+        }
+      }
+
+      if noises[at] is some(noise) and noise <= band.noise { continue }
+      noises[at] = band.noise
+    }
+  }
+
+  noises
 }
 
 pub fn Survey.new(peaks: [Peak], bands: [Band]) -> Survey {
   claim is_permutation(result.peaks, peaks) and result.bands == bands
 
-  edges = bands.map(band => Int(band.low)) + bands.map(band => band.high + 1)
+  edges = (bands.map(band => Int(band.low)) + bands.map(band => band.high + 1)).sorted()
+  noises = quietest_noises(bands, edges)
   Survey {
     peaks: peaks.sorted_by(peak => peak.frequency),
     bands: copy bands,
-    steps: edges.sorted().map(from => Step { from, noise: quietest_noise(bands, from) }),
+    steps: List.filled_by(edges.size, at => Step { from: edges[at], noise: noises[at] }),
   }
 }
 
@@ -84,6 +107,14 @@ pub fn Survey.edges_between(self, low: Int, high: Int) -> List<Int> {
   first = @steps.partition_point(step => step.from <= low)
   end = @steps.partition_point(step => step.from <= high)
   @steps[first..end].map(step => step.from)
+}
+
+// Whether any frequency from `low` to `high` was observed.
+pub fn Survey.observes_any(self, low: Int, high: Int) -> Bool {
+  claim if any band in @bands { band.low <= high and low <= band.high } { result }
+
+  passed = @steps.partition_point(step => step.from <= low)
+  @noise_at(low) is not none or (@steps.get(passed) is some(next) and next.from <= high)
 }
 
 proof fn Survey.velocities_fall(self, rest: Frequency) {
