@@ -64,3 +64,8 @@ test "a damaged catalog is read or refused, without a panic" (position: u8, new_
   if new_byte is some(byte) { bytes[at] = byte } else { bytes.truncate(at) }
   _ = read_catalog(bytes.utf8_lossy()) catch _ { return }
 }
+
+test "a no-break space doesn't make a second molecule" {
+  text = "molecule,frequency_mhz,strength\nCO,1,1\nCO\u{a0},2,1\n"
+  expect read_catalog(text).map(molecule => molecule.lines.size) == [2]
+}
