@@ -1,5 +1,6 @@
 // Reads the three CSV files. Columns are found by name, and any others are ignored.
 import csv
+import unicode
 import ./catalog { Line, Molecule }
 import ./doppler { Frequency }
 import ./survey { Band, Level, Peak }
@@ -18,7 +19,7 @@ fn read_rows<T: Owned>(
   var rows = List<T>()
   {
     var reader = csv.named_reader(text, ',')
-    reader.rename_columns(name => name.trim().lower_ascii())
+    reader.rename_columns(name => unicode.trim(name).lower_ascii())
     if columns.first_where(column => not reader.names.has(column)) is some(missing) {
       fail mistake(reader, "the header has no column named {missing}")
     }
@@ -32,7 +33,7 @@ fn read_rows<T: Owned>(
 }
 
 fn cell(row: csv.Reader, column: Str) -> Text {
-  (row.get(column) else panic("the header was checked for this column")).trim()
+  unicode.trim(row.get(column) else panic("the header was checked for this column"))
 }
 
 // Rounds to the nearest hertz, since other programs often write more digits than they know.
@@ -82,7 +83,7 @@ pub fn read_catalog(text: Str) -> List<Molecule> {
     line = Line {
       frequency: frequency_in(row, "frequency_mhz"),
       strength: level_in(row, "strength"),
-      transition: (row.get("transition") else "").trim(),
+      transition: unicode.trim(row.get("transition") else ""),
     }
 
     (name, line)
