@@ -69,3 +69,8 @@ test "a no-break space doesn't make a second molecule" {
   text = "molecule,frequency_mhz,strength\nCO,1,1\nCO\u{a0},2,1\n"
   expect read_catalog(text).map(molecule => molecule.lines.size) == [2]
 }
+
+test "columns that aren't used may share a name" {
+  expect read_peaks("frequency_mhz,error,intensity,error\n5,0.1,2,0.3\n")
+    == [Peak { frequency: 5_000_000, intensity: 2.0 }]
+}
