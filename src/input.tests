@@ -74,3 +74,31 @@ test "columns that aren't used may share a name" {
   expect read_peaks("frequency_mhz,error,intensity,error\n5,0.1,2,0.3\n")
     == [Peak { frequency: 5_000_000, intensity: 2.0 }]
 }
+
+test "other columns change nothing, whatever they're called and wherever they are" (
+  extras: List<(u8, u8)>,
+) {
+  names = ["error", "Error", " error", "", "intensity"]
+  var header: List<Text> = ["molecule", "frequency_mhz", "strength", "transition"]
+  var cells: List<Text> = ["CO", "5", "2", "1-0"]
+  expected = read_catalog("{header.join(",")}\n{cells.join(",")}")
+  for (name, position) in extras {
+    at = Int(position) % (header.size + 1)
+    header.insert(at, names[Int(name) % names.size])
+    cells.insert(at, "{name}")
+  }
+
+  expect read_catalog("{header.join(",")}\n{cells.join(",")}") == expected
+}
+
+test "a column that's used can't be given twice, and a row can't have more cells than columns" {
+  name = each("strength", "Strength", "transition")
+  expect read_catalog(
+    "molecule,frequency_mhz,strength,transition,{name}\nCO,5,2,a,3"
+  ) fails Mistake { line: 1, message: "two columns have the same name" }
+
+  expect read_peaks("frequency_mhz,intensity\n90,000.5,1") fails Mistake {
+    line: 2,
+    message: "a row has a different number of cells than the header",
+  }
+}
