@@ -9,22 +9,42 @@ pub data Mistake { line: Size, message: Text }
 
 type Megahertz = Decimal(6)
 
-fn mistake(row: csv.Reader, take message: Text) -> Mistake { Mistake { line: row.line, message } }
+data Row { line: Size, names: [Text], cells: [Text] }
 
+fn mistake(row: Row, take message: Text) -> Mistake { Mistake { line: row.line, message } }
+
+// csv.named_reader would refuse any repeated name, even of a column that's ignored.
 fn read_rows<T: Owned>(
   text: Str,
-  columns: [Str],
-  read_row: fn(csv.Reader) -> T fails Mistake,
+  required: [Str],
+  optional: [Str],
+  read_row: fn(Row) -> T fails Mistake,
 ) -> List<T> {
-  var rows = List<T>()
+  var rows = List<T>(), reader = csv.reader(text, ',')
   {
-    var reader = csv.named_reader(text, ',')
-    reader.rename_columns(name => unicode.trim(name).lower_ascii())
-    if columns.first_where(column => not reader.names.has(column)) is some(missing) {
-      fail mistake(reader, "the header has no column named {missing}")
+    names = if reader.next() {
+      reader.row.map(name => unicode.trim(name).lower_ascii())
+    } else {
+      []
     }
 
-    while reader.next() { rows.push(read_row(reader)) }
+    if required.first_where(column => not names.has(column)) is some(missing) {
+      fail Mistake { line: reader.line, message: "the header has no column named {missing}" }
+    }
+
+    if names.any(
+      name => (required.has(name) or optional.has(name)) and names.count(it => it == name) > 1
+    ) {
+      fail csv.ParseError { line: reader.line, kind: :duplicate_column }
+    }
+
+    while reader.next() {
+      if reader.row.size != names.size {
+        fail csv.ParseError { line: reader.line, kind: :wrong_cell_count }
+      }
+
+      rows.push(read_row(Row { line: reader.line, names, cells: reader.row }))
+    }
   } catch csv.ParseError(e) {
     fail Mistake { line: e.line, message: "{e.kind.message()}" }
   }
@@ -32,8 +52,10 @@ fn read_rows<T: Owned>(
   rows
 }
 
-fn cell(row: csv.Reader, column: Str) -> Text {
-  unicode.trim(row.get(column) else panic("the header was checked for this column"))
+fn Row.get(self, column: Str) -> Text? { unicode.trim(@cells[try @names.find(column)]) }
+
+fn cell(row: Row, column: Str) -> Text {
+  row.get(column) else panic("the header was checked for this column")
 }
 
 // Rounds to the nearest hertz, since other programs often write more digits than they know.
@@ -44,19 +66,19 @@ fn parse_frequency(text: Str) -> Frequency? {
 
 fn parse_level(text: Str) -> Level? { Level.of(try text.to_float()) }
 
-fn frequency_in(row: csv.Reader, column: Str) -> Frequency {
+fn frequency_in(row: Row, column: Str) -> Frequency {
   parse_frequency(cell(row, column))
     else fail mistake(row, "{column} has to be a number from 1 to 1e9")
 }
 
-fn level_in(row: csv.Reader, column: Str) -> Level {
+fn level_in(row: Row, column: Str) -> Level {
   parse_level(cell(row, column))
     else fail mistake(row, "{column} has to be a positive number, from 1e-100 to 1e100")
 }
 
 pub fn read_peaks(text: Str) -> List<Peak> {
   var line_by_frequency = Map<Int, Size>()
-  read_rows(text, ["frequency_mhz", "intensity"], row => {
+  read_rows(text, ["frequency_mhz", "intensity"], [], row => {
     frequency = frequency_in(row, "frequency_mhz")
     if line_by_frequency.get(frequency) is some(earlier) {
       fail mistake(row, "line {earlier} already has a peak at this frequency")
@@ -68,7 +90,7 @@ pub fn read_peaks(text: Str) -> List<Peak> {
 }
 
 pub fn read_bands(text: Str) -> List<Band> {
-  read_rows(text, ["low_mhz", "high_mhz", "noise"], row => {
+  read_rows(text, ["low_mhz", "high_mhz", "noise"], [], row => {
     low = frequency_in(row, "low_mhz")
     high = frequency_in(row, "high_mhz")
     if low > high { fail mistake(row, "low_mhz is above high_mhz") }
@@ -77,13 +99,13 @@ pub fn read_bands(text: Str) -> List<Band> {
 }
 
 pub fn read_catalog(text: Str) -> List<Molecule> {
-  rows = read_rows(text, ["molecule", "frequency_mhz", "strength"], row => {
+  rows = read_rows(text, ["molecule", "frequency_mhz", "strength"], ["transition"], row => {
     name = cell(row, "molecule")
     if name.is_empty() { fail mistake(row, "the molecule has no name") }
     line = Line {
       frequency: frequency_in(row, "frequency_mhz"),
       strength: level_in(row, "strength"),
-      transition: unicode.trim(row.get("transition") else ""),
+      transition: row.get("transition") else "",
     }
 
     (name, line)
