@@ -204,7 +204,16 @@ pub fn identify(molecules: [Molecule], survey: Survey, criteria: Criteria) -> Id
     result.unidentified.has(peak) != is_explained(peak, result.candidates)
   }
 
+  // What's judged is the catalog's own molecule, with all its lines, and none is left out.
   claim result.candidates.size + result.unmatched.size == molecules.size
+  claim every candidate in result.candidates {
+    any molecule in molecules { identical(candidate.molecule, molecule) }
+  }
+
+  claim every molecule in molecules {
+    result.unmatched.has(molecule.name)
+      or any candidate in result.candidates { identical(candidate.molecule, molecule) }
+  }
 
   velocities = parallel.map(molecules, it => search.best_velocity(it.lines, survey, criteria))
 
@@ -212,6 +221,11 @@ pub fn identify(molecules: [Molecule], survey: Survey, criteria: Criteria) -> Id
   for at, molecule in molecules {
     // Without this, the proof takes a minute.
     invariant every it in fits { it.fit.is_fair(it.molecule.lines, survey, criteria) }
+
+    invariant every done in 0..at {
+      unmatched.has(molecules[done].name)
+        or any it in fits { identical(it.molecule, molecules[done]) }
+    }
 
     if velocities[at] is some(velocity) {
       best = fit.fit_at(molecule.lines, survey, velocity, criteria)
@@ -226,6 +240,10 @@ pub fn identify(molecules: [Molecule], survey: Survey, criteria: Criteria) -> Id
 
   // Fairness is quicker to show before the sort, while the candidates line up with the fits.
   prove every it in candidates { it.fit.is_fair(it.molecule.lines, survey, criteria) }
+  prove every molecule in molecules {
+    unmatched.has(molecule.name) or any it in candidates { identical(it.molecule, molecule) }
+  }
+
   rank(edit candidates)
   unidentified = unidentified_peaks(candidates, survey.peaks.size)
   Identification { candidates, unmatched, unidentified }
