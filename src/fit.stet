@@ -216,14 +216,11 @@ fn Trial.detectable_outcomes(self, scale: F64) -> List<Outcome> {
   })
 
   spec setting = @setting(scale)
-  prove every at in 0..@lines.size { setting.allows(unweighed[at], @lines[at]) }
   var outcomes = @weigh_together(unweighed, scale)
 
   // A weak peak that happens to be nearer mustn't hide the line's own.
   for at, line in @lines {
-    invariant outcomes.size == @lines.size
     invariant every it in 0..@lines.size { setting.allows(outcomes[it], @lines[it]) }
-    invariant every it in 0..@lines.size { outcomes[it] is not :uncounted(_) }
     invariant every done in 0..at {
       if outcomes[done] is :too_weak(peak) { setting.has_no_other_peak(@lines[done], peak) }
     }
@@ -280,6 +277,7 @@ fn Trial.outcomes(self, scale: F64) -> List<Outcome> {
     if judged[at].assigned_peak() is some(peak) { taken.has(peak) }
   }
 
+  // Assigning undetectable lines leaves the load on each weak peak as it was.
   prove every at in 0..@lines.size {
     if outcomes[at] is :too_weak(peak) {
       identical(

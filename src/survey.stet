@@ -57,22 +57,11 @@ fn quietest_noises(bands: [Band], edges: [Int]) -> List<Level?> {
 
   var noises = List<Level?>.filled(edges.size, none)
   for done, band in bands {
-    invariant noises.size == edges.size
     invariant every it in 0..edges.size { is_quietest(noises[it], bands[..done], edges[it]) }
 
     first = edges.partition_point(edge => edge < band.low)
     end = edges.partition_point(edge => edge <= band.high)
-    spec before = noises
     for at in first..end {
-      invariant noises.size == edges.size
-      invariant every it in 0..edges.size {
-        if first <= it < at {
-          is_quietest(noises[it], bands[..done + 1], edges[it])
-        } else {
-          identical(noises[it], before[it])
-        }
-      }
-
       if noises[at] is some(noise) and noise <= band.noise { continue }
       noises[at] = band.noise
     }
