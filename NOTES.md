@@ -6,6 +6,9 @@
 - **Whose lines make a peak a blend?** Any single line can be shifted onto any nearby peak, so a molecule with one peak is no evidence of a blend. Lines count if their molecule isn't rejected and has two peaks (or one, if only one is required), whether or not it's accepted in the end.
 - **May a line below the noise, or outside the bands, count for its molecule?** The spec only says that it never counts against. I let it explain a peak, but not count toward acceptance. If it did, a second such line on that peak would either blend with it, and so count against the molecule, or let a blend pass as unblended. So peaks that are all below `--sigma` times the noise identify nothing.
 - **Should rivals have a say in a molecule's velocity?** They have none. If a molecule could be accepted at two velocities or scales, it gets the better by itself, even if rivals blend with it there and not at the other. An undetectable line can change which of the two is picked, and that's the one way left in which it can lower a verdict. The alternative is to move a molecule to where it's unblended, which would accept more coincidences.
+- **How much benefit of the doubt does a molecule get?** It gets any velocity within tolerance of its peaks, and any of three peaks' scales, that saves it. So a missing main line that's 0.75 km/s inside a band's edge is excused, and the velocity is reported 0.75 km/s off its peaks'. And peaks of 0.7, 0.7 and 0.16 are given the scale of the last, if that puts missing lines below the noise. The alternative is always to take the medians, which would reject some real molecules.
+- **Should more than three peaks be tried for the scale?** If a molecule's three main lines are all under far stronger peaks, it's rejected, however well its others match. Trying more would save it, and let more coincidences pass.
+- **Should several molecules' lines be added up on a peak?** Each molecule is compared with the peak separately. If the peak is over `--factor` times too strong for each, it's an unidentified blend that names them, even where their sum is right.
 - **Can a molecule have two velocities?** The spec says that its lines share one, so a second component's peaks are left unidentified.
 
 ## Rules that must always hold
@@ -27,7 +30,7 @@
 - A line takes the nearest peak within tolerance, or the lower of two that tie. If that one is too weak for its detectable lines, each takes the strongest other peak within tolerance, if that's enough for it alone. Those that stay are compared with the first peak again.
 - A molecule's detectable lines on one peak are added up before they're compared with it.
 - An undetectable line is assigned only to a peak that has none of its molecule's detectable lines. One that agrees with the peak, and is twice as strong as the rest, takes it alone. Otherwise they share it, unless it's too strong for their sum. It blends with other molecules' lines there.
-- A detectable line under a far stronger peak makes that peak a blend. It counts neither for nor against its molecule, and doesn't explain the peak.
+- A detectable line under a far stronger peak blends with any other line that's assigned there. It counts neither for nor against its molecule, and doesn't explain the peak.
 - The scale is the median of three peaks' scales. They're the peaks of the lines that are strongest against their noise, and only lines that would be detectable at a peak's scale go into it. If that leaves lines absent or too few peaks, each of the three is tried, and the one that fits best is used. So a peak of many lines that are each below the noise gives too high a scale, and may not be matched.
 - If no velocity could see a molecule accepted, one that makes it plausible is preferred, and then one that doesn't reject it. Ties go to more peaks, stronger lines, closer agreement, and then the middle of the range.
 - So a molecule is rejected only if every velocity and scale that's tried rejects it. One whose main line has a barely detectable peak can be tentative on that peak alone, if the other lines would then be buried or undetectable.

@@ -63,7 +63,7 @@ fn can_move(trial: Fit, to: Velocity, lines: [Line], survey: Survey, criteria: C
   Int(moved.tally.standing(criteria)) >= Int(trial.tally.standing(criteria))
 }
 
-// The best score is often off center, where it gains a faint line by coincidence or pushes an
+// The best score is often off center, where it gains a weak line by coincidence or pushes an
 // absent one out of its band. So the answer is the matched lines' median, or else the nearest
 // velocity to it that keeps them all.
 fn centered(trial: Fit, lines: [Line], survey: Survey, criteria: Criteria) -> Velocity {
@@ -123,7 +123,7 @@ fn best_fit(
 }
 
 // Returns a velocity at which the molecule stands as well as at any in the range, or none if no
-// velocity matches a line to a peak.
+// velocity matches a detectable line to a peak.
 pub fn best_velocity(all_lines: [Line], survey: Survey, criteria: Criteria) -> Velocity? {
   // Most of a catalog is usually far from the bands.
   lines = all_lines.filter(line => can_matter(line, survey, criteria))
