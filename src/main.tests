@@ -137,3 +137,65 @@ test "a reader that goes away ends the tool with 141" with scenarios {
     expect process.wait_for_exit(1m) == 141
   })
 }
+
+// Each file is given without its header, and with spaces between its rows.
+fn expect_report(report: Str, peaks: Str, catalog: Str, bands: Str = "80000,120000,0.05") {
+  scenarios.run(main, autostart: false, () => {
+    write_file("peaks", "frequency_mhz,intensity {peaks}".replace(" ", "\n"))
+    write_file("catalog", "molecule,frequency_mhz,strength {catalog}".replace(" ", "\n"))
+    write_file("bands", "low_mhz,high_mhz,noise {bands}".replace(" ", "\n"))
+    expect run_command("peaks catalog bands") == CommandResult { stdout: report }
+  })
+}
+
+test "one low peak doesn't excuse strong missing lines" with scenarios {
+  report = """
+    Molecules
+    rank  molecule  verdict    km/s  score  peaks  unblended  absent  share
+       1  A         rejected  0.000      0      3          3       3  44.4%
+
+    Assigned peaks: none
+
+    Unidentified peaks
+         peak MHz  intensity  may include  note
+     90000.000000        0.7
+    100000.000000        0.7
+    110000.000000       0.16
+
+    Absent lines
+    molecule  transition       rest MHz   expected MHz  predicted  noise  peak
+    A                      95000.000000   95000.000000       0.56   0.05  none
+    A                     105000.000000  105000.000000       0.56   0.05  none
+    A                     115000.000000  115000.000000       0.56   0.05  none
+
+    """
+  expect_report(
+    report,
+    peaks: "90000,0.7 100000,0.7 110000,0.16",
+    catalog: "A,90000,1 A,100000,1 A,110000,1 A,95000,0.8 A,105000,0.8 A,115000,0.8",
+  )
+}
+
+test "a scale of exactly half the median may be used" with scenarios {
+  report = """
+    Molecules
+    rank  molecule  verdict    km/s  score  peaks  unblended  absent  share
+       1  A         accepted  0.000      3      3          3       0   0.0%
+
+    Assigned peaks
+         peak MHz  intensity  molecule  transition       rest MHz   km/s  predicted  note
+     90000.000000       0.32  A                      90000.000000  0.000       0.16
+    100000.000000       0.32  A                     100000.000000  0.000       0.16
+    110000.000000       0.16  A                     110000.000000  0.000       0.16
+
+    Unidentified peaks: none
+
+    Absent lines: none
+
+    """
+  expect_report(
+    report,
+    peaks: "90000,0.32 100000,0.32 110000,0.16",
+    catalog: "A,90000,1 A,100000,1 A,110000,1 A,95000,0.8 A,105000,0.8 A,115000,0.8",
+  )
+}
