@@ -4,7 +4,7 @@ import ./catalog { Line, Molecule }
 import ./fit { Fit, Outcome }
 import ./identify { Candidate, Identification }
 import ./survey { Band, Peak }
-import ./worlds { World, any_level, base, world_from }
+import ./worlds { World, any_level, base, rough_world_from, world_from }
 
 fn is_detectable(line: Line, fit: Fit, world: World) -> Bool {
   world.bands.any(band => {
@@ -82,6 +82,39 @@ fn matched_peaks(candidate: Candidate) -> Set<Size> {
   Set.of(candidate.fit.outcomes.filter_map(it => if it is :matched(peak) { peak } else { none }))
 }
 
+// The peak that a line was judged by, or else the nearest within tolerance.
+fn peak_of(candidate: Candidate, at: Size, world: World) -> Peak? {
+  Candidate { molecule, fit, .. } = candidate
+  if fit.outcomes[at].peak() is some(peak) { return world.peaks[peak] }
+  frequency = molecule.lines[at].frequency - fit.velocity
+  peaks_near(molecule.lines[at], fit, world).min_by(peak => (peak.frequency - frequency).abs())
+}
+
+// Rule 4. The scale is at least half of what the three most prominent matched peaks give.
+fn check_scale(candidate: Candidate, world: World) {
+  Candidate { molecule: Molecule { lines, .. }, fit, .. } = candidate
+  all = List.filled_by(lines.size, at => Size(at))
+  by_prominence = all.sorted_by(at => {
+    frequency = lines[at].frequency - fit.velocity
+    covering = world.bands.filter(band => band.low <= frequency <= band.high)
+    noise = covering.map(band => F64(band.noise)).min() else F64.infinity()
+    (-lines[at].strength / noise, -lines[at].strength)
+  })
+
+  matched = matched_peaks(candidate).map(at => world.peaks[at])
+  var peaks = List<Peak>()
+  for at in by_prominence {
+    if peak_of(candidate, at, world) is some(peak) and matched.has(peak) { peaks.push_unique(peak) }
+  }
+
+  scales = peaks.first_items(3).map(peak => {
+    sharing = all.filter(at => peak_of(candidate, at, world) == peak)
+    peak.intensity / sharing.sum(at => F64(lines[at].strength))
+  })
+
+  expect 2 * scales.count(scale => scale <= 2.0 * fit.scale) >= scales.size
+}
+
 fn has_unresolved_neighbor(candidate: Candidate, peak: Size, world: World) -> Bool {
   Candidate { molecule, fit, .. } = candidate
   own = molecule.lines[fit.outcomes.find(:matched(peak)) else panic("the peak is matched")]
@@ -145,6 +178,7 @@ fn check_rules(world: World) -> Identification {
   found = world.identify()
   for candidate in found.candidates {
     check_lines(candidate, world)
+    check_scale(candidate, world)
     check_verdict(candidate, found, world)
   }
 
@@ -183,6 +217,11 @@ test "the rules hold in 2,000 worlds, which reach every verdict" {
   }
 
   expect verdicts.size == 3 and verdicts.all((_, count) => count > 100)
+}
+
+test "the rules hold in 1,000 rough worlds" {
+  set_time_limit(120s)
+  for seed in 0..1000 { _ = check_rules(rough_world_from(u64(seed))) }
 }
 
 test "the order of the rows doesn't change the report" (seed: u64) {

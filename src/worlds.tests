@@ -55,6 +55,21 @@ pub fn world_from(seed: u64) -> World {
   World { rows, peaks: peaks.sorted_by(peak => peak.frequency), bands, criteria }
 }
 
+// A world in which much depends on the scale and the velocity. Its peaks are often well off their
+// predictions, and its bands are narrow, with some gaps.
+pub fn rough_world_from(seed: u64) -> World {
+  var world = world_from(seed), rng = random.new(~seed)
+  for edit peak in world.peaks { peak.intensity *= 2.0.powi(rng.between(-1, 1)) }
+  world.criteria.factor = 5.0
+  world.bands.clear()
+  for low in base - 20..base + 170 by 5 {
+    if rng.chance(0.15) { continue }
+    world.bands.push(Band { low, high: low + 4, noise: any_level(edit rng) / 4.0 })
+  }
+
+  world
+}
+
 // The same world at another frequency, where hertz and meters per second don't round to each other.
 pub fn World.moved(self, new_base: Int, hertz_per_step: Int, velocity_per_step: Int) -> World {
   var moved = copy self
