@@ -6,7 +6,7 @@
 - **Whose lines make a peak a blend?** Any single line can be shifted onto any nearby peak, so a molecule with one peak is no evidence of a blend. Lines count if their molecule isn't rejected and has two peaks (or one, if only one is required), whether or not it's accepted in the end.
 - **May a line below the noise, or outside the bands, count for its molecule?** The spec only says that it never counts against. I let it explain a peak, but not count toward acceptance. If it did, a second such line on that peak would either blend with it, and so count against the molecule, or let a blend pass as unblended. So peaks that are all below `--sigma` times the noise identify nothing.
 - **Should rivals have a say in a molecule's velocity?** They have none. If a molecule could be accepted at two velocities or scales, it gets the better by itself, even if rivals blend with it there and not at the other. An undetectable line can change which of the two is picked, and that's the one way left in which it can lower a verdict. The alternative is to move a molecule to where it's unblended, which would accept more coincidences.
-- **How much benefit of the doubt does a molecule get?** It gets any velocity within tolerance of its peaks, and any of three peaks' scales, that saves it. So a missing main line that's 0.75 km/s inside a band's edge is excused, and the velocity is reported 0.75 km/s off its peaks'. And peaks of 0.7, 0.7 and 0.16 are given the scale of the last, if that puts missing lines below the noise. The alternative is always to take the medians, which would reject some real molecules.
+- **How much benefit of the doubt does a molecule get?** It gets any velocity within tolerance of its peaks that saves it. So a missing main line that's 0.75 km/s inside a band's edge is excused, and the velocity is reported 0.75 km/s off its peaks'. The alternative is always to take the medians, which would reject some real molecules.
 - **Should more than three peaks be tried for the scale?** If a molecule's three main lines are all under far stronger peaks, it's rejected, however well its others match. Trying more would save it, and let more coincidences pass.
 - **Should several molecules' lines be added up on a peak?** Each molecule is compared with the peak separately. If the peak is over `--factor` times too strong for each, it's an unidentified blend that names them, even where their sum is right.
 - **Can a molecule have two velocities?** The spec says that its lines share one, so a second component's peaks are left unidentified.
@@ -15,7 +15,7 @@
 1. Every line assigned to a molecule is within tolerance of that molecule's one velocity.
 2. No molecule is accepted without the required number of distinct peaks that it shares with no other line.
 3. A line outside the observed bands, or below the noise, never counts against its molecule.
-4. A strong line that should have appeared, and didn't, always counts against its molecule.
+4. A strong line that should have appeared, and didn't, always counts against its molecule. It's never excused by a scale that the molecule's matched peaks don't support.
 5. No peak is lost: each is either explained by an accepted molecule or listed as unidentified, and never both.
 6. The order of the rows in my files doesn't change the answer.
 7. If some velocity in the range would see a molecule accepted, were it the only one in the catalog, then it gets such a velocity.

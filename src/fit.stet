@@ -303,6 +303,19 @@ fn Trial.fit(self, scale: F64) -> Fit {
   Fit { velocity: @velocity, scale, outcomes, lone_peaks, tally }
 }
 
+// Whether the fit's matched peaks support its scale. A lower one would excuse missing lines.
+fn Trial.supports_scale(self, fit: Fit) -> Bool {
+  var placements = copy @placements, matched = Set<Size>()
+  for at, outcome in fit.outcomes {
+    // The line may have passed over its nearest peak.
+    if outcome.peak() is some(peak) { placements[at].peak = peak }
+    if outcome is :matched(peak) { matched.add(peak) }
+  }
+
+  piles = placement.piles_of(placements).filter(pile => matched.has(pile.peak))
+  fit.scale * leeway >= placement.least_scale(piles, placements, @survey)
+}
+
 // Adds to the number of lines on each peak.
 pub fn count_lines(edit counts: Map<Size, Int>, outcomes: [Outcome]) {
   claim every peak: Size {
@@ -473,7 +486,7 @@ pub spec fn Fit.is_fair(self, lines: [Line], survey: Survey, criteria: Criteria)
 }
 
 // Takes the first trial scale that leaves nothing wanting, or else the one that fits best. Returns
-// none if no detectable line matches a peak.
+// none if no detectable line matches a peak, at a scale that the matched peaks support.
 pub fn fit_at(lines: [Line], survey: Survey, velocity: Velocity, criteria: Criteria) -> Fit? {
   claim if result is some(fit) { fit.is_fair(lines, survey, criteria) }
 
@@ -484,6 +497,7 @@ pub fn fit_at(lines: [Line], survey: Survey, velocity: Velocity, criteria: Crite
     tally = fit.tally
     if tally.peaks == 0 { continue }
     if best is some(so_far) and tally.merit(criteria) <= so_far.tally.merit(criteria) { continue }
+    if not trial.supports_scale(fit) { continue }
     best = fit
     if tally.absences == 0 and tally.standing(criteria) is :acceptable { break }
   }

@@ -160,6 +160,38 @@ test "two strong lines under other molecules' peaks don't make the weak ones abs
     == [:buried(0), :buried(1), :matched(2), :matched(3), :matched(4), :too_faint]
 }
 
+// The scale that three equal lines are given, if three of this strength are missing.
+fn scale_with(intensities: [F64], missing: F64, more: [Line] = []) -> F64? {
+  peaks = List.filled_by(intensities.size, at => peak(90.0 + F64(at), intensities[at]))
+  lines = three_lines[..intensities.size] + List.filled(3, line(100.0, missing)) + more
+  fit_at(lines, observed(peaks), 0, usual)?.scale
+}
+
+test "a scale under half the median isn't used" {
+  expect scale_with([0.8, 0.8, 0.4], missing: 0.4) == 0.4
+  expect scale_with([0.8, 0.8, 0.399], missing: 0.4) == 0.8
+}
+
+test "the lower of two peaks sets the limit on the scale" {
+  expect scale_with([0.8, 0.2], missing: 0.8) == 0.2
+}
+
+test "a peak that buries its line has no say in the limit on the scale" {
+  expect scale_with([8.0, 0.8, 0.2], missing: 0.8) == 0.2
+}
+
+test "for the limit on the scale, faint lines have their share of a peak" {
+  faint = List.filled(8, line(90.0, 0.125))
+  expect scale_with([0.8, 0.8, 0.2], missing: 0.8, more: faint) == 0.2
+  expect scale_with([0.8, 0.8, 0.2], missing: 0.8, more: faint[1..]) == 0.8
+}
+
+test "the peak that a line passed on to counts toward the limit on the scale" {
+  lines = three_lines + List.filled(3, line(100.0, 0.8))
+  peaks = [peak(90.0, 0.01), peak(90.0, 0.8, 500), peak(91.0, 0.8), peak(92.0, 0.2)]
+  expect fit_at(lines, observed(peaks), 0, usual)?.scale == 0.8
+}
+
 test "absent lines contradict a molecule by their share of its strength" {
   expect not fit_with([line(100.0, 0.75)], []).tally.is_contradicted(usual)
   expect fit_with([line(100.0, 0.76)], []).tally.is_contradicted(usual)

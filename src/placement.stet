@@ -81,6 +81,23 @@ fn Pile.scale(self, placements: [Placement], survey: Survey, criteria: Criteria)
   scale
 }
 
+// The scale at which all of the pile's lines, however faint, add up to its peak.
+fn Pile.shared_scale(self, placements: [Placement], survey: Survey) -> F64 {
+  survey.peaks[@peak].intensity / @lines.sum(at => F64(placements[at].strength))
+}
+
+// The median, or the lower of the middle two.
+fn lower_median(scales: [F64]) -> F64 {
+  require not scales.is_empty()
+
+  scales.sorted_by(scale => scale)[(scales.size - 1) / 2]
+}
+
+// Returns the lowest scale that these piles support, which is half the median of the first three.
+pub fn least_scale(piles: [Pile], placements: [Placement], survey: Survey) -> F64 {
+  lower_median(piles.first_items(3).map(pile => pile.shared_scale(placements, survey))) / 2.0
+}
+
 // Returns the scales of the three most prominent piles: the median, and then the others from the
 // lowest. Other piles have no say, since a catalog has so many weak lines that some always fall on
 // other molecules' peaks.
@@ -98,7 +115,7 @@ pub fn trial_scales(
     .filter_map(pile => pile.scale(placements, survey, criteria))
     .sorted_by(scale => scale)
   if rising.is_empty() { return [] }
-  var scales: List<F64> = [rising[(rising.size - 1) / 2]]
+  var scales: List<F64> = [lower_median(rising)]
   for scale in rising { scales.push_unique(scale) }
   scales
 }
