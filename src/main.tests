@@ -199,3 +199,81 @@ test "a scale of exactly half the median may be used" with scenarios {
     catalog: "A,90000,1 A,100000,1 A,110000,1 A,95000,0.8 A,105000,0.8 A,115000,0.8",
   )
 }
+
+test "the velocity doesn't stray to put a missing main line outside the band" with scenarios {
+  report = """
+    Molecules
+    rank  molecule  verdict    km/s  score  peaks  unblended  absent  share
+       1  A         rejected  0.000      2      3          3       1  76.9%
+
+    Assigned peaks: none
+
+    Unidentified peaks
+         peak MHz  intensity  may include  note
+    100000.000000          1
+    105000.000000          1
+    110000.000000          1
+
+    Absent lines
+    molecule  transition      rest MHz  expected MHz  predicted  noise  peak
+    A                     80000.200000  80000.200000         10   0.05  none
+
+    """
+  expect_report(
+    report,
+    peaks: "100000,1 105000,1 110000,1",
+    catalog: "A,80000.2,10 A,100000,1 A,105000,1 A,110000,1",
+  )
+}
+
+test "the velocity doesn't stray to put a missing main line in a noisier band" with scenarios {
+  report = """
+    Molecules
+    rank  molecule  verdict    km/s  score  peaks  unblended  absent  share
+       1  A         rejected  0.000      2      3          3       1  76.9%
+
+    Assigned peaks: none
+
+    Unidentified peaks
+         peak MHz  intensity  may include  note
+    100000.000000          1
+    105000.000000          1
+    110000.000000          1
+
+    Absent lines
+    molecule  transition      rest MHz  expected MHz  predicted  noise  peak
+    A                     90000.000000  90000.000000         10   0.05  none
+
+    """
+  expect_report(
+    report,
+    peaks: "100000,1 105000,1 110000,1",
+    catalog: "A,90000,10 A,100000,1 A,105000,1 A,110000,1",
+    bands: "80000,89999.8,5 89999.8,120000,0.05",
+  )
+}
+
+test "a move that keeps a line matched may put a missing one outside the band" with scenarios {
+  report = """
+    Molecules
+    rank  molecule  verdict    km/s  score  peaks  unblended  absent  share
+       1  A         accepted  0.600      4      4          4       0   0.0%
+
+    Assigned peaks
+         peak MHz  intensity  molecule  transition       rest MHz   km/s  predicted  note
+     95000.000000          1  A                      95000.000000  0.000          1
+    100000.000000          1  A                     100000.000000  0.000          1
+    105000.000000          1  A                     105000.000000  0.000          1
+    109999.412927          1  A                     110000.000000  1.600          1
+
+    Unidentified peaks: none
+
+    Absent lines: none
+
+    """
+  expect_report(
+    report,
+    peaks: "95000,1 100000,1 105000,1 109999.412927,1",
+    catalog: "A,80000.1,10 A,95000,1 A,100000,1 A,105000,1 A,110000,1",
+  )
+}
