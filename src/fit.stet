@@ -485,6 +485,17 @@ pub spec fn Fit.is_fair(self, lines: [Line], survey: Survey, criteria: Criteria)
     and @tally.lone_peaks == @lone_peaks.size
 }
 
+// What would become of the lines at any velocity and scale, whether or not their peaks support it.
+pub fn outcomes_at(
+  lines: [Line],
+  survey: Survey,
+  velocity: Velocity,
+  scale: F64,
+  criteria: Criteria,
+) -> List<Outcome> {
+  Trial(lines, survey, velocity, criteria).outcomes(scale)
+}
+
 // Takes the first trial scale that leaves nothing wanting, or else the one that fits best. Returns
 // none if no detectable line matches a peak, at a scale that the matched peaks support.
 pub fn fit_at(lines: [Line], survey: Survey, velocity: Velocity, criteria: Criteria) -> Fit? {

@@ -2,8 +2,9 @@
 import random
 import ./catalog { Line, Molecule }
 import ./identify { Candidate }
-import ./samples { line, observed, peak, usual }
-import ./survey { Peak, Survey }
+import ./doppler
+import ./samples { hertz, line, observed, peak, usual }
+import ./survey { Band, Peak, Survey }
 
 // The least intensity that's detectable in the samples' band.
 const limit = 0.1875
@@ -36,5 +37,32 @@ test "no low peak saves a molecule whose strong lines are missing" {
     }
 
     expect judged(lines, observed(peaks)).verdict == :rejected
+  }
+}
+
+// Three weak lines have peaks within 0.4 km/s of the middle one's velocity. There, the main line is
+// missing, just inside the band. Beyond the edge is nothing, or a band that's too noisy for it.
+test "no stray velocity saves a molecule whose main line is missing" {
+  for seed in 0..1000 {
+    var rng = random.new(u64(seed))
+    velocity = rng.between(-90_000, 90_000)
+    main = line(if rng.chance(0.5) { 85.0 } else { 115.0 }, 10.0)
+    lines = [line(90.0), line(100.0), line(110.0), main]
+    peaks = [
+      peak(90.0, 1.0, velocity - rng.below(400)),
+      peak(100.0, 1.0, velocity),
+      peak(110.0, 1.0, velocity + rng.below(400)),
+    ]
+
+    var bands = copy observed([]).bands
+    if rng.chance(0.5) { bands.push(Band { ..bands[0], noise: 50.0 }) }
+    if main.frequency < hertz(100.0) {
+      bands[0].low = doppler.shifted(main.frequency, velocity + rng.below(1000))
+    } else {
+      bands[0].high = doppler.shifted(main.frequency, velocity - rng.below(1000))
+    }
+
+    found = judged(lines, Survey(peaks, bands))
+    expect (found.verdict, found.fit.velocity) == (:rejected, velocity)
   }
 }

@@ -5,6 +5,7 @@ import ./fit { Fit, Outcome }
 import ./identify { Candidate, Identification }
 import ./survey { Band, Peak }
 import ./worlds { World, any_level, base, rough_world_from, world_from }
+import ./criteria { Criteria }
 
 fn is_detectable(line: Line, fit: Fit, world: World) -> Bool {
   world.bands.any(band => {
@@ -115,6 +116,42 @@ fn check_scale(candidate: Candidate, world: World) {
   expect 2 * scales.count(scale => scale <= 2.0 * fit.scale) >= scales.size
 }
 
+// Tries every velocity, for the nearest to the matched lines' median that keeps them matched,
+// and within tolerance of the peaks that they have.
+fn own_velocity(candidate: Candidate, world: World) -> Int {
+  Candidate { molecule: Molecule { lines, .. }, fit: found, .. } = candidate
+  Criteria { min_velocity, max_velocity, tolerance, .. } = world.criteria
+  matched =
+    List.filled_by(lines.size, at => Size(at)).filter(at => found.outcomes[at] is :matched(_))
+  velocities = matched
+    .map(at => {
+      peak = peak_of(candidate, at, world) else panic("it's matched")
+      lines[at].frequency - peak.frequency
+    })
+    .sorted()
+
+  median = (velocities[(velocities.size - 1) / 2] + velocities[velocities.size / 2]).floor_div(2)
+  spectrum = world.survey()
+  List
+      .filled_by(max_velocity - min_velocity + 1, at => min_velocity + at)
+      .filter(velocity => velocities.all(it => (it - velocity).abs() <= tolerance))
+      .filter(velocity => {
+        there = fit.outcomes_at(lines, spectrum, velocity, found.scale, world.criteria)
+        matched.all(at => there[at] is :matched(_))
+      })
+      .min_by(velocity => (velocity - median).abs())
+    else panic("the fit's velocity keeps them")
+}
+
+// Rule 4. A line that's absent at the peaks' own velocity is still detectable at the molecule's.
+fn check_velocity(candidate: Candidate, world: World) {
+  Candidate { molecule: Molecule { lines, .. }, fit: found, .. } = candidate
+  velocity = own_velocity(candidate, world)
+  for at, outcome in fit.outcomes_at(lines, world.survey(), velocity, found.scale, world.criteria) {
+    if outcome is :absent | :too_weak(_) { expect is_detectable(lines[at], found, world) }
+  }
+}
+
 fn has_unresolved_neighbor(candidate: Candidate, peak: Size, world: World) -> Bool {
   Candidate { molecule, fit, .. } = candidate
   own = molecule.lines[fit.outcomes.find(:matched(peak)) else panic("the peak is matched")]
@@ -179,6 +216,7 @@ fn check_rules(world: World) -> Identification {
   for candidate in found.candidates {
     check_lines(candidate, world)
     check_scale(candidate, world)
+    check_velocity(candidate, world)
     check_verdict(candidate, found, world)
   }
 
