@@ -6,7 +6,6 @@
 - **Whose lines make a peak a blend?** Any single line can be shifted onto any nearby peak, so a molecule with one peak is no evidence of a blend. Lines count if their molecule isn't rejected and has two peaks (or one, if only one is required), whether or not it's accepted in the end.
 - **May a line below the noise, or outside the bands, count for its molecule?** The spec only says that it never counts against. I let it explain a peak, but not count toward acceptance. If it did, a second such line on that peak would either blend with it, and so count against the molecule, or let a blend pass as unblended. So peaks that are all below `--sigma` times the noise identify nothing.
 - **Should rivals have a say in a molecule's velocity?** They have none. If a molecule could be accepted at two velocities or scales, it gets the better by itself, even if rivals blend with it there and not at the other. An undetectable line can change which of the two is picked, and that's the one way left in which it can lower a verdict. The alternative is to move a molecule to where it's unblended, which would accept more coincidences.
-- **How much benefit of the doubt does a molecule get?** It gets any velocity within tolerance of its peaks that saves it. So a missing main line that's 0.75 km/s inside a band's edge is excused, and the velocity is reported 0.75 km/s off its peaks'. The alternative is always to take the medians, which would reject some real molecules.
 - **Should more than three peaks be tried for the scale?** If a molecule's three main lines are all under far stronger peaks, it's rejected, however well its others match. Trying more would save it, and let more coincidences pass.
 - **Should several molecules' lines be added up on a peak?** Each molecule is compared with the peak separately. If the peak is over `--factor` times too strong for each, it's an unidentified blend that names them, even where their sum is right.
 - **Can a molecule have two velocities?** The spec says that its lines share one, so a second component's peaks are left unidentified.
@@ -14,11 +13,11 @@
 ## Rules that must always hold
 1. Every line assigned to a molecule is within tolerance of that molecule's one velocity.
 2. No molecule is accepted without the required number of distinct peaks that it shares with no other line.
-3. A line outside the observed bands, or below the noise, never counts against its molecule.
-4. A strong line that should have appeared, and didn't, always counts against its molecule. It's never excused by a scale that the molecule's matched peaks don't support.
+3. A line that's outside the observed bands or below the noise, at the scale and velocity that its molecule's peaks give, never counts against it.
+4. A strong line that should have appeared, and didn't, always counts against its molecule. It's never excused by a scale or a velocity that the molecule's matched peaks don't support.
 5. No peak is lost: each is either explained by an accepted molecule or listed as unidentified, and never both.
 6. The order of the rows in my files doesn't change the answer.
-7. If some velocity in the range would see a molecule accepted, were it the only one in the catalog, then it gets such a velocity.
+7. If some velocity in the range would see a molecule accepted, were it the only one in the catalog, then it gets such a velocity. That covers only the velocities and scales that README.md allows.
 
 ## Other rules that a user would notice
 - Frequencies are from 1 to 1e9 MHz, and are rounded to the hertz. Intensities, strengths and noise are from 1e-100 to 1e100, so absorption isn't supported.
@@ -35,5 +34,6 @@
 - If no velocity could see a molecule accepted, one that makes it plausible is preferred, and then one that doesn't reject it. Ties go to more peaks, stronger lines, closer agreement, and then the middle of the range.
 - So a molecule is rejected only if every velocity and scale that's tried rejects it. One whose main line has a barely detectable peak can be tentative on that peak alone, if the other lines would then be buried or undetectable.
 - The reported velocity is the median of the matched lines', unless that would make one of them absent or lower the molecule's standing.
-- The score is compared only in the middle of each alignment of lines with peaks. A molecule with over 500 alignments is tried in steps of half the tolerance, if that's fewer. Any other velocity is taken only if the molecule stands better there.
+- The move that's needed to keep lines matched includes keeping one detectable, or away from a nearer peak that would bury it. Of two equal moves, it's the one to the lower velocity.
+- The score is compared only in the middle of each alignment of lines with peaks, or at the peaks' own velocity if the middle would excuse a missing line. A molecule with over 500 alignments is tried in steps of half the tolerance, if that's fewer. Any other velocity is taken only if the molecule stands better there.
 - A peak that only tentative molecules match is unidentified, and names them.

@@ -4,6 +4,7 @@ import ./criteria { Criteria, leeway }
 import ./doppler { Frequency, Velocity }
 import ./fairness { Setting, lines_on, load_on }
 import ./placement { Pile, Placement }
+import ./scatter
 import ./survey { Peak, Survey }
 
 // What became of a line. A case's number is the index of a peak.
@@ -496,22 +497,60 @@ pub fn outcomes_at(
   Trial(lines, survey, velocity, criteria).outcomes(scale)
 }
 
-// Takes the first trial scale that leaves nothing wanting, or else the one that fits best. Returns
-// none if no detectable line matches a peak, at a scale that the matched peaks support.
-pub fn fit_at(lines: [Line], survey: Survey, velocity: Velocity, criteria: Criteria) -> Fit? {
-  claim if result is some(fit) { fit.is_fair(lines, survey, criteria) }
+// Takes the first trial scale that leaves nothing wanting, or else the one that fits best. A fit is
+// refused if its peaks don't support its scale or its velocity. `instead` gets the velocities that
+// they do support.
+fn Trial.best_fit(self, edit instead: List<Velocity>) -> Fit? {
+  claim if result is some(fit) { fit.is_fair(@lines, @survey, @criteria) }
 
-  trial = Trial(lines, survey, velocity, criteria)
   var best: Fit? = none
-  for scale in placement.trial_scales(trial.piles, trial.placements, survey, criteria) {
-    fit = trial.fit(scale)
+  for scale in placement.trial_scales(@piles, @placements, @survey, @criteria) {
+    fit = @fit(scale)
     tally = fit.tally
     if tally.peaks == 0 { continue }
-    if best is some(so_far) and tally.merit(criteria) <= so_far.tally.merit(criteria) { continue }
-    if not trial.supports_scale(fit) { continue }
+    if best is some(so_far) and tally.merit(@criteria) <= so_far.tally.merit(@criteria) { continue }
+    if not @supports_scale(fit) { continue }
+    if scatter.strayed_from(fit, @lines, @survey, @criteria) is some(velocity) {
+      instead.push_unique(velocity)
+      continue
+    }
+
     best = fit
-    if tally.absences == 0 and tally.standing(criteria) is :acceptable { break }
+    if tally.absences == 0 and tally.standing(@criteria) is :acceptable { break }
   }
 
   best
+}
+
+// Returns none if no detectable line matches a peak, or only in fits that their peaks don't
+// support.
+pub fn fit_at(lines: [Line], survey: Survey, velocity: Velocity, criteria: Criteria) -> Fit? {
+  claim if result is some(fit) { fit.is_fair(lines, survey, criteria) }
+
+  var instead = List<Velocity>()
+  Trial(lines, survey, velocity, criteria).best_fit(edit instead)
+}
+
+// Returns the fit at this velocity. For any that's refused for straying, it adds the fit at the
+// velocity that its peaks give, since the search could otherwise overlook those peaks. Refusing a
+// fit is slow, so it returns nothing at once if no scale here has the merit of `to_beat`.
+pub fn fits_around(
+  lines: [Line],
+  survey: Survey,
+  velocity: Velocity,
+  criteria: Criteria,
+  to_beat: Tally?,
+) -> List<Fit> {
+  trial = Trial(lines, survey, velocity, criteria)
+  if to_beat is some(tally) and not trial.could_equal(tally) { return [] }
+  var instead = List<Velocity>(), fits = List<Fit>()
+  if trial.best_fit(edit instead) is some(fit) { fits.push(fit) }
+  fits + instead.filter_map(it => fit_at(lines, survey, it, criteria))
+}
+
+fn Trial.could_equal(self, other: Tally) -> Bool {
+  placement.trial_scales(@piles, @placements, @survey, @criteria).any(scale => {
+    tally = @fit(scale).tally
+    tally.peaks > 0 and tally.merit(@criteria) >= other.merit(@criteria)
+  })
 }

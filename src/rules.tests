@@ -328,13 +328,15 @@ fn check_among_rivals(molecule: Molecule, more: Molecule, world: World) {
   expect Int(after.verdict) <= Int(before.verdict)
 }
 
-// Rule 3, by its harm. Gives each molecule more lines that can't be detected at its velocity and
-// scale, aimed at the peaks, and expects no worse a verdict. Returns how many it tried.
+// Rule 3, by its harm. Gives each molecule more lines that can't be detected at its scale, whether
+// at its velocity or at the one that its peaks give. They're aimed at the peaks. Expects no worse a
+// verdict, and returns how many it tried.
 fn check_undetectable_lines(seed: u64) -> Int {
   world = world_from(seed)
   var rng = random.new(seed), tried = 0
   for molecule in catalog.molecules_of(world.rows) {
     before = judged_alone(molecule, world) else continue
+    centered = Fit { ..before.fit, velocity: own_velocity(before, world) }
     var more = copy molecule
     for _ in 0..rng.between(1, 12) {
       target = rng.choice(world.peaks) else panic("the molecule has a peak")
@@ -343,7 +345,7 @@ fn check_undetectable_lines(seed: u64) -> Int {
         strength: any_level(edit rng) / F64(rng.between(1, 8)),
       }
 
-      if is_detectable(line, before.fit, world) { continue }
+      if is_detectable(line, before.fit, world) or is_detectable(line, centered, world) { continue }
       more.lines.push(line)
       after = judged_alone(more, world) else panic("a line made its molecule match nothing")
       expect Int(after.verdict) <= Int(before.verdict)

@@ -3,6 +3,7 @@ import ./catalog { Line }
 import ./criteria { Criteria }
 import ./doppler { Velocity }
 import ./fit { Fit, Standing }
+import ./scatter { Scatter, own_velocity }
 import ./survey { Survey }
 import ./sweep { Pairing, Sweep }
 
@@ -36,23 +37,6 @@ fn trial_velocities(pairings: [Pairing], criteria: Criteria) -> List<Velocity> {
   List.filled_by(steps + 1, at => min(criteria.min_velocity + at * step, criteria.max_velocity))
 }
 
-// Where the matched lines' own velocities lie.
-data Scatter { lowest: Int, median: Int, highest: Int }
-
-fn scatter_of(trial: Fit, lines: [Line], survey: Survey) -> Scatter {
-  var velocities = List<Int>()
-  for at, outcome in trial.outcomes {
-    :matched(peak) = outcome else continue
-    velocities.push(doppler.implied_velocity(lines[at].frequency, survey.peaks[peak].frequency))
-  }
-
-  velocities.sort()
-  lowest = velocities.first() else panic("every fit has a matched line")
-  last = velocities.size - 1
-  median = (velocities[last / 2] + velocities[(last + 1) / 2]).floor_div(2)
-  Scatter { lowest, median, highest: velocities[last] }
-}
-
 // Whether the molecule stands as well at another velocity, with none of its matched lines absent.
 fn can_move(trial: Fit, to: Velocity, lines: [Line], survey: Survey, criteria: Criteria) -> Bool {
   moved = fit.fit_at(lines, survey, to, criteria) else return false
@@ -63,24 +47,31 @@ fn can_move(trial: Fit, to: Velocity, lines: [Line], survey: Survey, criteria: C
   Int(moved.tally.standing(criteria)) >= Int(trial.tally.standing(criteria))
 }
 
-// The best score is often off center, where it gains a weak line by coincidence or pushes an
-// absent one out of its band. So the answer is the matched lines' median, or else the nearest
-// velocity to it that keeps them all.
+// The best score is often off center, where it gains a weak line by coincidence. So the answer is
+// the matched lines' median, or else the nearest velocity to it that keeps them all.
 fn centered(trial: Fit, lines: [Line], survey: Survey, criteria: Criteria) -> Velocity {
-  scatter = scatter_of(trial, lines, survey)
+  scatter = Scatter(trial, lines, survey)
   median = scatter.median.clamp(criteria.min_velocity, criteria.max_velocity)
   nearest = median.clamp(scatter.highest - criteria.tolerance, scatter.lowest + criteria.tolerance)
   for velocity in [median, nearest] {
     if can_move(trial, velocity, lines, survey, criteria) { return velocity }
   }
 
-  trial.velocity
+  // It may have gone further than its lines need, and brought a missing one into a band.
+  own = own_velocity(trial, lines, survey, criteria)
+  has_fewer_absences = fit.fit_at(lines, survey, own, criteria) is some(there)
+    and there.tally.absences < trial.tally.absences
+  if has_fewer_absences and can_move(trial, own, lines, survey, criteria) {
+    own
+  } else {
+    trial.velocity
+  }
 }
 
 // Between fits of equal merit, this prefers stronger lines, then closer agreement, and then the
 // middle of the range.
 fn tie_break(trial: Fit, lines: [Line], survey: Survey, criteria: Criteria) -> (F64, Int, Int) {
-  scatter = scatter_of(trial, lines, survey)
+  scatter = Scatter(trial, lines, survey)
   from_middle = (2 * trial.velocity - criteria.min_velocity - criteria.max_velocity).abs()
   (trial.tally.matched_strength, scatter.lowest - scatter.highest, -from_middle)
 }
@@ -114,9 +105,10 @@ fn best_fit(
       continue
     }
 
-    trial = fit.fit_at(lines, survey, velocity, criteria) else continue
-    if best is some(so_far) and not is_better(trial, so_far, lines, survey, criteria) { continue }
-    best = trial
+    for trial in take fit.fits_around(lines, survey, velocity, criteria, to_beat: best?.tally) {
+      if best is some(so_far) and not is_better(trial, so_far, lines, survey, criteria) { continue }
+      best = trial
+    }
   }
 
   best

@@ -1,7 +1,7 @@
 import random
 import ./samples { hertz, line, observed, peak, usual }
 import ./survey { Band, Peak }
-import ./worlds { World, world_from }
+import ./worlds { World, rough_world_from, world_from }
 
 const three_lines: List<Line> = [line(90.0), line(100.0), line(110.0)]
 
@@ -39,6 +39,47 @@ test "the velocity doesn't stray to push an absent line out of its band" {
   lines = three_lines + [line(95.0, 0.1), line(80.0015, 0.5)]
   found = fit_of(lines, peaks_at([5000; 3]) + [peak(95.0, 0.3, 6800)])
   expect found?.velocity == 5000 and found?.tally.absences == 1
+}
+
+// The velocity of `three_lines` and one that's missing, and how many are absent. The missing line
+// is at the band's lower edge at one velocity, and the last of the three is at its upper edge at
+// another.
+fn judged_in_band(peaks: [Peak], missing: F64, lower_edge: Int, upper_edge: Int) -> (Int, Int)? {
+  lines = three_lines + [line(85.0, missing)]
+  low = doppler.shifted(hertz(85.0), lower_edge)
+  high = doppler.shifted(hertz(110.0), upper_edge)
+  spectrum = Survey(peaks, [Band { low, high, noise: 0.0625 }])
+  velocity = try best_velocity(lines, spectrum, usual)
+  (velocity, (try fit.fit_at(lines, spectrum, velocity, usual)).tally.absences)
+}
+
+test "a move that keeps a line in its band, or off a far stronger peak, may excuse another" {
+  at_rest = peaks_at([0; 3])
+  expect judged_in_band(at_rest, 10.0, lower_edge: 299, upper_edge: 300) == (300, 0)
+  expect judged_in_band(at_rest, 10.0, lower_edge: 300, upper_edge: 300) == (0, 1)
+
+  stranger = peak(100.0, 500.0, -501)  // This is the nearer peak up to 0.2 km/s.
+  peaks = peaks_at([0, 900, 0]) + [stranger]
+  expect judged_in_band(peaks, 10.0, lower_edge: 199, upper_edge: -9000) == (200, 0)
+  expect judged_in_band(peaks, 10.0, lower_edge: 200, upper_edge: -9000)?.1 == 1
+}
+
+test "a move that's further than the lines need doesn't bring a missing one into a band" {
+  lines = three_lines + [line(115.0, 0.5)]
+  bands = [
+    Band { low: hertz(80.0), high: doppler.shifted(hertz(110.0), 200), noise: 0.0625 },
+    Band { low: hertz(112.0), high: doppler.shifted(hertz(115.0), 400), noise: 0.0625 },
+  ]
+
+  expect best_velocity(lines, Survey(peaks_at([0, 900, 0]), bands), usual) == 200
+}
+
+test "an alignment isn't overlooked because its middle would excuse a line" {
+  lines = three_lines + [line(95.0), line(105.0), line(80.0001, 0.5)]
+  peaks = peaks_at([0, 0, 1000]) + [peak(95.0), peak(105.0)]
+  elsewhere = peaks_at([-30_000; 3]) + [peak(95.0, 1.0, -30_000), peak(105.0, 50.0, -30_000)]
+  found = fit_of(lines, peaks + elsewhere)
+  expect found?.velocity == 0 and found?.tally.absences == 1
 }
 
 test "lines that are over two tolerances apart aren't assigned together" {
@@ -128,4 +169,9 @@ test "no velocity sees a molecule stand better than the one that's found" (seed:
 test "no velocity sees a molecule stand better in 1,000 worlds" {
   set_time_limit(120s)
   for seed in 0..1000 { check_against_every_velocity(world_from(u64(seed))) }
+}
+
+test "no velocity sees a molecule stand better in 300 rough worlds" {
+  set_time_limit(120s)
+  for seed in 0..300 { check_against_every_velocity(rough_world_from(u64(seed))) }
 }

@@ -21,7 +21,7 @@ pub fn peaks_in_range(line: Line, survey: Survey, criteria: Criteria) -> (Size, 
 }
 
 // Returns each pairing that the range allows, by rising velocity.
-fn pairings_of(lines: [Line], survey: Survey, criteria: Criteria) -> List<Pairing> {
+pub fn pairings_of(lines: [Line], survey: Survey, criteria: Criteria) -> List<Pairing> {
   var pairings = List<Pairing>()
   for at, line in lines {
     (first, end) = peaks_in_range(line, survey, criteria)
@@ -37,7 +37,7 @@ fn pairings_of(lines: [Line], survey: Survey, criteria: Criteria) -> List<Pairin
 
 // Returns the start of the range, and each velocity in it at which a line may have another noise or
 // other peaks than at the velocity before.
-fn turning_points(
+pub fn turning_points(
   lines: [Line],
   pairings: [Pairing],
   survey: Survey,

@@ -1,4 +1,4 @@
-import ./worlds { World, world_from }
+import ./worlds { World, rough_world_from, world_from }
 import ./samples
 
 // Each velocity has the fit of the turning point at or before it, and the bound keeps that point
@@ -26,6 +26,14 @@ test "the sweep leaves out no fit that reaches its goal" {
     for it in [copy world, world.moved(41_000_000, 1, 7), world.moved(90_000_000_000, 1100, 4)] {
       for molecule in catalog.molecules_of(it.rows) { check_sweep(molecule.lines, it) }
     }
+  }
+}
+
+test "the sweep leaves out no fit in rough worlds" {
+  set_time_limit(120s)
+  for seed in 0..200 {
+    world = rough_world_from(u64(seed))
+    for molecule in catalog.molecules_of(world.rows) { check_sweep(molecule.lines, world) }
   }
 }
 
