@@ -277,3 +277,80 @@ test "a move that keeps a line matched may put a missing one outside the band" w
     catalog: "A,80000.1,10 A,95000,1 A,100000,1 A,105000,1 A,110000,1",
   )
 }
+
+test "triplets that are each below the noise leave a molecule tentative" with scenarios {
+  report = """
+    Molecules
+    rank  molecule  verdict     km/s  score  peaks  unblended  absent  share
+       1  A         tentative  0.000      0      0          0       0   0.0%
+
+    Assigned peaks: none
+
+    Unidentified peaks
+         peak MHz  intensity  may include  note
+     90000.000000        0.3  A
+    100000.000000        0.3  A
+    110000.000000        0.3  A
+
+    Absent lines: none
+
+    """
+  expect_report(
+    report,
+    peaks: "90000,0.3 100000,0.3 110000,0.3",
+    catalog: "A,89999.98,1 A,90000,1 A,90000.02,1 A,99999.98,1 A,100000,1 A,100000.02,1 "
+      + "A,109999.98,1 A,110000,1 A,110000.02,1 A,85000,1 A,95000,1 A,105000,1 "
+      + "A,115000,1",
+  )
+}
+
+test "only the lines that are detectable at a shared scale count" with scenarios {
+  report = """
+    Molecules
+    rank  molecule  verdict     km/s  score  peaks  unblended  absent  share
+       1  A         tentative  0.000      2      2          2       0   0.0%
+
+    Assigned peaks: none
+
+    Unidentified peaks
+         peak MHz  intensity  may include  note
+     90000.000000       0.48  A
+    100000.000000       0.48  A
+
+    Absent lines: none
+
+    """
+  expect_report(
+    report,
+    peaks: "90000,0.48 100000,0.48",
+    catalog: "A,89999.98,0.14 A,90000,0.2 A,90000.02,0.14 A,99999.98,0.14 A,100000,0.2 "
+      + "A,100000.02,0.14 A,95000,0.14 A,105000,0.14",
+  )
+}
+
+test "a line that's missing even at the shared scale still rejects a molecule" with scenarios {
+  report = """
+    Molecules
+    rank  molecule  verdict    km/s  score  peaks  unblended  absent  share
+       1  A         rejected  0.000      2      3          0       1  40.0%
+
+    Assigned peaks: none
+
+    Unidentified peaks
+         peak MHz  intensity  may include  note
+     90000.000000        0.3
+    100000.000000        0.3
+    110000.000000        0.3
+
+    Absent lines
+    molecule  transition      rest MHz  expected MHz  predicted  noise  peak
+    A                     95000.000000  95000.000000        0.9   0.05  none
+
+    """
+  expect_report(
+    report,
+    peaks: "90000,0.3 100000,0.3 110000,0.3",
+    catalog: "A,89999.98,1 A,90000,1 A,90000.02,1 A,99999.98,1 A,100000,1 A,100000.02,1 "
+      + "A,109999.98,1 A,110000,1 A,110000.02,1 A,95000,6",
+  )
+}
