@@ -66,3 +66,32 @@ test "no stray velocity saves a molecule whose main line is missing" {
     expect (found.verdict, found.fit.velocity) == (:rejected, velocity)
   }
 }
+
+// A real molecule has two or more detectable peaks, each the sum of a group of close lines. Its
+// other lines are below the noise, and have no peak.
+test "no line below the noise rejects a real molecule" {
+  for seed in 0..1000 {
+    var rng = random.new(u64(seed)), lines = List<Line>(), peaks = List<Peak>()
+    velocity = rng.between(-90_000, 90_000)
+    for group in 0..rng.between(2, 5) {
+      gigahertz = 90.0 + 5.0 * F64(group)
+      size = rng.between(2, 12)
+      var intensity = 0.0
+      for _ in 0..size {
+        strength = limit * any_between(edit rng, 0.5, 1.05)
+        lines.push(line(gigahertz + any_between(edit rng, -2e-5, 2e-5), strength))
+        intensity += strength
+      }
+
+      peaks.push(peak(gigahertz, intensity, velocity))
+    }
+
+    for _ in 0..rng.below(30) {
+      lines.push(
+        line(any_between(edit rng, 112.0, 119.0), limit * any_between(edit rng, 0.5, 0.99))
+      )
+    }
+
+    expect judged(lines, observed(peaks)).verdict != :rejected
+  }
+}
