@@ -1,14 +1,9 @@
 # Notes
 
 ## Open questions about the spec
-- **How many unblended peaks are required?** The spec gives no number. It's 3 unless the user says otherwise.
-- **How much absence rules a molecule out?** One bad catalog entry shouldn't, and a missing main line should. So absent lines are weighed by strength, and may hold 20% of it unless the user says otherwise.
-- **Whose lines make a peak a blend?** Any single line can be shifted onto any nearby peak, so a molecule with one peak is no evidence of a blend. Lines count if their molecule isn't rejected and has two peaks (or one, if only one is required), whether or not it's accepted in the end.
-- **May a line below the noise, or outside the bands, count for its molecule?** The spec only says that it never counts against. I let it explain a peak, but not count toward acceptance. If it did, a second such line on that peak would either blend with it, and so count against the molecule, or let a blend pass as unblended. So peaks that are all below `--sigma` times the noise identify nothing.
-- **Should rivals have a say in a molecule's velocity?** They have none. If a molecule could be accepted at two velocities or scales, it gets the better by itself, even if rivals blend with it there and not at the other. An undetectable line can change which of the two is picked, and that's the one way left in which it can lower a verdict. The alternative is to move a molecule to where it's unblended, which would accept more coincidences.
-- **Should more than three peaks be tried for the scale?** If a molecule's three main lines are all under far stronger peaks, it's rejected, however well its others match. Trying more would save it, and let more coincidences pass.
-- **Should several molecules' lines be added up on a peak?** Each molecule is compared with the peak separately. If the peak is over `--factor` times too strong for each, it's an unidentified blend that names them, even where their sum is right.
-- **Can a molecule have two velocities?** The spec says that its lines share one, so a second component's peaks are left unidentified.
+- **May a molecule move so that a missing line falls under a stranger's peak?** It still may, within tolerance of its matched lines, since only moves that put a line outside the bands or in a noisier one are ruled out. So a missing main line with a far stronger peak 1.5 km/s away counts as buried. Refusing that too would be a stricter reading of rule 4.
+- **Does the limit on the scale hold for a molecule with no matched line?** I apply it to the detectable peaks that its lines explain. Otherwise peaks of 0.7, 0.7 and 0.14 would give a scale at which every missing line is excused, against rule 4.
+- **Is a molecule with no matched or absent line tentative if one is buried?** I say yes, since a buried line counts neither way, and otherwise lines below the noise would reject it, against rule 3. If it's buried only by the molecule's own faint lines, they explain that peak together.
 
 ## Rules that must always hold
 1. Every line assigned to a molecule is within tolerance of that molecule's one velocity.
@@ -23,6 +18,9 @@
 - Frequencies are from 1 to 1e9 MHz, and are rounded to the hertz. Intensities, strengths and noise are from 1e-100 to 1e100, so absorption isn't supported.
 - A value within a billionth of the limit that `--sigma`, `--factor` or `--max-absent` sets counts as meeting it.
 - Two peaks at the same frequency are a mistake in the file. Two catalog lines at the same frequency are a blend, unless the weaker is left out as undetectable.
+- An undetectable line can change which of two equally acceptable fits a molecule gets, and rivals may blend with it in only one of them.
+- A molecule has one velocity, so a second component's peaks are left unidentified.
+- Each molecule is compared with a peak separately. If the peak is over `--factor` times too strong for each, it's an unidentified blend that names them, even where their sum is right.
 - Names are case-sensitive, since CO isn't Co.
 - A band includes its edges, and where bands overlap, the quietest counts. It's a line's shifted frequency that has to be in the band.
 - Any listed peak can be assigned, even if it's below the noise or outside the bands. Those outside get a warning.
@@ -30,10 +28,12 @@
 - A molecule's detectable lines on one peak are added up before they're compared with it.
 - An undetectable line is assigned only to a peak that has none of its molecule's detectable lines. One that agrees with the peak, and is twice as strong as the rest, takes it alone. Otherwise they share it, unless it's too strong for their sum. It blends with other molecules' lines there.
 - A detectable line under a far stronger peak blends with any other line that's assigned there. It counts neither for nor against its molecule, and doesn't explain the peak.
-- The scale is the median of three peaks' scales. They're the peaks of the lines that are strongest against their noise, and only lines that would be detectable at a peak's scale go into it. If that leaves lines absent or too few peaks, each of the three is tried, and the one that fits best is used. So a peak of many lines that are each below the noise gives too high a scale, and may not be matched.
-- If no velocity could see a molecule accepted, one that makes it plausible is preferred, and then one that doesn't reject it. Ties go to more peaks, stronger lines, closer agreement, and then the middle of the range.
+- The scale is the median of three peaks' scales. They're the peaks of the lines that are strongest against their noise, and only lines that would be detectable at a peak's scale go into it. If that leaves lines absent or too few peaks, each of the three is tried, and the one that fits best is used.
+- The same three peaks give the shared scales. Those are tried at any velocity where the usual ones reject the molecule or match nothing, but can't save it there if the usual ones wouldn't reject it at its peaks' own velocity. If every scale rejects it, the best score is reported.
+- If no scale and velocity that matches a line is allowed, the molecule is listed as having no match.
+- If no velocity could see a molecule accepted, one that makes it plausible is preferred, then one that matches a line and doesn't reject it, and then one where it only explains peaks. Ties go to more peaks, stronger lines, closer agreement, and then the middle of the range.
 - So a molecule is rejected only if every velocity and scale that's tried rejects it. One whose main line has a barely detectable peak can be tentative on that peak alone, if the other lines would then be buried or undetectable.
 - The reported velocity is the median of the matched lines', unless that would make one of them absent or lower the molecule's standing.
 - The move that's needed to keep lines matched includes keeping one detectable, or away from a nearer peak that would bury it. Of two equal moves, it's the one to the lower velocity.
 - The score is compared only in the middle of each alignment of lines with peaks, or at the peaks' own velocity if the middle would excuse a missing line. A molecule with over 500 alignments is tried in steps of half the tolerance, if that's fewer. Any other velocity is taken only if the molecule stands better there.
-- A peak that only tentative molecules match is unidentified, and names them.
+- A peak that only tentative molecules match or explain is unidentified, and names them.

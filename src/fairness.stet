@@ -126,6 +126,7 @@ pub spec fn adds_up(tally: Tally, lines: [Line], outcomes: [Outcome]) -> Bool {
 
 // In percent.
 pub spec fn share(lines: [Line], outcomes: [Outcome]) -> F64 {
+  if outcomes.count(outcome => is_absent(outcome)) == 0 { return 0.0 }
   absent = absent_strength(lines, outcomes, outcomes.size)
   100.0 * absent / (matched_strength(lines, outcomes, outcomes.size) + absent)
 }

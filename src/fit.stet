@@ -33,11 +33,21 @@ pub fn Outcome.counts_against(self) -> Bool { self is :absent | :too_weak(_) }
 
 pub data Fit {
   velocity: Velocity,
-  scale: F64,               // the predicted intensity of a line whose strength is 1
+  scale: F64,  // the predicted intensity of a line whose strength is 1
   outcomes: List<Outcome>,  // one for each line
-  lone_peaks: Set<Size>,    // the matched peaks that aren't blends of this molecule's own lines
+  lone_peaks: Set<Size>,  // the matched peaks that aren't blends of this molecule's own lines
+  faint_peaks: Set<Size>,  // if no line is matched or absent, the detectable peaks that it explains
   tally: Tally,
 }
+
+// The peak, if a line with this outcome has a say in the fit's scale and velocity.
+pub fn Fit.supporting_peak(self, outcome: Outcome) -> Size? {
+  peak = try outcome.assigned_peak()
+  if outcome is :matched(_) or @faint_peaks.has(peak) { peak } else { none }
+}
+
+// Whether there's anything to say for the molecule. One faint peak isn't enough.
+fn Fit.has_evidence(self) -> Bool { @tally.peaks > 0 or @faint_peaks.size >= 2 }
 
 pub data Tally {
   peaks: Size,  // distinct peaks with a matched line
@@ -50,6 +60,7 @@ pub data Tally {
 pub fn Tally.score(self) -> Int { @peaks - @absences }
 
 pub fn Tally.absent_percent(self) -> F64 {
+  if @absences == 0 { return 0.0 }
   100.0 * @absent_strength / (@matched_strength + @absent_strength)
 }
 
@@ -64,11 +75,16 @@ pub fn Tally.is_plausible(self, criteria: Criteria) -> Bool {
 }
 
 // How far a fit gets by itself, before other molecules' lines are considered. Later is better.
-pub type Standing = contradicted | implausible | plausible | acceptable
+pub type Standing =
+  | contradicted
+  | faint  // No line is matched or absent, but undetectable ones explain peaks.
+  | implausible
+  | plausible
+  | acceptable
 
 pub fn Standing.least_peaks(self, criteria: Criteria) -> Int {
   match self {
-    :contradicted | :implausible => 1
+    :contradicted | :faint | :implausible => 1
     :plausible => min(2, criteria.required_peaks)
     :acceptable => criteria.required_peaks
   }
@@ -76,6 +92,7 @@ pub fn Standing.least_peaks(self, criteria: Criteria) -> Int {
 
 pub fn Tally.standing(self, criteria: Criteria) -> Standing {
   if @is_contradicted(criteria) { return :contradicted }
+  if @peaks == 0 { return :faint }
   if not @is_plausible(criteria) { return :implausible }
   if @lone_peaks >= criteria.required_peaks { :acceptable } else { :plausible }
 }
@@ -295,25 +312,44 @@ fn Trial.outcomes(self, scale: F64) -> List<Outcome> {
   outcomes
 }
 
+// Returns the peaks that are themselves detectable, and that their lines account for together. One
+// of those may be detectable, and buried by the rest.
+fn Trial.explained_peaks(self, outcomes: [Outcome], scale: F64) -> Set<Size> {
+  var peaks = Set<Size>()
+  for pile in @piles {
+    peak = @survey.peaks[pile.peak]
+    noise = @survey.noise_at(peak.frequency) else continue
+    if peak.intensity / @criteria.sigma * leeway >= noise
+        and agreement(peak, pile.strength(@placements), scale, @criteria) is not :too_strong
+        and pile.lines.any(at => outcomes[at].assigned_peak() == pile.peak) {
+      peaks.add(pile.peak)
+    }
+  }
+
+  peaks
+}
+
 fn Trial.fit(self, scale: F64) -> Fit {
   claim result.is_fair(@lines, @survey, @criteria)
 
   outcomes = @outcomes(scale)
   lone_peaks = lone_peaks_of(@lines, outcomes, @survey, @criteria)
   tally = tally_of(@lines, outcomes, lone_peaks.size)
-  Fit { velocity: @velocity, scale, outcomes, lone_peaks, tally }
+  is_faint = tally.peaks == 0 and tally.absences == 0
+  faint_peaks = if is_faint { @explained_peaks(outcomes, scale) } else { Set<Size>() }
+  Fit { velocity: @velocity, scale, outcomes, lone_peaks, faint_peaks, tally }
 }
 
-// Whether the fit's matched peaks support its scale. A lower one would excuse missing lines.
+// Whether the fit's peaks support its scale. A lower one would excuse missing lines.
 fn Trial.supports_scale(self, fit: Fit) -> Bool {
-  var placements = copy @placements, matched = Set<Size>()
+  var placements = copy @placements
   for at, outcome in fit.outcomes {
     // The line may have passed over its nearest peak.
     if outcome.peak() is some(peak) { placements[at].peak = peak }
-    if outcome is :matched(peak) { matched.add(peak) }
   }
 
-  piles = placement.piles_of(placements).filter(pile => matched.has(pile.peak))
+  peaks = Set.of(fit.outcomes.filter_map(outcome => fit.supporting_peak(outcome)))
+  piles = placement.piles_of(placements).filter(pile => peaks.has(pile.peak))
   fit.scale * leeway >= placement.least_scale(piles, placements, @survey)
 }
 
@@ -497,17 +533,27 @@ pub fn outcomes_at(
   Trial(lines, survey, velocity, criteria).outcomes(scale)
 }
 
-// Takes the first trial scale that leaves nothing wanting, or else the one that fits best. A fit is
+fn Trial.usual_scales(self) -> List<F64> {
+  placement.trial_scales(@piles, @placements, @survey, @criteria)
+}
+
+// The shared scales that aren't among the usual ones.
+fn Trial.shared_scales(self) -> List<F64> {
+  usual = @usual_scales()
+  placement.shared_scales(@piles, @placements, @survey).filter(scale => not usual.has(scale))
+}
+
+// Takes the first scale that leaves nothing wanting, or else the one that fits best. A fit is
 // refused if its peaks don't support its scale or its velocity. `instead` gets the velocities that
 // they do support.
-fn Trial.best_fit(self, edit instead: List<Velocity>) -> Fit? {
+fn Trial.best_of(self, scales: [F64], edit instead: List<Velocity>) -> Fit? {
   claim if result is some(fit) { fit.is_fair(@lines, @survey, @criteria) }
 
   var best: Fit? = none
-  for scale in placement.trial_scales(@piles, @placements, @survey, @criteria) {
+  for scale in scales {
     fit = @fit(scale)
     tally = fit.tally
-    if tally.peaks == 0 { continue }
+    if not fit.has_evidence() { continue }
     if best is some(so_far) and tally.merit(@criteria) <= so_far.tally.merit(@criteria) { continue }
     if not @supports_scale(fit) { continue }
     if scatter.strayed_from(fit, @lines, @survey, @criteria) is some(velocity) {
@@ -522,8 +568,31 @@ fn Trial.best_fit(self, edit instead: List<Velocity>) -> Fit? {
   best
 }
 
-// Returns none if no detectable line matches a peak, or only in fits that their peaks don't
-// support.
+fn is_spared(best: Fit?, criteria: Criteria) -> Bool {
+  best is some(fit) and not fit.tally.is_contradicted(criteria)
+}
+
+// The shared scales are tried only for a molecule that the usual ones would reject, or not match.
+fn Trial.best_fit(self, edit instead: List<Velocity>) -> Fit? {
+  claim if result is some(fit) { fit.is_fair(@lines, @survey, @criteria) }
+
+  usual = @best_of(@usual_scales(), edit instead)
+  if is_spared(usual, @criteria) { return usual }
+  shared = @best_of(@shared_scales(), edit instead) else return usual
+  if usual is some(fit) and shared.tally.merit(@criteria) <= fit.tally.merit(@criteria) {
+    return usual
+  }
+
+  if shared.tally.is_contradicted(@criteria) { return shared }
+
+  // It mustn't stray from its peaks to be rejected, and so earn a scale that it has no need of.
+  own = Trial(@lines, @survey, scatter.own_velocity(shared, @lines, @survey, @criteria), @criteria)
+  if not is_spared(own.best_of(own.usual_scales(), edit instead), @criteria) { return shared }
+  instead.push_unique(own.velocity)
+  usual
+}
+
+// Returns none if no fit has any evidence, at a scale and a velocity that its peaks support.
 pub fn fit_at(lines: [Line], survey: Survey, velocity: Velocity, criteria: Criteria) -> Fit? {
   claim if result is some(fit) { fit.is_fair(lines, survey, criteria) }
 
@@ -549,8 +618,8 @@ pub fn fits_around(
 }
 
 fn Trial.could_equal(self, other: Tally) -> Bool {
-  placement.trial_scales(@piles, @placements, @survey, @criteria).any(scale => {
-    tally = @fit(scale).tally
-    tally.peaks > 0 and tally.merit(@criteria) >= other.merit(@criteria)
+  (@usual_scales() + @shared_scales()).any(scale => {
+    fit = @fit(scale)
+    fit.tally.merit(@criteria) >= other.merit(@criteria) and fit.has_evidence()
   })
 }

@@ -192,6 +192,25 @@ test "the peak that a line passed on to counts toward the limit on the scale" {
   expect fit_at(lines, observed(peaks), 0, usual)?.scale == 0.8
 }
 
+test "a peak below the noise doesn't give a scale at which strong missing lines are faint" {
+  expect scale_with([0.8, 0.8, 0.18], missing: 0.8) == 0.8
+}
+
+test "peaks of many lines, each far below the noise, are explained though none matches" {
+  lines = [90.0, 91.0].flat_map(gigahertz => List.filled(40, line(gigahertz)))
+  spectrum = observed([peak(90.0, 0.2), peak(91.0, 0.2)])
+  expect fit_at(lines, spectrum, 0, usual)?.faint_peaks == Set.of([0, 1])
+  expect fit_at(lines[..40], spectrum, 0, usual) is none
+}
+
+test "a detectable line that's buried by its molecule's faint ones helps to explain their peak" {
+  group = List.filled(7, 0.18) + [0.19]
+  lines = [90.0, 91.0].flat_map(gigahertz => group.map(strength => line(gigahertz, strength)))
+    + List.filled(8, line(100.0, 0.18))
+  fit = fit_at(lines, observed([peak(90.0, 1.45), peak(91.0, 1.45)]), 0, usual)
+  expect fit?.outcomes[7] == :buried(0) and fit?.tally.standing(usual) == :faint
+}
+
 test "absent lines contradict a molecule by their share of its strength" {
   expect not fit_with([line(100.0, 0.75)], []).tally.is_contradicted(usual)
   expect fit_with([line(100.0, 0.76)], []).tally.is_contradicted(usual)

@@ -81,9 +81,13 @@ fn Pile.scale(self, placements: [Placement], survey: Survey, criteria: Criteria)
   scale
 }
 
+pub fn Pile.strength(self, placements: [Placement]) -> F64 {
+  @lines.sum(at => F64(placements[at].strength))
+}
+
 // The scale at which all of the pile's lines, however faint, add up to its peak.
 fn Pile.shared_scale(self, placements: [Placement], survey: Survey) -> F64 {
-  survey.peaks[@peak].intensity / @lines.sum(at => F64(placements[at].strength))
+  survey.peaks[@peak].intensity / @strength(placements)
 }
 
 // The median, or the lower of the middle two.
@@ -111,11 +115,17 @@ pub fn trial_scales(
   survey: Survey,
   criteria: Criteria,
 ) -> List<F64> {
-  rising = piles.first_items(3)
-    .filter_map(pile => pile.scale(placements, survey, criteria))
-    .sorted_by(scale => scale)
-  if rising.is_empty() { return [] }
-  var scales: List<F64> = [lower_median(rising)]
-  for scale in rising { scales.push_unique(scale) }
-  scales
+  median_first(piles.first_items(3).filter_map(pile => pile.scale(placements, survey, criteria)))
+}
+
+// Returns the scales at which the same three piles' peaks are shared by all their lines.
+pub fn shared_scales(piles: [Pile], placements: [Placement], survey: Survey) -> List<F64> {
+  median_first(piles.first_items(3).map(pile => pile.shared_scale(placements, survey)))
+}
+
+fn median_first(scales: [F64]) -> List<F64> {
+  if scales.is_empty() { return [] }
+  var ordered: List<F64> = [lower_median(scales)]
+  for scale in scales.sorted_by(it => it) { ordered.push_unique(scale) }
+  ordered
 }

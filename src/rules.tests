@@ -3,8 +3,9 @@ import random
 import ./catalog { Line, Molecule }
 import ./fit { Fit, Outcome }
 import ./identify { Candidate, Identification }
+import ./placement { Placement }
 import ./survey { Band, Peak }
-import ./worlds { World, any_level, base, rough_world_from, world_from }
+import ./worlds { World, any_level, base, rough_world_from, split_world_from, world_from }
 import ./criteria { Criteria }
 
 fn is_detectable(line: Line, fit: Fit, world: World) -> Bool {
@@ -91,7 +92,40 @@ fn peak_of(candidate: Candidate, at: Size, world: World) -> Peak? {
   peaks_near(molecule.lines[at], fit, world).min_by(peak => (peak.frequency - frequency).abs())
 }
 
-// Rule 4. The scale is at least half of what the three most prominent matched peaks give.
+// The matched lines, or if there are none, those that explain a detectable peak.
+fn supporting_lines(candidate: Candidate, world: World) -> List<Size> {
+  Candidate { molecule: Molecule { lines, .. }, fit, .. } = candidate
+  Criteria { sigma, factor, .. } = world.criteria
+  all = List.filled_by(lines.size, at => Size(at))
+  matched = all.filter(at => fit.outcomes[at] is :matched(_))
+  if not matched.is_empty() { return matched }
+  all.filter(at => {
+    peak = world.peaks[fit.outcomes[at].assigned_peak() else return false]
+    sharing = all.filter(other => peak_of(candidate, other, world) == peak)
+    peak.intensity <= factor * fit.scale * sharing.sum(other => F64(lines[other].strength))
+      and world.bands.any(
+        it => it.low <= peak.frequency <= it.high and peak.intensity >= sigma * it.noise
+      )
+  })
+}
+
+fn supporting_peaks(candidate: Candidate, world: World) -> List<Peak> {
+  var peaks = List<Peak>()
+  for at in supporting_lines(candidate, world) {
+    peaks.push_unique(peak_of(candidate, at, world) else panic("the line is assigned"))
+  }
+
+  peaks
+}
+
+// A molecule with no matched line is tentative, has no absent one, and explains two peaks.
+fn check_faint(candidate: Candidate, world: World) {
+  if not matched_peaks(candidate).is_empty() { return }
+  expect candidate.verdict == :tentative and candidate.fit.tally.absences == 0
+  expect supporting_peaks(candidate, world).size >= 2
+}
+
+// Rule 4. The scale is at least half of what the three most prominent supporting peaks give.
 fn check_scale(candidate: Candidate, world: World) {
   Candidate { molecule: Molecule { lines, .. }, fit, .. } = candidate
   all = List.filled_by(lines.size, at => Size(at))
@@ -102,10 +136,12 @@ fn check_scale(candidate: Candidate, world: World) {
     (-lines[at].strength / noise, -lines[at].strength)
   })
 
-  matched = matched_peaks(candidate).map(at => world.peaks[at])
+  supporting = supporting_peaks(candidate, world)
   var peaks = List<Peak>()
   for at in by_prominence {
-    if peak_of(candidate, at, world) is some(peak) and matched.has(peak) { peaks.push_unique(peak) }
+    if peak_of(candidate, at, world) is some(peak) and supporting.has(peak) {
+      peaks.push_unique(peak)
+    }
   }
 
   scales = peaks.first_items(3).map(peak => {
@@ -116,16 +152,16 @@ fn check_scale(candidate: Candidate, world: World) {
   expect 2 * scales.count(scale => scale <= 2.0 * fit.scale) >= scales.size
 }
 
-// Tries every velocity, for the nearest to the matched lines' median that keeps them matched,
-// and within tolerance of the peaks that they have.
+// Tries every velocity, for the nearest to the supporting lines' median that keeps them within
+// tolerance of the peaks that they have, and keeps the matched ones matched.
 fn own_velocity(candidate: Candidate, world: World) -> Int {
   Candidate { molecule: Molecule { lines, .. }, fit: found, .. } = candidate
   Criteria { min_velocity, max_velocity, tolerance, .. } = world.criteria
   matched =
     List.filled_by(lines.size, at => Size(at)).filter(at => found.outcomes[at] is :matched(_))
-  velocities = matched
+  velocities = supporting_lines(candidate, world)
     .map(at => {
-      peak = peak_of(candidate, at, world) else panic("it's matched")
+      peak = peak_of(candidate, at, world) else panic("the line is assigned")
       lines[at].frequency - peak.frequency
     })
     .sorted()
@@ -215,6 +251,7 @@ fn check_rules(world: World) -> Identification {
   found = world.identify()
   for candidate in found.candidates {
     check_lines(candidate, world)
+    check_faint(candidate, world)
     check_scale(candidate, world)
     check_velocity(candidate, world)
     check_verdict(candidate, found, world)
@@ -260,6 +297,17 @@ test "the rules hold in 2,000 worlds, which reach every verdict" {
 test "the rules hold in 1,000 rough worlds" {
   set_time_limit(120s)
   for seed in 0..1000 { _ = check_rules(rough_world_from(u64(seed))) }
+}
+
+test "the rules hold in 1,000 worlds of hyperfine lines, where some molecules are faint" {
+  set_time_limit(120s)
+  var faint = 0
+  for seed in 0..1000 {
+    faint += check_rules(split_world_from(u64(seed))).candidates
+      .count(it => it.fit.tally.peaks == 0)
+  }
+
+  expect faint > 50
 }
 
 test "the order of the rows doesn't change the report" (seed: u64) {
@@ -328,6 +376,15 @@ fn check_among_rivals(molecule: Molecule, more: Molecule, world: World) {
   expect Int(after.verdict) <= Int(before.verdict)
 }
 
+// Whether the fit depends on sharing its peaks among all their lines, however faint.
+fn rests_on_faint_lines(candidate: Candidate, world: World) -> Bool {
+  Candidate { molecule, fit, .. } = candidate
+  spectrum = world.survey()
+  placed = molecule.lines.map(line => Placement(line, spectrum, fit.velocity, world.criteria))
+  usual = placement.trial_scales(placement.piles_of(placed), placed, spectrum, world.criteria)
+  fit.tally.peaks == 0 or not usual.has(fit.scale)
+}
+
 // Rule 3, by its harm. Gives each molecule more lines that can't be detected at its scale, whether
 // at its velocity or at the one that its peaks give. They're aimed at the peaks. Expects no worse a
 // verdict, and returns how many it tried.
@@ -337,6 +394,7 @@ fn check_undetectable_lines(seed: u64) -> Int {
   for molecule in catalog.molecules_of(world.rows) {
     before = judged_alone(molecule, world) else continue
     centered = Fit { ..before.fit, velocity: own_velocity(before, world) }
+    is_shared = rests_on_faint_lines(before, world)
     var more = copy molecule
     for _ in 0..rng.between(1, 12) {
       target = rng.choice(world.peaks) else panic("the molecule has a peak")
@@ -346,6 +404,10 @@ fn check_undetectable_lines(seed: u64) -> Int {
       }
 
       if is_detectable(line, before.fit, world) or is_detectable(line, centered, world) { continue }
+
+      // A line that takes a share of a peak changes the scale that the peak gives.
+      near = peaks_near(line, before.fit, world) + peaks_near(line, centered, world)
+      if is_shared and not near.is_empty() { continue }
       more.lines.push(line)
       after = judged_alone(more, world) else panic("a line made its molecule match nothing")
       expect Int(after.verdict) <= Int(before.verdict)

@@ -6,18 +6,18 @@ import ./fit { Fit }
 import ./survey { Survey }
 import ./sweep
 
-// Where the matched lines' own velocities lie.
+// Where the velocities lie of the lines that support a fit, which are usually its matched ones.
 pub data Scatter { lowest: Int, median: Int, highest: Int }
 
 pub fn Scatter.new(trial: Fit, lines: [Line], survey: Survey) -> Scatter {
   var velocities = List<Int>()
   for at, outcome in trial.outcomes {
-    :matched(peak) = outcome else continue
+    peak = trial.supporting_peak(outcome) else continue
     velocities.push(doppler.implied_velocity(lines[at].frequency, survey.peaks[peak].frequency))
   }
 
   velocities.sort()
-  lowest = velocities.first() else panic("every fit has a matched line")
+  lowest = velocities.first() else panic("every fit has a line that supports it")
   last = velocities.size - 1
   median = (velocities[last / 2] + velocities[(last + 1) / 2]).floor_div(2)
   Scatter { lowest, median, highest: velocities[last] }
@@ -32,7 +32,7 @@ pub fn Scatter.narrow(self, criteria: Criteria) -> Criteria {
   }
 }
 
-// Returns the nearest velocity to the matched lines' median that keeps them all matched, or the
+// Returns the nearest velocity to the lines' median that keeps the matched ones matched, or the
 // lower of two. Short of that, one is out of tolerance, is undetectable, or takes the wrong peak.
 pub fn own_velocity(trial: Fit, lines: [Line], survey: Survey, criteria: Criteria) -> Velocity {
   scatter = Scatter(trial, lines, survey)
@@ -60,11 +60,13 @@ pub fn own_velocity(trial: Fit, lines: [Line], survey: Survey, criteria: Criteri
 }
 
 // Returns the velocity that the fit's peaks give, if a line is absent there that the fit excuses by
-// putting it outside the bands or in a noisier one.
+// putting it outside the bands or in a noisier one. A fit with no matched line belongs at its
+// median, so nor may it put that line under a stronger peak.
 pub fn strayed_from(trial: Fit, lines: [Line], survey: Survey, criteria: Criteria) -> Velocity? {
   narrowed = Scatter(trial, lines, survey).narrow(criteria)
   var excused = List<Size>()
   for at, outcome in trial.outcomes {
+    if outcome is :buried(_) and trial.tally.peaks == 0 { excused.push(at) }
     if outcome is not (:uncounted(_) | :too_faint | :out_of_band) { continue }
     low = doppler.shifted(lines[at].frequency, narrowed.max_velocity)
     high = doppler.shifted(lines[at].frequency, narrowed.min_velocity)

@@ -68,12 +68,22 @@ fn centered(trial: Fit, lines: [Line], survey: Survey, criteria: Criteria) -> Ve
   }
 }
 
-// Between fits of equal merit, this prefers stronger lines, then closer agreement, and then the
-// middle of the range.
-fn tie_break(trial: Fit, lines: [Line], survey: Survey, criteria: Criteria) -> (F64, Int, Int) {
+// Between fits of equal merit, this prefers more faint peaks or stronger lines, then closer
+// agreement, and then the middle of the range.
+fn tie_break(
+  trial: Fit,
+  lines: [Line],
+  survey: Survey,
+  criteria: Criteria,
+) -> (Int, F64, Int, Int) {
   scatter = Scatter(trial, lines, survey)
   from_middle = (2 * trial.velocity - criteria.min_velocity - criteria.max_velocity).abs()
-  (trial.tally.matched_strength, scatter.lowest - scatter.highest, -from_middle)
+  (
+    trial.faint_peaks.size,
+    trial.tally.matched_strength,
+    scatter.lowest - scatter.highest,
+    -from_middle,
+  )
 }
 
 fn is_better(trial: Fit, best: Fit, lines: [Line], survey: Survey, criteria: Criteria) -> Bool {
@@ -115,7 +125,7 @@ fn best_fit(
 }
 
 // Returns a velocity at which the molecule stands as well as at any in the range, or none if no
-// velocity matches a detectable line to a peak.
+// velocity has a fit.
 pub fn best_velocity(all_lines: [Line], survey: Survey, criteria: Criteria) -> Velocity? {
   // Most of a catalog is usually far from the bands.
   lines = all_lines.filter(line => can_matter(line, survey, criteria))
@@ -129,5 +139,11 @@ pub fn best_velocity(all_lines: [Line], survey: Survey, criteria: Criteria) -> V
     if missed is some(it) and Int(it.tally.standing(criteria)) >= Int(goal) { best = it }
   }
 
-  centered(try best, lines, survey, criteria)
+  found = try best
+  velocity = centered(found, lines, survey, criteria)
+  if found.tally.peaks > 0 { return velocity }
+
+  // A faint molecule's velocity is the median of the lines that still explain a peak there.
+  moved = fit.fit_at(lines, survey, velocity, criteria) else panic("it moved to a fit")
+  centered(moved, lines, survey, criteria)
 }

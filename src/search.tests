@@ -1,7 +1,7 @@
 import random
 import ./samples { hertz, line, observed, peak, usual }
 import ./survey { Band, Peak }
-import ./worlds { World, rough_world_from, world_from }
+import ./worlds { World, rough_world_from, split_world_from, world_from }
 
 const three_lines: List<Line> = [line(90.0), line(100.0), line(110.0)]
 
@@ -80,6 +80,54 @@ test "an alignment isn't overlooked because its middle would excuse a line" {
   elsewhere = peaks_at([-30_000; 3]) + [peak(95.0, 1.0, -30_000), peak(105.0, 50.0, -30_000)]
   found = fit_of(lines, peaks + elsewhere)
   expect found?.velocity == 0 and found?.tally.absences == 1
+}
+
+// Three triplets whose lines are each below the noise on a peak of 0.3, and four more such lines.
+fn faint_lines() -> List<Line> {
+  [90.0, 100.0, 110.0].flat_map(gigahertz => List.filled(3, line(gigahertz)))
+    + [85.0, 95.0, 105.0, 115.0].map(gigahertz => line(gigahertz))
+}
+
+fn faint_peaks_at(velocities: [Velocity]) -> List<Peak> {
+  peaks_at(velocities).map(it => Peak { ..it, intensity: 0.3 })
+}
+
+test "a faint molecule's velocity is the median of the lines that explain its peaks" {
+  expect fit_of(faint_lines(), faint_peaks_at([5000, 5100, 5900]))?.velocity == 5100
+  expect fit_of(faint_lines(), faint_peaks_at([5000, 5200, 6600]))?.velocity == 5100
+  expect fit_of(faint_lines(), faint_peaks_at([5000, 6600]))?.velocity == 5800
+}
+
+test "a faint molecule takes the velocity that explains the most peaks" {
+  peaks = faint_peaks_at([0, 0]) + faint_peaks_at([30_000, 30_100, 30_200])
+  expect fit_of(faint_lines(), peaks)?.velocity == 30_100
+}
+
+test "a faint molecule needs two peaks that are themselves detectable" {
+  (intensity, standing) = each((0.1875, Standing.faint), (0.187, Standing.contradicted))
+  found = fit_of(faint_lines(), [peak(90.0, 0.3), peak(100.0, intensity)])
+  expect found?.tally.standing(usual) == standing
+}
+
+test "a faint molecule doesn't stray to put a missing line outside the band, or under a peak" {
+  lines = faint_lines() + [line(each(80.0002, 97.0), 6.0)]
+  found = fit_of(lines, faint_peaks_at([0; 3]) + [peak(97.0, 0.01, 0), peak(97.0, 500.0, 1500)])
+  expect found?.tally.standing(usual) == :contradicted
+}
+
+test "a molecule that's tentative on one peak stays so" {
+  lone = peak(97.0, 0.2, 40_000)
+  found = fit_of(faint_lines() + [line(97.0, 1.5)], faint_peaks_at([0; 3]) + [lone])
+  expect found?.velocity == 40_000 and found?.tally.peaks == 1
+}
+
+test "a molecule doesn't stray to be rejected, and so be accepted at a shared scale" {
+  lines = [(90.0, 2e-5), (100.0, 2e-5), (110.0, 1e-5)].flat_map(((gigahertz, gap)) => {
+    [line(gigahertz - gap, 0.18), line(gigahertz, 0.19), line(gigahertz + gap, 0.18)]
+  })
+
+  found = fit_of(lines, [90.0, 100.0, 110.0].map(gigahertz => peak(gigahertz, 0.55)))
+  expect found?.velocity == 0 and found?.tally.standing(usual) == :plausible
 }
 
 test "lines that are over two tolerances apart aren't assigned together" {
@@ -171,7 +219,10 @@ test "no velocity sees a molecule stand better in 1,000 worlds" {
   for seed in 0..1000 { check_against_every_velocity(world_from(u64(seed))) }
 }
 
-test "no velocity sees a molecule stand better in 300 rough worlds" {
+test "no velocity sees a molecule stand better in 300 rough worlds, and 300 of hyperfine lines" {
   set_time_limit(120s)
-  for seed in 0..300 { check_against_every_velocity(rough_world_from(u64(seed))) }
+  for seed in 0..300 {
+    check_against_every_velocity(rough_world_from(u64(seed)))
+    check_against_every_velocity(split_world_from(u64(seed)))
+  }
 }

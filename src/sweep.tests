@@ -1,4 +1,4 @@
-import ./worlds { World, rough_world_from, world_from }
+import ./worlds { World, rough_world_from, split_world_from, world_from }
 import ./samples
 
 // Each velocity has the fit of the turning point at or before it, and the bound keeps that point
@@ -29,11 +29,12 @@ test "the sweep leaves out no fit that reaches its goal" {
   }
 }
 
-test "the sweep leaves out no fit in rough worlds" {
+test "the sweep leaves out no fit in rough worlds, or those of hyperfine lines" {
   set_time_limit(120s)
   for seed in 0..200 {
-    world = rough_world_from(u64(seed))
-    for molecule in catalog.molecules_of(world.rows) { check_sweep(molecule.lines, world) }
+    for world in [rough_world_from(u64(seed)), split_world_from(u64(seed))] {
+      for molecule in catalog.molecules_of(world.rows) { check_sweep(molecule.lines, world) }
+    }
   }
 }
 

@@ -70,6 +70,28 @@ pub fn rough_world_from(seed: u64) -> World {
   world
 }
 
+// A world whose lines are split into four close ones. In some, each is about half of what's
+// detectable, and their peaks are about twice that.
+pub fn split_world_from(seed: u64) -> World {
+  var world = if seed % 2 == 0 { world_from(seed) } else { rough_world_from(seed) }
+  var rng = random.new(seed +% 1), rows = List<(Text, Line)>()
+  is_faint = rng.chance(0.5)
+  for (name, line) in world.rows {
+    strength = if is_faint { 0.25 } else { line.strength / 4.0 }
+    for _ in 0..4 {
+      rows.push((name, Line { frequency: line.frequency + rng.below(2), strength }))
+    }
+  }
+
+  if is_faint {
+    world.criteria.sigma = 2.0
+    for edit band in world.bands { band.noise = 0.25 }
+    for edit peak in world.peaks { peak.intensity = 2.0.powi(rng.between(-2, 1)) }
+  }
+
+  World { ..world, rows }
+}
+
 // The same world at another frequency, where hertz and meters per second don't round to each other.
 pub fn World.moved(self, new_base: Int, hertz_per_step: Int, velocity_per_step: Int) -> World {
   var moved = copy self
