@@ -38,12 +38,15 @@ pub fn own_velocity(trial: Fit, lines: [Line], survey: Survey, criteria: Criteri
   scatter = Scatter(trial, lines, survey)
   narrowed = scatter.narrow(criteria)
 
-  // A line that's near no peak has no effect on the others.
+  // A line that's near no peak has no effect on the others. The range is at most two tolerances
+  // wide, so any peak that's in reach is within tolerance at one of its ends.
+  ends = [narrowed.min_velocity, narrowed.max_velocity]
   var near = List<Line>(), matched = List<Size>()
   for at, line in lines {
-    (first, end) = sweep.peaks_in_range(line, survey, narrowed)
     if trial.outcomes[at] is :matched(_) { matched.push(near.size) }
-    if first < end { near.push(line) }
+    if ends.any(end => survey.peak_under(line.frequency, end, criteria.tolerance) is not none) {
+      near.push(line)
+    }
   }
 
   // Between turning points, only the velocity that's nearest to the median needs trying.
