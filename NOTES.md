@@ -29,7 +29,7 @@
 - An undetectable line is assigned only to a peak that has none of its molecule's detectable lines. One that agrees with the peak, and is twice as strong as the rest, takes it alone. Otherwise they share it, unless it's too strong for their sum. It blends with other molecules' lines there.
 - A detectable line under a far stronger peak blends with any other line that's assigned there. It counts neither for nor against its molecule, and doesn't explain the peak.
 - The scale is the median of three peaks' scales. They're the peaks of the lines that are strongest against their noise, and only lines that would be detectable at a peak's scale go into it. If that leaves lines absent or too few peaks, each of the three is tried, and the one that fits best is used.
-- The same three peaks give the shared scales. Those are tried at any velocity where the usual ones reject the molecule or match nothing, but can't save it there if the usual ones wouldn't reject it at its peaks' own velocity. If every scale rejects it, the best score is reported.
+- The same three peaks give the shared scales. Those are tried at any velocity where the usual ones reject the molecule or match nothing. But if it isn't rejected at its peaks' own velocity, it can't get further by moving to use one. If every scale rejects it, the best score is reported.
 - If no scale and velocity that matches a line is allowed, the molecule is listed as having no match.
 - If no velocity could see a molecule accepted, one that makes it plausible is preferred, then one that matches a line and doesn't reject it, and then one where it only explains peaks. Ties go to more peaks, stronger lines, closer agreement, and then the middle of the range.
 - So a molecule is rejected only if every velocity and scale that's tried rejects it. One whose main line has a barely detectable peak can be tentative on that peak alone, if the other lines would then be buried or undetectable.

@@ -585,11 +585,20 @@ fn Trial.best_fit(self, edit instead: List<Velocity>) -> Fit? {
 
   if shared.tally.is_contradicted(@criteria) { return shared }
 
-  // It mustn't stray from its peaks to be rejected, and so earn a scale that it has no need of.
+  // Straying takes lines off their peaks, which can bring on a rejection or change a shared scale.
+  // A molecule that's spared at its peaks' own velocity mustn't get further that way.
   own = Trial(@lines, @survey, scatter.own_velocity(shared, @lines, @survey, @criteria), @criteria)
-  if not is_spared(own.best_of(own.usual_scales(), edit instead), @criteria) { return shared }
+  if not own.spares_short_of(shared.tally.standing(@criteria), edit instead) { return shared }
   instead.push_unique(own.velocity)
   usual
+}
+
+// Whether the usual scales spare the molecule, or the shared ones do with a lower standing.
+fn Trial.spares_short_of(self, standing: Standing, edit instead: List<Velocity>) -> Bool {
+  if is_spared(@best_of(@usual_scales(), edit instead), @criteria) { return true }
+  shared = @best_of(@shared_scales(), edit instead) else return false
+  not shared.tally.is_contradicted(@criteria)
+    and Int(shared.tally.standing(@criteria)) < Int(standing)
 }
 
 // Returns none if no fit has any evidence, at a scale and a velocity that its peaks support.

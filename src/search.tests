@@ -130,6 +130,13 @@ test "a molecule doesn't stray to be rejected, and so be accepted at a shared sc
   expect found?.velocity == 0 and found?.tally.standing(usual) == :plausible
 }
 
+test "a faint molecule doesn't stray to shed a line from a peak, for a scale that suits it better" {
+  quintet = List.filled_by(5, at => line(110.0 + 1e-5 * F64(at), 0.05))
+  lines = [line(90.0, 0.2), line(107.0, 0.17)] + quintet
+  found = fit_of(lines, [peak(90.0, 0.24), peak(110.00002, 0.2)])
+  expect found?.velocity == 0 and found?.tally.standing(usual) == :faint
+}
+
 test "lines that are over two tolerances apart aren't assigned together" {
   expect fit_of(three_lines, peaks_at([5000, 6000, 7000]))?.tally.peaks == 3
   expect fit_of(three_lines, peaks_at([5000, 6000, 7001]))?.tally.peaks == 2
