@@ -102,7 +102,8 @@ fn supporting_lines(candidate: Candidate, world: World) -> List<Size> {
   all.filter(at => {
     peak = world.peaks[fit.outcomes[at].assigned_peak() else return false]
     sharing = all.filter(other => peak_of(candidate, other, world) == peak)
-    peak.intensity <= factor * fit.scale * sharing.sum(other => F64(lines[other].strength))
+    predicted = fit.scale * sharing.sum(other => F64(lines[other].strength))
+    peak.intensity <= factor * predicted * (1.0 + 1e-9)
       and world.bands.any(
         it => it.low <= peak.frequency <= it.high and peak.intensity >= sigma * it.noise
       )
@@ -308,6 +309,10 @@ test "the rules hold in 1,000 worlds of hyperfine lines, where some molecules ar
   }
 
   expect faint > 50
+}
+
+test "the rules hold where a shared scale is rounded, with a factor of 1" {
+  _ = check_rules(split_world_from(34528))
 }
 
 test "the order of the rows doesn't change the report" (seed: u64) {
