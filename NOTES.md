@@ -1,7 +1,7 @@
 # Notes
 
 ## Open questions about the spec
-- **May a molecule move so that a missing line falls under a stranger's peak?** It still may, within tolerance of its matched lines, since only moves that put a line outside the bands or in a noisier one are ruled out. So a missing main line with a far stronger peak 1.5 km/s away counts as buried. Refusing that too would be a stricter reading of rule 4.
+- **May a molecule move so that a missing line falls under a stranger's peak?** It still may, within tolerance of its matched lines, since only moves that put a line outside the bands or in a noisier one are ruled out. So a missing main line with a far stronger peak 1.5 km/s away counts as buried. It may also move so that a weak line falls off a peak, which can change the scale enough to unblend another. Refusing these too would be a stricter reading of rules 2 and 4.
 - **Does the limit on the scale hold for a molecule with no matched line?** I apply it to the detectable peaks that its lines explain. Otherwise peaks of 0.7, 0.7 and 0.14 would give a scale at which every missing line is excused, against rule 4.
 - **Is a molecule with no matched or absent line tentative if one is buried?** I say yes, since a buried line counts neither way, and otherwise lines below the noise would reject it, against rule 3. If it's buried only by the molecule's own faint lines, they explain that peak together.
 
