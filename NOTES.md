@@ -1,9 +1,8 @@
 # Notes
 
 ## Open questions about the spec
-- **May a molecule move so that a missing line falls under a stranger's peak?** It still may, within tolerance of its matched lines, since only moves that put a line outside the bands or in a noisier one are ruled out. So a missing main line with a far stronger peak 1.5 km/s away counts as buried. It may also move so that a weak line falls off a peak, which can change the scale enough to unblend another. Refusing these too would be a stricter reading of rules 2 and 4.
-- **Does the limit on the scale hold for a molecule with no matched line?** I apply it to the detectable peaks that its lines explain. Otherwise peaks of 0.7, 0.7 and 0.14 would give a scale at which every missing line is excused, against rule 4.
-- **Is a molecule with no matched or absent line tentative if one is buried?** I say yes, since a buried line counts neither way, and otherwise lines below the noise would reject it, against rule 3. If it's buried only by the molecule's own faint lines, they explain that peak together.
+- **The 5% is of which temperature?** I take it of the fitted one, as the ticket's steps for fitting do, so 100.0 K has settled if its peaks give from 95.0 to 105.0 K. Its rule that must hold could also mean 5% of what the peaks give, which would make that 95.3 to 105.2 K.
+- **Which peaks is a molecule tentative on, if it has no matched line?** I take the detectable ones that its lines explain. So a fitted temperature that rejects it on one of those peaks is kept.
 
 ## Rules that must always hold
 1. Every line assigned to a molecule is within tolerance of that molecule's one velocity.
@@ -12,7 +11,10 @@
 4. A strong line that should have appeared, and didn't, always counts against its molecule. It's never excused by a scale or a velocity that the molecule's matched peaks don't support.
 5. No peak is lost: each is either explained by an accepted molecule or listed as unidentified, and never both.
 6. The order of the rows in my files doesn't change the answer.
-7. If some velocity in the range would see a molecule accepted, were it the only one in the catalog, then it gets such a velocity. That covers only the velocities and scales that README.md allows.
+7. If some velocity in the range would see a molecule accepted, were it the only one in the catalog, then it gets such a velocity. That covers only the velocities and scales that README.md allows, at the temperature that the molecule is given.
+8. A fitted temperature is within 5% of the one that the molecule's reported matched peaks give. So it's never picked just to excuse a missing line.
+9. Apart from showing the temperatures, the report is what plain strengths at those temperatures would give.
+10. A catalog with only strengths gets the same answers as before temperatures were added, and as quickly.
 
 ## Other rules that a user would notice
 - Frequencies are from 1 to 1e9 MHz, and are rounded to the hertz. Intensities, strengths and noise are from 1e-100 to 1e100, so absorption isn't supported.
@@ -30,6 +32,8 @@
 - A detectable line under a far stronger peak blends with any other line that's assigned there. It counts neither for nor against its molecule, and doesn't explain the peak.
 - The scale is the median of three peaks' scales. They're the peaks of the lines that are strongest against their noise, and only lines that would be detectable at a peak's scale go into it. If that leaves lines absent or too few peaks, each of the three is tried, and the one that fits best is used.
 - The same three peaks give the shared scales. Those are tried at any velocity where the usual ones reject the molecule or match nothing. But if it isn't rejected at its peaks' own velocity, it can't get further by moving to use one. If every scale rejects it, the best score is reported.
+- For a molecule with no matched line, the limit on the scale holds by the detectable peaks that its lines explain.
+- A molecule with no matched or absent line can be tentative even if one is buried. If that's only by its own faint lines, they explain the peak together.
 - If no scale and velocity that matches a line is allowed, the molecule is listed as having no match.
 - If no velocity could see a molecule accepted, one that makes it plausible is preferred, then one that matches a line and doesn't reject it, and then one where it only explains peaks. Ties go to more peaks, stronger lines, closer agreement, and then the middle of the range.
 - So a molecule is rejected only if every velocity and scale that's tried rejects it. One whose main line has a barely detectable peak can be tentative on that peak alone, if the other lines would then be buried or undetectable.
@@ -37,3 +41,9 @@
 - The move that's needed to keep lines matched includes keeping one detectable, or away from a nearer peak that would bury it. Of two equal moves, it's the one to the lower velocity.
 - The score is compared only in the middle of each alignment of lines with peaks, or at the peaks' own velocity if the middle would excuse a missing line. A molecule with over 500 alignments is tried in steps of half the tolerance, if that's fewer. Any other velocity is taken only if the molecule stands better there.
 - A peak that only tentative molecules match or explain is unidentified, and names them.
+- A row that has a `strength` isn't checked for `log_intensity` or `lower_energy_cm`. Those two columns may be repeated unless some row needs them.
+- `--temperature` and `--no-fit` are allowed, and change nothing, if no molecule has energies.
+- A molecule's strengths at a temperature can span 200 powers of ten, as plain ones can. If they span more, those beyond an end count as being at it, which shows in `--explain`. At least 100 powers of ten are kept on each side of the strongest line that could be in a band or on a peak. The temperature that peaks give always comes from the true strengths.
+- The temperature that peaks give is rounded before it's compared with any limit.
+- If the fitted temperature is dropped, the molecule takes the assumed one, and not another that settled.
+- A molecule with energies that's listed as having no match has none at the assumed temperature, and `--explain` gives no temperature for it.
