@@ -1,7 +1,7 @@
 // Finds the velocity that suits a molecule best.
 import ./catalog { Line }
 import ./criteria { Criteria }
-import ./doppler { Velocity }
+import ./doppler { Frequency, Velocity }
 import ./fit { Fit, Standing }
 import ./scatter { Scatter, own_velocity }
 import ./survey { Survey }
@@ -93,11 +93,11 @@ fn is_better(trial: Fit, best: Fit, lines: [Line], survey: Survey, criteria: Cri
   tie_break(trial, lines, survey, criteria) > tie_break(best, lines, survey, criteria)
 }
 
-// Whether some velocity in the range puts the line on a peak or in a band.
-fn can_matter(line: Line, survey: Survey, criteria: Criteria) -> Bool {
-  (first, end) = sweep.peaks_in_range(line, survey, criteria)
-  low = doppler.shifted(line.frequency, criteria.max_velocity)
-  high = doppler.shifted(line.frequency, criteria.min_velocity)
+// Whether some velocity in the range puts a line at `rest` on a peak or in a band.
+pub fn can_matter(rest: Frequency, survey: Survey, criteria: Criteria) -> Bool {
+  (first, end) = sweep.peaks_in_range(rest, survey, criteria)
+  low = doppler.shifted(rest, criteria.max_velocity)
+  high = doppler.shifted(rest, criteria.min_velocity)
   first < end or survey.observes_any(low, high)
 }
 
@@ -128,7 +128,7 @@ fn best_fit(
 // velocity has a fit.
 pub fn best_velocity(all_lines: [Line], survey: Survey, criteria: Criteria) -> Velocity? {
   // Most of a catalog is usually far from the bands.
-  lines = all_lines.filter(line => can_matter(line, survey, criteria))
+  lines = all_lines.filter(line => can_matter(line.frequency, survey, criteria))
   bound = Sweep(lines, survey, criteria)
   var best = best_fit(trial_velocities(bound.pairings, criteria), bound, lines, survey, criteria)
 

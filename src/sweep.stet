@@ -2,7 +2,7 @@
 // points, and a quick bound rules most of those out.
 import ./catalog { Line }
 import ./criteria { Criteria }
-import ./doppler { Velocity }
+import ./doppler { Frequency, Velocity }
 import ./fit { Standing, Tally }
 import ./placement { Placement }
 import ./survey { Survey }
@@ -14,17 +14,17 @@ const slack = 1.000001
 // A line and a peak, by their indexes, and the velocity that puts one exactly on the other.
 pub data Pairing { velocity: Int, line: Size, peak: Size }
 
-pub fn peaks_in_range(line: Line, survey: Survey, criteria: Criteria) -> (Size, Size) {
+pub fn peaks_in_range(rest: Frequency, survey: Survey, criteria: Criteria) -> (Size, Size) {
   lowest = criteria.min_velocity - criteria.tolerance
   highest = criteria.max_velocity + criteria.tolerance
-  survey.peaks_in_reach(line.frequency, lowest, highest)
+  survey.peaks_in_reach(rest, lowest, highest)
 }
 
 // Returns each pairing that the range allows, by rising velocity.
 pub fn pairings_of(lines: [Line], survey: Survey, criteria: Criteria) -> List<Pairing> {
   var pairings = List<Pairing>()
   for at, line in lines {
-    (first, end) = peaks_in_range(line, survey, criteria)
+    (first, end) = peaks_in_range(line.frequency, survey, criteria)
     for peak in first..end {
       velocity = doppler.implied_velocity(line.frequency, survey.peaks[peak].frequency)
       pairings.push(Pairing { velocity, line: at, peak })

@@ -1,0 +1,79 @@
+// Works out a molecule's strengths at a temperature, from what the public catalogs give.
+import ./catalog { Line }
+import ./criteria { Criteria }
+import ./doppler { Frequency }
+import ./search
+import ./survey { Survey }
+
+pub type Tenths = Decimal(1)
+pub type Kelvin = Tenths where 3 <= it <= 1000, "has to be from 3 to 1000"
+
+// The logarithm, to base 10, of a line's intensity at the catalogs' temperature.
+pub type LogIntensity = F64 where -100.0 <= it <= 100.0
+
+// An energy in cm⁻¹.
+pub type Wavenumber = F64 where 0.0 <= it <= 100_000.0
+
+const catalog_kelvin = 300.0
+const kelvin_per_wavenumber = 1.438777
+const kelvin_per_megahertz = 0.00004799243
+const ln_10 = 10.0.ln()
+
+// A Level is within this many powers of ten of 1.
+const level_decades = 100.0
+
+// A line whose strength depends on the temperature.
+pub data ThermalLine {
+  frequency: Frequency,
+  log_intensity: LogIntensity,
+  lower_energy: Wavenumber,
+  transition: Text = "",
+}
+
+fn to_float(kelvin: Kelvin) -> F64 { F64(kelvin.units) / 10.0 }
+
+// These three are in kelvin.
+fn ThermalLine.lower_level(self) -> F64 { kelvin_per_wavenumber * @lower_energy }
+fn ThermalLine.gap(self) -> F64 { kelvin_per_megahertz * F64(@frequency) / 1e6 }
+fn ThermalLine.upper_level(self) -> F64 { @lower_level() + @gap() }
+
+// To base 10. The strength itself can be under 1e-27000, which no F64 holds.
+fn ThermalLine.log_strength(self, kelvin: Kelvin) -> F64 {
+  exponent = @lower_level() / catalog_kelvin - @upper_level() / to_float(kelvin)
+  @log_intensity + exponent / ln_10 - (-(-@gap() / catalog_kelvin).expm1()).log10()
+}
+
+// A molecule's lines at one temperature.
+pub type Excited { pub readonly lines: List<Line> }
+
+// Returns the logarithm of the strength to count as 1, since only ratios matter. It makes every
+// strength a Level if that can be done. If not, it leaves room on both sides of the strongest line
+// that can matter, so that one far outside the bands can't flatten the rest.
+fn log_unit(lines: [ThermalLine], logs: [F64], survey: Survey, criteria: Criteria) -> F64 {
+  var lowest = F64.infinity(), highest = -F64.infinity(), main = -F64.infinity()
+  for at, log in logs {
+    lowest = min(lowest, log)
+    highest = max(highest, log)
+    if log > main and search.can_matter(lines[at].frequency, survey, criteria) { main = log }
+  }
+
+  min(highest - level_decades, max(lowest + level_decades, main))
+}
+
+// The lines come out in the order that a catalog of their strengths would have.
+pub fn Excited.new(
+  lines: [ThermalLine],
+  kelvin: Kelvin,
+  survey: Survey,
+  criteria: Criteria,
+) -> Excited {
+  logs = lines.map(line => line.log_strength(kelvin))
+  unit = log_unit(lines, logs, survey, criteria)
+  plain = List.filled_by(lines.size, at => Line {
+    frequency: lines[at].frequency,
+    strength: ((logs[at] - unit) * ln_10).exp().clamp(1e-100, 1e100),
+    transition: lines[at].transition,
+  })
+
+  Excited { lines: plain.sorted_by(line => line.order()) }
+}
