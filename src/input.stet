@@ -4,6 +4,7 @@ import unicode
 import ./catalog { Line, Molecule }
 import ./doppler { Frequency }
 import ./survey { Band, Level, Peak }
+import ./thermal { LogIntensity, ThermalLine, ThermalMolecule, Wavenumber }
 
 pub data Mistake { line: Size, message: Text }
 
@@ -16,7 +17,7 @@ fn mistake(row: Row, take message: Text) -> Mistake { Mistake { line: row.line, 
 // csv.named_reader would refuse any repeated name, even of a column that's ignored.
 fn read_rows<T: Owned>(
   text: Str,
-  required: [Str],
+  required_of: fn([Text]) -> List<Text>,  // given the header
   optional: [Str],
   read_row: fn(Row) -> T fails Mistake,
 ) -> List<T> {
@@ -28,6 +29,7 @@ fn read_rows<T: Owned>(
       []
     }
 
+    required = required_of(names)
     if required.first_where(column => not names.has(column)) is some(missing) {
       fail Mistake { line: reader.line, message: "the header has no column named {missing}" }
     }
@@ -65,6 +67,8 @@ fn parse_frequency(text: Str) -> Frequency? {
 }
 
 fn parse_level(text: Str) -> Level? { Level.of(try text.to_float()) }
+fn parse_log_intensity(text: Str) -> LogIntensity? { LogIntensity.of(try text.to_float()) }
+fn parse_wavenumber(text: Str) -> Wavenumber? { Wavenumber.of(try text.to_float()) }
 
 fn frequency_in(row: Row, column: Str) -> Frequency {
   parse_frequency(cell(row, column))
@@ -78,7 +82,7 @@ fn level_in(row: Row, column: Str) -> Level {
 
 pub fn read_peaks(text: Str) -> List<Peak> {
   var line_by_frequency = Map<Int, Size>()
-  read_rows(text, ["frequency_mhz", "intensity"], [], row => {
+  read_rows(text, _ => ["frequency_mhz", "intensity"], [], row => {
     frequency = frequency_in(row, "frequency_mhz")
     if line_by_frequency.get(frequency) is some(earlier) {
       fail mistake(row, "line {earlier} already has a peak at this frequency")
@@ -90,7 +94,7 @@ pub fn read_peaks(text: Str) -> List<Peak> {
 }
 
 pub fn read_bands(text: Str) -> List<Band> {
-  read_rows(text, ["low_mhz", "high_mhz", "noise"], [], row => {
+  read_rows(text, _ => ["low_mhz", "high_mhz", "noise"], [], row => {
     low = frequency_in(row, "low_mhz")
     high = frequency_in(row, "high_mhz")
     if low > high { fail mistake(row, "low_mhz is above high_mhz") }
@@ -98,18 +102,59 @@ pub fn read_bands(text: Str) -> List<Band> {
   })
 }
 
-pub fn read_catalog(text: Str) -> List<Molecule> {
-  rows = read_rows(text, ["molecule", "frequency_mhz", "strength"], ["transition"], row => {
+const energy_columns = ["log_intensity", "lower_energy_cm"]
+
+fn catalog_columns(header: [Text]) -> List<Text> {
+  needs_energies = not header.has("strength") and energy_columns.any(column => header.has(column))
+  form: List<Text> = if needs_energies { energy_columns.map(it => "{it}") } else { ["strength"] }
+  ["molecule", "frequency_mhz"] + form
+}
+
+// A blank strength is a mistake of its own, unless the header offers energies in its place.
+fn Row.has_energies(self) -> Bool {
+  (@get("strength") else "").is_empty() and energy_columns.any(column => @names.has(column))
+}
+
+// The header's check may have passed over this column, which a catalog of strengths ignores.
+fn energy_cell(row: Row, column: Str) -> Text {
+  if row.names.count(name => name == column) != 1 {
+    fail mistake(row, "a row with no strength needs one column named {column}")
+  }
+
+  cell(row, column)
+}
+
+fn thermal_line_in(row: Row, frequency: Frequency, take transition: Text) -> ThermalLine {
+  log_intensity = parse_log_intensity(energy_cell(row, "log_intensity"))
+    else fail mistake(row, "with no strength, log_intensity has to be a number from -100 to 100")
+  lower_energy = parse_wavenumber(energy_cell(row, "lower_energy_cm"))
+    else fail mistake(row, "with no strength, lower_energy_cm has to be a number from 0 to 100000")
+  ThermalLine { frequency, log_intensity, lower_energy, transition }
+}
+
+// A molecule has either strengths or energies.
+pub data Catalog { plain: List<Molecule>, thermal: List<ThermalMolecule> }
+
+pub fn read_catalog(text: Str) -> Catalog {
+  var plain = List<(Text, Line)>(), with_energies = List<(Text, ThermalLine)>()
+  var first_lines = Map<Text, Size>()  // of the molecules that have energies
+  _ = read_rows(text, catalog_columns, ["transition"], row => {
     name = cell(row, "molecule")
     if name.is_empty() { fail mistake(row, "the molecule has no name") }
-    line = Line {
-      frequency: frequency_in(row, "frequency_mhz"),
-      strength: level_in(row, "strength"),
-      transition: row.get("transition") else "",
+    frequency = frequency_in(row, "frequency_mhz")
+    transition = row.get("transition") else ""
+    if row.has_energies() {
+      _ = first_lines.get_or_insert(name, row.line)
+      with_energies.push((name, thermal_line_in(row, frequency, transition)))
+    } else {
+      plain.push((name, Line { frequency, strength: level_in(row, "strength"), transition }))
     }
-
-    (name, line)
   })
 
-  catalog.molecules_of(rows)
+  for (name, _) in plain {
+    line = first_lines.get(name) else continue
+    fail Mistake { line, message: "{name} has energies here, and a strength in another row" }
+  }
+
+  Catalog { plain: catalog.molecules_of(plain), thermal: thermal.molecules_of(with_energies) }
 }

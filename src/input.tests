@@ -18,7 +18,7 @@ test "a number that's out of range, or isn't one, is refused" {
 
 test "a catalog's rows are gathered by molecule, and sorted" {
   text = "molecule,frequency_mhz,strength,transition\nCo,3,1,\nCO,2,4,\"2,1\"\n CO ,1,1,1-0\n"
-  expect read_catalog(text) == [
+  expect read_catalog(text).plain == [
     Molecule {
       name: "CO",
       lines: [
@@ -67,7 +67,7 @@ test "a damaged catalog is read or refused, without a panic" (position: u8, new_
 
 test "a no-break space doesn't make a second molecule" {
   text = "molecule,frequency_mhz,strength\nCO,1,1\nCO\u{a0},2,1\n"
-  expect read_catalog(text).map(molecule => molecule.lines.size) == [2]
+  expect read_catalog(text).plain.map(molecule => molecule.lines.size) == [2]
 }
 
 test "columns that aren't used may share a name" {
@@ -100,5 +100,65 @@ test "a column that's used can't be given twice, and a row can't have more cells
   expect read_peaks("frequency_mhz,intensity\n90,000.5,1") fails Mistake {
     line: 2,
     message: "a row has a different number of cells than the header",
+  }
+}
+
+const both_forms = "molecule,frequency_mhz,strength,log_intensity,lower_energy_cm\n"
+
+test "a row with no strength is read by its energies, and one with a strength ignores them" {
+  found = read_catalog(both_forms + "B,2, ,-100,100000\nA,1,4,junk,-1\nB,1,,100,0\n")
+  expect found.plain == read_catalog("molecule,frequency_mhz,strength\nA,1,4").plain
+  expect found.thermal == [
+    ThermalMolecule {
+      name: "B",
+      lines: [
+        ThermalLine { frequency: 1_000_000, log_intensity: 100.0, lower_energy: 0.0 },
+        ThermalLine { frequency: 2_000_000, log_intensity: -100.0, lower_energy: 100_000.0 },
+      ],
+    },
+  ]
+}
+
+test "a row with no strength needs both energies, in range" {
+  expect read_catalog(
+    both_forms + "A,1,,{each("", "x", "nan", "100.1", "-100.1")},5"
+  ) fails Mistake {
+    line: 2,
+    message: "with no strength, log_intensity has to be a number from -100 to 100",
+  }
+
+  expect read_catalog(both_forms + "A,1,,-4,{each("", "inf", "-0.1", "100000.1")}") fails Mistake {
+    line: 2,
+    message: "with no strength, lower_energy_cm has to be a number from 0 to 100000",
+  }
+}
+
+test "the header needs all the columns of one form" {
+  (columns, missing) = each(
+    ("transition", "strength"),
+    ("log_intensity", "lower_energy_cm"),
+    ("lower_energy_cm", "log_intensity"),
+  )
+  expect read_catalog("molecule,frequency_mhz,{columns}\n") fails Mistake {
+    line: 1,
+    message: "the header has no column named {missing}",
+  }
+}
+
+test "a column of energies may be missing or repeated, until a row needs it" {
+  (columns, cells) = each(("", ""), (",lower_energy_cm,lower_energy_cm", ",1,2"))
+  header = "molecule,frequency_mhz,strength,log_intensity{columns}\n"
+  expect read_catalog(header + "A,1,4,-3{cells}").plain.size == 1
+  expect read_catalog(header + "A,1,,-3{cells}") fails Mistake {
+    line: 2,
+    message: "a row with no strength needs one column named lower_energy_cm",
+  }
+}
+
+test "a molecule can't have rows of both forms, in either order" {
+  (rows, line) = each(("A,1,4,,\nA,2,,-4,5\n", 3), ("A,2,,-4,5\nA,1,4,-4,5\n", 2))
+  expect read_catalog(both_forms + rows) fails Mistake {
+    line,
+    message: "A has energies here, and a strength in another row",
   }
 }

@@ -7,6 +7,8 @@ import ./identify
 import ./input
 import ./report
 import ./survey { Survey }
+import ./temperature { Resolved }
+import ./thermal { Kelvin }
 
 type KilometersPerSecond = Decimal(3)
   where -299_792.458 < it < 299_792.458, "has to be slower than light"
@@ -14,7 +16,7 @@ type KilometersPerSecond = Decimal(3)
 // Assigns the peaks in a spectrum to the molecules in a catalog. Each file is CSV with a header.
 data Options {
   peaks: cli.File,  // frequency_mhz, intensity
-  catalog: cli.File,  // molecule, frequency_mhz, strength, [transition]
+  catalog: cli.File,  // molecule, frequency_mhz, strength or log_intensity and lower_energy_cm
   bands: cli.File,  // low_mhz, high_mhz, noise
   min_velocity: KilometersPerSecond = -100,  // the lowest velocity to try
   max_velocity: KilometersPerSecond = 100,  // the highest velocity to try
@@ -23,6 +25,7 @@ data Options {
   max_absent: Percent = 20,  // the share of a molecule's strength that may be absent
   sigma: Multiple = 3.0,  // a line should appear from N times the noise
   factor: Multiple = 5.0,  // a peak may be N times more or less than predicted
+  temperature: Kelvin?,  // the temperature to assume for a molecule that has energies
   explain: Text?,  // list every line of this molecule, in place of the report
 }
   where min_velocity <= max_velocity, "--min-velocity is above --max-velocity",
@@ -39,6 +42,7 @@ Options is cli.Cli {
   max_absent as "--max-absent PERCENT"
   sigma as "--sigma N"
   factor as "--factor N"
+  temperature as "--temperature K"
   explain as "--explain MOLECULE"
 }
 
@@ -73,17 +77,24 @@ fn warn_of_stray_peaks(spectrum: Survey) {
 
 fn run(options: Options) {
   peaks = load(options.peaks, input.read_peaks)
-  molecules = load(options.catalog, input.read_catalog)
+  input.Catalog { plain, thermal } = load(options.catalog, input.read_catalog)
   spectrum = Survey(peaks, load(options.bands, input.read_bands))
   warn_of_stray_peaks(spectrum)
 
   thresholds = options.criteria()
-  found = identify.identify(molecules, spectrum, thresholds)
+  var resolved = Resolved { molecules: plain, temperatures: Map() }
+  if not thermal.is_empty() {
+    assumed = options.temperature
+      else fail Failure { exit_code: 2, message: "a catalog with energies needs --temperature" }
+    resolved.add(thermal, assumed, spectrum, thresholds)
+  }
+
+  found = identify.identify(resolved.molecules, spectrum, thresholds)
   output = if options.explain is some(name) {
-    report.explanation(found, name, spectrum)
+    report.explanation(found, resolved.temperatures, name, spectrum)
       else fail Failure { exit_code: 2, message: "the catalog has no molecule named {name}" }
   } else {
-    report.summary(found, spectrum, thresholds)
+    report.summary(found, resolved.temperatures, spectrum, thresholds)
   }
 
   io.with_stdout(add => add(output)) catch e {

@@ -98,6 +98,9 @@ test "a bad option is refused" with scenarios {
     "--max-absent 101",
     "--sigma 0.5",
     "--factor nan",
+    "--temperature 2.9",
+    "--temperature 1000.1",
+    "--temperature 12.55",
   )
   with_example(() => {
     result = run_command("peaks catalog bands {option}")
@@ -353,4 +356,90 @@ test "a line that's missing even at the shared scale still rejects a molecule" w
     catalog: "A,89999.98,1 A,90000,1 A,90000.02,1 A,99999.98,1 A,100000,1 A,100000.02,1 "
       + "A,109999.98,1 A,110000,1 A,110000.02,1 A,95000,6",
   )
+}
+
+const protostar_peaks: [u8] = embed "../example/protostar/peaks.csv"
+const protostar_catalog: [u8] = embed "../example/protostar/catalog.csv"
+const protostar_bands: [u8] = embed "../example/protostar/bands.csv"
+
+fn with_protostar(scene: fn()) {
+  files = [("peaks", protostar_peaks), ("catalog", protostar_catalog), ("bands", protostar_bands)]
+  scenarios.run(main, autostart: false, files: files, scene)
+}
+
+test "molecules with energies are judged at the assumed temperature" with scenarios {
+  report = """
+    Molecules
+    rank  molecule  verdict     km/s  score  peaks  unblended  absent  share      K  basis
+       1  OCS       accepted   6.199      7      7          7       0   0.0%  150.0  assumed
+       2  HC3N      accepted   5.800      5      5          5       0   0.0%  150.0  assumed
+       3  Plain     accepted   5.001      3      3          3       0   0.0%
+       4  SiO       tentative  5.499      2      2          2       0   0.0%  150.0  assumed
+
+    Assigned peaks
+         peak MHz  intensity  molecule  transition       rest MHz   km/s  predicted  note
+     72975.272000      0.564  OCS                    72976.781000  6.199     0.4849
+     85137.343000      0.685  OCS                    85139.104000  6.201     0.6423
+     87998.532000        0.6  Plain                  88000.000000  5.001        0.6
+     94998.416000        0.3  Plain                  95000.000000  4.999        0.3
+     97299.198000      0.875  OCS                    97301.210000  6.199     0.8132
+    100074.466000        2.1  HC3N                  100076.402000  5.800     0.4412
+    103998.265000       0.48  Plain                 104000.000000  5.001       0.48
+    109171.544000       1.32  HC3N                  109173.656000  5.800     0.5071
+    109460.801000       1.07  OCS                   109463.065000  6.201     0.9938
+    118268.465000      0.957  HC3N                  118270.753000  5.800      0.573
+    121622.125000       1.18  OCS                   121624.640000  6.199       1.18
+    127365.217000      0.638  HC3N                  127367.681000  5.800      0.638
+    133783.136000       1.42  OCS                   133785.903000  6.200      1.368
+    136461.786000      0.341  HC3N                  136464.426000  5.800     0.7012
+    145943.804000       1.46  OCS                   145946.822000  6.199      1.554
+
+    Unidentified peaks
+         peak MHz  intensity  may include  note
+     72782.422000          4  HC3N
+     81879.892000       3.62  HC3N
+     86845.367000      0.438  SiO
+     90977.244000       2.59  HC3N
+    130266.250000       0.88  SiO
+
+    Absent lines: none
+
+    """
+  with_protostar(() => {
+    expect run_command("peaks catalog bands --temperature 150") == CommandResult { stdout: report }
+    expect run_command("peaks catalog bands --temperature 150 --explain SiO").stdout
+      .starts_with("SiO is tentative at 5.499 km/s and 150.0 K (assumed)\n")
+    expect run_command("peaks catalog bands --temperature 150 --explain Plain").stdout
+      .starts_with("Plain is accepted at 5.001 km/s\n")
+  })
+}
+
+test "energies need a temperature, and strengths ignore one" with scenarios {
+  with_protostar(() => {
+    expect run_command("peaks catalog bands")
+      == refusal(2, "a catalog with energies needs --temperature")
+    write_file("peaks", example_peaks)
+    write_file("catalog", example_catalog)
+    write_file("bands", example_bands)
+    expect run_command("peaks catalog bands --temperature {each("3", "1000.0")}")
+      == CommandResult { stdout: example_report.utf8_lossy() }
+  })
+}
+
+test "a molecule with rows of both forms is a mistake in the catalog" with scenarios {
+  with_protostar(() => {
+    write_file("catalog", concat([protostar_catalog, "HC3N,145560.946,0.1,,\n"]))
+    expect run_command("peaks catalog bands --temperature 150")
+      == refusal(1, "catalog: line 2: HC3N has energies here, and a strength in another row")
+  })
+}
+
+test "molecules with no match are listed by name, and still bring the two columns" with scenarios {
+  with_protostar(() => {
+    header = "molecule,frequency_mhz,strength,log_intensity,lower_energy_cm\n"
+    write_file("catalog", header + "C,5,1,,\nB,5,,-4,1\nA,5,1,,\nPlain,88000,1,,\n")
+    rows = run_command("peaks catalog bands --temperature 150").stdout.lines().map(row => "{row}")
+    expect rows[1].ends_with("share  K  basis") and rows[2].ends_with("0.0%")
+    expect rows[3] == "No detectable line matches: A, B, C"
+  })
 }

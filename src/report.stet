@@ -7,6 +7,7 @@ import ./doppler
 import ./fit { Outcome }
 import ./identify { Candidate, Identification }
 import ./survey { Peak, Survey }
+import ./temperature { Temperature }
 
 // A wrong molecule can have thousands of absent lines, and its strongest few make the case.
 const absent_lines_shown = 3
@@ -27,11 +28,11 @@ fn section(title: Str, headings: [Str], take rows: List<List<Text>>) -> Text {
   "{safe_title}\n{unicode.format_table(rows, alignments)}"
 }
 
-fn ranking(found: Identification) -> Text {
+fn ranking(found: Identification, temperatures: Map<Text, Temperature>) -> Text {
   var rows = List<List<Text>>()
   for at, candidate in found.candidates {
     tally = candidate.fit.tally
-    rows.push([
+    var row: List<Text> = [
       "{at + 1}",
       candidate.molecule.name,
       candidate.verdict.name,
@@ -41,17 +42,21 @@ fn ranking(found: Identification) -> Text {
       "{candidate.unblended_peaks.size}",
       "{tally.absences}",
       "{tally.absent_percent().to_fixed(1)}%",
-    ])
+    ]
+
+    if temperatures.get(candidate.molecule.name) is some(it) {
+      row.append([it.kelvin.text(), it.basis.name])
+    }
+
+    rows.push(row)
   }
 
-  var text = section(
-    "Molecules",
-    [
-      ">rank", "molecule", "verdict", ">km/s", ">score", ">peaks", ">unblended", ">absent",
-      ">share",
-    ],
-    rows,
-  )
+  var headings: List<Str> = [
+    ">rank", "molecule", "verdict", ">km/s", ">score", ">peaks", ">unblended", ">absent", ">share",
+  ]
+
+  if not temperatures.is_empty() { headings.append([">K", "basis"]) }
+  var text = section("Molecules", headings, rows)
   if not found.unmatched.is_empty() {
     text.add(
       "No detectable line matches: {printf.replace_control_chars(found.unmatched.join(", "))}\n"
@@ -176,14 +181,21 @@ fn absent_rows(candidate: Candidate, survey: Survey) -> List<List<Text>> {
   rows
 }
 
-pub fn summary(found: Identification, survey: Survey, criteria: Criteria) -> Text {
+pub fn summary(
+  found: Identification,
+  temperatures: Map<Text, Temperature>,
+  survey: Survey,
+  criteria: Criteria,
+) -> Text {
   absent_lines = section(
     "Absent lines",
     ["molecule", "transition", ">rest MHz", ">expected MHz", ">predicted", ">noise", ">peak"],
     found.candidates.flat_map(candidate => absent_rows(candidate, survey)),
   )
 
-  ([ranking(found)] + peak_sections(found, survey, criteria) + [absent_lines]).join("\n")
+  ([ranking(found, temperatures)] + peak_sections(found, survey, criteria) + [absent_lines]).join(
+    "\n"
+  )
 }
 
 fn describe(outcome: Outcome, candidate: Candidate) -> Str {
@@ -199,7 +211,12 @@ fn describe(outcome: Outcome, candidate: Candidate) -> Str {
 }
 
 // Says what became of each of one molecule's lines. Returns none if it isn't in the catalog.
-pub fn explanation(found: Identification, name: Str, survey: Survey) -> Text? {
+pub fn explanation(
+  found: Identification,
+  temperatures: Map<Text, Temperature>,
+  name: Str,
+  survey: Survey,
+) -> Text? {
   if found.unmatched.has(name) {
     return "{printf.replace_control_chars(name)} has no detectable line that matches a peak\n"
   }
@@ -223,8 +240,10 @@ pub fn explanation(found: Identification, name: Str, survey: Survey) -> Text? {
     ])
   }
 
+  var title = "{name} is {candidate.verdict.name} at {kilometers_per_second(velocity)} km/s"
+  if temperatures.get(name) is some(it) { title.add(" and {it.kelvin.text()} K ({it.basis.name})") }
   section(
-    "{name} is {candidate.verdict.name} at {kilometers_per_second(velocity)} km/s",
+    title,
     [
       "transition", ">rest MHz", ">expected MHz", ">predicted", ">noise", ">peak MHz", ">intensity",
       "outcome",

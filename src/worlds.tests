@@ -124,4 +124,4 @@ pub fn World.identify(self) -> Identification {
   identify.identify(catalog.molecules_of(@rows), @survey(), @criteria)
 }
 
-pub fn World.report(self) -> Text { report.summary(@identify(), @survey(), @criteria) }
+pub fn World.report(self) -> Text { report.summary(@identify(), Map(), @survey(), @criteria) }
