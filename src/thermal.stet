@@ -2,8 +2,9 @@
 import ./catalog { Line }
 import ./criteria { Criteria }
 import ./doppler { Frequency }
+import ./fit { Outcome }
 import ./search
-import ./survey { Survey }
+import ./survey { Level, Survey }
 
 pub type Tenths = Decimal(1)
 pub type Kelvin = Tenths where 3 <= it <= 1000, "has to be from 3 to 1000"
@@ -57,7 +58,14 @@ fn ThermalLine.log_strength(self, kelvin: Kelvin) -> F64 {
 }
 
 // A molecule's lines at one temperature.
-pub type Excited { pub readonly lines: List<Line> }
+pub type Excited {
+  pub readonly lines: List<Line>,
+  kelvin: Kelvin,
+  emissions: List<Emission>,  // one for each line
+}
+
+// A line's true strength, which may be beyond what a Line holds, and its upper level in kelvin.
+data Emission { log_strength: F64, upper_level: F64 }
 
 // Returns the logarithm of the strength to count as 1, since only ratios matter. It makes every
 // strength a Level if that can be done. If not, it leaves room on both sides of the strongest line
@@ -88,5 +96,55 @@ pub fn Excited.new(
     transition: lines[at].transition,
   })
 
-  Excited { lines: plain.sorted_by(line => line.order()) }
+  order = List.filled_by(lines.size, at => Size(at)).sorted_by(at => plain[at].order())
+  Excited {
+    lines: order.map(at => copy plain[at]),
+    kelvin,
+    emissions: order.map(at => Emission {
+      log_strength: logs[at],
+      upper_level: lines[at].upper_level(),
+    }),
+  }
+}
+
+// A peak on a rotation diagram.
+data Point {
+  x: F64,  // its lines' mean upper level, weighted by strength
+  y: F64,  // the natural logarithm of its intensity over their total strength
+}
+
+fn Point.new(intensity: Level, lines: [Emission]) -> Point {
+  strongest = lines.max_by(line => line.log_strength) else panic("a matched peak has a line")
+  var total = 0.0, weighted = 0.0
+  for line in lines {
+    weight = ((line.log_strength - strongest.log_strength) * ln_10).exp()
+    total += weight
+    weighted += weight * line.upper_level
+  }
+
+  Point { x: weighted / total, y: (intensity / total).ln() - strongest.log_strength * ln_10 }
+}
+
+// By least squares.
+fn slope(points: [Point]) -> F64 {
+  mean_x = points.sum(it => it.x) / F64(points.size)
+  mean_y = points.sum(it => it.y) / F64(points.size)
+  points.sum(it => (it.x - mean_x) * (it.y - mean_y)) / points.sum(it => (it.x - mean_x).powi(2))
+}
+
+// Returns the temperature that the matched peaks give, if they give one.
+pub fn Excited.given_by(self, outcomes: [Outcome], survey: Survey) -> Kelvin? {
+  var lines_by_peak = Map<Size, List<Emission>>()
+  for at, outcome in outcomes {
+    if outcome is :matched(peak) { lines_by_peak.get_or_insert(peak, []).push(@emissions[at]) }
+  }
+
+  if lines_by_peak.size < 3 { return none }
+  points = lines_by_peak.map((peak, lines) => Point(survey.peaks[peak].intensity, lines))
+
+  // Peaks that all have one level have no slope, so this isn't a number.
+  exact = 1.0 / (1.0 / to_float(@kelvin) - slope(points))
+  given = try Kelvin.of(try Tenths.from_float(exact, :half_up))
+  levels = points.map(it => it.x).sorted_by(x => x)
+  if levels[levels.size - 1] - levels[0] >= to_float(given) / 4.0 { given } else { none }
 }

@@ -1,4 +1,5 @@
 import ./samples { hertz, observed, usual }
+import ./survey { Peak }
 
 fn thermal_line(gigahertz: F64, log_intensity: LogIntensity, energy: Wavenumber) -> ThermalLine {
   ThermalLine { frequency: hertz(gigahertz), log_intensity, lower_energy: energy }
@@ -80,4 +81,58 @@ test "lines at one frequency are sorted by their strengths at the temperature" {
   hot = ThermalLine { ..thermal_line(90.0, -4.0, 100.0), transition: "hot" }
   expect Excited([cold, hot], 10, observed([]), usual).lines[0].transition == "hot"
   expect Excited([hot, cold], 300, observed([]), usual).lines[0].transition == "cold"
+}
+
+// Lines at 90, 100, 110 GHz and so on, whose upper levels are these, in kelvin.
+fn ladder(levels: [F64]) -> List<ThermalLine> {
+  List.filled_by(levels.size, at => {
+    gigahertz = 90.0 + 10.0 * F64(at)
+    thermal_line(gigahertz, -4.0, (levels[at] - 0.04799243 * gigahertz) / 1.438777)
+  })
+}
+
+fn peaks_of(lines: [ThermalLine], kelvin: F64) -> List<Peak> {
+  lines.map(line => Peak { frequency: line.frequency, intensity: plain_strength(line, kelvin) })
+}
+
+// What peaks that were made at `truth` give, when each line is matched to its own at `judged_at`.
+fn given(levels: [F64], truth: F64, judged_at: Kelvin = 20) -> Kelvin? {
+  lines = ladder(levels)
+  spectrum = observed(peaks_of(lines, truth))
+  outcomes = List.filled_by(lines.size, at => Outcome.matched(at))
+  Excited(lines, judged_at, spectrum, usual).given_by(outcomes, spectrum)
+}
+
+test "exact peaks give their own temperature, rounded, wherever they were judged" {
+  expect given([10.0, 30.0, 70.0], each(41.26, 41.34), each(Kelvin(3), 41.3, 1000)) == 41.3
+}
+
+test "two peaks give no temperature" { expect given([10.0, 70.0], 40.0) is none }
+
+test "a temperature is given only if it rounds to one from 3 to 1000" {
+  expect given([10.0, 12.0, 15.0], 2.96) == 3
+  expect given([10.0, 12.0, 15.0], 2.94) is none
+  expect given([10.0, 200.0, 400.0], 1000.04) == 1000
+  expect given([10.0, 200.0, 400.0], each(1000.06, -50.0, F64.infinity())) is none
+}
+
+test "the peaks' levels have to span a quarter of the temperature that they give" {
+  expect given([15.0, 20.01, 10.0], 40.0, each(Kelvin(5), 320)) == 40
+  expect given([15.0, 19.99, 10.0], 40.0, each(Kelvin(5), 320)) is none
+  expect given([10.0, 10.0, 10.0], 40.0) is none
+}
+
+test "only matched lines have a say in the temperature" {
+  lines = ladder([10.0, 30.0, 70.0, 200.0])
+  var peaks = peaks_of(lines, 40.0)
+  peaks[3].intensity *= 100.0
+  spectrum = observed(peaks)
+  last = each(Outcome.buried(3), :too_weak(3), :uncounted(3), :uncounted(2), :absent)
+  excited = Excited(lines, 20, spectrum, usual)
+  expect excited.given_by([:matched(0), :matched(1), :matched(2), last], spectrum) == 40
+  expect excited.given_by([:matched(0), :matched(1), :matched(1), last], spectrum) is none
+}
+
+test "lines too weak for a Line still give their true temperature" {
+  expect given([10.0, 2000.0, 2500.0, 3000.0], 900.0, 3) == 900
 }
