@@ -46,6 +46,10 @@ pub fn Fit.supporting_peak(self, outcome: Outcome) -> Size? {
   if outcome is :matched(_) or @faint_peaks.has(peak) { peak } else { none }
 }
 
+pub fn Fit.supporting_peaks(self) -> Set<Size> {
+  Set.of(@outcomes.filter_map(outcome => @supporting_peak(outcome)))
+}
+
 // Whether there's anything to say for the molecule. One faint peak isn't enough.
 fn Fit.has_evidence(self) -> Bool { @tally.peaks > 0 or @faint_peaks.size >= 2 }
 
@@ -348,7 +352,7 @@ fn Trial.supports_scale(self, fit: Fit) -> Bool {
     if outcome.peak() is some(peak) { placements[at].peak = peak }
   }
 
-  peaks = Set.of(fit.outcomes.filter_map(outcome => fit.supporting_peak(outcome)))
+  peaks = fit.supporting_peaks()
   piles = placement.piles_of(placements).filter(pile => peaks.has(pile.peak))
   fit.scale * leeway >= placement.least_scale(piles, placements, @survey)
 }

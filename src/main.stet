@@ -7,7 +7,7 @@ import ./identify
 import ./input
 import ./report
 import ./survey { Survey }
-import ./temperature { Resolved }
+import ./temperature { Policy, Resolved }
 import ./thermal { Kelvin }
 
 type KilometersPerSecond = Decimal(3)
@@ -25,7 +25,8 @@ data Options {
   max_absent: Percent = 20,  // the share of a molecule's strength that may be absent
   sigma: Multiple = 3.0,  // a line should appear from N times the noise
   factor: Multiple = 5.0,  // a peak may be N times more or less than predicted
-  temperature: Kelvin?,  // the temperature to assume for a molecule that has energies
+  temperature: Kelvin?,  // assumed for a molecule with energies, if none is fitted
+  no_fit: Bool,  // use the assumed temperature for every molecule with energies
   explain: Text?,  // list every line of this molecule, in place of the report
 }
   where min_velocity <= max_velocity, "--min-velocity is above --max-velocity",
@@ -86,7 +87,7 @@ fn run(options: Options) {
   if not thermal.is_empty() {
     assumed = options.temperature
       else fail Failure { exit_code: 2, message: "a catalog with energies needs --temperature" }
-    resolved.add(thermal, assumed, spectrum, thresholds)
+    resolved.add(thermal, Policy { assumed, should_fit: not options.no_fit }, spectrum, thresholds)
   }
 
   found = identify.identify(resolved.molecules, spectrum, thresholds)

@@ -147,3 +147,9 @@ pub fn best_velocity(all_lines: [Line], survey: Survey, criteria: Criteria) -> V
   moved = fit.fit_at(lines, survey, velocity, criteria) else panic("it moved to a fit")
   centered(moved, lines, survey, criteria)
 }
+
+// Judges a molecule by itself. Returns none if it has no match.
+pub fn fit_alone(lines: [Line], survey: Survey, criteria: Criteria) -> Fit? {
+  fit.fit_at(lines, survey, try best_velocity(lines, survey, criteria), criteria)
+    else panic("the search found a fit at this velocity")
+}
