@@ -3,6 +3,7 @@ import ./catalog { Line }
 import ./criteria { Criteria }
 import ./doppler { Frequency, Velocity }
 import ./survey { Band, Level, Peak, Survey }
+import ./thermal { ThermalLine }
 
 pub const usual = Criteria {
   min_velocity: -100_000,
@@ -30,4 +31,15 @@ pub fn peak(gigahertz: F64, intensity: Level = 1.0, velocity: Velocity = 0) -> P
 // One band from 80 to 120 GHz, in which a line is detectable from an intensity of 0.1875.
 pub fn observed(peaks: [Peak]) -> Survey {
   Survey(peaks, [Band { low: hertz(80.0), high: hertz(120.0), noise: 0.0625 }])
+}
+
+pub fn upper_level(source: ThermalLine) -> F64 {
+  1.438777 * source.lower_energy + 0.00004799243 * F64(source.frequency) / 1e6
+}
+
+// The formula in README.md, as it's written. It overflows for extreme values.
+pub fn plain_strength(source: ThermalLine, kelvin: F64) -> F64 {
+  (lower, upper) = (1.438777 * source.lower_energy, upper_level(source))
+  10.0.pow(source.log_intensity) * (-upper / kelvin).exp()
+    / ((-lower / 300.0).exp() - (-upper / 300.0).exp())
 }

@@ -1,4 +1,4 @@
-import ./samples { hertz, observed, usual }
+import ./samples { hertz, observed, plain_strength, usual }
 import ./survey { Peak }
 
 fn thermal_line(gigahertz: F64, log_intensity: LogIntensity, energy: Wavenumber) -> ThermalLine {
@@ -12,14 +12,6 @@ fn ratios(lines: [ThermalLine], kelvin: Kelvin) -> List<F64> {
 }
 
 fn is_close(a: F64, b: F64) -> Bool { (a / b - 1.0).abs() < 1e-9 }
-
-// The ticket's formula, as it's written.
-fn plain_strength(line: ThermalLine, kelvin: F64) -> F64 {
-  lower = 1.438777 * line.lower_energy
-  upper = lower + 0.00004799243 * F64(line.frequency) / 1e6
-  10.0.pow(line.log_intensity) * (-upper / kelvin).exp()
-    / ((-lower / 300.0).exp() - (-upper / 300.0).exp())
-}
 
 test "strengths follow the formula" {
   (kelvin, as_float) = each((Kelvin(3), 3.0), (12.5, 12.5), (300, 300.0), (1000, 1000.0))
