@@ -318,3 +318,28 @@ test "a molecule with no matched line isn't spared on the peaks that reject it" 
   expect standings == [fit.Standing.faint, :contradicted]
   expect fitted_kelvin(lines, 20, spectrum, criteria) == 40
 }
+
+test "no values in range make a run fail" {
+  set_time_limit(120s)
+  for seed in 0..500 {
+    var cloud = cloud_from(u64(seed)), rng = random.new(u64(seed))
+    for edit row in cloud.rows {
+      if rng.chance(0.3) { row.1.log_intensity = [-100.0, 100.0][rng.below(2)] }
+      if rng.chance(0.3) { row.1.lower_energy = [0.0, 2000.0, 100_000.0][rng.below(3)] }
+      if rng.chance(0.1) {
+        row.1.frequency = [1_000_000, 1_000_000_000_000_000][rng.below(2)]
+      }
+    }
+
+    peaks = cloud.spectrum.peaks.map(it => {
+      Peak { ..it, intensity: [1e-100, it.intensity, it.intensity, 1e100][rng.below(4)] }
+    })
+
+    noise = [1e-100, 0.02][rng.below(2)]
+    cloud.spectrum = Survey(peaks, [Band { ..cloud.spectrum.bands[0], noise }])
+    cloud.assumed = [Kelvin(3), 1000][rng.below(2)]
+    Resolved { molecules, temperatures } = cloud.resolved()
+    words = cloud.report(molecules, temperatures).lower_ascii()
+    expect not words.contains("nan") and not words.contains("inf")
+  }
+}

@@ -1,5 +1,6 @@
 #!/usr/bin/env python3
 """Runs $PROGRAM on large files. Each run takes about a second, unless its time is quadratic."""
+import math
 import os
 import subprocess
 
@@ -8,7 +9,7 @@ LOW_MHZ, HIGH_MHZ = 80000, 116000
 LARGE = 400_000
 
 
-def check(name, bands=1, peaks=0, lines=0, molecules=0):
+def check(name, bands=1, peaks=0, lines=0, molecules=0, energies=False):
     """Finds one molecule in this many bands, among other peaks, lines and molecules."""
     width = (HIGH_MHZ - LOW_MHZ) / bands
     files = {
@@ -20,12 +21,19 @@ def check(name, bands=1, peaks=0, lines=0, molecules=0):
         "bands.csv": ["low_mhz,high_mhz,noise"]
         + [f"{LOW_MHZ + i * width},{LOW_MHZ + (i + 1) * width},0.0{1 + i % 3}" for i in range(bands)],
     }
+    if energies:
+        # Each strength becomes the logarithm of an intensity, and the lines share one energy.
+        rows = [row.rsplit(",", 1) for row in files["catalog.csv"][1:]]
+        files["catalog.csv"] = ["molecule,frequency_mhz,log_intensity,lower_energy_cm"] + [
+            f"{start},{math.log10(float(strength))},50" for start, strength in rows
+        ]
+
     for path, rows in files.items():
         with open(path, "w") as file:
             file.write("\n".join(rows))
 
     print(name, flush=True)
-    command = [os.environ["PROGRAM"], *files]
+    command = [os.environ["PROGRAM"], *files] + (["--temperature", "50"] if energies else [])
     report = subprocess.check_output(command, text=True, timeout=LIMIT_SECONDS)
     assert report.splitlines()[2].split()[:4] == ["1", "A", "accepted", "0.000"], report[:500]
 
@@ -34,3 +42,4 @@ check("peaks, lines and molecules", peaks=LARGE, lines=LARGE, molecules=LARGE)
 check("a band for each channel", bands=LARGE)
 check("bands, peaks and molecules", bands=LARGE, peaks=LARGE, molecules=LARGE)
 check("bands and lines", bands=LARGE // 10, lines=LARGE)
+check("lines and molecules with energies", lines=LARGE, molecules=LARGE, energies=True)
