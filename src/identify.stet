@@ -69,6 +69,11 @@ spec fn follows_from_outcomes(candidate: Candidate, criteria: Criteria) -> Bool 
       == (is_plausible and candidate.unblended_peaks.size >= criteria.required_peaks)
 }
 
+spec fn is_own_fit(fit: Fit, molecule: Molecule, survey: Survey, criteria: Criteria) -> Bool {
+  opaque
+  search.fit_alone(molecule.lines, survey, criteria) is some(own) and identical(own, fit)
+}
+
 spec fn accounts_for(peak: Size, outcomes: [Outcome]) -> Bool {
   outcomes.has(:matched(peak)) or outcomes.has(:uncounted(peak))
 }
@@ -215,21 +220,28 @@ pub fn identify(molecules: [Molecule], survey: Survey, criteria: Criteria) -> Id
       or any candidate in result.candidates { identical(candidate.molecule, molecule) }
   }
 
-  velocities = parallel.map(molecules, it => search.best_velocity(it.lines, survey, criteria))
+  // Rule 8 rests on this, since a temperature is chosen by the fit that the molecule has alone.
+  claim every candidate in result.candidates {
+    is_own_fit(candidate.fit, candidate.molecule, survey, criteria)
+  }
+
+  alone = parallel.map(molecules, it => search.fit_alone(it.lines, survey, criteria))
 
   var fits = List<Fitted>(), unmatched = List<Text>()
   for at, molecule in molecules {
     // Without this, the proof takes a minute.
     invariant every it in fits { it.fit.is_fair(it.molecule.lines, survey, criteria) }
 
+    invariant every it in fits { is_own_fit(it.fit, it.molecule, survey, criteria) }
+
     invariant every done in 0..at {
       unmatched.has(molecules[done].name)
         or any it in fits { identical(it.molecule, molecules[done]) }
     }
 
-    if velocities[at] is some(velocity) {
-      best = fit.fit_at(molecule.lines, survey, velocity, criteria)
-        else panic("the search found a fit at this velocity")
+    prove identical(alone[at], search.fit_alone(molecule.lines, survey, criteria))
+    if alone[at] is some(best) {
+      prove is_own_fit(best, molecule, survey, criteria)
       fits.push(Fitted { molecule, fit: best })
     } else {
       unmatched.push(molecule.name)
@@ -240,6 +252,7 @@ pub fn identify(molecules: [Molecule], survey: Survey, criteria: Criteria) -> Id
 
   // Fairness is quicker to show before the sort, while the candidates line up with the fits.
   prove every it in candidates { it.fit.is_fair(it.molecule.lines, survey, criteria) }
+  prove every it in candidates { is_own_fit(it.fit, it.molecule, survey, criteria) }
   prove every molecule in molecules {
     unmatched.has(molecule.name) or any it in candidates { identical(it.molecule, molecule) }
   }

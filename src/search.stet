@@ -150,6 +150,8 @@ pub fn best_velocity(all_lines: [Line], survey: Survey, criteria: Criteria) -> V
 
 // Judges a molecule by itself. Returns none if it has no match.
 pub fn fit_alone(lines: [Line], survey: Survey, criteria: Criteria) -> Fit? {
+  claim if result is some(found) { found.is_fair(lines, survey, criteria) }
+
   fit.fit_at(lines, survey, try best_velocity(lines, survey, criteria), criteria)
     else panic("the search found a fit at this velocity")
 }

@@ -32,6 +32,20 @@ fn Reading.merit(self, criteria: Criteria) -> ((Int, Int, Int), Int, Int) {
   (@fit.tally.merit(criteria), -@drift(), -@kelvin.units)
 }
 
+// Rule 8 of NOTES.md. The peaks that are matched at this temperature give one within 5% of it.
+spec fn is_supported(
+  kelvin: Kelvin,
+  lines: [ThermalLine],
+  survey: Survey,
+  criteria: Criteria,
+) -> Bool {
+  opaque
+  excited = Excited(lines, kelvin, survey, criteria)
+  search.fit_alone(excited.lines, survey, criteria) is some(fit)
+    and excited.given_by(fit.outcomes, survey) is some(given)
+    and 19 * kelvin.units <= 20 * given.units <= 21 * kelvin.units
+}
+
 // Returns none if the peaks give no temperature.
 fn reading_at(
   kelvin: Kelvin,
@@ -39,6 +53,10 @@ fn reading_at(
   survey: Survey,
   criteria: Criteria,
 ) -> Reading? {
+  claim if result is some(it) and it.has_settled() {
+    is_supported(it.kelvin, lines, survey, criteria)
+  }
+
   excited = Excited(lines, kelvin, survey, criteria)
   fit = try search.fit_alone(excited.lines, survey, criteria)
   given = try excited.given_by(fit.outcomes, survey)
@@ -62,6 +80,8 @@ fn fitted_kelvin(
   survey: Survey,
   criteria: Criteria,
 ) -> Kelvin? {
+  claim if result is some(kelvin) { is_supported(kelvin, lines, survey, criteria) }
+
   settled =
     starts.filter_map(start => settle(start, kelvin => reading_at(kelvin, lines, survey, criteria)))
   best = try settled.max_by(reading => reading.merit(criteria))
@@ -76,6 +96,11 @@ fn fitted_kelvin(
 }
 
 fn choose(lines: [ThermalLine], policy: Policy, survey: Survey, criteria: Criteria) -> Temperature {
+  claim if result.basis is :assumed { result.kelvin == policy.assumed }
+  claim if not policy.should_fit { result.basis is :assumed }
+
+  claim if result.basis is :fitted { is_supported(result.kelvin, lines, survey, criteria) }
+
   if policy.should_fit and fitted_kelvin(lines, policy.assumed, survey, criteria) is some(kelvin) {
     return Temperature { kelvin, basis: :fitted }
   }
