@@ -309,6 +309,7 @@ fn Trial.outcomes(self, scale: F64) -> List<Outcome> {
     }
   } by {
     if outcomes[at] is :too_weak(peak) {
+      // The peak is called too weak for the same lines in both.
       fairness.same_load(peak, @lines, judged, outcomes, @lines.size)
     }
   }

@@ -159,6 +159,7 @@ pub fn Survey.peak_under(self, rest: Frequency, velocity: Velocity, tolerance: T
   prove every at in 0..above {
     if @is_near(at, rest, velocity, tolerance) { @is_near(above - 1, rest, velocity, tolerance) }
   } by {
+    // The last peak below the line lies between it and any other below.
     doppler.nearer_is_near(
       rest,
       velocity,
