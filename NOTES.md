@@ -1,6 +1,7 @@
 # Notes
 
 ## Open questions about the spec
+- **Should a start that swings between two near temperatures still be dropped?** It is, as the ticket says. But `test/protostar.py 2500` has a real molecule for which three starts swing between 34.6 and 38.3 K, as lines at the noise limit come and go. Only 383.1 K settles, with strangers' peaks on high lines, and that rejects it. It also has real peaks there, so the exception for wholly different peaks doesn't apply.
 - **The 5% is of which temperature?** I take it of the fitted one, as the ticket's steps for fitting do, so 100.0 K has settled if its peaks give from 95.0 to 105.0 K. Its rule that must hold could also mean 5% of what the peaks give, which would make that 95.3 to 105.2 K.
 - **Which peaks is a molecule tentative on, if it has no matched line?** I take the detectable ones that its lines explain. So a fitted temperature that rejects it on one of those peaks is kept.
 
@@ -43,7 +44,7 @@
 - A peak that only tentative molecules match or explain is unidentified, and names them.
 - A row that has a `strength` isn't checked for `log_intensity` or `lower_energy_cm`. Those two columns may be repeated unless some row needs them.
 - `--temperature` and `--no-fit` are allowed, and change nothing, if no molecule has energies.
-- A molecule's strengths at a temperature can span 200 powers of ten, as plain ones can. If they span more, those beyond an end count as being at it, which shows in `--explain`. At least 100 powers of ten are kept on each side of the strongest line that could be in a band or on a peak. The temperature that peaks give always comes from the true strengths.
+- A molecule's strengths at a temperature can span 200 powers of ten, as plain ones can. If they span more, those beyond an end count as being at it, in `--explain` too, and so as equal to each other. At least 100 powers of ten are kept on each side of the strongest line that could be in a band or on a peak. The temperature that peaks give always comes from the true strengths.
 - The temperature that peaks give is rounded before it's compared with any limit.
 - If the fitted temperature is dropped, the molecule takes the assumed one, and not another that settled.
 - A molecule with energies that's listed as having no match has none at the assumed temperature, and `--explain` gives no temperature for it.
