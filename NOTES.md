@@ -1,13 +1,12 @@
 # Notes
 
 ## Open questions about the spec
-- **Should a start that swings between two near temperatures still be dropped?** It is, as the ticket says. But `test/protostar.py 2500` has a real molecule for which three starts swing between 34.6 and 38.3 K, as lines at the noise limit come and go. Only 383.1 K settles, with strangers' peaks on high lines, and that rejects it. It also has real peaks there, so the exception for wholly different peaks doesn't apply.
-- **The 5% is of which temperature?** I take it of the fitted one, as the ticket's steps for fitting do, so 100.0 K has settled if its peaks give from 95.0 to 105.0 K. Its rule that must hold could also mean 5% of what the peaks give, which would make that 95.3 to 105.2 K.
-- **Which peaks is a molecule tentative on, if it has no matched line?** I take the detectable ones that its lines explain. So a fitted temperature that rejects it on one of those peaks is kept.
+- **With `--hyperfine`, does a component that isn't resolved from a peak's own still make it a blend?** I take it that a missing one doesn't, since the peak may well hold it too. One that's on another peak does, as today, if the peaks are over twice as far apart as the components. Otherwise a stranger's peak nearby could make two unblended peaks of a line that the telescope can't resolve.
+- **Should components be added up before they're compared with the noise?** They aren't, since the ticket names only blends and the counts. So a line whose components are each below the noise is neither matched nor absent, and only a missing line's detectable components go into the share.
 
 ## Rules that must always hold
 1. Every line assigned to a molecule is within tolerance of that molecule's one velocity.
-2. No molecule is accepted without the required number of distinct peaks that it shares with no other line.
+2. No molecule is accepted without the required number of distinct peaks that it shares with no other line. With `--hyperfine`, a line's components count as one line.
 3. A line that's outside the observed bands or below the noise, at the scale and velocity that its molecule's peaks give, never counts against it.
 4. A strong line that should have appeared, and didn't, always counts against its molecule. It's never excused by a scale or a velocity that the molecule's matched peaks don't support.
 5. No peak is lost: each is either explained by an accepted molecule or listed as unidentified, and never both.
@@ -16,11 +15,16 @@
 8. A fitted temperature is within 5% of the one that the molecule's reported matched peaks give. So it's never picked just to excuse a missing line.
 9. Apart from showing the temperatures, the report is what plain strengths at those temperatures would give.
 10. A catalog with only strengths gets the same answers as before temperatures were added, and as quickly.
+11. Lines of different molecules are never components of one line, so a plausible rival on a peak always makes it a blend.
+12. Without `--hyperfine`, every answer is as it was before that option was added, and as quick.
 
 ## Other rules that a user would notice
 - Frequencies are from 1 to 1e9 MHz, and are rounded to the hertz. Intensities, strengths and noise are from 1e-100 to 1e100, so absorption isn't supported.
 - A value within a billionth of the limit that `--sigma`, `--factor` or `--max-absent` sets counts as meeting it.
-- Two peaks at the same frequency are a mistake in the file. Two catalog lines at the same frequency are a blend, unless the weaker is left out as undetectable.
+- Two peaks at the same frequency are a mistake in the file. Two catalog lines at the same frequency are a blend, unless the weaker is left out as undetectable, or `--hyperfine` joins them.
+- A chain of components may pass through any of the molecule's lines, even one that's below the noise or outside the bands.
+- A peak that holds several components is a blend if the lowest or the highest of them isn't resolved from another line.
+- A line that's missing in several places, with found components between them, still counts once. Under "Absent lines", the three rows and the "more" count components.
 - An undetectable line can change which of two equally acceptable fits a molecule gets, and rivals may blend with it in only one of them.
 - A molecule has one velocity, so a second component's peaks are left unidentified.
 - Each molecule is compared with a peak separately. If the peak is over `--factor` times too strong for each, it's an unidentified blend that names them, even where their sum is right.
@@ -46,5 +50,7 @@
 - `--temperature` and `--no-fit` are allowed, and change nothing, if no molecule has energies.
 - A molecule's strengths at a temperature can span 200 powers of ten, as plain ones can. If they span more, those beyond an end count as being at it, in `--explain` too, and so as equal to each other. At least 100 powers of ten are kept on each side of the strongest line that could be in a band or on a peak. The temperature that peaks give always comes from the true strengths.
 - The temperature that peaks give is rounded before it's compared with any limit.
+- The 5% is of the fitted temperature, so 100.0 K has settled if its peaks give from 95.0 to 105.0 K.
+- A molecule with no matched line is tentative on the detectable peaks that its lines explain. So a fitted temperature that rejects it on one of those is kept.
 - If the fitted temperature is dropped, the molecule takes the assumed one, and not another that settled.
 - A molecule with energies that's listed as having no match has none at the assumed temperature, and `--explain` gives no temperature for it.
