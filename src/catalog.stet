@@ -3,7 +3,20 @@ import ./doppler { Frequency }
 import ./survey { Level }
 
 // A strength only has a meaning beside those of the same molecule's other lines.
-pub data Line { frequency: Frequency, strength: Level, transition: Text = "" }
+pub data Line {
+  frequency: Frequency,
+  strength: Level,
+  transition: Text = "",
+
+  // Within one molecule, the hyperfine components of a line share this number. It's kept here since
+  // the search leaves some lines out, and a chain of components may pass through those.
+  multiplet: Size? = none,
+}
+
+// Whether two of one molecule's lines are components of the same line.
+pub fn Line.is_joined_to(self, other: Line) -> Bool {
+  @multiplet is not none and @multiplet == other.multiplet
+}
 
 // A molecule's lines are sorted by this.
 pub fn Line.order(self) -> (Frequency, Level, Str) { (@frequency, @strength, @transition[..]) }
@@ -23,4 +36,18 @@ pub fn molecules_of(take rows: List<(Text, Line)>) -> List<Molecule> {
 
   molecules.sort_by(molecule => molecule.name[..])
   molecules
+}
+
+// In hertz.
+pub type Spacing = Int where it >= 0
+
+// Joins those of a molecule's lines that steps of at most `spacing` lead between.
+pub fn join_components(edit lines: List<Line>, spacing: Spacing) {
+  require every at in 1..lines.size { lines[at - 1].frequency <= lines[at].frequency }
+
+  var first: Size = 0
+  for at in 0..lines.size {
+    if at > 0 and lines[at].frequency - lines[at - 1].frequency > spacing { first = at }
+    lines[at].multiplet = first
+  }
 }
