@@ -1,4 +1,5 @@
 // The thresholds that the user chooses.
+import ./catalog { Spacing }
 import ./doppler { Velocity }
 import ./survey { Tolerance }
 
@@ -24,4 +25,7 @@ pub data Criteria {
 
   // How much of the strength that should have appeared may be absent.
   max_absent: Percent,
+
+  // How far apart a line's hyperfine components may be. With none, every line stands alone.
+  hyperfine: Spacing? = none,
 } where min_velocity <= max_velocity

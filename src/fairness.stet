@@ -97,7 +97,21 @@ pub proof fn same_load(peak: Size, lines: [Line], a: [Outcome], b: [Outcome], co
 
 pub spec fn is_absent(outcome: Outcome) -> Bool { outcome is :absent | :too_weak(_) }
 
-// These three are of the first `count` lines.
+pub spec fn are_components(a: Line, b: Line) -> Bool {
+  a.multiplet is some(multiplet) and b.multiplet == multiplet
+}
+
+// These four are of the first `count` lines.
+pub spec fn missing_lines(lines: [Line], outcomes: [Outcome], count: Int) -> Int {
+  if not (0 < count <= min(lines.size, outcomes.size)) { return 0 }
+  last = count - 1
+  is_new = is_absent(outcomes[last]) and every at in 0..last {
+    not (is_absent(outcomes[at]) and are_components(lines[at], lines[last]))
+  }
+
+  missing_lines(lines, outcomes, last) + if is_new { 1 } else { 0 }
+}
+
 pub spec fn distinct_peaks(outcomes: [Outcome], count: Int) -> Int {
   if not (0 < count <= outcomes.size) { return 0 }
   last = outcomes[count - 1]
@@ -119,7 +133,7 @@ pub spec fn absent_strength(lines: [Line], outcomes: [Outcome], count: Int) -> F
 
 pub spec fn adds_up(tally: Tally, lines: [Line], outcomes: [Outcome]) -> Bool {
   tally.peaks == distinct_peaks(outcomes, outcomes.size)
-    and tally.absences == outcomes.count(outcome => is_absent(outcome))
+    and tally.absences == missing_lines(lines, outcomes, outcomes.size)
     and identical(tally.matched_strength, matched_strength(lines, outcomes, outcomes.size))
     and identical(tally.absent_strength, absent_strength(lines, outcomes, outcomes.size))
 }

@@ -50,13 +50,16 @@ pub fn Fit.supporting_peaks(self) -> Set<Size> {
   Set.of(@outcomes.filter_map(outcome => @supporting_peak(outcome)))
 }
 
+// Unlike the tally, this counts each component of a missing line.
+pub fn Fit.absent_components(self) -> Size { @outcomes.count(outcome => outcome.counts_against()) }
+
 // Whether there's anything to say for the molecule. One faint peak isn't enough.
 fn Fit.has_evidence(self) -> Bool { @tally.peaks > 0 or @faint_peaks.size >= 2 }
 
 pub data Tally {
   peaks: Size,  // distinct peaks with a matched line
   lone_peaks: Size,
-  absences: Size,
+  absences: Size,  // A line counts once, however many of its components are absent.
   matched_strength: F64,
   absent_strength: F64,
 }
@@ -494,9 +497,17 @@ fn tally_of(lines: [Line], outcomes: [Outcome], lone_peaks: Size) -> Tally {
   claim fairness.adds_up(result, lines, outcomes) and result.lone_peaks == lone_peaks
 
   var peaks = Set<Size>(), matched_strength = 0.0, absent_strength = 0.0
+  var absences: Size = 0, absent_multiplets = Set<Size>()
   for at, outcome in outcomes {
     invariant every peak: Size { peaks.has(peak) == outcomes[..at].has(:matched(peak)) }
     invariant peaks.size == fairness.distinct_peaks(outcomes, at)
+    invariant absences == fairness.missing_lines(lines, outcomes, at)
+    invariant every multiplet: Size {
+      absent_multiplets.has(multiplet) == any done in 0..at {
+        fairness.is_absent(outcomes[done]) and lines[done].multiplet == multiplet
+      }
+    }
+
     invariant identical(matched_strength, fairness.matched_strength(lines, outcomes, at))
     invariant identical(absent_strength, fairness.absent_strength(lines, outcomes, at))
 
@@ -505,16 +516,15 @@ fn tally_of(lines: [Line], outcomes: [Outcome], lone_peaks: Size) -> Tally {
       matched_strength += lines[at].strength
     } else if outcome.counts_against() {
       absent_strength += lines[at].strength
+      if lines[at].multiplet is some(multiplet) and not absent_multiplets.add(multiplet) {
+        continue
+      }
+
+      absences += 1
     }
   }
 
-  Tally {
-    peaks: peaks.size,
-    lone_peaks,
-    absences: outcomes.count(outcome => outcome.counts_against()),
-    matched_strength,
-    absent_strength,
-  }
+  Tally { peaks: peaks.size, lone_peaks, absences, matched_strength, absent_strength }
 }
 
 pub spec fn Fit.is_fair(self, lines: [Line], survey: Survey, criteria: Criteria) -> Bool {

@@ -1,4 +1,4 @@
-import ./samples { hertz, line, observed, peak, usual }
+import ./samples { hertz, joined, line, observed, peak, usual }
 import ./survey { Band }
 
 const three_lines: List<Line> = [line(90.0), line(91.0), line(92.0)]
@@ -239,4 +239,20 @@ test "peaks in exact proportion to their lines agree, even with a factor of 1" {
   spectrum = observed([peak(90.0, 0.2), peak(91.0, 0.3), peak(92.0, 0.7)])
   expect fit_at(lines, spectrum, 0, Criteria { ..usual, factor: 1.0 })?.outcomes
     == [:matched(0), :matched(1), :matched(2)]
+}
+
+// Like `fit_with`, with components that are up to 1 MHz apart. At 100 GHz, that's 3 km/s.
+fn joined_fit_with(lines: [Line], peaks: [Peak]) -> Fit { fit_with(joined(lines, 1.0), peaks) }
+
+test "a missing line counts once, with the strength of its detectable components" {
+  triplet = [line(100.0, 0.25), line(100.001, 0.125), line(100.002, 0.5)]
+  tally = joined_fit_with(triplet + [line(101.0, 0.25)], []).tally
+  expect (tally.absences, tally.score(), tally.absent_percent()) == (2, 1, 25.0)
+}
+
+test "the missing part of a line counts once, on both sides of the part that's found" {
+  triplet = [line(100.0), line(100.001), line(100.002)]
+  fit = joined_fit_with(triplet, [peak(100.001), peak(100.002, 0.1)])
+  expect fit.outcomes[3..] == [:absent, :matched(3), :too_weak(4)]
+  expect (fit.tally.peaks, fit.tally.absences, fit.tally.absent_strength) == (4, 1, 2.0)
 }

@@ -2,6 +2,7 @@
 import cli
 import io
 import system
+import ./catalog
 import ./criteria { Criteria, Multiple, PeakCount, Percent }
 import ./identify
 import ./input
@@ -12,6 +13,8 @@ import ./thermal { Kelvin }
 
 type KilometersPerSecond = Decimal(3)
   where -299_792.458 < it < 299_792.458, "has to be slower than light"
+
+type Megahertz = Decimal(6) where 0 <= it <= 1000, "has to be from 0 to 1000"
 
 // Assigns the peaks in a spectrum to the molecules in a catalog. Each file is CSV with a header.
 data Options {
@@ -25,6 +28,7 @@ data Options {
   max_absent: Percent = 20,  // the share of a molecule's strength that may be absent
   sigma: Multiple = 3.0,  // a line should appear from N times the noise
   factor: Multiple = 5.0,  // a peak may be N times more or less than predicted
+  hyperfine: Megahertz?,  // count a molecule's lines as one if they're at most this far apart
   temperature: Kelvin?,  // assumed for a molecule with energies, if none is fitted
   no_fit: Bool,  // use the assumed temperature for every molecule with energies
   explain: Text?,  // list every line of this molecule, in place of the report
@@ -43,6 +47,7 @@ Options is cli.Cli {
   max_absent as "--max-absent PERCENT"
   sigma as "--sigma N"
   factor as "--factor N"
+  hyperfine as "--hyperfine MHZ"
   temperature as "--temperature K"
   explain as "--explain MOLECULE"
 }
@@ -56,6 +61,7 @@ fn Options.criteria(self) -> Criteria {
     sigma: @sigma,
     factor: @factor,
     max_absent: @max_absent,
+    hyperfine: @hyperfine?.units,
   }
 }
 
@@ -84,6 +90,12 @@ fn run(options: Options) {
 
   thresholds = options.criteria()
   var resolved = Resolved { molecules: plain, temperatures: Map() }
+  if thresholds.hyperfine is some(spacing) {
+    for edit molecule in resolved.molecules {
+      catalog.join_components(edit molecule.lines, spacing)
+    }
+  }
+
   if not thermal.is_empty() {
     assumed = options.temperature
       else fail Failure { exit_code: 2, message: "a catalog with energies needs --temperature" }

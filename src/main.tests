@@ -98,6 +98,10 @@ test "a bad option is refused" with scenarios {
     "--max-absent 101",
     "--sigma 0.5",
     "--factor nan",
+    "--hyperfine 1000.000001",
+    "--hyperfine -0.000001",
+    "--hyperfine 0.0000001",
+    "--hyperfine nan",
     "--temperature 2.9",
     "--temperature 1000.1",
     "--temperature 12.55",
@@ -574,4 +578,50 @@ test "chance peaks don't reject a faint molecule" with scenarios {
       + "Faint,111000,-5.6918,114.4533 Faint,124000,-5.4918,51.4666 "
       + "Faint,131000,-5.5344,92.9352 Faint,142000,-5.4322,78.6676",
   )
+}
+
+// Like `expect_report`, for a catalog with transitions. Here rows have semicolons between them.
+fn expect_joined_report(report: Str, options: Str, peaks: Str, catalog: Str) {
+  scenarios.run(main, autostart: false, () => {
+    write_file("peaks", "frequency_mhz,intensity;{peaks}".replace(";", "\n"))
+    write_file("catalog", "molecule,transition,frequency_mhz,strength;{catalog}".replace(";", "\n"))
+    write_file("bands", "low_mhz,high_mhz,noise\n70000,150000,0.01\n")
+    expect run_command("peaks catalog bands {options}") == CommandResult { stdout: report }
+  })
+}
+
+test "resolved components give several peaks, and the missing ones count once" with scenarios {
+  report = """
+    Molecules
+    rank  molecule  verdict    km/s  score  peaks  unblended  absent  share
+       1  Wide      accepted  5.801      2      3          3       1  11.4%
+
+    Assigned peaks
+        peak MHz  intensity  molecule  transition      rest MHz   km/s  predicted  note
+    88628.685000        1.2  Wide      1-0 a       88630.400000  5.801        1.2
+    88630.085000          2  Wide      1-0 b       88631.800000  5.801          2
+    88632.185000        0.7  Wide      1-0 c       88633.900000  5.801        0.7
+
+    Unidentified peaks: none
+
+    Absent lines
+    molecule  transition      rest MHz  expected MHz  predicted  noise  peak
+    Wide      1-0 e       88639.500000  88637.784821        0.3   0.01  none
+    Wide      1-0 d       88636.600000  88634.884877        0.2   0.01  none
+
+    """
+  expect_joined_report(
+    report,
+    options: "--hyperfine 3",
+    peaks: "88628.685,1.2;88630.085,2.0;88632.185,0.7",
+    catalog: "Wide,1-0 a,88630.4,0.6;Wide,1-0 b,88631.8,1;Wide,1-0 c,88633.9,0.35;"
+      + "Wide,1-0 d,88636.6,0.1;Wide,1-0 e,88639.5,0.15",
+  )
+}
+
+test "--hyperfine changes nothing if no lines are that close" with scenarios {
+  with_example(() => {
+    expect run_command("peaks catalog bands --hyperfine {each("0", "0.000001", "1000")}")
+      == CommandResult { stdout: example_report.utf8_lossy() }
+  })
 }

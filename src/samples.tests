@@ -43,3 +43,10 @@ pub fn plain_strength(source: ThermalLine, kelvin: F64) -> F64 {
   10.0.pow(source.log_intensity) * (-upper / kelvin).exp()
     / ((-lower / 300.0).exp() - (-upper / 300.0).exp())
 }
+
+// The lines by rising frequency, with those joined that are at most `megahertz` apart.
+pub fn joined(lines: [Line], megahertz: F64) -> List<Line> {
+  var sorted = lines.sorted_by(it => it.order())
+  catalog.join_components(edit sorted, (megahertz * 1e6).round().to_int() else panic("too high"))
+  sorted
+}

@@ -60,7 +60,7 @@ fn centered(trial: Fit, lines: [Line], survey: Survey, criteria: Criteria) -> Ve
   // It may have gone further than its lines need, and brought a missing one into a band.
   own = own_velocity(trial, lines, survey, criteria)
   has_fewer_absences = fit.fit_at(lines, survey, own, criteria) is some(there)
-    and there.tally.absences < trial.tally.absences
+    and there.absent_components() < trial.absent_components()
   if has_fewer_absences and can_move(trial, own, lines, survey, criteria) {
     own
   } else {

@@ -1,5 +1,5 @@
 import random
-import ./samples { hertz, line, observed, peak, usual }
+import ./samples { hertz, joined, line, observed, peak, usual }
 import ./survey { Band, Peak }
 import ./worlds { World, rough_world_from, split_world_from, world_from }
 
@@ -53,6 +53,24 @@ fn judged_in_band(peaks: [Peak], missing: F64, lower_edge: Int, upper_edge: Int)
   (velocity, (try fit.fit_at(lines, spectrum, velocity, usual)).tally.absences)
 }
 
+test "components are joined through a line that no velocity puts in a band" {
+  lines = joined(
+    three_lines + [114.0, 115.0, 116.0].map(gigahertz => line(gigahertz, 0.25)),
+    1000.0,
+  ) + [line(85.0, 0.25), line(87.0, 0.25)]
+  bands = [(80.0, 114.5), (115.5, 120.0)].map(((low, high)) => Band {
+    low: hertz(low),
+    high: hertz(high),
+    noise: 0.0625,
+  })
+
+  // Here the pair is missing, and in the other cloud, the two lone lines are.
+  here = peaks_at([30_000; 3]) + [85.0, 87.0].map(gigahertz => peak(gigahertz, 0.25, 30_000))
+  other = peaks_at([0; 3]) + [114.0, 116.0].map(gigahertz => peak(gigahertz, 0.25))
+  found = fit_alone(lines, Survey(here + other, bands), usual)
+  expect found?.velocity == 30_000 and found?.tally.absences == 1
+}
+
 test "a move that keeps a line in its band, or off a far stronger peak, may excuse another" {
   at_rest = peaks_at([0; 3])
   expect judged_in_band(at_rest, 10.0, lower_edge: 299, upper_edge: 300) == (300, 0)
@@ -66,6 +84,16 @@ test "a move that keeps a line in its band, or off a far stronger peak, may excu
 
 test "a move that's further than the lines need doesn't bring a missing one into a band" {
   lines = three_lines + [line(115.0, 0.5)]
+  bands = [
+    Band { low: hertz(80.0), high: doppler.shifted(hertz(110.0), 200), noise: 0.0625 },
+    Band { low: hertz(112.0), high: doppler.shifted(hertz(115.0), 400), noise: 0.0625 },
+  ]
+
+  expect best_velocity(lines, Survey(peaks_at([0, 900, 0]), bands), usual) == 200
+}
+
+test "a needless move doesn't bring in another component of a line that's missing anyway" {
+  lines = joined(three_lines + [line(114.999, 0.25), line(115.0, 0.25)], 1.0)
   bands = [
     Band { low: hertz(80.0), high: doppler.shifted(hertz(110.0), 200), noise: 0.0625 },
     Band { low: hertz(112.0), high: doppler.shifted(hertz(115.0), 400), noise: 0.0625 },
