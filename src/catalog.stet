@@ -13,9 +13,9 @@ pub data Line {
   multiplet: Size? = none,
 }
 
-// Whether two of one molecule's lines are components of the same line.
-pub fn Line.is_joined_to(self, other: Line) -> Bool {
-  @multiplet is not none and @multiplet == other.multiplet
+// Given the multiplet of another of the molecule's lines, says if the two are components of one.
+pub fn Line.is_part_of(self, multiplet: Size?) -> Bool {
+  multiplet is not none and @multiplet == multiplet
 }
 
 // A molecule's lines are sorted by this.

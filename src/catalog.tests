@@ -22,5 +22,5 @@ test "a spacing of zero joins only lines at the same frequency" {
 
 test "with no spacing, not even lines at the same frequency are joined" {
   lines = lines_at([0, 0])
-  expect not lines[0].is_joined_to(lines[1])
+  expect not lines[0].is_part_of(lines[1].multiplet)
 }

@@ -156,53 +156,83 @@ pub spec fn is_plausible(lines: [Line], outcomes: [Outcome], criteria: Criteria)
     and (peaks >= 2 or peaks >= criteria.required_peaks)
 }
 
-pub spec fn lines_on(peak: Size, outcomes: [Outcome]) -> Int {
-  outcomes.count(outcome => is_on(peak, outcome))
+pub spec fn has_line_on(peak: Size, outcomes: [Outcome]) -> Bool {
+  any outcome in outcomes { is_on(peak, outcome) }
 }
 
 // Whether a detectable line, with this outcome, makes a blend of the peak that `own` is on. As that
-// peak, the two would have velocities within two tolerances. And it has no peak, or has one that's
-// over twice as far from this peak as the lines are from each other.
+// peak, the two would have velocities within two tolerances. And it has no peak and isn't a
+// component of the same line, or has one that's over twice as far from this peak as the lines are
+// from each other.
 pub spec fn spoils(
   line: Frequency,
+  multiplet: Size?,
   outcome: Outcome,
-  own: Frequency,
+  own: Line,
   peak: Peak,
   survey: Survey,
   criteria: Criteria,
 ) -> Bool {
   velocity = doppler.implied_velocity(line, peak.frequency)
-  gap = (velocity - doppler.implied_velocity(own, peak.frequency)).abs()
+  gap = (velocity - doppler.implied_velocity(own.frequency, peak.frequency)).abs()
   gap <= 2 * criteria.tolerance and match outcome {
-    :absent | :too_weak(_) => true
+    :absent | :too_weak(_) => multiplet is none or multiplet != own.multiplet
     :matched(other) | :buried(other) => other < survey.peaks.size
       and 2 * gap < (velocity - doppler.implied_velocity(line, survey.peaks[other].frequency)).abs()
     :uncounted(_) | :too_faint | :out_of_band => false
   }
 }
 
-// The line at `at` is matched to the peak, is the only one there, and no other spoils it.
-pub spec fn has_to_itself(
-  at: Int,
+// Of the first `count` lines, any two that are on the peak are components of one.
+pub spec fn holds_one_line(peak: Size, lines: [Line], outcomes: [Outcome], count: Int) -> Bool {
+  count <= min(lines.size, outcomes.size) and every i in 0..count {
+    every j in 0..i {
+      if is_on(peak, outcomes[i]) and is_on(peak, outcomes[j]) {
+        are_components(lines[i], lines[j])
+      }
+    }
+  }
+}
+
+// The line at `at` is on the peak, and doesn't have others there on both sides of it.
+pub spec fn is_outermost(at: Int, peak: Size, lines: [Line], outcomes: [Outcome]) -> Bool {
+  0 <= at < lines.size
+    and outcomes.size == lines.size
+    and is_on(peak, outcomes[at])
+    and ((every other in 0..lines.size {
+      if is_on(peak, outcomes[other]) { lines[at].frequency <= lines[other].frequency }
+    })
+      or every other in 0..lines.size {
+        if is_on(peak, outcomes[other]) { lines[at].frequency >= lines[other].frequency }
+      })
+}
+
+// The peak is matched, holds just one line or its components, and no other spoils it.
+pub spec fn is_lone(
   peak: Size,
   lines: [Line],
   outcomes: [Outcome],
   survey: Survey,
   criteria: Criteria,
 ) -> Bool {
-  0 <= at < min(lines.size, outcomes.size)
+  outcomes.size == lines.size
     and peak < survey.peaks.size
-    and outcomes[at] == :matched(peak)
-    and lines_on(peak, outcomes) == 1
-    and every other in 0..min(lines.size, outcomes.size) {
-      not spoils(
-        lines[other].frequency,
-        outcomes[other],
-        lines[at].frequency,
-        survey.peaks[peak],
-        survey,
-        criteria,
-      )
+    and outcomes.has(:matched(peak))
+    and holds_one_line(peak, lines, outcomes, lines.size)
+    and every at in 0..lines.size {
+      if is_outermost(at, peak, lines, outcomes) {
+        every other in 0..lines.size {
+          not spoils(
+            lines[other].frequency,
+            lines[other].multiplet,
+            outcomes[other],
+            lines[at],
+            survey.peaks[peak],
+            survey,
+            criteria,
+          )
+        }
+      }
     }
 }
 
@@ -214,7 +244,6 @@ pub spec fn are_lone_peaks(
   criteria: Criteria,
 ) -> Bool {
   every peak: Size {
-    lone.has(peak)
-      == any at in 0..lines.size { has_to_itself(at, peak, lines, outcomes, survey, criteria) }
+    lone.has(peak) == is_lone(peak, lines, outcomes, survey, criteria)
   }
 }

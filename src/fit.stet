@@ -2,7 +2,7 @@
 import ./catalog { Line }
 import ./criteria { Criteria, leeway }
 import ./doppler { Frequency, Velocity }
-import ./fairness { Setting, lines_on, load_on }
+import ./fairness { Setting, load_on }
 import ./placement { Pile, Placement }
 import ./scatter
 import ./survey { Peak, Survey }
@@ -48,6 +48,12 @@ pub fn Fit.supporting_peak(self, outcome: Outcome) -> Size? {
 
 pub fn Fit.supporting_peaks(self) -> Set<Size> {
   Set.of(@outcomes.filter_map(outcome => @supporting_peak(outcome)))
+}
+
+pub fn Fit.assigned_peaks(self) -> Set<Size> {
+  claim every peak: Size { result.has(peak) == fairness.has_line_on(peak, @outcomes) }
+
+  Set.of(@outcomes.filter_map(outcome => outcome.assigned_peak()))
 }
 
 // Unlike the tally, this counts each component of a missing line.
@@ -361,18 +367,11 @@ fn Trial.supports_scale(self, fit: Fit) -> Bool {
   fit.scale * leeway >= placement.least_scale(piles, placements, @survey)
 }
 
-// Adds to the number of lines on each peak.
-pub fn count_lines(edit counts: Map<Size, Int>, outcomes: [Outcome]) {
-  claim every peak: Size {
-    (counts.get(peak) else 0) == ((old counts).get(peak) else 0) + lines_on(peak, outcomes)
-  }
+data Judged { frequency: Frequency, multiplet: Size?, outcome: Outcome }
 
-  for outcome in outcomes {
-    if outcome.assigned_peak() is some(peak) { counts.get_or_insert(peak, 0) += 1 }
-  }
+fn Judged.new(line: Line, outcome: Outcome) -> Judged {
+  Judged { frequency: line.frequency, multiplet: line.multiplet, outcome }
 }
-
-data Judged { frequency: Frequency, outcome: Outcome }
 
 // Returns the lines that are detectable, by rising frequency.
 fn detectable_lines(lines: [Line], outcomes: [Outcome]) -> List<Judged> {
@@ -383,21 +382,20 @@ fn detectable_lines(lines: [Line], outcomes: [Outcome]) -> List<Judged> {
   }
 
   claim every it in result {
-    it.outcome is :matched(_) | :buried(_) | :too_weak(_) | :absent and any at in 0..lines.size {
-      it == Judged { frequency: lines[at].frequency, outcome: outcomes[at] }
-    }
+    it.outcome is :matched(_) | :buried(_) | :too_weak(_) | :absent
+      and any at in 0..lines.size { it == Judged(lines[at], outcomes[at]) }
   }
 
   claim every at in 0..lines.size {
     if outcomes[at] is :matched(_) | :buried(_) | :too_weak(_) | :absent {
-      result.has(Judged { frequency: lines[at].frequency, outcome: outcomes[at] })
+      result.has(Judged(lines[at], outcomes[at]))
     }
   }
 
   var detectable = List<Judged>()
   for at, outcome in outcomes {
     if outcome is :uncounted(_) | :too_faint | :out_of_band { continue }
-    detectable.push(Judged { frequency: lines[at].frequency, outcome })
+    detectable.push(Judged(lines[at], outcome))
   }
 
   detectable.sorted_by(line => line.frequency)
@@ -416,9 +414,10 @@ proof fn velocities_rise(lines: [Judged], peak: Peak) {
 
 // Whether another line could be on the peak with `own`, and has no peak that tells them apart.
 // Without this, the search could unblend a peak by straying until one of its two lines was out of
-// tolerance, or was nearer to a stranger's peak.
+// tolerance, or was nearer to a stranger's peak. A missing component of `own`'s line does no
+// harm, since the peak could hold it too. But one on another peak would make two peaks of the line.
 fn has_unresolved_neighbor(
-  own: Frequency,
+  own: Line,
   peak: Peak,
   detectable: [Judged],
   survey: Survey,
@@ -433,11 +432,11 @@ fn has_unresolved_neighbor(
   }
 
   claim result == any it in detectable {
-    fairness.spoils(it.frequency, it.outcome, own, peak, survey, criteria)
+    fairness.spoils(it.frequency, it.multiplet, it.outcome, own, peak, survey, criteria)
   }
 
   proof velocities_rise(detectable, peak)
-  own_velocity = doppler.implied_velocity(own, peak.frequency)
+  own_velocity = doppler.implied_velocity(own.frequency, peak.frequency)
   reach = 2 * criteria.tolerance
   first = detectable.partition_point(
     it => doppler.implied_velocity(it.frequency, peak.frequency) < own_velocity - reach
@@ -446,13 +445,51 @@ fn has_unresolved_neighbor(
     line = detectable[at]
     velocity = doppler.implied_velocity(line.frequency, peak.frequency)
     if velocity > own_velocity + reach { break }
-    other_peak = line.outcome.assigned_peak() else return true
+    other_peak = line.outcome.assigned_peak() else {
+      if own.is_part_of(line.multiplet) { continue }
+      return true
+    }
+
     between_peaks =
       velocity - doppler.implied_velocity(line.frequency, survey.peaks[other_peak].frequency)
     if between_peaks.abs() > 2 * (velocity - own_velocity).abs() { return true }
   }
 
   false
+}
+
+// What one molecule has on a peak.
+data Holding {
+  lowest: Size,  // These two are the indexes of its outermost lines there, by frequency.
+  highest: Size,
+  is_one_line: Bool,
+  is_matched: Bool,
+}
+
+fn holdings_of(lines: [Line], outcomes: [Outcome]) -> Map<Size, Holding> {
+  proved require outcomes.size == lines.size
+
+  var holdings = Map<Size, Holding>()
+  for at, outcome in outcomes {
+    peak = outcome.assigned_peak() else continue
+    line = lines[at]
+    edit held = holdings.get_or_insert(peak, Holding {
+      lowest: at,
+      highest: at,
+      is_one_line: true,
+      is_matched: false,
+    })
+
+    if held.lowest != at and not line.is_part_of(lines[held.lowest].multiplet) {
+      held.is_one_line = false
+    }
+
+    if line.frequency < lines[held.lowest].frequency { held.lowest = at }
+    if line.frequency > lines[held.highest].frequency { held.highest = at }
+    if outcome is :matched(_) { held.is_matched = true }
+  }
+
+  holdings
 }
 
 fn lone_peaks_of(
@@ -465,27 +502,20 @@ fn lone_peaks_of(
 
   claim fairness.are_lone_peaks(result, lines, outcomes, survey, criteria)
 
-  var counts = Map<Size, Int>(), peaks = Set<Size>()
-  count_lines(edit counts, outcomes)
+  var peaks = Set<Size>()
   detectable = detectable_lines(lines, outcomes)
-  for at, outcome in outcomes {
-    invariant every peak: Size {
-      peaks.has(peak) == any done in 0..at {
-        fairness.has_to_itself(done, peak, lines, outcomes, survey, criteria)
-      }
+  for at, held in holdings_of(lines, outcomes) {
+    if not (held.is_matched and held.is_one_line) { continue }
+
+    // Any other line is nearest to one of the outermost components.
+    peak = survey.peaks[at]
+    if has_unresolved_neighbor(lines[held.lowest], peak, detectable, survey, criteria) { continue }
+    if held.highest != held.lowest
+        and has_unresolved_neighbor(lines[held.highest], peak, detectable, survey, criteria) {
+      continue
     }
 
-    :matched(peak) = outcome else continue
-    if counts.get(peak) == 1
-        and not has_unresolved_neighbor(
-          lines[at].frequency,
-          survey.peaks[peak],
-          detectable,
-          survey,
-          criteria,
-        ) {
-      peaks.add(peak)
-    }
+    peaks.add(at)
   }
 
   peaks

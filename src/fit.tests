@@ -256,3 +256,30 @@ test "the missing part of a line counts once, on both sides of the part that's f
   expect fit.outcomes[3..] == [:absent, :matched(3), :too_weak(4)]
   expect (fit.tally.peaks, fit.tally.absences, fit.tally.absent_strength) == (4, 1, 2.0)
 }
+
+test "a peak that holds only one line's components is that line's own" {
+  triplet = [line(100.0), line(100.00005), line(100.0001)]
+  peaks = [peak(100.00005, 3.0)]
+  expect fit_with(joined(triplet, 0.05), peaks).lone_peaks.has(3)
+  expect not fit_with(joined(triplet, 0.049), peaks).lone_peaks.has(3)
+  expect not fit_with(joined(triplet + [line(100.0002)], 0.05), peaks).lone_peaks.has(3)
+}
+
+test "a missing component doesn't make a blend of its own line's peak" {
+  fit = joined_fit_with([line(100.0), line(100.0005, 0.5)], [peak(100.0)])  // 1.5 km/s apart
+  expect fit.outcomes[3..] == [:matched(3), :absent] and fit.lone_peaks.has(3)
+}
+
+test "another missing line makes a blend if it's near any of the components" {
+  (gigahertz, is_lone) =
+    each((99.9993, true), (99.9994, false), (100.0007, false), (100.0008, true))
+  lines = joined([line(100.0), line(100.00005), line(100.0001), line(gigahertz, 0.5)], 0.05)
+  expect fit_with(lines, [peak(100.00005, 3.0)]).lone_peaks.has(3) == is_lone
+}
+
+test "components give two unblended peaks only if they're resolved" {
+  lines = [line(100.0), line(100.0001)]  // 0.3 km/s apart
+  (velocity, lone_peaks) = each((-500, 5), (-501, 3))
+  fit = joined_fit_with(lines, [peak(100.0, 1.0, 100), peak(100.0, 1.0, velocity)])
+  expect fit.tally.lone_peaks == lone_peaks
+}

@@ -3,8 +3,8 @@
 import parallel
 import ./catalog { Molecule }
 import ./criteria { Criteria }
-import ./fairness { lines_on }
-import ./fit { Fit, Outcome, Tally, count_lines }
+import ./fairness { has_line_on }
+import ./fit { Fit, Outcome, Tally }
 import ./search
 import ./survey { Survey }
 
@@ -24,12 +24,13 @@ pub data Identification {
 
 data Fitted { molecule: Molecule, fit: Fit }
 
-spec fn plausible_lines_on(peak: Size, fit: Fit, criteria: Criteria) -> Int {
-  if fit.tally.is_plausible(criteria) { lines_on(peak, fit.outcomes) } else { 0 }
+spec fn is_plausibly_on(peak: Size, fit: Fit, criteria: Criteria) -> Bool {
+  fit.tally.is_plausible(criteria) and has_line_on(peak, fit.outcomes)
 }
 
-// Rule 2 of NOTES.md. An accepted molecule has enough peaks on which its own line is the only one
-// of any plausible molecule. It's plausible itself, so two accepted ones can't count the same peak.
+// Rules 2 and 11 of NOTES.md. An accepted molecule has enough peaks that hold just one of its
+// lines, and on which it's the only plausible molecule. So two accepted ones can't count the same
+// peak.
 spec fn acceptances_are_earned(candidates: [Candidate], criteria: Criteria) -> Bool {
   every candidate in candidates {
     if candidate.verdict is :accepted {
@@ -38,7 +39,7 @@ spec fn acceptances_are_earned(candidates: [Candidate], criteria: Criteria) -> B
         and every peak in candidate.unblended_peaks {
           candidate.fit.outcomes.has(:matched(peak))
             and candidate.fit.lone_peaks.has(peak)
-            and candidates.sum(other => plausible_lines_on(peak, other.fit, criteria)) == 1
+            and candidates.count(other => is_plausibly_on(peak, other.fit, criteria)) == 1
         }
     }
   }
@@ -50,7 +51,7 @@ spec fn blends_are_real(candidates: [Candidate], criteria: Criteria) -> Bool {
     if candidate.fit.tally.is_plausible(criteria) {
       every peak in candidate.fit.lone_peaks {
         candidate.unblended_peaks.has(peak)
-          == (candidates.sum(other => plausible_lines_on(peak, other.fit, criteria)) == 1)
+          == (candidates.count(other => is_plausibly_on(peak, other.fit, criteria)) == 1)
       }
     }
   }
@@ -90,17 +91,17 @@ fn verdict_for(tally: Tally, unblended_peaks: Size, criteria: Criteria) -> Verdi
   if has_enough_peaks { :accepted } else { :tentative }
 }
 
-// `crowd` counts the lines of all the plausible molecules on each peak.
+// `crowd` counts the plausible molecules on each peak.
 fn unblended_peaks_of(fit: Fit, crowd: Map<Size, Int>, criteria: Criteria) -> Set<Size> {
   claim every peak in result { fit.lone_peaks.has(peak) }
   claim if fit.tally.is_plausible(criteria) {
     every peak in fit.lone_peaks { result.has(peak) == (crowd.get(peak) == 1) }
   }
 
-  own_lines = if fit.tally.is_plausible(criteria) { 1 } else { 0 }
+  itself = if fit.tally.is_plausible(criteria) { 1 } else { 0 }
   var peaks = Set<Size>()
   for peak in fit.lone_peaks {
-    if (crowd.get(peak) else 0) == own_lines { peaks.add(peak) }
+    if (crowd.get(peak) else 0) == itself { peaks.add(peak) }
   }
 
   peaks
@@ -110,12 +111,13 @@ fn unblended_peaks_of(fit: Fit, crowd: Map<Size, Int>, criteria: Criteria) -> Se
 // blends, so otherwise the first of two rivals to be judged would take their shared peaks.
 fn crowd_of(fits: [Fitted], criteria: Criteria) -> Map<Size, Int> {
   claim every peak: Size {
-    (result.get(peak) else 0) == fits.sum(other => plausible_lines_on(peak, other.fit, criteria))
+    (result.get(peak) else 0) == fits.count(other => is_plausibly_on(peak, other.fit, criteria))
   }
 
   var crowd = Map<Size, Int>()
   for fitted in fits {
-    if fitted.fit.tally.is_plausible(criteria) { count_lines(edit crowd, fitted.fit.outcomes) }
+    if not fitted.fit.tally.is_plausible(criteria) { continue }
+    for peak in fitted.fit.assigned_peaks() { crowd.get_or_insert(peak, 0) += 1 }
   }
 
   crowd

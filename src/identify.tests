@@ -1,4 +1,4 @@
-import ./samples { line, observed, peak, usual }
+import ./samples { joined, line, observed, peak, usual }
 import ./survey { Band, Peak }
 
 fn molecule(name: Str, frequencies: [F64]) -> Molecule {
@@ -133,4 +133,21 @@ test "a peak is unidentified unless an accepted molecule explains it" {
 test "an empty catalog or an empty spectrum is no mistake" {
   expect identify([], observed([peak(90.0)]), usual).unidentified == [0]
   expect identify([first], observed([]), usual).unmatched == ["A"]
+}
+
+// Each line is split in two, 0.03 km/s apart, and those are joined.
+fn doubled(name: Str, frequencies: [F64]) -> Molecule {
+  lines = frequencies.flat_map(gigahertz => [line(gigahertz, 0.5), line(gigahertz + 1e-5, 0.5)])
+  Molecule { name, lines: joined(lines, 0.1) }
+}
+
+test "two molecules' lines aren't components of one, even if their multiplets have one number" {
+  twins = [doubled("A", [90.0, 91.0, 92.0]), doubled("B", [90.0, 91.0, 92.0])]
+  expect ranking(twins[..1], peaks_at([90.0, 91.0, 92.0])) == "A accepted 3"
+  expect ranking(twins, peaks_at([90.0, 91.0, 92.0])) == "A tentative 0, B tentative 0"
+}
+
+test "a molecule isn't accepted by splitting a line between its own peak and a stranger's" {
+  peaks = peaks_at([90.0, 91.0]) + [peak(91.0, 1.0, each(-1500, -700, 700, 1500))]
+  expect ranking([doubled("A", [90.0, 91.0])], peaks).starts_with("A tentative")
 }

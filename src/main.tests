@@ -625,3 +625,186 @@ test "--hyperfine changes nothing if no lines are that close" with scenarios {
       == CommandResult { stdout: example_report.utf8_lossy() }
   })
 }
+
+test "components are joined up to the limit exactly, and by a chain" with scenarios {
+  report = """
+    Molecules
+    rank  molecule  verdict    km/s  score  peaks  unblended  absent  share
+       1  Edge      accepted  5.799      4      4          3       0   0.0%
+
+    Assigned peaks
+         peak MHz  intensity  molecule  transition       rest MHz   km/s  predicted  note
+     80998.433000          2  Edge      chain a      80999.950000  5.615        0.5
+     80998.433000          2  Edge      chain b      81000.000000  5.800        0.7
+     80998.433000          2  Edge      chain c      81000.050000  5.985        0.8
+     89998.259000        1.6  Edge      at a         89999.975000  5.716        0.6
+     89998.259000        1.6  Edge      at b         90000.025000  5.883          1
+     98998.085000        1.3  Edge      over a       98999.975000  5.723        0.4  blend
+     98998.085000        1.3  Edge      over b       99000.025001  5.875        0.8  blend
+    107997.911000        0.9  Edge      single      108000.000000  5.799          1
+
+    Unidentified peaks: none
+
+    Absent lines: none
+
+    """
+  expect_joined_report(
+    report,
+    options: "--hyperfine 0.05",
+    peaks: "80998.433,2.0;89998.259,1.6;98998.085,1.3;107997.911,0.9",
+    catalog: "Edge,chain c,81000.05,0.4;Edge,over a,98999.975,0.2;Edge,chain a,80999.95,0.25;"
+      + "Edge,single,108000,0.5;Edge,at b,90000.025,0.5;Edge,over b,99000.025001,0.4;"
+      + "Edge,at a,89999.975,0.3;Edge,chain b,81000.0,0.35",
+  )
+}
+
+test "a plausible rival still makes a blend of a line's components" with scenarios {
+  report = """
+    Molecules
+    rank  molecule  verdict     km/s  score  peaks  unblended  absent  share
+       1  Rival     accepted   5.999      4      4          3       0   0.0%
+       2  Nitrile   tentative  5.799      3      3          2       0   0.0%
+
+    Assigned peaks
+         peak MHz  intensity  molecule  transition       rest MHz   km/s  predicted  note
+     89998.259000        2.1  Rival     p            90000.060000  5.999        0.5  blend
+     89998.259000        2.1  Nitrile   10-9 a       89999.970000  5.699        0.4  blend, tentative
+     89998.259000        2.1  Nitrile   10-9 b       90000.000000  5.799       0.56  blend, tentative
+     89998.259000        2.1  Nitrile   10-9 c       90000.030000  5.899       0.64  blend, tentative
+    103997.919000          1  Rival     q           104000.000000  5.999          1
+    116997.658000        0.8  Rival     r           117000.000000  6.001        0.8
+    130997.378000        0.7  Rival     s           131000.000000  6.000        0.7
+
+    Unidentified peaks
+        peak MHz  intensity  may include  note
+    80998.433000          2  Nitrile
+    98998.085000        1.2  Nitrile
+
+    Absent lines: none
+
+    """
+  expect_joined_report(
+    report,
+    options: "--hyperfine 0.1",
+    peaks: "80998.433,2.0;89998.259,2.1;98998.085,1.2;103997.919,1.0;116997.658,0.8;130997.378,0.7",
+    catalog: "Nitrile,9-8 a,80999.97,0.25;Nitrile,9-8 b,81000.0,0.35;Nitrile,9-8 c,81000.03,0.4;"
+      + "Nitrile,10-9 a,89999.97,0.2;Nitrile,10-9 b,90000.0,0.28;Nitrile,10-9 c,90000.03,0.32;"
+      + "Nitrile,11-10 a,98999.97,0.15;Nitrile,11-10 b,99000.0,0.21;"
+      + "Nitrile,11-10 c,99000.03,0.24;Rival,p,90000.06,0.5;Rival,q,104000,1;Rival,r,117000,0.8;"
+      + "Rival,s,131000,0.7",
+  )
+}
+
+test "a missing line counts once, and each component keeps its row" with scenarios {
+  report = """
+    Molecules
+    rank  molecule  verdict    km/s  score  peaks  unblended  absent  share
+       1  Nitrile   accepted  5.799      3      4          4       1  13.3%
+       2  Plain     accepted  6.000      2      3          3       1  10.7%
+       3  Decoy     rejected  3.001      1      3          3       2  37.2%
+
+    Assigned peaks
+         peak MHz  intensity  molecule  transition       rest MHz   km/s  predicted  note
+     75998.479000          1  Plain     p            76000.000000  6.000          1
+     80998.433000          2  Nitrile   9-8 a        80999.970000  5.689        0.5
+     80998.433000          2  Nitrile   9-8 b        81000.000000  5.800        0.7
+     80998.433000          2  Nitrile   9-8 c        81000.030000  5.911        0.8
+     89998.259000        1.6  Nitrile   10-9 a       89999.970000  5.699        0.4
+     89998.259000        1.6  Nitrile   10-9 b       90000.000000  5.799       0.56
+     89998.259000        1.6  Nitrile   10-9 c       90000.030000  5.899       0.64
+     98998.085000        1.2  Nitrile   11-10 a      98999.970000  5.708        0.3
+     98998.085000        1.2  Nitrile   11-10 b      99000.000000  5.799       0.42
+     98998.085000        1.2  Nitrile   11-10 c      99000.030000  5.890       0.48
+    103997.919000        0.8  Plain     q           104000.000000  5.999        0.8
+    116997.736000        0.4  Nitrile   13-12       117000.000000  5.801        0.4
+    130997.378000        0.7  Plain     r           131000.000000  6.000        0.7
+
+    Unidentified peaks
+         peak MHz  intensity  may include  note
+     84999.149000        0.5
+     94999.049000       0.45
+    111998.879000        0.4
+
+    Absent lines
+    molecule  transition       rest MHz   expected MHz  predicted  noise  peak
+    Nitrile   12-11 c     108000.030000  107997.940914       0.32   0.01  none
+    Nitrile   12-11 b     108000.000000  107997.910915       0.28   0.01  none
+    Nitrile   12-11 a     107999.970000  107997.880915        0.2   0.01  none
+    Plain     s           141000.000000  140997.178048        0.3   0.01  none
+    Decoy     s c         122000.030000  121998.808748        0.2   0.01  none
+    Decoy     s b         122000.000000  121998.778748      0.175   0.01  none
+    Decoy     s a         121999.970000  121998.748749      0.125   0.01  none
+    Decoy     (3 more)
+
+    """
+  expect_joined_report(
+    report,
+    options: "--hyperfine 0.1",
+    peaks: "75998.479,1.0;80998.433,2.0;84999.149,0.5;89998.259,1.6;94999.049,0.45;98998.085,1.2;"
+      + "103997.919,0.8;111998.879,0.4;116997.736,0.4;130997.378,0.7",
+    catalog: "Nitrile,9-8 a,80999.97,0.25;Nitrile,9-8 b,81000.0,0.35;Nitrile,9-8 c,81000.03,0.4;"
+      + "Nitrile,10-9 a,89999.97,0.2;Nitrile,10-9 b,90000.0,0.28;Nitrile,10-9 c,90000.03,0.32;"
+      + "Nitrile,11-10 a,98999.97,0.15;Nitrile,11-10 b,99000.0,0.21;"
+      + "Nitrile,11-10 c,99000.03,0.24;Nitrile,12-11 a,107999.97,0.1;"
+      + "Nitrile,12-11 b,108000.0,0.14;Nitrile,12-11 c,108000.03,0.16;Nitrile,13-12,117000,0.2;"
+      + "Plain,p,76000,1;Plain,q,104000,0.8;Plain,r,131000,0.7;Plain,s,141000,0.3;"
+      + "Decoy,p,85000,1;Decoy,q,95000,0.9;Decoy,r,112000,0.8;Decoy,s a,121999.97,0.25;"
+      + "Decoy,s b,122000.0,0.35;Decoy,s c,122000.03,0.4;Decoy,t a,135999.97,0.15;"
+      + "Decoy,t b,136000.0,0.21;Decoy,t c,136000.03,0.24",
+  )
+}
+
+test "--hyperfine 0 joins only lines at the same frequency" with scenarios {
+  report = """
+    Twins is tentative at 5.799 km/s
+    transition      rest MHz  expected MHz  predicted  noise      peak MHz  intensity  outcome
+    1 a         81000.000000  80998.433186        0.8   0.01  80998.433000          2  unblended
+    1 b         81000.000000  80998.433186        1.2   0.01  80998.433000          2  unblended
+    2 a         90000.000000  89998.259096        0.6   0.01  89998.259000        1.6  unblended
+    2 b         90000.000000  89998.259096          1   0.01  89998.259000        1.6  unblended
+    3 a         99000.000000  98998.085005        0.4   0.01  98998.085000        1.3  blended
+    3 b         99000.000001  98998.085006        0.8   0.01  98998.085000        1.3  blended
+
+    """
+  expect_joined_report(
+    report,
+    options: "--hyperfine 0 --explain Twins",
+    peaks: "80998.433,2.0;89998.259,1.6;98998.085,1.3",
+    catalog: "Twins,1 a,81000,0.4;Twins,1 b,81000,0.6;Twins,2 a,90000,0.3;Twins,2 b,90000,0.5;"
+      + "Twins,3 a,99000,0.2;Twins,3 b,99000.000001,0.4",
+  )
+}
+
+test "a peak that holds only one line's components isn't a blend" with scenarios {
+  report = """
+    Molecules
+    rank  molecule  verdict    km/s  score  peaks  unblended  absent  share
+       1  Nitrile   accepted  5.799      3      3          3       0   0.0%
+
+    Assigned peaks
+        peak MHz  intensity  molecule  transition      rest MHz   km/s  predicted  note
+    80998.433000          2  Nitrile   9-8 a       80999.970000  5.689        0.5
+    80998.433000          2  Nitrile   9-8 b       81000.000000  5.800        0.7
+    80998.433000          2  Nitrile   9-8 c       81000.030000  5.911        0.8
+    89998.259000        1.6  Nitrile   10-9 a      89999.970000  5.699        0.4
+    89998.259000        1.6  Nitrile   10-9 b      90000.000000  5.799       0.56
+    89998.259000        1.6  Nitrile   10-9 c      90000.030000  5.899       0.64
+    98998.085000        1.3  Nitrile   11-10 a     98999.970000  5.708        0.3
+    98998.085000        1.3  Nitrile   11-10 b     99000.000000  5.799       0.42
+    98998.085000        1.3  Nitrile   11-10 c     99000.030000  5.890       0.48
+
+    Unidentified peaks: none
+
+    Absent lines: none
+
+    """
+  expect_joined_report(
+    report,
+    options: "--hyperfine 0.1",
+    peaks: "80998.433,2.0;89998.259,1.6;98998.085,1.3",
+    catalog: "Nitrile,9-8 a,80999.97,0.25;Nitrile,9-8 b,81000.0,0.35;Nitrile,9-8 c,81000.03,0.4;"
+      + "Nitrile,10-9 a,89999.97,0.2;Nitrile,10-9 b,90000.0,0.28;Nitrile,10-9 c,90000.03,0.32;"
+      + "Nitrile,11-10 a,98999.97,0.15;Nitrile,11-10 b,99000.0,0.21;"
+      + "Nitrile,11-10 c,99000.03,0.24",
+  )
+}

@@ -91,6 +91,15 @@ fn Assignment.is_own_blend(self, peak: Size) -> Bool {
   @outcome is :matched(_) and not @candidate.fit.lone_peaks.has(peak)
 }
 
+// Whether there's more than one line among them, if a line's components count as one.
+fn are_several_lines(assignments: [Assignment]) -> Bool {
+  first = assignments.first() else return false
+  assignments[1..].any(it => {
+    it.candidate.molecule.name != first.candidate.molecule.name
+      or not it.line.is_part_of(first.line.multiplet)
+  })
+}
+
 fn Assignment.row(self, peak: Peak, is_blend: Bool) -> List<Text> {
   var notes = List<Text>()
   if is_blend { notes.push("blend") }
@@ -114,7 +123,7 @@ fn peak_sections(found: Identification, survey: Survey, criteria: Criteria) -> L
   for at, assignments in assignments_by_peak(found, survey) {
     peak = survey.peaks[at]
     plausible = assignments.filter(it => it.is_plausible(criteria))
-    is_blend = plausible.size > 1 or plausible.any(it => it.is_own_blend(at))
+    is_blend = are_several_lines(plausible) or plausible.any(it => it.is_own_blend(at))
     if unidentified.has(at) {
       var names = assignments.map(it => copy it.candidate.molecule.name)
       names.dedup()
