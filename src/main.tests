@@ -473,12 +473,12 @@ test "each molecule of the protostar gets its own temperature" with scenarios {
 }
 
 // Like `expect_report`, for a catalog of energies.
-fn expect_fitted_report(report: Str, kelvin: Str, peaks: Str, catalog: Str) {
+fn expect_fitted_report(report: Str, kelvin: Str, peaks: Str, catalog: Str, options: Str = "") {
   with_protostar(() => {
     write_file("peaks", "frequency_mhz,intensity {peaks}".replace(" ", "\n"))
     header = "molecule,frequency_mhz,log_intensity,lower_energy_cm"
     write_file("catalog", "{header} {catalog}".replace(" ", "\n"))
-    expect run_command("peaks catalog bands --temperature {kelvin}")
+    expect run_command("peaks catalog bands --temperature {kelvin} {options}")
       == CommandResult { stdout: report }
   })
 }
@@ -513,6 +513,16 @@ test "a fitted temperature is used even if it rejects what the assumed one would
   )
 }
 
+const pairs_peaks = "83200.595,1.38 90000.63,0.9 98000.686,0.699 104000.734,1.53 112000.785,0.484 "
+  + "124800.873,1.3 145601.011,1.07"
+
+const pairs_catalog = "Pairs,83200,-4.0928,9.7134 Pairs,83200.1,-4.3233,13.8836 "
+  + "Pairs,104000,-3.8150,15.6108 Pairs,104000.1,-4.0456,19.7810 "
+  + "Pairs,124800,-3.5934,22.8958 Pairs,124800.1,-3.8239,27.0660 "
+  + "Pairs,145600,-3.4113,31.5685 Pairs,145600.1,-3.6419,35.7387 "
+  + "Narrow,90000,-5.8675,10.8986 Narrow,98000,-5.9286,11.3268 "
+  + "Narrow,112000,-5.9973,11.9024"
+
 test "blended peaks give a temperature, and levels that are too close don't" with scenarios {
   report = """
     Molecules
@@ -536,18 +546,7 @@ test "blended peaks give a temperature, and levels that are too close don't" wit
     Absent lines: none
 
     """
-  expect_fitted_report(
-    report,
-    kelvin: "12.5",
-    peaks: "83200.595,1.38 90000.63,0.9 98000.686,0.699 104000.734,1.53 112000.785,0.484 "
-      + "124800.873,1.3 145601.011,1.07",
-    catalog: "Pairs,83200,-4.0928,9.7134 Pairs,83200.1,-4.3233,13.8836 "
-      + "Pairs,104000,-3.8150,15.6108 Pairs,104000.1,-4.0456,19.7810 "
-      + "Pairs,124800,-3.5934,22.8958 Pairs,124800.1,-3.8239,27.0660 "
-      + "Pairs,145600,-3.4113,31.5685 Pairs,145600.1,-3.6419,35.7387 "
-      + "Narrow,90000,-5.8675,10.8986 Narrow,98000,-5.9286,11.3268 "
-      + "Narrow,112000,-5.9973,11.9024",
-  )
+  expect_fitted_report(report, kelvin: "12.5", peaks: pairs_peaks, catalog: pairs_catalog)
 }
 
 test "chance peaks don't reject a faint molecule" with scenarios {
@@ -807,4 +806,33 @@ test "a peak that holds only one line's components isn't a blend" with scenarios
       + "Nitrile,11-10 a,98999.97,0.15;Nitrile,11-10 b,99000.0,0.21;"
       + "Nitrile,11-10 c,99000.03,0.24",
   )
+}
+
+test "components are joined in a catalog of energies too" with scenarios {
+  report = """
+    Molecules
+    rank  molecule  verdict     km/s  score  peaks  unblended  absent  share     K  basis
+       1  Pairs     accepted  -1.979      4      4          4       0   0.0%  24.7  fitted
+       2  Narrow    accepted  -2.099      3      3          3       0   0.0%  12.5  assumed
+
+    Assigned peaks
+         peak MHz  intensity  molecule  transition       rest MHz    km/s  predicted  note
+     83200.595000       1.38  Pairs                  83200.000000  -2.144     0.9384
+     83200.595000       1.38  Pairs                  83200.100000  -1.784     0.4416
+     90000.630000        0.9  Narrow                 90000.000000  -2.099     0.9465
+     98000.686000      0.699  Narrow                 98000.000000  -2.099      0.699
+    104000.734000       1.53  Pairs                 104000.000000  -2.116     0.9989
+    104000.734000       1.53  Pairs                 104000.100000  -1.828       0.47
+    112000.785000      0.484  Narrow                112000.000000  -2.101     0.4649
+    124800.873000        1.3  Pairs                 124800.000000  -2.097     0.9036
+    124800.873000        1.3  Pairs                 124800.100000  -1.857     0.4253
+    145601.011000       1.07  Pairs                 145600.000000  -2.082     0.7128
+    145601.011000       1.07  Pairs                 145600.100000  -1.876     0.3354
+
+    Unidentified peaks: none
+
+    Absent lines: none
+
+    """
+  expect_fitted_report(report, "12.5", pairs_peaks, pairs_catalog, options: "--hyperfine 0.1")
 }

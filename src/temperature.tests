@@ -63,6 +63,22 @@ fn cloud_from(seed: u64) -> Cloud {
   }
 }
 
+// A cloud in which half of the lines are split into three close components.
+fn split_cloud_from(seed: u64) -> Cloud {
+  var cloud = cloud_from(seed), rng = random.new(~seed)
+  for at in 0..cloud.rows.size {
+    if rng.chance(0.5) { continue }
+    cloud.rows[at].1.log_intensity -= 3.0.log10()
+    for _ in 0..2 {
+      (name, line) = copy cloud.rows[at]
+      frequency = line.frequency + rng.below(2)
+      cloud.rows.push((name, ThermalLine { ..line, frequency, transition: "{cloud.rows.size}" }))
+    }
+  }
+
+  cloud
+}
+
 fn Cloud.resolved(self, should_fit: Bool = true) -> Resolved {
   var resolved = Resolved { molecules: [], temperatures: Map() }
   policy = Policy { assumed: @assumed, should_fit }
@@ -91,7 +107,7 @@ fn Cloud.plain_rows(self, name: Str, tenths: Int) -> List<(Text, Line)> {
 }
 
 fn Cloud.judged(self, name: Str, tenths: Int) -> Candidate? {
-  molecules = catalog.molecules_of(@plain_rows(name, tenths))
+  molecules = worlds.molecules_of(@plain_rows(name, tenths), @criteria)
   identify.identify(molecules, @spectrum, @criteria).candidates.first()
 }
 
@@ -179,7 +195,7 @@ fn check_cloud(cloud: Cloud) -> List<Text> {
   }
 
   expect cloud.report(molecules, temperatures)
-    == cloud.report(catalog.molecules_of(plain), temperatures)
+    == cloud.report(worlds.molecules_of(plain, cloud.criteria), temperatures)
 
   found = identify.identify(molecules, cloud.spectrum, cloud.criteria)
   for name, Temperature { kelvin, basis } in temperatures {
@@ -204,6 +220,23 @@ test "the fitting agrees with the ticket's steps in 500 clouds, which reach ever
   }
 
   expect counts.size == 6 and counts.all((_, count) => count >= 5)
+}
+
+test "the fitting agrees with them with --hyperfine, which changes some temperatures" {
+  set_time_limit(120s)
+  var changed = 0
+  for seed in 0..300 {
+    cloud = split_cloud_from(u64(seed))
+    joined = Cloud {
+      ..cloud,
+      criteria: Criteria { ..cloud.criteria, hyperfine: [0, 1, 4, 40][seed % 4] },
+    }
+
+    _ = check_cloud(joined)
+    if joined.resolved().temperatures != cloud.resolved().temperatures { changed += 1 }
+  }
+
+  expect changed >= 5
 }
 
 test "with no fitting, every molecule takes the assumed temperature" (seed: u64) {

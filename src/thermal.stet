@@ -81,7 +81,7 @@ fn log_unit(lines: [ThermalLine], logs: [F64], survey: Survey, criteria: Criteri
   min(highest - level_decades, max(lowest + level_decades, main))
 }
 
-// The lines come out in the order that a catalog of their strengths would have.
+// The lines come out ordered and joined as a catalog of their strengths would be.
 pub fn Excited.new(
   lines: [ThermalLine],
   kelvin: Kelvin,
@@ -97,8 +97,10 @@ pub fn Excited.new(
   })
 
   order = List.filled_by(lines.size, at => Size(at)).sorted_by(at => plain[at].order())
+  var sorted = order.map(at => copy plain[at])
+  if criteria.hyperfine is some(spacing) { catalog.join_components(edit sorted, spacing) }
   Excited {
-    lines: order.map(at => copy plain[at]),
+    lines: sorted,
     kelvin,
     emissions: order.map(at => Emission {
       log_strength: logs[at],

@@ -1,6 +1,6 @@
 // Small, crowded spectra for tests, each made from a seed.
 import random
-import ./catalog { Line }
+import ./catalog { Line, Molecule }
 import ./criteria { Criteria }
 import ./identify { Identification }
 import ./report
@@ -116,6 +116,16 @@ pub fn World.moved(self, new_base: Int, hertz_per_step: Int, velocity_per_step: 
   }
 
   moved
+}
+
+// Gathers the rows' molecules, and joins their components as the command does.
+pub fn molecules_of(rows: [(Text, Line)], criteria: Criteria) -> List<Molecule> {
+  var molecules = catalog.molecules_of(copy rows)
+  if criteria.hyperfine is some(spacing) {
+    for edit molecule in molecules { catalog.join_components(edit molecule.lines, spacing) }
+  }
+
+  molecules
 }
 
 pub fn World.survey(self) -> Survey { Survey(@peaks, @bands) }
