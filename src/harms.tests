@@ -3,7 +3,7 @@ import random
 import ./catalog { Line, Molecule }
 import ./identify { Candidate }
 import ./doppler
-import ./samples { hertz, line, observed, peak, usual }
+import ./samples { hertz, joined, line, observed, peak, usual }
 import ./survey { Band, Peak, Survey }
 
 // The least intensity that's detectable in the samples' band.
@@ -93,5 +93,30 @@ test "no line below the noise rejects a real molecule" {
     }
 
     expect judged(lines, observed(peaks)).verdict != :rejected
+  }
+}
+
+// A real molecule's lines each have up to six detectable components, within 0.2 km/s of one peak.
+// Strangers' peaks are nearby, but too far for the telescope to have resolved a component there.
+test "with --hyperfine, a molecule is accepted exactly if three of its lines have peaks" {
+  for seed in 0..1000 {
+    var rng = random.new(u64(seed)), lines = List<Line>(), peaks = List<Peak>()
+    velocity = rng.between(-90_000, 90_000)
+    count = rng.between(1, 5)
+    for group in 0..count {
+      gigahertz = 90.0 + 5.0 * F64(group)
+      components = List.filled_by(rng.between(1, 6), _ => {
+        line(gigahertz + any_between(edit rng, -5e-5, 5e-5), any_between(edit rng, 0.5, 2.0))
+      })
+
+      intensity = components.sum(it => F64(it.strength))
+      lines.extend(components)
+      peaks.push(peak(gigahertz, intensity, velocity))
+      if rng.chance(0.3) {
+        peaks.push(peak(gigahertz, intensity, velocity + rng.between(700, 2000)))
+      }
+    }
+
+    expect (judged(joined(lines, 0.1), observed(peaks)).verdict is :accepted) == (count >= 3)
   }
 }

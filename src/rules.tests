@@ -20,6 +20,47 @@ fn peaks_near(line: Line, fit: Fit, world: World) -> List<Peak> {
   world.peaks.filter(peak => (peak.frequency - frequency).abs() <= world.criteria.tolerance)
 }
 
+// The line at `at`, and all that a chain of steps within --hyperfine leads to from it.
+fn components_of(at: Size, lines: [Line], world: World) -> List<Size> {
+  var found: List<Size> = [at], done = 0
+  spacing = world.criteria.hyperfine else return found
+  while done < found.size {
+    for other, line in lines {
+      if (line.frequency - lines[found[done]].frequency).abs() <= spacing {
+        found.push_unique(other)
+      }
+    }
+
+    done += 1
+  }
+
+  found
+}
+
+// How many lines have such an outcome, if components count as one.
+fn count_lines(candidate: Candidate, world: World, counts: fn(Outcome) -> Bool) -> Int {
+  var seen = Set<Size>(), count = 0
+  for at, outcome in candidate.fit.outcomes {
+    if not counts(outcome) or seen.has(at) { continue }
+    seen.extend(components_of(at, candidate.molecule.lines, world))
+    count += 1
+  }
+
+  count
+}
+
+fn missing_lines(candidate: Candidate, world: World) -> Int {
+  count_lines(candidate, world, it => it is :absent | :too_weak(_))
+}
+
+fn lines_on(peak: Size, candidate: Candidate, world: World) -> Int {
+  count_lines(
+    candidate,
+    world,
+    it => it == :matched(peak) or it == :buried(peak) or it == :uncounted(peak),
+  )
+}
+
 // The line's peak is too weak for the lines that were left on it, and every other that's near is
 // too weak for the line alone.
 fn check_too_weak(candidate: Candidate, line: Line, weak: Size, near: [Peak], world: World) {
@@ -54,7 +95,7 @@ fn check_intensity(candidate: Candidate, at: Size, peak: Peak, world: World) {
 fn check_lines(candidate: Candidate, world: World) {
   criteria = world.criteria
   expect criteria.min_velocity <= candidate.fit.velocity <= criteria.max_velocity
-  var absences = 0, absent_strength = 0.0, matched_strength = 0.0
+  var absent_strength = 0.0, matched_strength = 0.0
   for at, line in candidate.molecule.lines {
     outcome = candidate.fit.outcomes[at]
     should_appear = is_detectable(line, candidate.fit, world)
@@ -68,14 +109,11 @@ fn check_lines(candidate: Candidate, world: World) {
       expect (outcome is :absent | :too_weak(_)) == should_appear
       if outcome is :absent { expect near.is_empty() }
       if outcome is :too_weak(weak) { check_too_weak(candidate, line, weak, near, world) }
-      if should_appear {
-        absences += 1
-        absent_strength += line.strength
-      }
+      if should_appear { absent_strength += line.strength }
     }
   }
 
-  expect candidate.fit.tally.absences == absences
+  expect candidate.fit.tally.absences == missing_lines(candidate, world)
   allowed = F64(criteria.max_absent) * (absent_strength + matched_strength)
   expect (candidate.verdict is :rejected) == (100.0 * absent_strength > allowed)
 }
@@ -189,13 +227,23 @@ fn check_velocity(candidate: Candidate, world: World) {
   }
 }
 
+// Every component on the peak is held against the other lines, and the outermost against the rest
+// of their own line.
 fn has_unresolved_neighbor(candidate: Candidate, peak: Size, world: World) -> Bool {
   Candidate { molecule, fit, .. } = candidate
-  own = molecule.lines[fit.outcomes.find(:matched(peak)) else panic("the peak is matched")]
+  first = fit.outcomes.find(:matched(peak)) else panic("the peak is matched")
+  components = components_of(first, molecule.lines, world)
+  here = components
+    .filter(at => fit.outcomes[at].assigned_peak() == peak)
+    .map(at => Int(molecule.lines[at].frequency))
+    .sorted()
+
   for at, line in molecule.lines {
-    gap = (line.frequency - own.frequency).abs()
+    is_own = components.has(at)
+    held = here.filter(it => not is_own or it == here.first() or it == here.last())
+    gap = held.map(it => (line.frequency - it).abs()).min() else panic("the peak has a line")
     if gap > 2 * world.criteria.tolerance { continue }
-    if fit.outcomes[at] is :absent | :too_weak(_) { return true }
+    if fit.outcomes[at] is :absent | :too_weak(_) and not is_own { return true }
     if fit.outcomes[at] is :matched(other) | :buried(other)
         and (world.peaks[other].frequency - world.peaks[peak].frequency).abs() > 2 * gap {
       return true
@@ -205,18 +253,21 @@ fn has_unresolved_neighbor(candidate: Candidate, peak: Size, world: World) -> Bo
   false
 }
 
-// Rule 2.
+fn is_plausible(candidate: Candidate, world: World) -> Bool {
+  candidate.verdict is not :rejected
+    and matched_peaks(candidate).size >= min(2, world.criteria.required_peaks)
+}
+
+// Rules 2 and 11.
 fn check_verdict(candidate: Candidate, found: Identification, world: World) {
   if candidate.verdict is :rejected { return }
   criteria = world.criteria
   rivals = found.candidates.filter(other => {
-    has_peaks = matched_peaks(other).size >= min(2, criteria.required_peaks)
-    other.molecule.name == candidate.molecule.name or (other.verdict is not :rejected and has_peaks)
+    other.molecule.name == candidate.molecule.name or is_plausible(other, world)
   })
 
-  lines = rivals.flat_map(rival => copy rival.fit.outcomes)
   unblended = matched_peaks(candidate).count(peak => {
-    lines.count(it => it == :matched(peak) or it == :buried(peak) or it == :uncounted(peak)) == 1
+    rivals.sum(rival => lines_on(peak, rival, world)) == 1
       and not has_unresolved_neighbor(candidate, peak, world)
   })
 
@@ -225,26 +276,26 @@ fn check_verdict(candidate: Candidate, found: Identification, world: World) {
 }
 
 // Better is lower.
-fn rank_of(candidate: Candidate) -> (Int, Int, Int, Text) {
-  absences = candidate.fit.outcomes.count(it => it is :absent | :too_weak(_))
-  score = matched_peaks(candidate).size - absences
+fn rank_of(candidate: Candidate, world: World) -> (Int, Int, Int, Text) {
+  score = matched_peaks(candidate).size - missing_lines(candidate, world)
   (Int(candidate.verdict), -score, -candidate.unblended_peaks.size, candidate.molecule.name)
 }
 
 // The ranking prints what the outcomes add up to, and no absent line goes unmentioned.
-fn check_printed(found: Identification, sections: [Text]) {
+fn check_printed(found: Identification, sections: [Text], world: World) {
   for at, candidate in found.candidates {
     name = candidate.molecule.name
     peaks = matched_peaks(candidate).size
-    absences = candidate.fit.outcomes.count(it => it is :absent | :too_weak(_))
+    absences = missing_lines(candidate, world)
     row = sections[0].lines()[at + 2].words().map(word => "{word}")
     expect row[..3].join(" ") == "{at + 1} {name} {candidate.verdict.name}"
     expect row[4..8].join(" ")
       == "{peaks - absences} {peaks} {candidate.unblended_peaks.size} {absences}"
 
     absent_rows = sections[3].lines().filter(it => it.starts_with("{name} "))
-    expect absent_rows.size == min(absences, 4)
-    if absences > 3 { expect absent_rows[3].contains("({absences - 3} more)") }
+    components = candidate.fit.outcomes.count(it => it is :absent | :too_weak(_))
+    expect absent_rows.size == min(components, 4)
+    if components > 3 { expect absent_rows[3].contains("({components - 3} more)") }
   }
 }
 
@@ -258,12 +309,12 @@ fn check_rules(world: World) -> Identification {
     check_verdict(candidate, found, world)
   }
 
-  expect found.candidates.map(candidate => rank_of(candidate)).is_sorted()
+  expect found.candidates.map(candidate => rank_of(candidate, world)).is_sorted()
   names = found.candidates.map(it => copy it.molecule.name) + found.unmatched
   expect names.sorted() == Set.of(world.rows.map(row => copy row.0)).keys().sorted()
 
   sections = world.report().split_text("\n\n").list().map(section => "{section}")
-  check_printed(found, sections)
+  check_printed(found, sections, world)
 
   // Rule 5, in the report itself.
   for at, peak in world.peaks {
@@ -275,8 +326,11 @@ fn check_rules(world: World) -> Identification {
     expect sections[2].count(row_start) == if is_explained { 0 } else { 1 }
     if not is_explained { continue }
     rows = sections[1].lines().filter(row => row.starts_with(row_start[1..]))
-    is_unblended =
-      accepted.any(it => it.unblended_peaks.has(at)) or (is_uncounted and rows.size == 1)
+    plausible = found.candidates.filter(it => is_plausible(it, world))
+    expect rows.size
+      == plausible.sum(it => it.fit.outcomes.count(line => line.assigned_peak() == at))
+    is_unblended = accepted.any(it => it.unblended_peaks.has(at))
+      or (is_uncounted and plausible.sum(it => lines_on(at, it, world)) == 1)
     if is_uncounted { expect rows.any(row => row.contains("not counted")) }
     expect rows.all(row => row.contains("blend") != is_unblended)
   }
@@ -311,12 +365,35 @@ test "the rules hold in 1,000 worlds of hyperfine lines, where some molecules ar
   expect faint > 50
 }
 
+test "the rules hold in any small world with --hyperfine" (seed: u64) {
+  _ = check_rules(world_from(seed).joined(seed))
+  _ = check_rules(split_world_from(seed).joined(seed))
+}
+
+test "the rules hold in 1,000 worlds with --hyperfine, where many counts depend on it" {
+  set_time_limit(120s)
+  var shared_peaks = 0, shared_absences = 0
+  for seed in 0..500 {
+    for world in [rough_world_from(u64(seed)), split_world_from(u64(seed))] {
+      for it in check_rules(world.joined(u64(seed))).candidates {
+        outcomes = it.fit.outcomes
+        shared_peaks += it.unblended_peaks.count(
+          peak => outcomes.count(line => line == :matched(peak)) > 1
+        )
+        if it.fit.tally.absences < it.fit.absent_components() { shared_absences += 1 }
+      }
+    }
+  }
+
+  expect shared_peaks > 100 and shared_absences > 100
+}
+
 test "the rules hold where a shared scale is rounded, with a factor of 1" {
   _ = check_rules(split_world_from(34528))
 }
 
 test "the order of the rows doesn't change the report" (seed: u64) {
-  world = world_from(seed)
+  world = each(world_from(seed), split_world_from(seed).joined(seed))
   var shuffled = copy world, rng = random.new(seed)
   rng.shuffle(edit shuffled.rows)
   rng.shuffle(edit shuffled.peaks)
@@ -452,5 +529,30 @@ test "a molecule whose lines all come in pairs, far closer than any two peaks, i
     )
     world.rows = world.rows + twins
     expect world.identify().candidates.all(it => it.unblended_peaks.is_empty())
+  }
+}
+
+// Rule 11, by its harm.
+test "with --hyperfine, a plausible molecule and its copy under another name unblend no peak" {
+  for seed in 0..200 {
+    var world = split_world_from(u64(seed)).joined(u64(seed))
+    world.rows = world.rows + world.rows.map(((name, line)) => ("{name}2", copy line))
+    expect world.identify().candidates.all(it => {
+      it.verdict is not :accepted and (it.unblended_peaks.is_empty() or not is_plausible(it, world))
+    })
+  }
+}
+
+test "--hyperfine never lowers the verdict that a molecule gets by itself" {
+  set_time_limit(120s)
+  for seed in 0..300 {
+    for apart in [rough_world_from(u64(seed)), split_world_from(u64(seed))] {
+      world = apart.joined(u64(seed))
+      for at, molecule in world.molecules() {
+        before = judged_alone(apart.molecules()[at], apart) else continue
+        after = judged_alone(molecule, world) else panic("the option left it with no match")
+        expect Int(after.verdict) <= Int(before.verdict)
+      }
+    }
   }
 }

@@ -235,7 +235,7 @@ fn best_standing(lines: [Line], world: World, velocities: [Int]) -> Int {
 fn check_against_every_velocity(world: World) {
   Criteria { min_velocity, max_velocity, .. } = world.criteria
   all = List.filled_by(max_velocity - min_velocity + 1, at => min_velocity + at)
-  for molecule in catalog.molecules_of(world.rows) {
+  for molecule in world.molecules() {
     found = best_velocity(molecule.lines, world.survey(), world.criteria)
     expect best_standing(molecule.lines, world, all.filter(velocity => velocity == found))
       == best_standing(molecule.lines, world, all)
@@ -259,5 +259,13 @@ test "no velocity sees a molecule stand better in 300 rough worlds, and 300 of h
   for seed in 0..300 {
     check_against_every_velocity(rough_world_from(u64(seed)))
     check_against_every_velocity(split_world_from(u64(seed)))
+  }
+}
+
+test "no velocity sees a molecule stand better in 600 worlds with --hyperfine" {
+  set_time_limit(120s)
+  for seed in 0..300 {
+    check_against_every_velocity(rough_world_from(u64(seed)).joined(u64(seed)))
+    check_against_every_velocity(split_world_from(u64(seed)).joined(u64(seed)))
   }
 }

@@ -118,6 +118,12 @@ pub fn World.moved(self, new_base: Int, hertz_per_step: Int, velocity_per_step: 
   moved
 }
 
+// The same world with --hyperfine, at a spacing from zero to several tolerances.
+pub fn World.joined(self, seed: u64) -> World {
+  var rng = random.new(seed +% 2)
+  World { ..self, criteria: Criteria { ..@criteria, hyperfine: [0, 1, 2, 4, 12][rng.below(5)] } }
+}
+
 // Gathers the rows' molecules, and joins their components as the command does.
 pub fn molecules_of(rows: [(Text, Line)], criteria: Criteria) -> List<Molecule> {
   var molecules = catalog.molecules_of(copy rows)
@@ -130,8 +136,10 @@ pub fn molecules_of(rows: [(Text, Line)], criteria: Criteria) -> List<Molecule> 
 
 pub fn World.survey(self) -> Survey { Survey(@peaks, @bands) }
 
+pub fn World.molecules(self) -> List<Molecule> { molecules_of(@rows, @criteria) }
+
 pub fn World.identify(self) -> Identification {
-  identify.identify(catalog.molecules_of(@rows), @survey(), @criteria)
+  identify.identify(@molecules(), @survey(), @criteria)
 }
 
 pub fn World.report(self) -> Text { report.summary(@identify(), Map(), @survey(), @criteria) }
