@@ -1,5 +1,6 @@
 // What the laboratory measured.
 import ./doppler { Frequency }
+import ./fairness
 import ./survey { Level }
 
 // A strength only has a meaning beside those of the same molecule's other lines.
@@ -45,8 +46,42 @@ pub type Spacing = Int where it >= 0
 pub fn join_components(edit lines: List<Line>, spacing: Spacing) {
   require every at in 1..lines.size { lines[at - 1].frequency <= lines[at].frequency }
 
+  claim lines.size == (old lines).size
+  claim every at in 0..lines.size {
+    identical(lines[at], Line { ..(old lines)[at], multiplet: lines[at].multiplet })
+  }
+
+  claim every j in 0..lines.size {
+    every i in 0..j {
+      fairness.are_components(lines[i], lines[j])
+        == every at in i..j { lines[at + 1].frequency - lines[at].frequency <= spacing }
+    }
+  }
+
   var first: Size = 0
   for at in 0..lines.size {
+    invariant lines.size == (old lines).size and (first < at or first == 0)
+    invariant every it in 0..lines.size {
+      identical(lines[it], Line { ..(old lines)[it], multiplet: lines[it].multiplet })
+    }
+
+    invariant if at > 0 { lines[at - 1].multiplet == first }
+    invariant every it in 0..at {
+      lines[it].multiplet is some(start)
+        and start <= first
+        and start <= it
+        and (start == first) == (it >= first)
+    }
+
+    invariant every it in first..at - 1 { lines[it + 1].frequency - lines[it].frequency <= spacing }
+    invariant first == 0 or lines[first].frequency - lines[first - 1].frequency > spacing
+    invariant every j in 0..at {
+      every i in 0..j {
+        fairness.are_components(lines[i], lines[j])
+          == every it in i..j { lines[it + 1].frequency - lines[it].frequency <= spacing }
+      }
+    }
+
     if at > 0 and lines[at].frequency - lines[at - 1].frequency > spacing { first = at }
     lines[at].multiplet = first
   }

@@ -103,6 +103,11 @@ pub spec fn are_components(a: Line, b: Line) -> Bool {
 
 // These four are of the first `count` lines.
 pub spec fn missing_lines(lines: [Line], outcomes: [Outcome], count: Int) -> Int {
+  claim result >= 0
+  claim if 0 <= count <= min(lines.size, outcomes.size) {
+    (result > 0) == any at in 0..count { is_absent(outcomes[at]) }
+  }
+
   if not (0 < count <= min(lines.size, outcomes.size)) { return 0 }
   last = count - 1
   is_new = is_absent(outcomes[last]) and every at in 0..last {
@@ -132,7 +137,8 @@ pub spec fn absent_strength(lines: [Line], outcomes: [Outcome], count: Int) -> F
 }
 
 pub spec fn adds_up(tally: Tally, lines: [Line], outcomes: [Outcome]) -> Bool {
-  tally.peaks == distinct_peaks(outcomes, outcomes.size)
+  outcomes.size == lines.size
+    and tally.peaks == distinct_peaks(outcomes, outcomes.size)
     and tally.absences == missing_lines(lines, outcomes, outcomes.size)
     and identical(tally.matched_strength, matched_strength(lines, outcomes, outcomes.size))
     and identical(tally.absent_strength, absent_strength(lines, outcomes, outcomes.size))
@@ -183,6 +189,19 @@ pub spec fn spoils(
   }
 }
 
+pub spec fn is_spoiled(
+  own: Line,
+  peak: Peak,
+  lines: [Line],
+  outcomes: [Outcome],
+  survey: Survey,
+  criteria: Criteria,
+) -> Bool {
+  any at in 0..min(lines.size, outcomes.size) {
+    spoils(lines[at].frequency, lines[at].multiplet, outcomes[at], own, peak, survey, criteria)
+  }
+}
+
 // Of the first `count` lines, any two that are on the peak are components of one.
 pub spec fn holds_one_line(peak: Size, lines: [Line], outcomes: [Outcome], count: Int) -> Bool {
   count <= min(lines.size, outcomes.size) and every i in 0..count {
@@ -221,17 +240,7 @@ pub spec fn is_lone(
     and holds_one_line(peak, lines, outcomes, lines.size)
     and every at in 0..lines.size {
       if is_outermost(at, peak, lines, outcomes) {
-        every other in 0..lines.size {
-          not spoils(
-            lines[other].frequency,
-            lines[other].multiplet,
-            outcomes[other],
-            lines[at],
-            survey.peaks[peak],
-            survey,
-            criteria,
-          )
-        }
+        not is_spoiled(lines[at], survey.peaks[peak], lines, outcomes, survey, criteria)
       }
     }
 }

@@ -2,7 +2,7 @@
 import ./catalog { Line }
 import ./criteria { Criteria, leeway }
 import ./doppler { Frequency, Velocity }
-import ./fairness { Setting, load_on }
+import ./fairness { Setting, is_on, load_on }
 import ./placement { Pile, Placement }
 import ./scatter
 import ./survey { Peak, Survey }
@@ -466,11 +466,39 @@ data Holding {
   is_matched: Bool,
 }
 
+// `holding` sums up those of the first `count` lines that are on the peak.
+spec fn is_held(
+  holding: Holding?,
+  peak: Size,
+  lines: [Line],
+  outcomes: [Outcome],
+  count: Int,
+) -> Bool {
+  0 <= count <= lines.size and outcomes.size == lines.size and match holding {
+    none => every at in 0..count { not is_on(peak, outcomes[at]) }
+    some(held) => held.lowest < count
+      and held.highest < count
+      and is_on(peak, outcomes[held.lowest])
+      and is_on(peak, outcomes[held.highest])
+      and held.is_matched == (any at in 0..count { outcomes[at] == :matched(peak) })
+      and held.is_one_line == fairness.holds_one_line(peak, lines, outcomes, count)
+      and every at in 0..count {
+        if is_on(peak, outcomes[at]) {
+          lines[held.lowest].frequency <= lines[at].frequency <= lines[held.highest].frequency
+        }
+      }
+  }
+}
+
 fn holdings_of(lines: [Line], outcomes: [Outcome]) -> Map<Size, Holding> {
   proved require outcomes.size == lines.size
 
+  claim every peak: Size { is_held(result.get(peak), peak, lines, outcomes, lines.size) }
+
   var holdings = Map<Size, Holding>()
   for at, outcome in outcomes {
+    invariant every it: Size { is_held(holdings.get(it), it, lines, outcomes, at) }
+
     peak = outcome.assigned_peak() else continue
     line = lines[at]
     edit held = holdings.get_or_insert(peak, Holding {
@@ -502,20 +530,40 @@ fn lone_peaks_of(
 
   claim fairness.are_lone_peaks(result, lines, outcomes, survey, criteria)
 
-  var peaks = Set<Size>()
   detectable = detectable_lines(lines, outcomes)
-  for at, held in holdings_of(lines, outcomes) {
+  holdings = holdings_of(lines, outcomes)
+  var peaks = Set<Size>()
+  for at, held in holdings {
+    invariant every it: Size {
+      peaks.has(it)
+        == (not _rest.has(it) and fairness.is_lone(it, lines, outcomes, survey, criteria))
+    }
+
     if not (held.is_matched and held.is_one_line) { continue }
 
     // Any other line is nearest to one of the outermost components.
     peak = survey.peaks[at]
-    if has_unresolved_neighbor(lines[held.lowest], peak, detectable, survey, criteria) { continue }
-    if held.highest != held.lowest
-        and has_unresolved_neighbor(lines[held.highest], peak, detectable, survey, criteria) {
-      continue
+    (lowest, highest) = (held.lowest, held.highest)
+    is_spoiled = has_unresolved_neighbor(lines[lowest], peak, detectable, survey, criteria)
+      or (highest != lowest
+        and has_unresolved_neighbor(lines[highest], peak, detectable, survey, criteria))
+
+    prove fairness.is_outermost(lowest, at, lines, outcomes)
+      and fairness.is_outermost(highest, at, lines, outcomes)
+    prove every it in 0..lines.size {
+      if fairness.is_outermost(it, at, lines, outcomes) {
+        (lines[it].frequency == lines[lowest].frequency
+            and lines[it].multiplet == lines[lowest].multiplet)
+          or (lines[it].frequency == lines[highest].frequency
+            and lines[it].multiplet == lines[highest].multiplet)
+      }
     }
 
-    peaks.add(at)
+    prove is_spoiled
+      == (fairness.is_spoiled(lines[lowest], peak, lines, outcomes, survey, criteria)
+        or fairness.is_spoiled(lines[highest], peak, lines, outcomes, survey, criteria))
+    prove is_spoiled != fairness.is_lone(at, lines, outcomes, survey, criteria)
+    if not is_spoiled { peaks.add(at) }
   }
 
   peaks
