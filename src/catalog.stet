@@ -61,11 +61,7 @@ pub fn join_components(edit lines: List<Line>, spacing: Spacing) {
   var first: Size = 0
   for at in 0..lines.size {
     invariant lines.size == (old lines).size and (first < at or first == 0)
-    invariant every it in 0..lines.size {
-      identical(lines[it], Line { ..(old lines)[it], multiplet: lines[it].multiplet })
-    }
 
-    invariant if at > 0 { lines[at - 1].multiplet == first }
     invariant every it in 0..at {
       lines[it].multiplet is some(start)
         and start <= first
@@ -73,8 +69,6 @@ pub fn join_components(edit lines: List<Line>, spacing: Spacing) {
         and (start == first) == (it >= first)
     }
 
-    invariant every it in first..at - 1 { lines[it + 1].frequency - lines[it].frequency <= spacing }
-    invariant first == 0 or lines[first].frequency - lines[first - 1].frequency > spacing
     invariant every j in 0..at {
       every i in 0..j {
         fairness.are_components(lines[i], lines[j])

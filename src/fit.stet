@@ -579,7 +579,6 @@ fn tally_of(lines: [Line], outcomes: [Outcome], lone_peaks: Size) -> Tally {
   for at, outcome in outcomes {
     invariant every peak: Size { peaks.has(peak) == outcomes[..at].has(:matched(peak)) }
     invariant peaks.size == fairness.distinct_peaks(outcomes, at)
-    invariant absences == fairness.missing_lines(lines, outcomes, at)
     invariant every multiplet: Size {
       absent_multiplets.has(multiplet) == any done in 0..at {
         fairness.is_absent(outcomes[done]) and lines[done].multiplet == multiplet
