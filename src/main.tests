@@ -836,3 +836,18 @@ test "components are joined in a catalog of energies too" with scenarios {
     """
   expect_fitted_report(report, "12.5", pairs_peaks, pairs_catalog, options: "--hyperfine 0.1")
 }
+
+const nitrile_peaks: [u8] = embed "../example/hyperfine/peaks.csv"
+const nitrile_catalog: [u8] = embed "../example/hyperfine/catalog.csv"
+const nitrile_bands: [u8] = embed "../example/hyperfine/bands.csv"
+const nitrile_report: [u8] = embed "../example/hyperfine/report.txt"
+
+test "the hyperfine example gives its report, and is tentative without the option" with scenarios {
+  files = [("peaks", nitrile_peaks), ("catalog", nitrile_catalog), ("bands", nitrile_bands)]
+  scenarios.run(main, autostart: false, files: files, () => {
+    expect run_command("peaks catalog bands --hyperfine 0.1")
+      == CommandResult { stdout: nitrile_report.utf8_lossy() }
+    expect run_command("peaks catalog bands").stdout.lines()[2]
+      == "   1  Nitrile   tentative  5.799      1      4          1       3  13.3%"
+  })
+}
