@@ -87,7 +87,8 @@ fn check_intensity(candidate: Candidate, at: Size, peak: Peak, world: World) {
     expect own_scale > fit.scale * factor
   } else {
     near = molecule.lines.filter(line => peaks_near(line, fit, world).has(peak))
-    expect peak.intensity / near.sum(line => F64(line.strength)) <= fit.scale * factor
+    expect peak.intensity / near.sum(line => F64(line.strength))
+      <= fit.scale * factor * (1.0 + 1e-9)
   }
 }
 
@@ -390,6 +391,11 @@ test "the rules hold in 1,000 worlds with --hyperfine, where many counts depend 
 
 test "the rules hold where a shared scale is rounded, with a factor of 1" {
   _ = check_rules(split_world_from(34528))
+}
+
+test "the rules hold where a peak is exactly the factor above its lines, at a rounded scale" {
+  world = split_world_from(7285)
+  _ = check_rules(each(copy world, world.joined(7285)))
 }
 
 test "the order of the rows doesn't change the report" (seed: u64) {
