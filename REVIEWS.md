@@ -48,3 +48,67 @@ These follow the rules as they're written, but could hurt a user. None gives a w
 - **One peak of components that are each below the noise isn't enough.** Six lines of 1 at 90000, with a peak of 0.12, are rejected for 100000:1.2 and 110000:1.2. Those would be below the noise if the six shared the peak.
 - **One weak peak spares a molecule whose main line is missing.** Lines 90000:10, 100000:1 and 110000:1, with peaks 90000:0.04, 100030:1 and 110033:1, are tentative on the first peak, with nothing absent.
 - **`--hyperfine` can lower a verdict by changing the fitted temperature.** One of the small spectra went from tentative at 20.4 K to rejected at the assumed 50 K. None of the 1,500 lifelike ones with energies did.
+
+## 2027-01-07, of e579179
+This looked where the review above didn't. The code is the same, and that review's bugs weren't tried again.
+
+Tried:
+- 12,000 small spectra, each changed in one way at a time: a stricter option, a narrower range, a fixed velocity, a band cut in pieces, or a line added or removed. No assigned line was out of tolerance, and the ranking's peak counts agreed with `--explain`. Under one even band, no fixed velocity gave a better verdict.
+- 7,000 linear and symmetric rotors with energies, from 5 to 300 K, some among strangers' peaks.
+- 16,000 spectra of close lines that the telescope resolves, at a known velocity.
+- A catalog given twice, overlapping bands, a link, a file cut short inside a quote, other encodings and line ends, and control characters. 100,000 bands that all overlap take 15 s.
+
+All data was made up, and nothing panicked. Inputs are written as above, with the same band unless it says otherwise.
+
+### Bugs, worst first
+**1. A spectrum that's exactly the catalog gets the wrong velocity, and its strongest peaks are left unidentified.**
+- Input: lines 84000:0.3, 84000.39:0.09, 90000:0.3, 90000.42:0.09, 96000:0.3 and 96000.45:0.09, and the same six as peaks. No options.
+- Right answer: accepted at 0 km/s on all six peaks, with a score of 6. It gives that with `--tolerance 0.5`, or with the range fixed at 0. Finding the shift is SPEC.md's first job, and README.md says that the best score wins.
+- It did: accepted at -1.399 km/s, with a score of 3. The strong lines are assigned to the weak lines' peaks, and the three peaks of 0.3 are unidentified, with no molecule named. NOTES.md does say that scores are compared only in the middle of each alignment, but no owner would want this answer.
+- It happened with lines from one to two tolerances apart. Of 4,500 exact spectra with such doublets or triplets, 1,325 got a wrong velocity and a lower score. With 0.1 km/s of scatter, only 5 of 4,500 did.
+
+**2. Missing lines, or a stricter `--max-absent`, turn a tentative molecule into an accepted one.**
+- Input: a noise of 0.1. At each of 90000, 100000 and 110000, four lines of 1, 0.35, 0.25 and 0.25, and a peak of 1.35. That's tentative, with three blends. Now add lines 85000:0.4, 95000:0.4 and 105000:0.4, which have no peaks.
+- Right answer: no better than tentative. SPEC.md counts absent lines as evidence against a molecule, and nothing was added in its favor.
+- It did: accepted, with three unblended peaks and nothing absent. With only the first of those lines added, it's tentative with a share of 9.0%, but accepted with `--max-absent 0`.
+- Each step follows README.md's rule on shared scales, so the cure may need the owner. Of the 12,000 small spectra, four got a better verdict with `--max-absent 5` than with 20.
+
+**3. A large molecule that's in the spectrum takes minutes if its lines come in pairs.** Degenerate pairs do that, and so does joining two catalogs that both list it.
+- Input: `pairs.py 3000 2`, from below. That's 3,000 peaks, and one molecule with two rows for each. No options.
+- Right answer: a report in seconds. `pairs.py 5000 2` takes 3 s with `--hyperfine 0`, and `pairs.py 10000 1` takes 2 s.
+- It did: 98 s. `pairs.py 5000 2` was stopped after 400 s.
+
+**4. The reported velocity isn't the matched lines' median.**
+- Input: lines of 1 at 90000, 100000 and 110000. Peaks of 1 at 90000, 100000, 100000.4 and 110000.2. No options.
+- Right answer: 0.000 km/s. The assigned rows give 0.000, 0.000 and -0.545. NOTES.md promises their median unless a line would be absent there or the molecule would stand lower, and neither is so.
+- It did: -0.545 km/s. About 4% of the small spectra were off their median with no such reason, most by under 0.3 km/s.
+
+**5. Cutting a band in two, with the same noise, changes the velocity.**
+- Input: the same lines, and peaks of 1 at 90001, 100001.111 and 110001.222, which all give -3.33 km/s. The bands are 80000 to 100000.82 and 100000.82 to 110001.1, so the last peak is just outside them.
+- Right answer: -2.997 km/s, as with one band from 80000 to 110001.1. The observation is the same, and that's as far as the molecule needs to move to keep its last line in the band.
+- It did: -2.458 km/s, and -2.331 with bands of 0.1 MHz. Cutting the bands changed the velocity in 71 of the small spectra, by up to 0.9 km/s. It changed no verdict.
+
+**6. A blend isn't noted if it's its molecule's only peak.**
+- Input: lines 90000:1 and 90000.1:1, and one peak 90000.05:2. No options.
+- Right answer: the peak's row has the note "blend". README.md calls a peak a blend if it holds several lines of one molecule, and `--explain` calls both lines blended.
+- It did: the row names the molecule, with no note.
+
+pairs.py writes p.csv, c.csv and b.csv:
+
+    import random, sys
+    r = random.Random(1); n, copies = map(int, sys.argv[1:])
+    lines = [(r.uniform(80000, 116000), 3 * 10 ** -r.uniform(0, 2)) for _ in range(n)]
+    def save(path, head, rows): open(path, "w").write("\n".join([head, *rows]))
+    save("p.csv", "frequency_mhz,intensity", (f"{f + r.gauss(0, 0.05):.6f},{s:.4g}" for f, s in lines))
+    save("c.csv", "molecule,frequency_mhz,strength", (f"A,{f:.4f},{s:.4g}" for f, s in lines * copies))
+    save("b.csv", "low_mhz,high_mhz,noise", ["80000,120000,0.01"])
+
+### For the owner to decide
+These too follow the rules as they're written, and give no warning.
+- **Two similar rotors take each other's peaks.** Take lines at 81534.11, 90593.059, 99651.85 and 108710.53, and a second molecule at 81541.98, 90601.777, 99661.47 and 108721.01, like two isotopologues of HC3N. Both are at 5.8 km/s, with 0.1 km/s of scatter. Only 33 of 200 spectra came out right. In 151 both were tentative on the same peaks, and in 16 both were accepted on each other's, 29 km/s off. With a range of 0 to 12 km/s, all were right. The report doesn't say when another velocity scores as well.
+- **Of two clouds, the one that's 100 times fainter can be reported.** Lines of 1 at 90000, 100000 and 110000 have peaks of 10 at 89998.2, 99998.01 and 109997.8, and of 0.1 at 89991, 99990 and 109989. The faint ones agree more closely, and win. The bright ones are unidentified, with no molecule named.
+- **A rival's line that's 0.4% of a peak makes it a blend.** The same lines, on peaks of 10, are only tentative beside a molecule with lines of 1 at 85000, 95000 and 100000, whose own two peaks are 0.04.
+- **A fitted temperature can be far off with no stranger's peak, and has no error beside it.** With up to 20% of scatter in the intensities, 93 of the 7,000 rotors were off by over a factor of two, 50 of them in clean spectra. Four were rejected that the true temperature accepts. One, at 11.8 K with five peaks near the noise limit, was fitted at 25.9 K.
+- **A line far below the noise can get a molecule accepted with `--hyperfine`.** Lines of 1 at 90000, 100000, 110000 and 110000.3, with peaks 90000:1, 100000:1 and 110000.15:2, are tentative with `--hyperfine 0.2`. A line 110000.15:0.00001 chains the last two, and they're accepted.
+- **A one-peak molecule's peak isn't shown if an accepted molecule has it too.** The molecule is ranked as tentative, and only `--explain` says on which peak.
+- **Ditto marks swallow a row.** If two rows in turn end with a lone `"` in an ignored column, CSV reads them as one. Losing a missing main line that way turned rejected into accepted.
