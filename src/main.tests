@@ -146,12 +146,18 @@ test "a reader that goes away ends the tool with 141" with scenarios {
 }
 
 // Each file is given without its header, and with spaces between its rows.
-fn expect_report(report: Str, peaks: Str, catalog: Str, bands: Str = "80000,120000,0.05") {
+fn expect_report(
+  report: Str,
+  peaks: Str,
+  catalog: Str,
+  bands: Str = "80000,120000,0.05",
+  options: Str = "",
+) {
   scenarios.run(main, autostart: false, () => {
     write_file("peaks", "frequency_mhz,intensity {peaks}".replace(" ", "\n"))
     write_file("catalog", "molecule,frequency_mhz,strength {catalog}".replace(" ", "\n"))
     write_file("bands", "low_mhz,high_mhz,noise {bands}".replace(" ", "\n"))
-    expect run_command("peaks catalog bands") == CommandResult { stdout: report }
+    expect run_command("peaks catalog bands {options}") == CommandResult { stdout: report }
   })
 }
 
@@ -850,4 +856,98 @@ test "the hyperfine example gives its report, and is tentative without the optio
     expect run_command("peaks catalog bands").stdout.lines()[2]
       == "   1  Nitrile   tentative  5.799      1      4          1       3  13.3%"
   })
+}
+
+test "a second weak peak doesn't excuse strong missing lines" with scenarios {
+  report = """
+    Molecules
+    rank  molecule  verdict    km/s  score  peaks  unblended  absent  share
+       1  A         rejected  0.000      0      3          3       3  47.4%
+
+    Assigned peaks: none
+
+    Unidentified peaks
+         peak MHz  intensity  may include  note
+     85000.000000          1
+     90000.000000          1
+    100000.000000          1
+    110000.000000        0.2
+    110000.300000        0.2
+
+    Absent lines
+    molecule  transition       rest MHz   expected MHz  predicted  noise  peak
+    A                     110000.000000  110000.000000        0.9   0.01   0.2
+    A                     110000.000000  110000.000000        0.9   0.01   0.2
+    A                     110000.000000  110000.000000        0.9   0.01   0.2
+
+    """
+  expect_report(
+    report,
+    peaks: "85000,1 90000,1 100000,1 110000,0.2 110000.3,0.2",
+    catalog: "A,85000,1 A,90000,1 A,100000,1 A,110000,0.9 A,110000,0.9 A,110000,0.9",
+    bands: "80000,120000,0.01",
+  )
+}
+
+test "a second weak peak doesn't excuse a missing line's components" with scenarios {
+  report = """
+    Molecules
+    rank  molecule  verdict    km/s  score  peaks  unblended  absent  share
+       1  A         rejected  0.000      2      3          3       1  50.0%
+
+    Assigned peaks: none
+
+    Unidentified peaks
+         peak MHz  intensity  may include  note
+     85000.000000          1
+     90000.000000          1
+    100000.000000          1
+    110000.000000       0.12
+    110000.300000       0.12
+
+    Absent lines
+    molecule  transition       rest MHz   expected MHz  predicted  noise  peak
+    A                     109999.975000  109999.975000        0.5   0.01  0.12
+    A                     109999.985000  109999.985000        0.5   0.01  0.12
+    A                     109999.995000  109999.995000        0.5   0.01  0.12
+    A         (3 more)
+
+    """
+  expect_report(
+    report,
+    peaks: "85000,1 90000,1 100000,1 110000,0.12 110000.3,0.12",
+    catalog: "A,85000,1 A,90000,1 A,100000,1 A,109999.975,0.5 A,109999.985,0.5 "
+      + "A,109999.995,0.5 A,110000.005,0.5 A,110000.015,0.5 A,110000.025,0.5",
+    bands: "80000,120000,0.01",
+    options: "--hyperfine 0.1",
+  )
+}
+
+test "lines move together to a peak that's enough for their sum" with scenarios {
+  report = """
+    Molecules
+    rank  molecule  verdict    km/s  score  peaks  unblended  absent  share
+       1  A         accepted  0.000      4      4          3       0   0.0%
+
+    Assigned peaks
+         peak MHz  intensity  molecule  transition       rest MHz    km/s  predicted  note
+     85000.000000          1  A                      85000.000000   0.000          1
+     90000.000000          1  A                      90000.000000   0.000          1
+    100000.000000          1  A                     100000.000000   0.000          1
+    110000.300000          1  A                     110000.000000  -0.818        0.5  blend
+    110000.300000          1  A                     110000.000000  -0.818        0.5  blend
+
+    Unidentified peaks
+         peak MHz  intensity  may include  note
+    110000.000000       0.05
+
+    Absent lines: none
+
+    """
+  expect_report(
+    report,
+    peaks: "85000,1 90000,1 100000,1 110000,0.05 110000.3,1",
+    catalog: "A,85000,1 A,90000,1 A,100000,1 A,110000,0.5 A,110000,0.5",
+    bands: "80000,120000,0.01",
+  )
 }
