@@ -43,6 +43,27 @@ pub spec fn Setting.allows(self, outcome: Outcome, line: Line) -> Bool {
   }
 }
 
+// The total strength of those of the first `count` lines that are picked.
+pub spec fn strength_of(lines: [Line], picked: [Bool], count: Int) -> F64 {
+  if not (0 < count <= min(lines.size, picked.size)) { return 0.0 }
+  before = strength_of(lines, picked, count - 1)
+  if picked[count - 1] { before + lines[count - 1].strength } else { before }
+}
+
+// Picks the detectable lines that are assigned to the peak.
+pub spec fn assigned_to(peak: Size, outcomes: [Outcome]) -> [Bool] {
+  outcomes.map(outcome => outcome == :matched(peak) or outcome == :buried(peak))
+}
+
+// Rule 13. No peak is too weak for all the detectable lines that are assigned to it.
+pub spec fn Setting.overloads_no_peak(self, lines: [Line], outcomes: [Outcome]) -> Bool {
+  every outcome in outcomes {
+    if outcome is :matched(peak) | :buried(peak) {
+      not @is_too_weak(peak, strength_of(lines, assigned_to(peak, outcomes), lines.size))
+    }
+  }
+}
+
 // The total strength of those of the first `count` lines that the peak is called too weak for.
 pub spec fn load_on(peak: Size, lines: [Line], outcomes: [Outcome], count: Int) -> F64 {
   if not (0 < count <= min(lines.size, outcomes.size)) { return 0.0 }

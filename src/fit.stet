@@ -237,6 +237,7 @@ fn Trial.other_peak_for(self, line: Line, except: Size, scale: F64) -> Size? {
 // Judges the detectable lines, as if there were no others.
 fn Trial.detectable_outcomes(self, scale: F64) -> List<Outcome> {
   claim @setting(scale).judges_fairly(@lines, result)
+  claim @setting(scale).overloads_no_peak(@lines, result)
   claim every at in 0..@lines.size { result[at] is not :uncounted(_) }
 
   // A peak is taken to be too weak for its lines until they've been weighed.
@@ -293,6 +294,7 @@ fn Trial.faint_matches(self, scale: F64) -> Set<Size> {
 // molecule, since its absence wouldn't have counted against it.
 fn Trial.outcomes(self, scale: F64) -> List<Outcome> {
   claim @setting(scale).judges_fairly(@lines, result)
+  claim @setting(scale).overloads_no_peak(@lines, result)
   claim @setting(scale).keeps_faint_lines_apart(@lines, result)
 
   judged = @detectable_outcomes(scale)
@@ -608,6 +610,7 @@ pub spec fn Fit.is_fair(self, lines: [Line], survey: Survey, criteria: Criteria)
   opaque
   setting = Setting { survey, criteria, velocity: @velocity, scale: @scale }
   setting.judges_fairly(lines, @outcomes)
+    and setting.overloads_no_peak(lines, @outcomes)
     and setting.keeps_faint_lines_apart(lines, @outcomes)
     and fairness.adds_up(@tally, lines, @outcomes)
     and fairness.are_lone_peaks(@lone_peaks, lines, @outcomes, survey, criteria)

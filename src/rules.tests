@@ -76,6 +76,21 @@ fn check_too_weak(candidate: Candidate, line: Line, weak: Size, near: [Peak], wo
   }
 }
 
+// Rule 13.
+fn check_loads(candidate: Candidate, world: World) {
+  var loads = Map<Size, F64>()
+  for at, outcome in candidate.fit.outcomes {
+    if outcome is :matched(peak) | :buried(peak) {
+      loads.get_or_insert(peak, 0.0) += candidate.molecule.lines[at].strength
+    }
+  }
+
+  for peak, load in loads {
+    expect candidate.fit.scale * load
+      <= world.peaks[peak].intensity * world.criteria.factor * (1.0 + 1e-9)
+  }
+}
+
 // An assigned line's peak is strong enough for it. If it's matched, the peak isn't too strong for
 // all the lines that are near it. If it's buried, the peak is too strong for it.
 fn check_intensity(candidate: Candidate, at: Size, peak: Peak, world: World) {
@@ -304,6 +319,7 @@ fn check_rules(world: World) -> Identification {
   found = world.identify()
   for candidate in found.candidates {
     check_lines(candidate, world)
+    check_loads(candidate, world)
     check_faint(candidate, world)
     check_scale(candidate, world)
     check_velocity(candidate, world)
