@@ -32,8 +32,8 @@
 - Names are case-sensitive, since CO isn't Co.
 - A band includes its edges, and where bands overlap, the quietest counts. It's a line's shifted frequency that has to be in the band.
 - Any listed peak can be assigned, even if it's below the noise or outside the bands. Those outside get a warning.
-- A line takes the nearest peak within tolerance, or the lower of two that tie. If that one is too weak for its detectable lines, each takes the strongest other peak within tolerance, if that's enough for it alone. Those that stay are compared with the first peak again.
-- A molecule's detectable lines on one peak are added up before they're compared with it.
+- A line takes the nearest peak within tolerance, or the lower of two that tie. If that one is too weak for its detectable lines, each would move to the strongest other peak within tolerance, if that's enough for it alone. All that would move to one peak are added up, with the molecule's detectable lines that are nearest to it, and if it's too weak for that sum, none of them moves. So a line can be absent beside a peak that's enough for it alone. Those that stay are compared with the first peak again.
+- A molecule's detectable lines on one peak are added up before they're compared with it. Whether lines that moved there are matched or buried goes by their own sum, and they don't change that for the lines that are nearest to it.
 - An undetectable line is assigned only to a peak that has none of its molecule's detectable lines. One that agrees with the peak, and is twice as strong as the rest, takes it alone. Otherwise they share it, unless it's too strong for their sum. It blends with other molecules' lines there.
 - A detectable line under a far stronger peak blends with any other line that's assigned there. It counts neither for nor against its molecule, and doesn't explain the peak.
 - The scale is the median of three peaks' scales. They're the peaks of the lines that are strongest against their noise, and only lines that would be detectable at a peak's scale go into it. If that leaves lines absent or too few peaks, each of the three is tried, and the one that fits best is used.

@@ -50,42 +50,68 @@ pub spec fn strength_of(lines: [Line], picked: [Bool], count: Int) -> F64 {
   if picked[count - 1] { before + lines[count - 1].strength } else { before }
 }
 
-// Picks the detectable lines that are assigned to the peak.
-pub spec fn assigned_to(peak: Size, outcomes: [Outcome]) -> [Bool] {
-  outcomes.map(outcome => outcome == :matched(peak) or outcome == :buried(peak))
+// Picks the detectable lines that are assigned to the peak, or that it's called too weak for.
+pub spec fn judged_by(peak: Size, outcomes: [Outcome]) -> [Bool] {
+  outcomes.map(it => it == :matched(peak) or it == :buried(peak) or it == :too_weak(peak))
+}
+
+// Picks the lines that the peak is called too weak for.
+pub spec fn left_on(peak: Size, outcomes: [Outcome]) -> [Bool] {
+  outcomes.map(outcome => outcome == :too_weak(peak))
+}
+
+// Picks the detectable lines that are within tolerance of the peak.
+pub spec fn Setting.within_reach(self, peak: Int, lines: [Line]) -> [Bool] {
+  lines.map(line => @is_near(peak, line) and @should_appear(line))
+}
+
+pub spec fn Setting.is_too_weak_for(self, peak: Int, lines: [Line], picked: [Bool]) -> Bool {
+  @is_too_weak(peak, strength_of(lines, picked, lines.size))
 }
 
 // Rule 13. No peak is too weak for all the detectable lines that are assigned to it.
 pub spec fn Setting.overloads_no_peak(self, lines: [Line], outcomes: [Outcome]) -> Bool {
-  every outcome in outcomes {
-    if outcome is :matched(peak) | :buried(peak) {
-      not @is_too_weak(peak, strength_of(lines, assigned_to(peak, outcomes), lines.size))
+  every at in 0..outcomes.size {
+    if outcomes[at] is :matched(peak) | :buried(peak) {
+      not @is_too_weak_for(peak, lines, judged_by(peak, outcomes))
     }
   }
 }
 
-// The total strength of those of the first `count` lines that the peak is called too weak for.
-pub spec fn load_on(peak: Size, lines: [Line], outcomes: [Outcome], count: Int) -> F64 {
-  if not (0 < count <= min(lines.size, outcomes.size)) { return 0.0 }
-  before = load_on(peak, lines, outcomes, count - 1)
-  if outcomes[count - 1] == :too_weak(peak) { before + lines[count - 1].strength } else { before }
+// The peak is within tolerance of the line, isn't `except`, and is enough for the line alone.
+pub spec fn Setting.is_other_peak(self, peak: Int, line: Line, except: Size) -> Bool {
+  peak != except and @is_near(peak, line) and not @is_too_weak(peak, line.strength)
 }
 
 pub spec fn Setting.has_no_other_peak(self, line: Line, except: Size) -> Bool {
-  every peak in 0..@survey.peaks.size {
-    if peak != except and @is_near(peak, line) { @is_too_weak(peak, line.strength) }
+  every peak in 0..@survey.peaks.size { not @is_other_peak(peak, line, except) }
+}
+
+pub spec fn Setting.is_strongest_other(self, peak: Int, line: Line, except: Size) -> Bool {
+  @is_other_peak(peak, line, except) and every it in 0..@survey.peaks.size {
+    if @is_other_peak(it, line, except) {
+      @survey.peaks[it].intensity <= @survey.peaks[peak].intensity
+    }
+  }
+}
+
+// No other peak is enough for the line, or the strongest isn't enough for all that are near it.
+pub spec fn Setting.has_nowhere_to_go(self, line: Line, except: Size, lines: [Line]) -> Bool {
+  @has_no_other_peak(line, except) or any peak in 0..@survey.peaks.size {
+    @is_strongest_other(peak, line, except)
+      and @is_too_weak_for(peak, lines, @within_reach(peak, lines))
   }
 }
 
 // Each outcome is allowed. A peak is called too weak only if it is, for the lines that it's called
-// too weak for, and then no other peak within tolerance would do for the line.
+// too weak for, and then the line has nowhere else to go.
 pub spec fn Setting.judges_fairly(self, lines: [Line], outcomes: [Outcome]) -> Bool {
   outcomes.size == lines.size
     and (every at in 0..lines.size { @allows(outcomes[at], lines[at]) })
     and every at in 0..lines.size {
       if outcomes[at] is :too_weak(peak) {
-        @is_too_weak(peak, load_on(peak, lines, outcomes, lines.size))
-          and @has_no_other_peak(lines[at], peak)
+        @is_too_weak_for(peak, lines, left_on(peak, outcomes))
+          and @has_nowhere_to_go(lines[at], peak, lines)
       }
     }
 }
@@ -106,14 +132,42 @@ pub spec fn Setting.keeps_faint_lines_apart(self, lines: [Line], outcomes: [Outc
   }
 }
 
-// A load depends only on which lines the peak is called too weak for.
-pub proof fn same_load(peak: Size, lines: [Line], a: [Outcome], b: [Outcome], count: Int) {
-  require a.size == b.size
-  require every at in 0..a.size { (a[at] == :too_weak(peak)) == (b[at] == :too_weak(peak)) }
+pub proof fn same_strength(lines: [Line], a: [Bool], b: [Bool], count: Int) {
+  require a.size == b.size, every at in 0..a.size { a[at] == b[at] }
 
-  claim identical(load_on(peak, lines, a, count), load_on(peak, lines, b, count))
+  claim identical(strength_of(lines, a, count), strength_of(lines, b, count))
 
-  if count > 0 { same_load(peak, lines, a, b, count - 1) }
+  if count > 0 { same_strength(lines, a, b, count - 1) }
+}
+
+pub spec fn is_subset(few: [Bool], many: [Bool]) -> Bool {
+  few.size == many.size and every at in 0..few.size {
+    if few[at] { many[at] }
+  }
+}
+
+// Rounding never makes a sum smaller for having more in it.
+proof fn more_is_stronger(lines: [Line], few: [Bool], many: [Bool], count: Int) {
+  require is_subset(few, many), 0 <= count <= lines.size, few.size == lines.size
+
+  claim 0.0 <= strength_of(lines, few, count) <= strength_of(lines, many, count)
+  claim if any at in 0..count { few[at] } { strength_of(lines, few, count) > 0.0 }
+
+  if count > 0 { more_is_stronger(lines, few, many, count - 1) }
+}
+
+// A peak that's too weak for some lines is too weak for any that include them.
+pub proof fn Setting.stays_too_weak(self, peak: Int, lines: [Line], few: [Bool], many: [Bool]) {
+  claim if few.size == lines.size
+      and is_subset(few, many)
+      and (any at in 0..few.size { few[at] })
+      and @is_too_weak_for(peak, lines, few) {
+    @is_too_weak_for(peak, lines, many)
+  }
+
+  if few.size == lines.size and is_subset(few, many) {
+    more_is_stronger(lines, few, many, lines.size)
+  }
 }
 
 pub spec fn is_absent(outcome: Outcome) -> Bool { outcome is :absent | :too_weak(_) }

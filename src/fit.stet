@@ -2,7 +2,7 @@
 import ./catalog { Line }
 import ./criteria { Criteria, leeway }
 import ./doppler { Frequency, Velocity }
-import ./fairness { Setting, is_on, load_on }
+import ./fairness { Setting, is_on, is_subset, judged_by, left_on, strength_of }
 import ./placement { Pile, Placement }
 import ./scatter
 import ./survey { Peak, Survey }
@@ -169,16 +169,20 @@ fn Trial.weigh_together(self, outcomes: [Outcome], scale: F64) -> List<Outcome> 
     }
   }
 
+  spec setting = @setting(scale)
   claim every at in 0..outcomes.size {
     if result[at] is :too_weak(peak) {
-      @setting(scale).is_too_weak(peak, load_on(peak, @lines, result, @lines.size))
+      setting.is_too_weak_for(peak, @lines, left_on(peak, outcomes))
+        and setting.is_too_weak_for(peak, @lines, left_on(peak, result))
     }
   }
+
+  claim if setting.overloads_no_peak(@lines, outcomes) { setting.overloads_no_peak(@lines, result) }
 
   var loads = Map<Size, F64>()
   for at, outcome in outcomes {
     invariant every peak: Size {
-      identical(loads.get(peak) else 0.0, load_on(peak, @lines, outcomes, at))
+      identical(loads.get(peak) else 0.0, strength_of(@lines, left_on(peak, outcomes), at))
     }
 
     if outcome is :too_weak(peak) { loads.get_or_insert(peak, 0.0) += @lines[at].strength }
@@ -192,20 +196,30 @@ fn Trial.weigh_together(self, outcomes: [Outcome], scale: F64) -> List<Outcome> 
   prove every at in 0..outcomes.size {
     if outcomes[at] is :too_weak(peak) {
       (weighed[at] == :too_weak(peak))
-        == @setting(scale).is_too_weak(peak, load_on(peak, @lines, outcomes, @lines.size))
+        == setting.is_too_weak_for(peak, @lines, left_on(peak, outcomes))
     }
   }
 
   prove every at in 0..outcomes.size {
     if weighed[at] is :too_weak(peak) {
-      identical(
-        load_on(peak, @lines, outcomes, @lines.size),
-        load_on(peak, @lines, weighed, @lines.size),
-      )
+      setting.is_too_weak_for(peak, @lines, left_on(peak, weighed))
     }
   } by {
     if weighed[at] is :too_weak(peak) {
-      fairness.same_load(peak, @lines, outcomes, weighed, @lines.size)
+      fairness.same_strength(@lines, left_on(peak, outcomes), left_on(peak, weighed), @lines.size)
+    }
+  }
+
+  prove every at in 0..outcomes.size {
+    if setting.overloads_no_peak(@lines, outcomes)
+        and weighed[at] is :matched(peak) | :buried(peak) {
+      not setting.is_too_weak_for(peak, @lines, judged_by(peak, weighed))
+    }
+  } by {
+    if weighed[at] is :matched(peak) | :buried(peak) {
+      // Either the peak already had a line, or it has just the ones that were weighed.
+      setting.stays_too_weak(peak, @lines, judged_by(peak, weighed), judged_by(peak, outcomes))
+      setting.stays_too_weak(peak, @lines, judged_by(peak, weighed), left_on(peak, outcomes))
     }
   }
 
@@ -215,8 +229,7 @@ fn Trial.weigh_together(self, outcomes: [Outcome], scale: F64) -> List<Outcome> 
 // Returns the most intense peak within tolerance that's enough for the line, other than `except`.
 fn Trial.other_peak_for(self, line: Line, except: Size, scale: F64) -> Size? {
   claim match result {
-    some(peak) =>
-      @setting(scale).is_near(peak, line) and not @setting(scale).is_too_weak(peak, line.strength)
+    some(peak) => @setting(scale).is_strongest_other(peak, line, except)
     none => @setting(scale).has_no_other_peak(line, except)
   }
 
@@ -225,6 +238,15 @@ fn Trial.other_peak_for(self, line: Line, except: Size, scale: F64) -> Size? {
     @survey.peaks_in_reach(line.frequency, @velocity - tolerance, @velocity + tolerance)
   var strongest: Size? = none
   for at in first..end {
+    invariant match strongest {
+      none => every it in first..at { not @setting(scale).is_other_peak(it, line, except) }
+      some(best) => @setting(scale).is_other_peak(best, line, except) and every it in first..at {
+        if @setting(scale).is_other_peak(it, line, except) {
+          @survey.peaks[it].intensity <= @survey.peaks[best].intensity
+        }
+      }
+    }
+
     peak = @survey.peaks[at]
     if at == except or agreement(peak, line.strength, scale, @criteria) is :too_weak { continue }
     if strongest is some(other) and peak.intensity <= @survey.peaks[other].intensity { continue }
@@ -232,6 +254,112 @@ fn Trial.other_peak_for(self, line: Line, except: Size, scale: F64) -> Size? {
   }
 
   strongest
+}
+
+// Picks the lines that are on the peak, and those that want to move there.
+spec fn bidding_for(peak: Size, outcomes: [Outcome], wanted: [Size?]) -> [Bool] {
+  range_list(0, min(outcomes.size, wanted.size))
+    .map(at => outcomes[at].peak() == peak or wanted[at] == peak)
+}
+
+// A weak peak that happens to be nearer mustn't hide a line's own. So such a line moves to another,
+// if that's enough for all that would move there and all that are nearest to it. A line that moves
+// has yet to be weighed.
+fn Trial.after_moves(self, outcomes: [Outcome], scale: F64) -> List<Outcome> {
+  spec setting = @setting(scale)
+  proved require outcomes.size == @lines.size and setting.overloads_no_peak(@lines, outcomes)
+  proved require every at in 0..@lines.size {
+    setting.allows(outcomes[at], @lines[at]) and outcomes[at] is not :uncounted(_)
+  }
+
+  claim result.size == @lines.size and setting.overloads_no_peak(@lines, result)
+  claim every at in 0..@lines.size {
+    setting.allows(result[at], @lines[at]) and result[at] is not :uncounted(_)
+  }
+
+  claim every at in 0..@lines.size {
+    if result[at] is :too_weak(peak)
+        and setting.is_too_weak_for(peak, @lines, left_on(peak, result)) {
+      setting.has_nowhere_to_go(@lines[at], peak, @lines)
+    }
+  }
+
+  wanted = List.filled_by(outcomes.size, at => {
+    :too_weak(nearest) = outcomes[at] else return none
+    @other_peak_for(@lines[at], nearest, scale)
+  })
+
+  var loads = Map<Size, F64>()
+  for at, line in @lines {
+    invariant every peak: Size {
+      identical(
+        loads.get(peak) else 0.0,
+        strength_of(@lines, bidding_for(peak, outcomes, wanted), at),
+      )
+    }
+
+    if outcomes[at].peak() is some(peak) { loads.get_or_insert(peak, 0.0) += line.strength }
+    if wanted[at] is some(peak) { loads.get_or_insert(peak, 0.0) += line.strength }
+  }
+
+  moved = List.filled_by(outcomes.size, at => {
+    peak = wanted[at] else return outcomes[at]
+    load = loads.get(peak) else panic("the line is part of the load on the peak that it wants")
+    if @outcome_on(peak, load, scale) is :too_weak(_) { outcomes[at] } else { :too_weak(peak) }
+  })
+
+  prove every at in 0..@lines.size {
+    if wanted[at] is some(peak)
+        and not setting.is_too_weak_for(peak, @lines, bidding_for(peak, outcomes, wanted)) {
+      moved[at] == :too_weak(peak)
+    } else {
+      moved[at] == outcomes[at]
+    }
+  }
+
+  prove every at in 0..@lines.size {
+    if moved[at] is :matched(peak) | :buried(peak) {
+      not setting.is_too_weak_for(peak, @lines, judged_by(peak, moved))
+    }
+  } by {
+    if moved[at] is :matched(peak) | :buried(peak) {
+      spec here = judged_by(peak, moved)
+      spec bidding = bidding_for(peak, outcomes, wanted)
+      prove here[at] and outcomes[at] == moved[at]
+      if setting.is_too_weak_for(peak, @lines, bidding) {
+        // No line moved there.
+        prove is_subset(here, judged_by(peak, outcomes))
+        setting.stays_too_weak(peak, @lines, here, judged_by(peak, outcomes))
+      } else {
+        prove is_subset(here, bidding)
+        setting.stays_too_weak(peak, @lines, here, bidding)
+      }
+    }
+  }
+
+  prove every at in 0..@lines.size {
+    if moved[at] is :too_weak(peak)
+        and setting.is_too_weak_for(peak, @lines, left_on(peak, moved)) {
+      setting.has_nowhere_to_go(@lines[at], peak, @lines)
+    }
+  } by {
+    if wanted[at] is some(other) {
+      spec bidding = bidding_for(other, outcomes, wanted)
+      if setting.is_too_weak_for(other, @lines, bidding) {
+        prove bidding[at] and is_subset(bidding, setting.within_reach(other, @lines))
+        setting.stays_too_weak(other, @lines, bidding, setting.within_reach(other, @lines))
+        prove setting.is_too_weak_for(other, @lines, setting.within_reach(other, @lines))
+        prove moved[at] is :too_weak(peak) and setting.is_strongest_other(other, @lines[at], peak)
+      } else {
+        // The line moved, so its peak is enough.
+        prove left_on(other, moved)[at] and is_subset(left_on(other, moved), bidding)
+        setting.stays_too_weak(other, @lines, left_on(other, moved), bidding)
+        prove not setting.is_too_weak_for(other, @lines, left_on(other, moved))
+      }
+    }
+  }
+
+  moved
 }
 
 // Judges the detectable lines, as if there were no others.
@@ -247,23 +375,10 @@ fn Trial.detectable_outcomes(self, scale: F64) -> List<Outcome> {
     if line.peak is some(peak) { :too_weak(peak) } else { :absent }
   })
 
-  spec setting = @setting(scale)
-  var outcomes = @weigh_together(unweighed, scale)
+  moved = @after_moves(@weigh_together(unweighed, scale), scale)
 
-  // A weak peak that happens to be nearer mustn't hide the line's own.
-  for at, line in @lines {
-    invariant every it in 0..@lines.size { setting.allows(outcomes[it], @lines[it]) }
-    invariant every done in 0..at {
-      if outcomes[done] is :too_weak(peak) { setting.has_no_other_peak(@lines[done], peak) }
-    }
-
-    :too_weak(nearest) = outcomes[at] else continue
-    other = @other_peak_for(line, nearest, scale) else continue
-    outcomes[at] = @outcome_on(other, line.strength, scale)
-  }
-
-  // A peak may be enough for the lines that stayed on it.
-  @weigh_together(outcomes, scale)
+  // This weighs the lines that moved, and a peak may now be enough for those that stayed on it.
+  @weigh_together(moved, scale)
 }
 
 // Returns the undetectable lines that could account for their peaks. One that's enough, and is
@@ -310,19 +425,19 @@ fn Trial.outcomes(self, scale: F64) -> List<Outcome> {
     if judged[at].assigned_peak() is some(peak) { taken.has(peak) }
   }
 
-  // Assigning undetectable lines leaves the load on each weak peak as it was.
-  prove every at in 0..@lines.size {
-    if outcomes[at] is :too_weak(peak) {
-      identical(
-        load_on(peak, @lines, judged, @lines.size),
-        load_on(peak, @lines, outcomes, @lines.size),
+  // Assigning undetectable lines leaves the load on each peak as it was.
+  prove every peak: Size {
+    identical(
+      strength_of(@lines, left_on(peak, judged), @lines.size),
+      strength_of(@lines, left_on(peak, outcomes), @lines.size),
+    )
+      and identical(
+        strength_of(@lines, judged_by(peak, judged), @lines.size),
+        strength_of(@lines, judged_by(peak, outcomes), @lines.size),
       )
-    }
   } by {
-    if outcomes[at] is :too_weak(peak) {
-      // The peak is called too weak for the same lines in both.
-      fairness.same_load(peak, @lines, judged, outcomes, @lines.size)
-    }
+    fairness.same_strength(@lines, left_on(peak, judged), left_on(peak, outcomes), @lines.size)
+    fairness.same_strength(@lines, judged_by(peak, judged), judged_by(peak, outcomes), @lines.size)
   }
 
   outcomes

@@ -58,6 +58,17 @@ test "lines that are too much for one peak together spread out to a weaker one n
     == [:matched(3), :matched(4)]
 }
 
+test "a line doesn't move to a peak that's too weak for it and the lines that are there" {
+  (intensity, outcome) = each((0.4, Outcome.matched(4)), (0.39, Outcome.too_weak(3)))
+  peaks = [peak(100.0, 0.1), peak(100.0002, intensity)]
+  expect fit_with([line(100.0), line(100.0002)], peaks).outcomes[3..] == [outcome, :matched(4)]
+}
+
+test "lines that move to one peak add up to match it" {
+  fit = fit_with(List.filled(12, line(100.0, 0.25)), [peak(100.0, 0.1), peak(100.0, 3.0, -700)])
+  expect fit.outcomes[3..].all(outcome => outcome == :matched(4))
+}
+
 test "a faint line doesn't claim a strong peak, or blend with a strong line" {
   fit = fit_with([line(92.0001, 0.001), line(100.0, 0.001)], [peak(100.0)])
   expect fit.outcomes[3..] == [:too_faint, :too_faint]

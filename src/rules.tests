@@ -61,18 +61,44 @@ fn lines_on(peak: Size, candidate: Candidate, world: World) -> Int {
   )
 }
 
-// The line's peak is too weak for the lines that were left on it, and every other that's near is
-// too weak for the line alone.
-fn check_too_weak(candidate: Candidate, line: Line, weak: Size, near: [Peak], world: World) {
-  var load = 0.0
-  for at, other in candidate.molecule.lines {
-    if candidate.fit.outcomes[at] == :too_weak(weak) { load += other.strength }
-  }
+// The peak that each detectable line ends up being compared with, in the words of NOTES.md.
+fn final_peaks(candidate: Candidate, world: World) -> List<Peak?> {
+  Candidate { molecule: Molecule { lines, .. }, fit, .. } = candidate
+  all = List.filled_by(lines.size, at => Size(at))
+  nearest: List<Peak?> = lines.map(line => {
+    if not is_detectable(line, fit, world) { return none }
+    peaks_near(line, fit, world).min_by(it => (it.frequency - line.frequency + fit.velocity).abs())
+  })
 
-  expect near.has(world.peaks[weak])
-  for peak in near {
-    strength = if peak == world.peaks[weak] { load } else { F64(line.strength) }
-    expect peak.intensity / strength * world.criteria.factor < candidate.fit.scale
+  wanted: List<Peak?> = all.map(at => {
+    first = try nearest[at]
+    if is_enough(first, all.filter(it => nearest[it] == first), candidate, world) { return none }
+    others = peaks_near(lines[at], fit, world).filter(it => it != first)
+    other = try others.min_by(it => -it.intensity)
+    if is_enough(other, [at], candidate, world) { other } else { none }
+  })
+
+  all.map(at => {
+    other = wanted[at] else return nearest[at]
+    sharing = all.filter(it => nearest[it] == other or wanted[it] == other)
+    if is_enough(other, sharing, candidate, world) { other } else { nearest[at] }
+  })
+}
+
+fn is_enough(peak: Peak, sharing: [Size], candidate: Candidate, world: World) -> Bool {
+  candidate.fit.scale * sharing.sum(at => F64(candidate.molecule.lines[at].strength))
+    <= peak.intensity * world.criteria.factor * (1.0 + 1e-9)
+}
+
+// Each detectable line has the right peak, and is absent exactly if that's too weak for its lines.
+fn check_peaks(candidate: Candidate, world: World) {
+  peaks = final_peaks(candidate, world)
+  all = List.filled_by(peaks.size, at => Size(at))
+  for at, outcome in candidate.fit.outcomes {
+    peak = peaks[at] else continue
+    expect outcome.peak() is some(it) and world.peaks[it] == peak
+    expect (outcome is :too_weak(_))
+      != is_enough(peak, all.filter(it => peaks[it] == peak), candidate, world)
   }
 }
 
@@ -124,7 +150,7 @@ fn check_lines(candidate: Candidate, world: World) {
     } else {
       expect (outcome is :absent | :too_weak(_)) == should_appear
       if outcome is :absent { expect near.is_empty() }
-      if outcome is :too_weak(weak) { check_too_weak(candidate, line, weak, near, world) }
+      if outcome is :too_weak(weak) { expect near.has(world.peaks[weak]) }
       if should_appear { absent_strength += line.strength }
     }
   }
@@ -319,6 +345,7 @@ fn check_rules(world: World) -> Identification {
   found = world.identify()
   for candidate in found.candidates {
     check_lines(candidate, world)
+    check_peaks(candidate, world)
     check_loads(candidate, world)
     check_faint(candidate, world)
     check_scale(candidate, world)
