@@ -951,3 +951,58 @@ test "lines move together to a peak that's enough for their sum" with scenarios 
     bands: "80000,120000,0.01",
   )
 }
+
+test "a shared scale that gets a molecule accepted is used, though the usual ones spare it"
+    with scenarios {
+  report = """
+    Molecules
+    rank  molecule  verdict    km/s  score  peaks  unblended  absent  share
+       1  A         accepted  0.000      3      3          3       0   0.0%
+
+    Assigned peaks
+         peak MHz  intensity  molecule  transition       rest MHz   km/s  predicted  note
+     90000.000000       1.35  A                      90000.000000  0.000     0.7297
+    100000.000000       1.35  A                     100000.000000  0.000     0.7297
+    110000.000000       1.35  A                     110000.000000  0.000     0.7297
+
+    Unidentified peaks: none
+
+    Absent lines: none
+
+    """
+  expect_report(
+    report,
+    peaks: "90000,1.35 100000,1.35 110000,1.35",
+    catalog: "A,90000,1 A,90000,0.35 A,90000,0.25 A,90000,0.25 A,100000,1 A,100000,0.35 "
+      + "A,100000,0.25 A,100000,0.25 A,110000,1 A,110000,0.35 A,110000,0.25 A,110000,0.25",
+    bands: "80000,120000,0.1",
+  )
+}
+
+test "a line that's below the noise at that shared scale changes nothing" with scenarios {
+  report = """
+    Molecules
+    rank  molecule  verdict    km/s  score  peaks  unblended  absent  share
+       1  A         accepted  0.000      3      3          3       0   0.0%
+
+    Assigned peaks
+         peak MHz  intensity  molecule  transition       rest MHz   km/s  predicted  note
+     90000.000000       1.35  A                      90000.000000  0.000     0.7297
+    100000.000000       1.35  A                     100000.000000  0.000     0.7297
+    110000.000000       1.35  A                     110000.000000  0.000     0.7297
+
+    Unidentified peaks: none
+
+    Absent lines: none
+
+    """
+  expect_report(
+    report,
+    peaks: "90000,1.35 100000,1.35 110000,1.35",
+    catalog: "A,90000,1 A,90000,0.35 A,90000,0.25 A,90000,0.25 A,100000,1 A,100000,0.35 "
+      + "A,100000,0.25 A,100000,0.25 A,110000,1 A,110000,0.35 A,110000,0.25 A,110000,0.25 "
+      + "A,85000,0.4",
+    bands: "80000,120000,0.1",
+    options: "--max-absent {each(0, 20)}",
+  )
+}
