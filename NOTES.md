@@ -18,6 +18,7 @@
 11. Lines of different molecules are never components of one line, so a plausible rival on a peak always makes it a blend.
 12. Without `--hyperfine`, every answer is as it was before that option was added, and as quick.
 13. No peak is assigned detectable lines of one molecule that together are over `--factor` times too strong for it.
+14. For a molecule by itself at one temperature, lowering `--max-absent` never raises its verdict.
 
 ## Other rules that a user would notice
 - Frequencies are from 1 to 1e9 MHz, and are rounded to the hertz. Intensities, strengths and noise are from 1e-100 to 1e100, so absorption isn't supported.

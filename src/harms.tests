@@ -96,6 +96,28 @@ test "no line below the noise rejects a real molecule" {
   }
 }
 
+// A real molecule has three peaks, each the sum of one detectable line and a few that aren't. Some
+// more lines that are below the noise have no peak.
+test "no line below the noise keeps a real molecule from being accepted" {
+  for seed in 0..1000 {
+    var rng = random.new(u64(seed)), lines = List<Line>(), peaks = List<Peak>()
+    velocity = rng.between(-90_000, 90_000)
+    for gigahertz in [90.0, 100.0, 110.0] {
+      group = [line(gigahertz, limit * any_between(edit rng, 1.0, 4.0))] + List.filled_by(
+        rng.below(4),
+        _ => line(gigahertz, limit * any_between(edit rng, 0.5, 0.99)),
+      )
+      lines.extend(group)
+      peaks.push(peak(gigahertz, group.sum(it => F64(it.strength)), velocity))
+      if rng.chance(0.3) {
+        lines.push(line(gigahertz + 5.0, limit * any_between(edit rng, 0.5, 0.99)))
+      }
+    }
+
+    expect judged(lines, observed(peaks)).verdict == :accepted
+  }
+}
+
 // A real molecule's lines each have up to six detectable components, within 0.2 km/s of one peak.
 // Strangers' peaks are nearby, but too far for the telescope to have resolved a component there.
 test "with --hyperfine, a molecule is accepted exactly if three of its lines have peaks" {

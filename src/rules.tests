@@ -5,7 +5,9 @@ import ./fit { Fit, Outcome }
 import ./identify { Candidate, Identification }
 import ./placement { Placement }
 import ./survey { Band, Peak }
-import ./worlds { World, any_level, base, rough_world_from, split_world_from, world_from }
+import ./worlds {
+  World, any_level, base, rough_world_from, shared_world_from, split_world_from, world_from,
+}
 import ./criteria { Criteria }
 
 fn is_detectable(line: Line, fit: Fit, world: World) -> Bool {
@@ -604,4 +606,26 @@ test "--hyperfine never lowers the verdict that a molecule gets by itself" {
       }
     }
   }
+}
+
+// Rule 14. Having no match is worse than any verdict.
+fn check_stricter_limits(world: World) {
+  for molecule in world.molecules() {
+    verdicts = [100, 40, 20, 10, 0].map(max_absent => {
+      limited = World { ..world, criteria: Criteria { ..world.criteria, max_absent } }
+      judged_alone(molecule, limited).map(it => Int(it.verdict)) else 3
+    })
+
+    expect verdicts.is_sorted()
+  }
+}
+
+test "lowering --max-absent never raises a verdict" (seed: u64) {
+  check_stricter_limits(each(rough_world_from(seed), split_world_from(seed).joined(seed)))
+  check_stricter_limits(shared_world_from(seed))
+}
+
+test "lowering --max-absent never raises a verdict in 1,000 worlds of shared peaks" {
+  set_time_limit(120s)
+  for seed in 0..1000 { check_stricter_limits(shared_world_from(u64(seed))) }
 }

@@ -92,6 +92,33 @@ pub fn split_world_from(seed: u64) -> World {
   World { ..world, rows }
 }
 
+// One molecule, whose peaks each hold a main line and others that are just below the noise. Whether
+// those are detectable, and a few that are missing, depends on the scale.
+pub fn shared_world_from(seed: u64) -> World {
+  var world = world_from(seed), rng = random.new(~seed)
+  world.rows.clear()
+  world.peaks.clear()
+  world.bands = [Band { low: base - 20, high: base + 170, noise: 1.0 }]
+  world.criteria = Criteria { ..world.criteria, sigma: 1.0, factor: 5.0 }
+  for group in 0..rng.between(2, 5) {
+    frequency = base + 30 * group
+    var strengths = List.filled_by(rng.below(4), _ => F64(rng.between(4, 7)) / 8.0)
+    for strength in strengths {
+      world.rows.push(("A", Line { frequency: frequency + rng.between(-1, 1), strength }))
+    }
+
+    strengths.push(F64(rng.between(8, 16)) / 8.0)
+    world.rows.push(("A", Line { frequency, strength: strengths[strengths.size - 1] }))
+    world.peaks.push(Peak { frequency, intensity: strengths.sum() })
+    if rng.chance(0.5) {
+      missing = Line { frequency: frequency + 15, strength: F64(rng.between(4, 12)) / 8.0 }
+      world.rows.push(("A", missing))
+    }
+  }
+
+  world
+}
+
 // The same world at another frequency, where hertz and meters per second don't round to each other.
 pub fn World.moved(self, new_base: Int, hertz_per_step: Int, velocity_per_step: Int) -> World {
   var moved = copy self
