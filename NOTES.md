@@ -38,7 +38,7 @@
 - An undetectable line is assigned only to a peak that has none of its molecule's detectable lines. One that agrees with the peak, and is twice as strong as the rest, takes it alone. Otherwise they share it, unless it's too strong for their sum. It blends with other molecules' lines there.
 - A detectable line under a far stronger peak blends with any other line that's assigned there. It counts neither for nor against its molecule, and doesn't explain the peak.
 - The scale is the median of three peaks' scales. They're the peaks of the lines that are strongest against their noise, and only lines that would be detectable at a peak's scale go into it. If that leaves lines absent or too few peaks, each of the three is tried, and the one that fits best is used.
-- The same three peaks give the shared scales. Those are tried at any velocity where the usual ones reject the molecule or match nothing. But if it isn't rejected at its peaks' own velocity, it can't get further by moving to use one. If every scale rejects it, the best score is reported.
+- The same three peaks give the shared scales. One is used at any velocity where the usual ones reject the molecule or match nothing, or where it gets the molecule accepted and they don't. But if the molecule isn't rejected at its peaks' own velocity, it can't get further by moving to use one. Nor can it move to be accepted at one if a higher `--max-absent` would leave it tentative there. If every scale rejects it, the best score is reported.
 - For a molecule with no matched line, the limit on the scale holds by the detectable peaks that its lines explain.
 - A molecule with no matched or absent line can be tentative even if one is buried. If that's only by its own faint lines, they explain the peak together.
 - If no scale and velocity that matches a line is allowed, the molecule is listed as having no match.

@@ -110,6 +110,10 @@ pub fn Tally.standing(self, criteria: Criteria) -> Standing {
   if @lone_peaks >= criteria.required_peaks { :acceptable } else { :plausible }
 }
 
+pub fn Tally.reaches(self, goal: Standing, criteria: Criteria) -> Bool {
+  Int(@standing(criteria)) >= Int(goal)
+}
+
 // Of two fits of one molecule, the better has the greater merit.
 pub fn Tally.merit(self, criteria: Criteria) -> (Int, Int, Int) {
   (Int(@standing(criteria)), @score(), @peaks)
@@ -753,17 +757,22 @@ fn Trial.shared_scales(self) -> List<F64> {
   placement.shared_scales(@piles, @placements, @survey).filter(scale => not usual.has(scale))
 }
 
-// Takes the first scale that leaves nothing wanting, or else the one that fits best. A fit is
-// refused if its peaks don't support its scale or its velocity. `instead` gets the velocities that
-// they do support.
-fn Trial.best_of(self, scales: [F64], edit instead: List<Velocity>) -> Fit? {
+// Takes the first scale that leaves nothing wanting, or else the one that fits best, of those that
+// reach `least`. A fit is refused if its peaks don't support its scale or its velocity. `instead`
+// gets the velocities that they do support.
+fn Trial.best_of(
+  self,
+  scales: [F64],
+  edit instead: List<Velocity>,
+  least: Standing = :contradicted,
+) -> Fit? {
   claim if result is some(fit) { fit.is_fair(@lines, @survey, @criteria) }
 
   var best: Fit? = none
   for scale in scales {
     fit = @fit(scale)
     tally = fit.tally
-    if not fit.has_evidence() { continue }
+    if not fit.has_evidence() or not tally.reaches(least, @criteria) { continue }
     if best is some(so_far) and tally.merit(@criteria) <= so_far.tally.merit(@criteria) { continue }
     if not @supports_scale(fit) { continue }
     if scatter.strayed_from(fit, @lines, @survey, @criteria) is some(velocity) {
@@ -782,33 +791,62 @@ fn is_spared(best: Fit?, criteria: Criteria) -> Bool {
   best is some(fit) and not fit.tally.is_contradicted(criteria)
 }
 
-// The shared scales are tried only for a molecule that the usual ones would reject, or not match.
+fn is_acceptable(best: Fit?, criteria: Criteria) -> Bool {
+  best is some(fit) and fit.tally.standing(criteria) is :acceptable
+}
+
+// A shared scale is used if the usual ones would reject the molecule or not match it, or if it gets
+// the molecule accepted and they don't.
 fn Trial.best_fit(self, edit instead: List<Velocity>) -> Fit? {
   claim if result is some(fit) { fit.is_fair(@lines, @survey, @criteria) }
 
   usual = @best_of(@usual_scales(), edit instead)
-  if is_spared(usual, @criteria) { return usual }
-  shared = @best_of(@shared_scales(), edit instead) else return usual
-  if usual is some(fit) and shared.tally.merit(@criteria) <= fit.tally.merit(@criteria) {
-    return usual
+  if is_acceptable(usual, @criteria) { return usual }
+  least: Standing = if is_spared(usual, @criteria) { :acceptable } else { :contradicted }
+  var scales = @shared_scales()
+  loop {
+    shared = @best_of(scales, edit instead, least) else return usual
+    if usual is some(fit) and shared.tally.merit(@criteria) <= fit.tally.merit(@criteria) {
+      return usual
+    }
+
+    if shared.tally.is_contradicted(@criteria) { return shared }
+
+    // Straying takes lines off their peaks, which can bring on a rejection or change a shared
+    // scale. A molecule that's spared at its peaks' own velocity mustn't get further that way.
+    velocity = scatter.own_velocity(shared, @lines, @survey, @criteria)
+    own = Trial(@lines, @survey, velocity, @criteria)
+    if not own.holds_back(shared.tally.standing(@criteria), edit instead) { return shared }
+    instead.push_unique(velocity)
+    scales.retain(scale => scale != shared.scale)
   }
-
-  if shared.tally.is_contradicted(@criteria) { return shared }
-
-  // Straying takes lines off their peaks, which can bring on a rejection or change a shared scale.
-  // A molecule that's spared at its peaks' own velocity mustn't get further that way.
-  own = Trial(@lines, @survey, scatter.own_velocity(shared, @lines, @survey, @criteria), @criteria)
-  if not own.spares_short_of(shared.tally.standing(@criteria), edit instead) { return shared }
-  instead.push_unique(own.velocity)
-  usual
 }
 
-// Whether the usual scales spare the molecule, or the shared ones do with a lower standing.
-fn Trial.spares_short_of(self, standing: Standing, edit instead: List<Velocity>) -> Bool {
-  if is_spared(@best_of(@usual_scales(), edit instead), @criteria) { return true }
-  shared = @best_of(@shared_scales(), edit instead) else return false
-  not shared.tally.is_contradicted(@criteria)
-    and Int(shared.tally.standing(@criteria)) < Int(standing)
+// Whether a molecule whose peaks give this velocity is barred from reaching `standing` at a shared
+// scale. It is if it's spared here with a lower standing, or has no need of a shared scale.
+fn Trial.holds_back(self, standing: Standing, edit instead: List<Velocity>) -> Bool {
+  usual = @best_of(@usual_scales(), edit instead)
+  if standing is :acceptable {
+    return is_acceptable(usual, @criteria) or @is_ever_tentative(edit instead)
+  }
+
+  if is_spared(usual, @criteria) { return true }
+  shared = @best_of(@shared_scales(), edit instead, least: :faint) else return false
+  not shared.tally.reaches(standing, @criteria)
+}
+
+// Whether the molecule is tentative here, or would be with a higher --max-absent. Otherwise a lower
+// one could reject it here, and so free it to be accepted elsewhere.
+fn Trial.is_ever_tentative(self, edit instead: List<Velocity>) -> Bool {
+  scales = @usual_scales() + @shared_scales()
+  tallies = scales.filter_map(scale => @best_of([scale], edit instead)?.tally)
+  for max_absent in @criteria.max_absent..=100 {
+    lenient = Criteria { ..@criteria, max_absent }
+    if tallies.any(it => it.reaches(:acceptable, lenient)) { return false }
+    if tallies.any(it => not it.is_contradicted(lenient)) { return true }
+  }
+
+  false
 }
 
 // Returns none if no fit has any evidence, at a scale and a velocity that its peaks support.

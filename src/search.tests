@@ -149,13 +149,26 @@ test "a molecule that's tentative on one peak stays so" {
   expect found?.velocity == 40_000 and found?.tally.peaks == 1
 }
 
-test "a molecule doesn't stray to be rejected, and so be accepted at a shared scale" {
+test "a molecule that a shared scale accepts stays at its peaks' own velocity" {
   lines = [(90.0, 2e-5), (100.0, 2e-5), (110.0, 1e-5)].flat_map(((gigahertz, gap)) => {
     [line(gigahertz - gap, 0.18), line(gigahertz, 0.19), line(gigahertz + gap, 0.18)]
   })
 
   found = fit_of(lines, [90.0, 100.0, 110.0].map(gigahertz => peak(gigahertz, 0.55)))
-  expect found?.velocity == 0 and found?.tally.standing(usual) == :plausible
+  expect found?.velocity == 0 and found?.tally.standing(usual) == :acceptable
+}
+
+test "a molecule doesn't stray for a lower shared scale, even from a velocity that rejects it" {
+  (max_absent, standing) = each((20, Standing.plausible), (0, Standing.contradicted))
+  criteria = Criteria { ..usual, max_absent }
+
+  // At 0.5 km/s, each pair's faint neighbor shares its peak, and the lines of 0.2 are undetectable.
+  lines = [line(85.0, 0.2)] + [90.0, 100.0, 110.0].flat_map(gigahertz => {
+    [line(gigahertz, 0.3), line(gigahertz, 0.2), line(gigahertz * 1.000005, 0.1)]
+  })
+
+  found = fit_of(lines, [90.0, 100.0, 110.0].map(gigahertz => peak(gigahertz, 0.5)), criteria)
+  expect found?.velocity == 0 and found?.tally.standing(criteria) == standing
 }
 
 test "a faint molecule doesn't stray to shed a line from a peak, for a scale that suits it better" {
