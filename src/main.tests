@@ -1006,3 +1006,30 @@ test "a line that's below the noise at that shared scale changes nothing" with s
     options: "--max-absent {each(0, 20)}",
   )
 }
+
+test "the velocity is the median of the lines that the report shows" with scenarios {
+  report = """
+    Molecules
+    rank  molecule  verdict    km/s  score  peaks  unblended  absent  share
+       1  A         accepted  0.000      3      3          3       0   0.0%
+
+    Assigned peaks
+         peak MHz  intensity  molecule  transition       rest MHz    km/s  predicted  note
+     90000.000000          1  A                      90000.000000   0.000          1
+    100000.000000          1  A                     100000.000000   0.000          1
+    110000.200000          1  A                     110000.000000  -0.545          1
+
+    Unidentified peaks
+         peak MHz  intensity  may include  note
+    100000.400000          1
+
+    Absent lines: none
+
+    """
+  expect_report(
+    report,
+    peaks: "90000,1 100000,1 100000.4,1 110000.2,1",
+    catalog: "A,90000,1 A,100000,1 A,110000,1",
+    bands: "80000,120000,0.01",
+  )
+}
