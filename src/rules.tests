@@ -235,6 +235,18 @@ fn check_scale(candidate: Candidate, world: World) {
   expect 2 * scales.count(scale => scale <= 2.0 * fit.scale) >= scales.size
 }
 
+fn supporting_velocities(candidate: Candidate, world: World) -> List<Int> {
+  supporting_lines(candidate, world).map(at => {
+    peak = peak_of(candidate, at, world) else panic("the line is assigned")
+    candidate.molecule.lines[at].frequency - peak.frequency
+  })
+}
+
+fn median_of(velocities: [Int]) -> Int {
+  sorted = velocities.sorted()
+  (sorted[(sorted.size - 1) / 2] + sorted[sorted.size / 2]).floor_div(2)
+}
+
 // Tries every velocity, for the nearest to the supporting lines' median that keeps them within
 // tolerance of the peaks that they have, and keeps the matched ones matched.
 fn own_velocity(candidate: Candidate, world: World) -> Int {
@@ -242,14 +254,8 @@ fn own_velocity(candidate: Candidate, world: World) -> Int {
   Criteria { min_velocity, max_velocity, tolerance, .. } = world.criteria
   matched =
     List.filled_by(lines.size, at => Size(at)).filter(at => found.outcomes[at] is :matched(_))
-  velocities = supporting_lines(candidate, world)
-    .map(at => {
-      peak = peak_of(candidate, at, world) else panic("the line is assigned")
-      lines[at].frequency - peak.frequency
-    })
-    .sorted()
-
-  median = (velocities[(velocities.size - 1) / 2] + velocities[velocities.size / 2]).floor_div(2)
+  velocities = supporting_velocities(candidate, world)
+  median = median_of(velocities)
   spectrum = world.survey()
   List
       .filled_by(max_velocity - min_velocity + 1, at => min_velocity + at)
@@ -269,6 +275,37 @@ fn check_velocity(candidate: Candidate, world: World) {
   for at, outcome in fit.outcomes_at(lines, world.survey(), velocity, found.scale, world.criteria) {
     if outcome is :absent | :too_weak(_) { expect is_detectable(lines[at], found, world) }
   }
+}
+
+// The molecule at another velocity, unless it would stand lower or lose a matched line there.
+fn moved_to(velocity: Int, candidate: Candidate, world: World) -> Candidate? {
+  Candidate { molecule, fit: found, .. } = candidate
+  there = try fit.fit_at(molecule.lines, world.survey(), velocity, world.criteria)
+  for at, outcome in found.outcomes {
+    if outcome is :matched(_) and there.outcomes[at] is :absent | :too_weak(_) { return none }
+  }
+
+  is_lower = Int(there.tally.standing(world.criteria)) < Int(found.tally.standing(world.criteria))
+  if is_lower { none } else { Candidate { ..candidate, fit: there } }
+}
+
+// The molecule is at its lines' median, or can't move there, or is at the lowest of a circle of
+// moves. Where a median is barred, a move in the circle goes only as far as keeps the lines near.
+fn check_median(candidate: Candidate, world: World) {
+  Criteria { min_velocity, max_velocity, tolerance, .. } = world.criteria
+  var current = copy candidate
+  for step in min_velocity..=max_velocity {
+    velocities = supporting_velocities(current, world).sorted()
+    median = median_of(velocities).clamp(min_velocity, max_velocity)
+    nearest = median.clamp(velocities[velocities.size - 1] - tolerance, velocities[0] + tolerance)
+    at_median = moved_to(median, current, world)
+    if step == min_velocity and at_median is none { return }
+    current = at_median else moved_to(nearest, current, world) else break
+    expect current.fit.velocity >= candidate.fit.velocity
+    if current.fit.velocity == candidate.fit.velocity { return }
+  }
+
+  expect current.fit.velocity == candidate.fit.velocity
 }
 
 // Every component on the peak is held against the other lines, and the outermost against the rest
@@ -352,6 +389,7 @@ fn check_rules(world: World) -> Identification {
     check_faint(candidate, world)
     check_scale(candidate, world)
     check_velocity(candidate, world)
+    check_median(candidate, world)
     check_verdict(candidate, found, world)
   }
 
