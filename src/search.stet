@@ -37,34 +37,44 @@ fn trial_velocities(pairings: [Pairing], criteria: Criteria) -> List<Velocity> {
   List.filled_by(steps + 1, at => min(criteria.min_velocity + at * step, criteria.max_velocity))
 }
 
-// Whether the molecule stands as well at another velocity, with none of its matched lines absent.
-fn can_move(trial: Fit, to: Velocity, lines: [Line], survey: Survey, criteria: Criteria) -> Bool {
-  moved = fit.fit_at(lines, survey, to, criteria) else return false
+// The fit at another velocity, if it stands as well, and none of the matched lines is absent there.
+fn moved(trial: Fit, to: Velocity, lines: [Line], survey: Survey, criteria: Criteria) -> Fit? {
+  if to == trial.velocity { return trial }
+  there = try fit.fit_at(lines, survey, to, criteria)
   for at, outcome in trial.outcomes {
-    if outcome is :matched(_) and moved.outcomes[at].counts_against() { return false }
+    if outcome is :matched(_) and there.outcomes[at].counts_against() { return none }
   }
 
-  Int(moved.tally.standing(criteria)) >= Int(trial.tally.standing(criteria))
+  if there.tally.reaches(trial.tally.standing(criteria), criteria) { there } else { none }
 }
 
-// The best score is often off center, where it gains a weak line by coincidence. So the answer is
-// the matched lines' median, or else the nearest velocity to it that keeps them all.
-fn centered(trial: Fit, lines: [Line], survey: Survey, criteria: Criteria) -> Velocity {
+// Moves to the matched lines' median, or else to the nearest velocity to it that keeps them all.
+fn toward_median(trial: Fit, lines: [Line], survey: Survey, criteria: Criteria) -> Fit {
   scatter = Scatter(trial, lines, survey)
   median = scatter.median.clamp(criteria.min_velocity, criteria.max_velocity)
   nearest = median.clamp(scatter.highest - criteria.tolerance, scatter.lowest + criteria.tolerance)
   for velocity in [median, nearest] {
-    if can_move(trial, velocity, lines, survey, criteria) { return velocity }
+    if moved(trial, velocity, lines, survey, criteria) is some(there) { return there }
   }
 
   // It may have gone further than its lines need, and brought a missing one into a band.
   own = own_velocity(trial, lines, survey, criteria)
-  has_fewer_absences = fit.fit_at(lines, survey, own, criteria) is some(there)
-    and there.absent_components() < trial.absent_components()
-  if has_fewer_absences and can_move(trial, own, lines, survey, criteria) {
-    own
-  } else {
-    trial.velocity
+  there = moved(trial, own, lines, survey, criteria) else return trial
+  if there.absent_components() < trial.absent_components() { there } else { trial }
+}
+
+// The best score is often off center, where it gains a weak line by coincidence. Moving to the
+// median can give lines other peaks, and so another median. So the molecule moves until it stays
+// put, or comes round in a circle, of which it takes the lowest velocity.
+fn centered(take start: Fit, lines: [Line], survey: Survey, criteria: Criteria) -> Velocity {
+  var trial = start, visited = List<Velocity>()
+  loop {
+    if visited.find(trial.velocity) is some(first) {
+      return visited[first..].min() else panic("a circle has a velocity")
+    }
+
+    visited.push(trial.velocity)
+    trial = toward_median(trial, lines, survey, criteria)
   }
 }
 
@@ -136,16 +146,10 @@ pub fn best_velocity(all_lines: [Line], survey: Survey, criteria: Criteria) -> V
   next_standing = if best is some(so_far) { Int(so_far.tally.standing(criteria)) + 1 } else { 0 }
   if Standing.all.get(next_standing) is some(goal) {
     missed = best_fit(bound.promising_velocities(goal), bound, lines, survey, criteria)
-    if missed is some(it) and Int(it.tally.standing(criteria)) >= Int(goal) { best = it }
+    if missed is some(it) and it.tally.reaches(goal, criteria) { best = it }
   }
 
-  found = try best
-  velocity = centered(found, lines, survey, criteria)
-  if found.tally.peaks > 0 { return velocity }
-
-  // A faint molecule's velocity is the median of the lines that still explain a peak there.
-  moved = fit.fit_at(lines, survey, velocity, criteria) else panic("it moved to a fit")
-  centered(moved, lines, survey, criteria)
+  centered(try best, lines, survey, criteria)
 }
 
 // Judges a molecule by itself. Returns none if it has no match.

@@ -30,6 +30,13 @@ test "the velocity is the median, unless that would lose a line" {
   expect fit_of(three_lines, peaks_at([5000, 5100, 7000]))?.velocity == 6000
 }
 
+test "where moves to the median go round in a circle, its lowest velocity is taken" {
+  // All three lines give 0.4 km/s, where the first is outside the band. The other two give 0.2.
+  band = Band { low: doppler.shifted(hertz(90.0), 350), high: hertz(120.0), noise: 0.0625 }
+  spectrum = Survey(peaks_at([600, 0, 400]), [band])
+  expect best_velocity(three_lines, spectrum, Criteria { ..usual, required_peaks: 2 }) == 200
+}
+
 test "a faint line's coincidence doesn't drag the velocity" {
   lines = three_lines + [line(95.0, 0.1)]
   expect fit_of(lines, peaks_at([5000; 3]) + [peak(95.0, 0.3, 6800)])?.velocity == 5000
