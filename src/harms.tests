@@ -4,6 +4,7 @@ import ./catalog { Line, Molecule }
 import ./identify { Candidate }
 import ./doppler
 import ./samples { hertz, joined, line, observed, peak, usual }
+import ./search
 import ./survey { Band, Peak, Survey }
 
 // The least intensity that's detectable in the samples' band.
@@ -141,4 +142,59 @@ test "with --hyperfine, a molecule is accepted exactly if three of its lines hav
 
     expect (judged(joined(lines, 0.1), observed(peaks)).verdict is :accepted) == (count >= 3)
   }
+}
+
+// Makes the spectrum that's exactly the detectable lines, and expects their velocity and every
+// peak.
+fn check_exact(lines: [Line], bands: [Band], velocity: Int) {
+  sky = Survey([], bands)
+  peaks = lines.filter_map(it => {
+    frequency = doppler.shifted(it.frequency, velocity)
+    noise = try sky.noise_at(frequency)
+    if it.strength >= 3.0 * noise { Peak { frequency, intensity: it.strength } } else { none }
+  })
+
+  if peaks.is_empty() { return }
+  found = search.fit_alone(lines, Survey(peaks, bands), usual)
+  expect (found?.velocity, found?.tally.score()) == (velocity, peaks.size)
+}
+
+// The lines of a group are evenly spaced, from a fiftieth of the tolerance apart to four times it.
+// Some are below the noise. A band's edge may cut through a group, with a noisier band beyond it.
+fn check_exact_groups(seed: u64) {
+  var rng = random.new(seed), lines = List<Line>(), bands = copy observed([]).bands
+  velocity = rng.between(-100_000, 100_000)
+  spacing = if rng.chance(0.5) { rng.between(900, 2100) } else { rng.between(20, 4000) }
+  strengths =
+    List.filled_by(rng.between(2, 6), _ => limit * 2.0.pow(any_between(edit rng, -1.0, 4.0)))
+  for group in 0..rng.between(1, 4) {
+    for at, strength in strengths {
+      frequency = doppler.shifted(hertz(85.0 + 7.0 * F64(group)), -at * spacing)
+      lines.push(Line { frequency, strength })
+    }
+  }
+
+  if rng.chance(0.3) { bands.push(Band { ..bands[0], noise: 0.5 }) }
+  if rng.chance(0.5) {
+    bands[0].low = doppler.shifted(hertz(85.0), velocity - rng.below(spacing * strengths.size))
+  }
+
+  check_exact(lines, bands, velocity)
+}
+
+test "an exact spectrum gets its velocity, however its lines are spaced" (seed: u64) {
+  check_exact_groups(seed)
+}
+
+test "2,000 exact spectra get their velocities" {
+  for seed in 0..2000 { check_exact_groups(u64(seed)) }
+}
+
+test "an exact spectrum of close lines gets its velocity between the steps of the grid" {
+  var rng = random.new(each(0..3))
+  lines = List
+    .filled_by(150, _ => any_between(edit rng, 90.0, 90.1))
+    .flat_map(gigahertz => { [line(gigahertz, 5.0), line(gigahertz + 3e-5, 0.2)] })
+
+  check_exact(lines, observed([]).bands, 250 + 500 * rng.between(-100, 100))
 }
