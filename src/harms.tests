@@ -154,7 +154,8 @@ fn check_exact(lines: [Line], bands: [Band], velocity: Int) {
     if it.strength >= 3.0 * noise { Peak { frequency, intensity: it.strength } } else { none }
   })
 
-  if peaks.is_empty() { return }
+  // Where a band's edge may hide the main line, a lone peak is exactly any line that's left.
+  if peaks.is_empty() or (peaks.size == 1 and bands != observed([]).bands) { return }
   found = search.fit_alone(lines, Survey(peaks, bands), usual)
   expect (found?.velocity, found?.tally.score()) == (velocity, peaks.size)
 }

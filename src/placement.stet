@@ -47,7 +47,7 @@ pub fn Placement.is_detectable(self, scale: F64, criteria: Criteria) -> Bool {
 }
 
 // Lines become detectable in falling order of this, as the scale rises.
-fn Placement.prominence(self) -> (F64, F64) {
+pub fn Placement.prominence(self) -> (F64, F64) {
   (if @noise is some(level) { @strength / level } else { 0.0 }, @strength)
 }
 

@@ -3,6 +3,7 @@ import ./catalog { Line }
 import ./criteria { Criteria }
 import ./doppler { Frequency, Velocity }
 import ./fit { Fit, Standing }
+import ./placement { Placement }
 import ./scatter { Scatter, own_velocity }
 import ./survey { Survey }
 import ./sweep { Pairing, Sweep }
@@ -35,6 +36,40 @@ fn trial_velocities(pairings: [Pairing], criteria: Criteria) -> List<Velocity> {
   steps = (criteria.max_velocity - criteria.min_velocity).ceil_div(step)
   if aligned.size <= max(steps, few_alignments) { return aligned }
   List.filled_by(steps + 1, at => min(criteria.min_velocity + at * step, criteria.max_velocity))
+}
+
+// Returns each velocity that puts the line that's most prominent there exactly on a peak. The
+// middle of an alignment, or a step of the grid, can be far enough off for close lines to swap
+// peaks.
+fn main_line_velocities(
+  pairings: [Pairing],
+  lines: [Line],
+  survey: Survey,
+  criteria: Criteria,
+) -> List<Velocity> {
+  var velocities = List<Velocity>(), main: Size = 0
+  for pairing in pairings {
+    velocity = pairing.velocity.clamp(criteria.min_velocity, criteria.max_velocity)
+
+    // Most lines lose to the last main one, which saves looking at them all.
+    if pairing.line != main
+        and prominence(lines[pairing.line], velocity, survey)
+          <= prominence(lines[main], velocity, survey) {
+      continue
+    }
+
+    main = lines.find_max_by(line => prominence(line, velocity, survey))
+      else panic("a pairing has a line")
+    if main == pairing.line { velocities.push(velocity) }
+  }
+
+  velocities
+}
+
+fn prominence(line: Line, velocity: Velocity, survey: Survey) -> (F64, F64, Frequency) {
+  noise = survey.noise_at(doppler.shifted(line.frequency, velocity))
+  (against_noise, strength) = Placement { strength: line.strength, noise, peak: none }.prominence()
+  (against_noise, strength, line.frequency)
 }
 
 // The fit at another velocity, if it stands as well, and none of the matched lines is absent there.
@@ -78,17 +113,29 @@ fn centered(take start: Fit, lines: [Line], survey: Survey, criteria: Criteria) 
   }
 }
 
-// Between fits of equal merit, this prefers more faint peaks or stronger lines, then closer
-// agreement, and then the middle of the range.
+// Whether the matched lines are the whole spectrum, to a hundredth of the tolerance and of each
+// peak's intensity.
+fn is_exact(trial: Fit, lines: [Line], survey: Survey, criteria: Criteria) -> Bool {
+  if trial.tally.score() < survey.peaks.size { return false }
+  scatter = Scatter(trial, lines, survey)
+  if 100 * (scatter.highest - scatter.lowest) > criteria.tolerance { return false }
+  strict = Criteria { ..criteria, factor: 1.01 }
+  outcomes = fit.outcomes_at(lines, survey, trial.velocity, trial.scale, strict)
+  outcomes.all(it => it is not (:buried(_) | :too_weak(_)))
+}
+
+// Between fits of equal merit, this prefers an exact one, then more faint peaks or stronger lines,
+// then closer agreement, and then the middle of the range.
 fn tie_break(
   trial: Fit,
   lines: [Line],
   survey: Survey,
   criteria: Criteria,
-) -> (Int, F64, Int, Int) {
+) -> (Bool, Int, F64, Int, Int) {
   scatter = Scatter(trial, lines, survey)
   from_middle = (2 * trial.velocity - criteria.min_velocity - criteria.max_velocity).abs()
   (
+    is_exact(trial, lines, survey, criteria),
     trial.faint_peaks.size,
     trial.tally.matched_strength,
     scatter.lowest - scatter.highest,
@@ -140,7 +187,11 @@ pub fn best_velocity(all_lines: [Line], survey: Survey, criteria: Criteria) -> V
   // Most of a catalog is usually far from the bands.
   lines = all_lines.filter(line => can_matter(line.frequency, survey, criteria))
   bound = Sweep(lines, survey, criteria)
-  var best = best_fit(trial_velocities(bound.pairings, criteria), bound, lines, survey, criteria)
+  var trials = trial_velocities(bound.pairings, criteria)
+    + main_line_velocities(bound.pairings, lines, survey, criteria)
+  trials.sort()
+  trials.dedup()
+  var best = best_fit(trials, bound, lines, survey, criteria)
 
   // The trials can miss a better standing, since lines change peaks and bands between them.
   next_standing = if best is some(so_far) { Int(so_far.tally.standing(criteria)) + 1 } else { 0 }
