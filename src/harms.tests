@@ -187,6 +187,16 @@ test "an exact spectrum gets its velocity, however its lines are spaced" (seed: 
   check_exact_groups(seed)
 }
 
+test "close lines get their velocity beside a stranger's peak, and with one of them missing" {
+  lines = [84.0, 90.0, 96.0].flat_map(gigahertz => {
+    [line(gigahertz), line(gigahertz * 1.0000047, 0.3)]  // 1.4 km/s apart
+  })
+
+  peaks = lines.map(it => Peak { frequency: it.frequency, intensity: it.strength }) + [peak(115.0)]
+  found = judged(lines + [line(100.0, 0.2)], observed(peaks)).fit
+  expect (found.velocity, found.tally.peaks) == (0, 6)
+}
+
 test "2,000 exact spectra get their velocities" {
   for seed in 0..2000 { check_exact_groups(u64(seed)) }
 }

@@ -2,7 +2,7 @@
 import ./catalog { Line }
 import ./criteria { Criteria }
 import ./doppler { Frequency, Velocity }
-import ./fit { Fit, Standing }
+import ./fit { Fit, Standing, Tally }
 import ./placement { Placement }
 import ./scatter { Scatter, own_velocity }
 import ./survey { Survey }
@@ -150,6 +150,22 @@ fn is_better(trial: Fit, best: Fit, lines: [Line], survey: Survey, criteria: Cri
   tie_break(trial, lines, survey, criteria) > tie_break(best, lines, survey, criteria)
 }
 
+// Whether the fit is better by more than a choice between chance matches.
+fn is_clearly_better(
+  trial: Fit,
+  best: Fit?,
+  lines: [Line],
+  survey: Survey,
+  criteria: Criteria,
+) -> Bool {
+  other = best else return true
+  if is_exact(trial, lines, survey, criteria) {
+    return is_better(trial, other, lines, survey, criteria)
+  }
+
+  trial.tally.is_plausible(criteria) and trial.tally.merit(criteria) > other.tally.merit(criteria)
+}
+
 // Whether some velocity in the range puts a line at `rest` on a peak or in a band.
 pub fn can_matter(rest: Frequency, survey: Survey, criteria: Criteria) -> Bool {
   (first, end) = sweep.peaks_in_range(rest, survey, criteria)
@@ -164,15 +180,16 @@ fn best_fit(
   lines: [Line],
   survey: Survey,
   criteria: Criteria,
+  to_beat: Tally? = none,
 ) -> Fit? {
   var best: Fit? = none
   for velocity in velocities {
-    if best is some(so_far)
-        and not bound.could_reach(so_far.tally.standing(criteria), velocity, velocity) {
+    bar = best?.tally else to_beat
+    if bar is some(tally) and not bound.could_reach(tally.standing(criteria), velocity, velocity) {
       continue
     }
 
-    for trial in take fit.fits_around(lines, survey, velocity, criteria, to_beat: best?.tally) {
+    for trial in take fit.fits_around(lines, survey, velocity, criteria, to_beat: bar) {
       if best is some(so_far) and not is_better(trial, so_far, lines, survey, criteria) { continue }
       best = trial
     }
@@ -187,11 +204,13 @@ pub fn best_velocity(all_lines: [Line], survey: Survey, criteria: Criteria) -> V
   // Most of a catalog is usually far from the bands.
   lines = all_lines.filter(line => can_matter(line.frequency, survey, criteria))
   bound = Sweep(lines, survey, criteria)
-  var trials = trial_velocities(bound.pairings, criteria)
-    + main_line_velocities(bound.pairings, lines, survey, criteria)
-  trials.sort()
-  trials.dedup()
-  var best = best_fit(trials, bound, lines, survey, criteria)
+  var best = best_fit(trial_velocities(bound.pairings, criteria), bound, lines, survey, criteria)
+
+  on_peaks = main_line_velocities(bound.pairings, lines, survey, criteria)
+  if best_fit(on_peaks, bound, lines, survey, criteria, to_beat: best?.tally) is some(it)
+      and is_clearly_better(it, best, lines, survey, criteria) {
+    best = it
+  }
 
   // The trials can miss a better standing, since lines change peaks and bands between them.
   next_standing = if best is some(so_far) { Int(so_far.tally.standing(criteria)) + 1 } else { 0 }
