@@ -11,7 +11,7 @@
 4. A strong line that should have appeared, and didn't, always counts against its molecule. It's never excused by a scale or a velocity that the molecule's matched peaks don't support.
 5. No peak is lost: each is either explained by an accepted molecule or listed as unidentified, and never both.
 6. The order of the rows in my files doesn't change the answer.
-7. If some velocity in the range would see a molecule accepted, were it the only one in the catalog, then it gets such a velocity. That covers only the velocities and scales that README.md allows, at the temperature that the molecule is given.
+7. If some velocity in the range would see a molecule accepted, were it the only one in the catalog, then it gets such a velocity, however many lines it has. That covers only the velocities and scales that README.md allows, at the temperature that the molecule is given.
 8. A fitted temperature is within 5% of the one that the molecule's reported matched peaks give. So it's never picked just to excuse a missing line.
 9. Apart from showing the temperatures, the report is what plain strengths at those temperatures would give.
 10. A catalog with only strengths gets the same answers as before temperatures were added, and as quickly.

@@ -1,7 +1,7 @@
 import random
 import ./samples { hertz, joined, line, observed, peak, usual }
 import ./survey { Band, Peak }
-import ./worlds { World, rough_world_from, split_world_from, world_from }
+import ./worlds { World, crowded_world_from, rough_world_from, split_world_from, world_from }
 
 const three_lines: List<Line> = [line(90.0), line(100.0), line(110.0)]
 
@@ -288,4 +288,8 @@ test "no velocity sees a molecule stand better in 600 worlds with --hyperfine" {
     check_against_every_velocity(rough_world_from(u64(seed)).joined(u64(seed)))
     check_against_every_velocity(split_world_from(u64(seed)).joined(u64(seed)))
   }
+}
+
+test "no velocity sees a molecule of many lines stand better" (seed: u64) {
+  check_against_every_velocity(crowded_world_from(seed))
 }

@@ -1,4 +1,4 @@
-import ./worlds { World, rough_world_from, split_world_from, world_from }
+import ./worlds { World, crowded_world_from, rough_world_from, split_world_from, world_from }
 import ./samples
 
 // Each velocity has the fit of the turning point at or before it, and the bound keeps that point
@@ -35,6 +35,14 @@ test "the sweep leaves out no fit in rough worlds, or those of hyperfine lines" 
     for world in [rough_world_from(u64(seed)), split_world_from(u64(seed))] {
       for molecule in catalog.molecules_of(world.rows) { check_sweep(molecule.lines, world) }
     }
+  }
+}
+
+test "the sweep leaves out no fit of a molecule with many lines" {
+  set_time_limit(120s)
+  for seed in 0..100 {
+    world = crowded_world_from(u64(seed))
+    for it in [copy world, world.joined(u64(seed))] { check_sweep(it.molecules()[0].lines, it) }
   }
 }
 

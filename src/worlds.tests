@@ -119,6 +119,40 @@ pub fn shared_world_from(seed: u64) -> World {
   world
 }
 
+// One molecule with lines on many more peaks than the three that give its scales. Its strengths
+// often tie, some lines are listed twice, and a few of the strongest may really be there.
+pub fn crowded_world_from(seed: u64) -> World {
+  var world = world_from(seed), rng = random.new(~seed), intensities = Map<Int, F64>()
+  world.criteria = Criteria {
+    ..world.criteria,
+    min_velocity: -25,
+    max_velocity: 25,
+    tolerance: rng.between(3, 12),
+  }
+
+  world.rows.clear()
+  velocity = rng.between(-25, 25)
+  for _ in 0..30 {
+    strength = any_level(edit rng) * any_level(edit rng) / 8.0
+    line = Line { frequency: base + rng.below(1000), strength }
+    world.rows.extend(List.filled(if rng.chance(0.2) { 2 } else { 1 }, ("A", line)))
+    intensities[base + rng.below(1000)] = any_level(edit rng)
+    if strength >= 1.0 and rng.chance(0.5) {
+      intensities[line.frequency - velocity + rng.between(-8, 8)] = strength
+    }
+  }
+
+  peaks = intensities.map((frequency, intensity) => Peak { frequency, intensity })
+  world.peaks = peaks.sorted_by(peak => peak.frequency)
+  world.bands.clear()
+  for low in base..base + 1000 by 100 {
+    noise = 2.0.powi(rng.between(-3, -1))
+    world.bands.push(Band { low, high: low + rng.between(80, 99), noise })
+  }
+
+  world
+}
+
 // The same world at another frequency, where hertz and meters per second don't round to each other.
 pub fn World.moved(self, new_base: Int, hertz_per_step: Int, velocity_per_step: Int) -> World {
   var moved = copy self

@@ -6,6 +6,7 @@ import subprocess
 import time
 
 LIMIT_SECONDS = 60
+SPEED_OF_LIGHT = 299792.458
 LOW_MHZ, HIGH_MHZ = 80000, 116000
 ONE_BAND = [(LOW_MHZ, HIGH_MHZ, 0.01)]
 
@@ -52,5 +53,41 @@ def check_pairs():
     assert row[:5] == ["tentative", "-0.002", "2531", "2531", "0"], row
 
 
+def check_kinds(seed):
+    """Absent molecules of many shapes, in many kinds of spectrum."""
+    rng = random.Random(seed)
+    peaks, lines = scattered(rng, 6000, 3, 2), scattered(rng, 5000, 1, 4)
+    triplets = [(at + gap, level) for at, level in lines[:1700] for gap in (-0.04, 0, 0.03)]
+    bands = [(low, low + 324, rng.uniform(0.005, 0.02)) for low in range(LOW_MHZ, HIGH_MHZ, 360)]
+    for name, *case in [
+        ("equal lines", peaks, scattered(rng, 5000, 1, 0)),
+        ("a few main lines", peaks, scattered(rng, 5000, 1, 40)),
+        ("triplets", peaks, triplets),
+        ("peaks below the noise", scattered(rng, 6000, 3, 3), lines),
+        ("no detectable peak", peaks, lines, [(LOW_MHZ, HIGH_MHZ, 10)]),
+        ("uneven bands", peaks, lines, bands),
+        ("a wide tolerance", peaks, lines, ONE_BAND, ["--tolerance", "3"]),
+        ("pairs that nothing rejects", peaks, lines[:2500] * 2, ONE_BAND, ["--max-absent", "100"]),
+    ]:
+        row = judge(name, *case)
+        assert row[0] != "accepted", row
+
+
+def check_hidden(seed):
+    """Only a few m/s hold the three lines that are detectable, among thousands that aren't."""
+    rng = random.Random(seed)
+    velocity = rng.uniform(-90, 90)
+    main = [(90000, -0.998), (100000, 0), (110000, 0.998)]
+    peaks = [(rest * (1 - (velocity + off) / SPEED_OF_LIGHT), 0.05) for rest, off in main]
+    lines = [(rest, 1) for rest, _ in main] + scattered(rng, 5000, 0.5, 4)
+    # A stranger's peak that's nearer to one of the three would bury it.
+    others = [it for it in scattered(rng, 6000, 30, 2) if all(abs(it[0] - at) > 1 for at, _ in peaks)]
+    row = judge("hidden", peaks + others, lines)
+    assert row[0] == "accepted" and abs(float(row[1]) - velocity) < 0.004, row
+
+
 check_absent()
 check_pairs()
+check_kinds(seed=1)
+for seed in range(3):
+    check_hidden(seed)
