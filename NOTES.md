@@ -46,7 +46,7 @@
 - So a molecule is rejected only if every velocity and scale that's tried rejects it. One whose main line has a barely detectable peak can be tentative on that peak alone, if the other lines would then be buried or undetectable.
 - The reported velocity is the median of the matched lines', as the report shows them, unless that would make one of them absent or lower the molecule's standing. Lines may take other peaks when the molecule moves, so it moves again until it stays put. If that goes round in a circle, it takes the lowest velocity in the circle.
 - The move that's needed to keep lines matched includes keeping one detectable, or away from a nearer peak that would bury it. Of two equal moves, it's the one to the lower velocity.
-- The score is compared only in the middle of each alignment of lines with peaks, or at the peaks' own velocity if the middle would excuse a missing line. A molecule with over 500 alignments is tried in steps of half the tolerance, if that's fewer. A velocity that puts its most prominent line exactly on a peak is taken if it's plausible there and does better without a tie, or if it fits the whole spectrum exactly. Any other velocity is taken only if the molecule stands better there.
+- The score is compared only in the middle of each alignment of lines with peaks, or at the peaks' own velocity if the middle would excuse a missing line. A molecule with over 500 alignments is tried in steps of half the tolerance, if that's fewer. A velocity that puts its most prominent line exactly on a peak is taken if it's plausible there and does better without a tie, or if it fits the whole spectrum exactly. Any other velocity is taken only if the molecule stands better there. If over 50 might, only an even sample of them is compared, so long as one of those does.
 - A peak that only tentative molecules match or explain is unidentified, and names them.
 - A row that has a `strength` isn't checked for `log_intensity` or `lower_energy_cm`. Those two columns may be repeated unless some row needs them.
 - `--temperature` and `--no-fit` are allowed, and change nothing, if no molecule has energies.

@@ -288,6 +288,7 @@ fn Trial.after_moves(self, outcomes: [Outcome], scale: F64) -> List<Outcome> {
     }
   }
 
+  if not outcomes.any(it => it is :too_weak(_)) { return copy outcomes }
   wanted = List.filled_by(outcomes.size, at => {
     :too_weak(nearest) = outcomes[at] else return none
     @other_peak_for(@lines[at], nearest, scale)
@@ -447,14 +448,18 @@ fn Trial.outcomes(self, scale: F64) -> List<Outcome> {
   outcomes
 }
 
+pub fn is_detectable_peak(peak: Peak, survey: Survey, criteria: Criteria) -> Bool {
+  survey.noise_at(peak.frequency) is some(noise)
+    and peak.intensity / criteria.sigma * leeway >= noise
+}
+
 // Returns the peaks that are themselves detectable, and that their lines account for together. One
 // of those may be detectable, and buried by the rest.
 fn Trial.explained_peaks(self, outcomes: [Outcome], scale: F64) -> Set<Size> {
   var peaks = Set<Size>()
   for pile in @piles {
     peak = @survey.peaks[pile.peak]
-    noise = @survey.noise_at(peak.frequency) else continue
-    if peak.intensity / @criteria.sigma * leeway >= noise
+    if is_detectable_peak(peak, @survey, @criteria)
         and agreement(peak, pile.strength(@placements), scale, @criteria) is not :too_strong
         and pile.lines.any(at => outcomes[at].assigned_peak() == pile.peak) {
       peaks.add(pile.peak)
@@ -878,5 +883,23 @@ fn Trial.could_equal(self, other: Tally) -> Bool {
   (@usual_scales() + @shared_scales()).any(scale => {
     fit = @fit(scale)
     fit.tally.merit(@criteria) >= other.merit(@criteria) and fit.has_evidence()
+  })
+}
+
+// Whether the lines reach the goal at a scale up to `highest` that their peaks support. They may
+// still be refused there for straying.
+pub fn could_reach(
+  goal: Standing,
+  highest: F64,
+  lines: [Line],
+  survey: Survey,
+  velocity: Velocity,
+  criteria: Criteria,
+) -> Bool {
+  trial = Trial(lines, survey, velocity, criteria)
+  (trial.usual_scales() + trial.shared_scales()).any(scale => {
+    if scale > highest { return false }
+    fit = trial.fit(scale)
+    fit.tally.reaches(goal, criteria) and fit.has_evidence() and trial.supports_scale(fit)
   })
 }

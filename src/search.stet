@@ -11,6 +11,9 @@ import ./sweep { Pairing, Sweep }
 // Up to this many alignments are always tried one by one, even where a grid would be quicker.
 const few_alignments = 500
 
+// Of the velocities that the trials missed, this many are compared at a time.
+const sample_size = 50
+
 // An alignment is a run of pairings that one velocity can hold within tolerance, and that isn't
 // part of a longer run. Returns such a velocity for each.
 fn alignments(pairings: [Int], criteria: Criteria) -> List<Velocity> {
@@ -198,6 +201,26 @@ fn best_fit(
   best
 }
 
+// Returns none only if no velocity reaches the goal. A large molecule may reach it at hundreds of
+// points in a row, with much the same fit, so a sample of them is tried first.
+fn fit_that_reaches(
+  goal: Standing,
+  bound: Sweep,
+  lines: [Line],
+  survey: Survey,
+  criteria: Criteria,
+) -> Fit? {
+  promising = bound.promising_velocities(goal)
+  step = max(promising.size.ceil_div(sample_size), 1)
+  for offset in 0..step {
+    sample = promising.chunks(step).filter_map(chunk => chunk.get(offset))
+    found = best_fit(sample, bound, lines, survey, criteria) else continue
+    if found.tally.reaches(goal, criteria) { return found }
+  }
+
+  none
+}
+
 // Returns a velocity at which the molecule stands as well as at any in the range, or none if no
 // velocity has a fit.
 pub fn best_velocity(all_lines: [Line], survey: Survey, criteria: Criteria) -> Velocity? {
@@ -206,17 +229,19 @@ pub fn best_velocity(all_lines: [Line], survey: Survey, criteria: Criteria) -> V
   bound = Sweep(lines, survey, criteria)
   var best = best_fit(trial_velocities(bound.pairings, criteria), bound, lines, survey, criteria)
 
+  // To be clearly better, a fit has to be plausible, unless there's only one peak to match.
   on_peaks = main_line_velocities(bound.pairings, lines, survey, criteria)
+    .filter(it => survey.peaks.size == 1 or bound.could_reach(:plausible, it, it))
   if best_fit(on_peaks, bound, lines, survey, criteria, to_beat: best?.tally) is some(it)
       and is_clearly_better(it, best, lines, survey, criteria) {
     best = it
   }
 
   // The trials can miss a better standing, since lines change peaks and bands between them.
-  next_standing = if best is some(so_far) { Int(so_far.tally.standing(criteria)) + 1 } else { 0 }
-  if Standing.all.get(next_standing) is some(goal) {
-    missed = best_fit(bound.promising_velocities(goal), bound, lines, survey, criteria)
-    if missed is some(it) and it.tally.reaches(goal, criteria) { best = it }
+  loop {
+    next_standing = if best is some(so_far) { Int(so_far.tally.standing(criteria)) + 1 } else { 0 }
+    goal = Standing.all.get(next_standing) else break
+    best = fit_that_reaches(goal, bound, lines, survey, criteria) else break
   }
 
   centered(try best, lines, survey, criteria)

@@ -32,6 +32,7 @@ data Step { from: Int, noise: Level? }
 pub type Survey {
   pub readonly peaks: List<Peak>,  // by rising frequency
   pub readonly bands: List<Band>,
+  pub readonly least_noise: Level?,  // none if there are no bands
   steps: List<Step>,
 }
   claim every i in 0..@peaks.size {
@@ -78,6 +79,7 @@ pub fn Survey.new(peaks: [Peak], bands: [Band]) -> Survey {
   Survey {
     peaks: peaks.sorted_by(peak => peak.frequency),
     bands: copy bands,
+    least_noise: bands.min_by(band => band.noise)?.noise,
     steps: List.filled_by(edges.size, at => Step { from: edges[at], noise: noises[at] }),
   }
 }
@@ -96,6 +98,24 @@ pub fn Survey.edges_between(self, low: Int, high: Int) -> List<Int> {
   first = @steps.partition_point(step => step.from <= low)
   end = @steps.partition_point(step => step.from <= high)
   @steps[first..end].map(step => step.from)
+}
+
+// Returns the least and the most noise from `low` to `high`. Not being observed is the most.
+pub fn Survey.noise_range(self, low: Int, high: Int) -> (Level?, Level?) {
+  first = @steps.partition_point(step => step.from <= low)
+  var least: Level? = if first == 0 { none } else { @steps[first - 1].noise }
+  var most = least
+  for step in @steps[first..] {
+    if step.from > high { break }
+    if loudness(step.noise) < loudness(least) { least = step.noise }
+    if loudness(step.noise) > loudness(most) { most = step.noise }
+  }
+
+  (least, most)
+}
+
+fn loudness(noise: Level?) -> F64 {
+  if noise is some(level) { level } else { F64.infinity() }
 }
 
 // Whether any frequency from `low` to `high` was observed.

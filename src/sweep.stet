@@ -1,15 +1,15 @@
 // Covers every velocity in the range without trying them all. A fit only changes at a few turning
 // points, and a quick bound rules most of those out.
+import parallel
 import ./catalog { Line }
 import ./criteria { Criteria }
 import ./doppler { Frequency, Velocity }
-import ./fit { Standing, Tally }
-import ./placement { Placement }
+import ./fit { Standing }
+import ./stretch { Stretch }
 import ./survey { Survey }
 
-// The bound adds strengths in another order than a fit does, so it leaves this much for rounding,
-// and for a fit's own leeway.
-const slack = 1.000001
+// This many points are quicker to try one by one than to divide further.
+const few_points = 32
 
 // A line and a peak, by their indexes, and the velocity that puts one exactly on the other.
 pub data Pairing { velocity: Int, line: Size, peak: Size }
@@ -82,61 +82,34 @@ pub fn Sweep.new(lines: [Line], survey: Survey, criteria: Criteria) -> Sweep {
   Sweep { pairings: pairings_of(lines, survey, criteria), lines, strongest_first, survey, criteria }
 }
 
-// Returns false only if no velocity from `low` to `high` reaches the goal. It supposes that every
-// line near a strong enough peak is matched, and that the scale is as low as it could be.
-pub fn Sweep.could_reach(self, goal: Standing, low: Velocity, high: Velocity) -> Bool {
+fn Sweep.stretch(self, low: Velocity, high: Velocity) -> Stretch {
   first = @pairings.partition_point(it => it.velocity < low - @criteria.tolerance)
   end = @pairings.partition_point(it => it.velocity <= high + @criteria.tolerance)
-  var loads = Map<Size, F64>()
-  for it in @pairings[first..end] {
-    loads.get_or_insert(it.peak, 0.0) += @lines[it.line].strength
-  }
-
-  needed = goal.least_peaks(@criteria)
-  if loads.size < needed { return false }
-  if goal is :contradicted { return true }
-
-  // The scale is some peak's own, and it has to be high enough to agree with the needed peaks.
-  scales = loads.map((peak, load) => @survey.peaks[peak].intensity / load).sorted_by(scale => scale)
-  scale = max(scales[0], scales[needed - 1] / @criteria.factor) / slack
-  var paired = Set<Size>(), paired_strength = 0.0
-  for it in @pairings[first..end] {
-    strength = @lines[it.line].strength
-    if @survey.peaks[it.peak].intensity / strength * @criteria.factor < scale { continue }
-    if paired.add(it.line) { paired_strength += strength }
-  }
-
-  var tally = Tally {
-    peaks: loads.size,
-    lone_peaks: loads.size,
-    absences: 0,
-    matched_strength: paired_strength * slack,
-    absent_strength: 0.0,
-  }
-
-  for at in @strongest_first {
-    if paired.has(at) or not @stays_detectable(@lines[at], scale, low, high) { continue }
-    tally.absences += 1
-    tally.absent_strength += @lines[at].strength
-    if tally.is_contradicted(@criteria) { return false }
-  }
-
-  true
+  Stretch(low, high, @pairings[first..end], @lines, @strongest_first, @survey, @criteria)
 }
 
-fn Sweep.stays_detectable(self, line: Line, scale: F64, low: Velocity, high: Velocity) -> Bool {
-  lowest = doppler.shifted(line.frequency, high)
-  noise = @survey.noise_at(lowest)
-  placed = Placement { strength: line.strength, noise, peak: none }
-  placed.is_detectable(scale, @criteria)
-    and @survey.edges_between(lowest, doppler.shifted(line.frequency, low)).is_empty()
+// Returns false only if no velocity from `low` to `high` reaches the goal.
+pub fn Sweep.could_reach(self, goal: Standing, low: Velocity, high: Velocity) -> Bool {
+  @stretch(low, high).highest_scale(goal) is not none
 }
 
 fn Sweep.collect(self, goal: Standing, points: [Velocity], edit promising: List<Velocity>) {
-  if not @could_reach(goal, points[0], points[points.size - 1]) { return }
-  if points.size == 1 { return promising.push(points[0]) }
-  @collect(goal, points[..points.size / 2], edit promising)
-  @collect(goal, points[points.size / 2..], edit promising)
+  here = @stretch(points[0], points[points.size - 1])
+  scale = here.highest_scale(goal) else return
+  if points.size <= few_points and here.is_worth_a_close_look() {
+    // The bound is loose, so the lines that matter are fitted at each point.
+    lines = here.lines_that_matter(goal, scale)
+    reaches =
+      parallel.map(points, it => fit.could_reach(goal, scale, lines, @survey, it, @criteria))
+    for at, point in points {
+      if reaches[at] { promising.push(point) }
+    }
+  } else if points.size == 1 {
+    promising.push(points[0])
+  } else {
+    @collect(goal, points[..points.size / 2], edit promising)
+    @collect(goal, points[points.size / 2..], edit promising)
+  }
 }
 
 // If the lines stand as well as `goal` or better at any velocity in the range, then they have that
