@@ -16,6 +16,11 @@ pub fn shifted(rest: Frequency, velocity: Velocity) -> Int {
   claim 2 * (result * speed_of_light - rest * (speed_of_light - velocity)).abs() <= speed_of_light
   claim 2 * (result * speed_of_light - rest * (speed_of_light - velocity)) > -speed_of_light
 
+  // A cloud's shift nearly always fits in an Int, which is much quicker to divide.
+  if rest.checked_mul(velocity) is some(shift) and -(1 << 62) < shift < 1 << 62 {
+    return rest + (speed_of_light / 2 - shift).floor_div(speed_of_light)
+  }
+
   rest.mul_div(speed_of_light - velocity, speed_of_light, :half_up)
     else panic("a shift less than doubles a frequency")
 }
