@@ -1,8 +1,8 @@
 # Notes
 
 ## Open questions about the spec
-- **With `--hyperfine`, does a component that isn't resolved from a peak's own still make it a blend?** I take it that a missing one doesn't, since the peak may well hold it too. One that's on another peak does, as today, if the peaks are over twice as far apart as the components. Otherwise a stranger's peak nearby could make two unblended peaks of a line that the telescope can't resolve.
-- **Should components be added up before they're compared with the noise?** They aren't, since the ticket names only blends and the counts. So a line whose components are each below the noise is neither matched nor absent, and only a missing line's detectable components go into the share.
+- **Should an exact spectrum keep its velocity if the molecule is only tentative there, and another would see it accepted?** I take it that it shouldn't, since rule 7 must always hold. It takes lines at the very same frequency, which blend the true peaks.
+- **Should the lines that are nearest to a peak help to make a line that moves there matched?** They don't, and count only toward whether the peak is too weak. So a weak line that moves onto a strong line's peak is buried there, where it would be matched if that were its nearest.
 
 ## Rules that must always hold
 1. Every line assigned to a molecule is within tolerance of that molecule's one velocity.
@@ -14,9 +14,9 @@
 7. If some velocity in the range would see a molecule accepted, were it the only one in the catalog, then it gets such a velocity, however many lines it has. That covers only the velocities and scales that README.md allows, at the temperature that the molecule is given.
 8. A fitted temperature is within 5% of the one that the molecule's reported matched peaks give. So it's never picked just to excuse a missing line.
 9. Apart from showing the temperatures, the report is what plain strengths at those temperatures would give.
-10. A catalog with only strengths gets the same answers as before temperatures were added, and as quickly.
+10. A catalog with only strengths gets the same answers as if the program had no temperatures, and as quickly.
 11. Lines of different molecules are never components of one line, so a plausible rival on a peak always makes it a blend.
-12. Without `--hyperfine`, every answer is as it was before that option was added, and as quick.
+12. Without `--hyperfine`, every answer is as if the program had no such option, and as quick.
 13. No peak is assigned detectable lines of one molecule that together are over `--factor` times too strong for it.
 14. For a molecule by itself at one temperature, lowering `--max-absent` never raises its verdict.
 
@@ -25,6 +25,7 @@
 - A value within a billionth of the limit that `--sigma`, `--factor` or `--max-absent` sets counts as meeting it.
 - Two peaks at the same frequency are a mistake in the file. Two catalog lines at the same frequency are a blend, unless the weaker is left out as undetectable, or `--hyperfine` joins them.
 - A chain of components may pass through any of the molecule's lines, even one that's below the noise or outside the bands.
+- Only a missing line's detectable components go into the share.
 - A peak that holds several components is a blend if the lowest or the highest of them isn't resolved from another line.
 - A line that's missing in several places, with found components between them, still counts once. Under "Absent lines", the three rows and the "more" count components.
 - An undetectable line can change which of two equally acceptable fits a molecule gets, and rivals may blend with it in only one of them.
