@@ -337,6 +337,8 @@ fn Trial.after_moves(self, outcomes: [Outcome], scale: F64) -> List<Outcome> {
         setting.stays_too_weak(peak, @lines, here, judged_by(peak, outcomes))
       } else {
         prove is_subset(here, bidding)
+
+        // The peak is enough for all that bid, and so for those that ended up on it.
         setting.stays_too_weak(peak, @lines, here, bidding)
       }
     }
@@ -352,14 +354,12 @@ fn Trial.after_moves(self, outcomes: [Outcome], scale: F64) -> List<Outcome> {
       spec bidding = bidding_for(other, outcomes, wanted)
       if setting.is_too_weak_for(other, @lines, bidding) {
         prove bidding[at] and is_subset(bidding, setting.within_reach(other, @lines))
+
+        // The line stayed, and all that bid for the other peak are within reach of it.
         setting.stays_too_weak(other, @lines, bidding, setting.within_reach(other, @lines))
-        prove setting.is_too_weak_for(other, @lines, setting.within_reach(other, @lines))
-        prove moved[at] is :too_weak(peak) and setting.is_strongest_other(other, @lines[at], peak)
       } else {
         // The line moved, so its peak is enough.
         prove left_on(other, moved)[at] and is_subset(left_on(other, moved), bidding)
-        setting.stays_too_weak(other, @lines, left_on(other, moved), bidding)
-        prove not setting.is_too_weak_for(other, @lines, left_on(other, moved))
       }
     }
   }
@@ -425,10 +425,6 @@ fn Trial.outcomes(self, scale: F64) -> List<Outcome> {
     is_free = judged[at] is :too_faint | :out_of_band and not taken.has(peak)
     if is_free and faint.has(at) { :uncounted(peak) } else { judged[at] }
   })
-
-  prove every at in 0..@lines.size {
-    if judged[at].assigned_peak() is some(peak) { taken.has(peak) }
-  }
 
   // Assigning undetectable lines leaves the load on each peak as it was.
   prove every peak: Size {

@@ -11,6 +11,7 @@ import ./sweep { Pairing }
 // and for a fit's own leeway.
 const slack = 1.000001
 
+// A molecule with fewer is about as quick to fit as to bound closely.
 const many_lines = 30
 
 pub type Stretch {
