@@ -81,7 +81,8 @@ def check_hidden(seed):
     peaks = [(rest * (1 - (velocity + off) / SPEED_OF_LIGHT), 0.05) for rest, off in main]
     lines = [(rest, 1) for rest, _ in main] + scattered(rng, 5000, 0.5, 4)
     # A stranger's peak that's nearer to one of the three would bury it.
-    others = [it for it in scattered(rng, 6000, 30, 2) if all(abs(it[0] - at) > 1 for at, _ in peaks)]
+    strangers = scattered(rng, 6000, 30, 2)
+    others = [it for it in strangers if all(abs(it[0] - at) > 1 for at, _ in peaks)]
     row = judge("hidden", peaks + others, lines)
     assert row[0] == "accepted" and abs(float(row[1]) - velocity) < 0.004, row
 
