@@ -69,7 +69,7 @@ pub spec fn Setting.is_too_weak_for(self, peak: Int, lines: [Line], picked: [Boo
   @is_too_weak(peak, strength_of(lines, picked, lines.size))
 }
 
-// Rule 13. No peak is too weak for all the detectable lines that are assigned to it.
+// Rule 10. No peak is too weak for all the detectable lines that are assigned to it.
 pub spec fn Setting.overloads_no_peak(self, lines: [Line], outcomes: [Outcome]) -> Bool {
   every at in 0..outcomes.size {
     if outcomes[at] is :matched(peak) | :buried(peak) {

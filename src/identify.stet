@@ -28,9 +28,8 @@ spec fn is_plausibly_on(peak: Size, fit: Fit, criteria: Criteria) -> Bool {
   fit.tally.is_plausible(criteria) and has_line_on(peak, fit.outcomes)
 }
 
-// Rules 2 and 11 of NOTES.md. An accepted molecule has enough peaks that hold just one of its
-// lines, and on which it's the only plausible molecule. So two accepted ones can't count the same
-// peak.
+// Rule 2 of NOTES.md. An accepted molecule has enough peaks that hold just one of its lines, and
+// on which it's the only plausible molecule. So two accepted ones can't count the same peak.
 spec fn acceptances_are_earned(candidates: [Candidate], criteria: Criteria) -> Bool {
   every candidate in candidates {
     if candidate.verdict is :accepted {

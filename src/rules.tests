@@ -104,7 +104,7 @@ fn check_peaks(candidate: Candidate, world: World) {
   }
 }
 
-// Rule 13.
+// Rule 10.
 fn check_loads(candidate: Candidate, world: World) {
   var loads = Map<Size, F64>()
   for at, outcome in candidate.fit.outcomes {
@@ -339,7 +339,7 @@ fn is_plausible(candidate: Candidate, world: World) -> Bool {
     and matched_peaks(candidate).size >= min(2, world.criteria.required_peaks)
 }
 
-// Rules 2 and 11.
+// Rule 2.
 fn check_verdict(candidate: Candidate, found: Identification, world: World) {
   if candidate.verdict is :rejected { return }
   criteria = world.criteria
@@ -621,7 +621,7 @@ test "a molecule whose lines all come in pairs, far closer than any two peaks, i
   }
 }
 
-// Rule 11, by its harm.
+// Rule 2, by its harm.
 test "with --hyperfine, a plausible molecule and its copy under another name unblend no peak" {
   for seed in 0..200 {
     var world = split_world_from(u64(seed)).joined(u64(seed))
@@ -646,7 +646,7 @@ test "--hyperfine never lowers the verdict that a molecule gets by itself" {
   }
 }
 
-// Rule 14. Having no match is worse than any verdict.
+// Rule 11. Having no match is worse than any verdict.
 fn check_stricter_limits(world: World) {
   for molecule in world.molecules() {
     verdicts = [100, 40, 20, 10, 0].map(max_absent => {
