@@ -1,13 +1,5 @@
-import ./samples { hertz, joined, line, observed, peak, usual }
+import ./samples { fit_with, hertz, joined_fit_with, line, observed, peak, three_lines, usual }
 import ./survey { Band }
-
-const three_lines: List<Line> = [line(90.0), line(91.0), line(92.0)]
-
-// Fits three lines that match their peaks exactly, along with the given lines and peaks.
-fn fit_with(lines: [Line], peaks: [Peak], criteria: Criteria = usual) -> Fit {
-  spectrum = observed([peak(90.0), peak(91.0), peak(92.0)] + peaks)
-  fit_at(three_lines + lines, spectrum, 0, criteria) else panic("three lines match")
-}
 
 test "there's no fit where no line falls on a peak" {
   expect fit_at(three_lines, observed([peak(90.0)]), 1001, usual) is none
@@ -113,25 +105,6 @@ test "lines on one peak add up, and count as one peak" {
 test "undetectable lines add up to account for a peak" {
   fit = fit_with(List.filled(12, line(100.0, 0.0625)), [peak(100.0, 0.75)])
   expect fit.outcomes[3..].all(outcome => outcome == :uncounted(3))
-}
-
-test "a peak isn't a line's own if an absent line is near enough to have shared it" {
-  expect fit_with([line(92.0006, 0.5)], []).lone_peaks == Set.of([0, 1])  // 1.96 km/s away
-  expect fit_with([line(91.9994, 0.5)], []).lone_peaks == Set.of([0, 1])
-  expect fit_with([line(each(91.9993, 92.0007), 0.5)], []).lone_peaks == Set.of([0, 1, 2])
-  expect fit_with([line(92.0006, 0.1)], []).lone_peaks == Set.of([0, 1, 2])
-}
-
-test "close lines are resolved if their peaks are at most twice as far apart" {
-  lines = [line(100.0), line(100.0001)]  // 0.3 km/s apart
-  expect fit_with(lines, [peak(100.0, 1.0, 100), peak(100.0, 1.0, -500)]).tally.lone_peaks == 5
-  expect fit_with(lines, [peak(100.0, 1.0, 100), peak(100.0, 1.0, -501)]).tally.lone_peaks == 3
-}
-
-test "a peak isn't a line's own if another of the molecule's is buried under it" {
-  fit = fit_with([line(100.0, 8.0), line(99.9998)], [peak(100.0, 8.0), peak(99.9998, 0.1)])
-  expect fit.outcomes[3..] == [:matched(4), :buried(4)]
-  expect fit.tally.lone_peaks == 3
 }
 
 test "one odd intensity doesn't set the scale" {
@@ -252,9 +225,6 @@ test "peaks in exact proportion to their lines agree, even with a factor of 1" {
     == [:matched(0), :matched(1), :matched(2)]
 }
 
-// Like `fit_with`, with components that are up to 1 MHz apart. At 100 GHz, that's 3 km/s.
-fn joined_fit_with(lines: [Line], peaks: [Peak]) -> Fit { fit_with(joined(lines, 1.0), peaks) }
-
 test "a missing line counts once, with the strength of its detectable components" {
   triplet = [line(100.0, 0.25), line(100.001, 0.125), line(100.002, 0.5)]
   tally = joined_fit_with(triplet + [line(101.0, 0.25)], []).tally
@@ -266,31 +236,4 @@ test "the missing part of a line counts once, on both sides of the part that's f
   fit = joined_fit_with(triplet, [peak(100.001), peak(100.002, 0.1)])
   expect fit.outcomes[3..] == [:absent, :matched(3), :too_weak(4)]
   expect (fit.tally.peaks, fit.tally.absences, fit.tally.absent_strength) == (4, 1, 2.0)
-}
-
-test "a peak that holds only one line's components is that line's own" {
-  triplet = [line(100.0), line(100.00005), line(100.0001)]
-  peaks = [peak(100.00005, 3.0)]
-  expect fit_with(joined(triplet, 0.05), peaks).lone_peaks.has(3)
-  expect not fit_with(joined(triplet, 0.049), peaks).lone_peaks.has(3)
-  expect not fit_with(joined(triplet + [line(100.0002)], 0.05), peaks).lone_peaks.has(3)
-}
-
-test "a missing component doesn't make a blend of its own line's peak" {
-  fit = joined_fit_with([line(100.0), line(100.0005, 0.5)], [peak(100.0)])  // 1.5 km/s apart
-  expect fit.outcomes[3..] == [:matched(3), :absent] and fit.lone_peaks.has(3)
-}
-
-test "another missing line makes a blend if it's near any of the components" {
-  (gigahertz, is_lone) =
-    each((99.9993, true), (99.9994, false), (100.0007, false), (100.0008, true))
-  lines = joined([line(100.0), line(100.00005), line(100.0001), line(gigahertz, 0.5)], 0.05)
-  expect fit_with(lines, [peak(100.00005, 3.0)]).lone_peaks.has(3) == is_lone
-}
-
-test "components give two unblended peaks only if they're resolved" {
-  lines = [line(100.0), line(100.0001)]  // 0.3 km/s apart
-  (velocity, lone_peaks) = each((-500, 5), (-501, 3))
-  fit = joined_fit_with(lines, [peak(100.0, 1.0, 100), peak(100.0, 1.0, velocity)])
-  expect fit.tally.lone_peaks == lone_peaks
 }

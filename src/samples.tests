@@ -2,6 +2,7 @@
 import ./catalog { Line }
 import ./criteria { Criteria }
 import ./doppler { Frequency, Velocity }
+import ./fit { Fit }
 import ./survey { Band, Level, Peak, Survey }
 import ./thermal { ThermalLine }
 
@@ -50,3 +51,14 @@ pub fn joined(lines: [Line], megahertz: F64) -> List<Line> {
   catalog.join_components(edit sorted, (megahertz * 1e6).round().to_int() else panic("too high"))
   sorted
 }
+
+pub const three_lines: List<Line> = [line(90.0), line(91.0), line(92.0)]
+
+// Fits three lines that match their peaks exactly, along with the given lines and peaks.
+pub fn fit_with(lines: [Line], peaks: [Peak], criteria: Criteria = usual) -> Fit {
+  spectrum = observed([peak(90.0), peak(91.0), peak(92.0)] + peaks)
+  fit.fit_at(three_lines + lines, spectrum, 0, criteria) else panic("three lines match")
+}
+
+// Like `fit_with`, with components that are up to 1 MHz apart. At 100 GHz, that's 3 km/s.
+pub fn joined_fit_with(lines: [Line], peaks: [Peak]) -> Fit { fit_with(joined(lines, 1.0), peaks) }
