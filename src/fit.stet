@@ -683,7 +683,7 @@ fn Trial.could_equal(self, other: Tally) -> Bool {
 
 // Whether the lines reach the goal at a scale up to `highest` that their peaks support. They may
 // still be refused there for straying.
-pub fn could_reach(
+pub fn reaches_at_some_scale(
   goal: Standing,
   highest: F64,
   lines: [Line],

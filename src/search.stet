@@ -1,4 +1,5 @@
 // Finds the velocity that suits a molecule best.
+import ./bound
 import ./catalog { Line }
 import ./criteria { Criteria }
 import ./doppler { Frequency, Velocity }
@@ -179,7 +180,7 @@ pub fn can_matter(rest: Frequency, survey: Survey, criteria: Criteria) -> Bool {
 
 fn best_fit(
   velocities: [Velocity],
-  bound: Sweep,
+  sweep: Sweep,
   lines: [Line],
   survey: Survey,
   criteria: Criteria,
@@ -188,7 +189,7 @@ fn best_fit(
   var best: Fit? = none
   for velocity in velocities {
     bar = best?.tally else to_beat
-    if bar is some(tally) and not bound.could_reach(tally.standing(criteria), velocity, velocity) {
+    if bar is some(tally) and not bound.could_reach(sweep, tally.standing(criteria), velocity) {
       continue
     }
 
@@ -205,16 +206,16 @@ fn best_fit(
 // points in a row, with much the same fit, so a sample of them is tried first.
 fn fit_that_reaches(
   goal: Standing,
-  bound: Sweep,
+  sweep: Sweep,
   lines: [Line],
   survey: Survey,
   criteria: Criteria,
 ) -> Fit? {
-  promising = bound.promising_velocities(goal)
+  promising = bound.promising_velocities(sweep, goal)
   step = max(promising.size.ceil_div(sample_size), 1)
   for offset in 0..step {
     sample = promising.chunks(step).filter_map(chunk => chunk.get(offset))
-    found = best_fit(sample, bound, lines, survey, criteria) else continue
+    found = best_fit(sample, sweep, lines, survey, criteria) else continue
     if found.tally.reaches(goal, criteria) { return found }
   }
 
@@ -226,13 +227,13 @@ fn fit_that_reaches(
 pub fn best_velocity(all_lines: [Line], survey: Survey, criteria: Criteria) -> Velocity? {
   // Most of a catalog is usually far from the bands.
   lines = all_lines.filter(line => can_matter(line.frequency, survey, criteria))
-  bound = Sweep(lines, survey, criteria)
-  var best = best_fit(trial_velocities(bound.pairings, criteria), bound, lines, survey, criteria)
+  sweep = Sweep(lines, survey, criteria)
+  var best = best_fit(trial_velocities(sweep.pairings, criteria), sweep, lines, survey, criteria)
 
   // To be clearly better, a fit has to be plausible, unless there's only one peak to match.
-  on_peaks = main_line_velocities(bound.pairings, lines, survey, criteria)
-    .filter(it => survey.peaks.size == 1 or bound.could_reach(:plausible, it, it))
-  if best_fit(on_peaks, bound, lines, survey, criteria, to_beat: best?.tally) is some(it)
+  on_peaks = main_line_velocities(sweep.pairings, lines, survey, criteria)
+    .filter(it => survey.peaks.size == 1 or bound.could_reach(sweep, :plausible, it))
+  if best_fit(on_peaks, sweep, lines, survey, criteria, to_beat: best?.tally) is some(it)
       and is_clearly_better(it, best, lines, survey, criteria) {
     best = it
   }
@@ -241,7 +242,7 @@ pub fn best_velocity(all_lines: [Line], survey: Survey, criteria: Criteria) -> V
   loop {
     next_standing = if best is some(so_far) { Int(so_far.tally.standing(criteria)) + 1 } else { 0 }
     goal = Standing.all.get(next_standing) else break
-    best = fit_that_reaches(goal, bound, lines, survey, criteria) else break
+    best = fit_that_reaches(goal, sweep, lines, survey, criteria) else break
   }
 
   centered(try best, lines, survey, criteria)

@@ -1,15 +1,9 @@
-// Covers every velocity in the range without trying them all. A fit only changes at a few turning
-// points, and a quick bound rules most of those out.
-import parallel
+// Pairs a molecule's lines with peaks over the whole range of velocities, and finds the few turning
+// points at which a fit can change.
 import ./catalog { Line }
 import ./criteria { Criteria }
 import ./doppler { Frequency, Velocity }
-import ./fit { Standing }
-import ./stretch { Stretch }
 import ./survey { Survey }
-
-// This many points are quicker to try one by one than to divide further.
-const few_points = 32
 
 // A line and a peak, by their indexes, and the velocity that puts one exactly on the other.
 pub data Pairing { velocity: Int, line: Size, peak: Size }
@@ -69,53 +63,16 @@ pub fn turning_points(
   points.map(point => Velocity(point))
 }
 
+// One molecule, ready to be looked for at any velocity in the range.
 pub type Sweep {
+  pub readonly lines: [Line],
+  pub readonly strongest_first: List<Size>,  // the lines' indexes
   pub readonly pairings: List<Pairing>,
-  lines: [Line],
-  strongest_first: List<Size>,
-  survey: read Survey,
-  criteria: Criteria,
+  pub readonly survey: read Survey,
+  pub readonly criteria: Criteria,
 }
 
 pub fn Sweep.new(lines: [Line], survey: Survey, criteria: Criteria) -> Sweep {
   strongest_first = List.filled_by(lines.size, at => Size(at)).sorted_by(at => -lines[at].strength)
   Sweep { pairings: pairings_of(lines, survey, criteria), lines, strongest_first, survey, criteria }
-}
-
-fn Sweep.stretch(self, low: Velocity, high: Velocity) -> Stretch {
-  first = @pairings.partition_point(it => it.velocity < low - @criteria.tolerance)
-  end = @pairings.partition_point(it => it.velocity <= high + @criteria.tolerance)
-  Stretch(low, high, @pairings[first..end], @lines, @strongest_first, @survey, @criteria)
-}
-
-// Returns false only if no velocity from `low` to `high` reaches the goal.
-pub fn Sweep.could_reach(self, goal: Standing, low: Velocity, high: Velocity) -> Bool {
-  @stretch(low, high).highest_scale(goal) is not none
-}
-
-fn Sweep.collect(self, goal: Standing, points: [Velocity], edit promising: List<Velocity>) {
-  here = @stretch(points[0], points[points.size - 1])
-  scale = here.highest_scale(goal) else return
-  if points.size <= few_points and here.is_worth_a_close_look() {
-    // The bound is loose, so the lines that matter are fitted at each point.
-    lines = here.lines_that_matter(goal, scale)
-    reaches =
-      parallel.map(points, it => fit.could_reach(goal, scale, lines, @survey, it, @criteria))
-    for at, point in points {
-      if reaches[at] { promising.push(point) }
-    }
-  } else if points.size == 1 {
-    promising.push(points[0])
-  } else {
-    @collect(goal, points[..points.size / 2], edit promising)
-    @collect(goal, points[points.size / 2..], edit promising)
-  }
-}
-
-// If the lines stand as well as `goal` or better at any velocity in the range, then they have that
-// same fit at one of the velocities that this returns.
-pub fn Sweep.promising_velocities(self, goal: Standing) -> List<Velocity> {
-  var promising = List<Velocity>()
-  @collect(goal, turning_points(@lines, @pairings, @survey, @criteria), edit promising)
-  promising
 }

@@ -6,15 +6,15 @@ import ./samples
 fn check_sweep(lines: [Line], world: World) {
   spectrum = world.survey()
   criteria = world.criteria
-  bound = Sweep(lines, spectrum, criteria)
-  points = turning_points(lines, bound.pairings, spectrum, criteria)
-  kept = Standing.all.map(it => bound.promising_velocities(it))
+  sweep = Sweep(lines, spectrum, criteria)
+  points = turning_points(lines, sweep.pairings, spectrum, criteria)
+  kept = Standing.all.map(it => promising_velocities(sweep, it))
   for velocity in criteria.min_velocity..=criteria.max_velocity {
     here = fit.fit_at(lines, spectrum, velocity, criteria) else continue
     point = points.last_where(it => it <= velocity) else panic("the range starts at a point")
     expect fit.fit_at(lines, spectrum, point, criteria) == fit.Fit { ..here, velocity: point }
     for goal in 0..=Int(here.tally.standing(criteria)) {
-      expect kept[goal].has(point) and bound.could_reach(Standing.all[goal], velocity, velocity)
+      expect kept[goal].has(point) and could_reach(sweep, Standing.all[goal], velocity)
     }
   }
 }
@@ -50,13 +50,13 @@ test "the bound rules out the velocities at which a strong line has no peak" {
   lines = [samples.line(90.0), samples.line(91.0), samples.line(100.0, each(0.5, 2.0))]
   spectrum = samples.observed([samples.peak(90.0), samples.peak(91.0)])
   expected: List<Velocity> = if lines[2].strength < 1.0 { [-1000] } else { [] }
-  expect Sweep(lines, spectrum, samples.usual).promising_velocities(:plausible) == expected
+  expect promising_velocities(Sweep(lines, spectrum, samples.usual), :plausible) == expected
 }
 
 test "the bound allows for peaks at both ends of the factor" {
   lines = [samples.line(90.0), samples.line(91.0), samples.line(92.0)]
   peaks = [samples.peak(90.0, 1.0), samples.peak(91.0, 5.0), samples.peak(92.0, each(25.0, 26.0))]
   spectrum = samples.observed(peaks)
-  expect Sweep(lines, spectrum, samples.usual).could_reach(:acceptable, 0, 0)
+  expect could_reach(Sweep(lines, spectrum, samples.usual), :acceptable, 0)
     == (peaks[2].intensity == 25.0)
 }
