@@ -5,7 +5,7 @@ import ./catalog { Line }
 import ./criteria { Criteria }
 import ./doppler { Velocity }
 import ./fit { Standing, Tally }
-import ./placement { Placement }
+import ./placement { Signal, scale_peaks }
 import ./sweep { Pairing, Sweep, turning_points }
 
 // The bound adds strengths in another order than a fit does, so it leaves this much for rounding,
@@ -52,32 +52,26 @@ fn Stretch.lowest_scale_from(self, peak: Size) -> F64 {
 }
 
 fn Stretch.detectable_peaks(self) -> Size {
-  @loads.count(
-    (peak, _) => fit.is_detectable_peak(@sweep.survey.peaks[peak], @sweep.survey, @sweep.criteria)
-  )
+  Sweep { survey, criteria, .. } = @sweep
+  @loads.count((peak, _) => fit.is_detectable_peak(survey.peaks[peak], survey, criteria))
 }
 
 // The line where its noise is least in the stretch, and where it's most.
-data Extremes { best: Placement, worst: Placement }
+data Extremes { best: Signal, worst: Signal }
 
 fn Stretch.extremes(self, at: Size) -> Extremes {
   Line { frequency, strength, .. } = @sweep.lines[at]
   (least, most) =
     @sweep.survey.noise_range(doppler.shifted(frequency, @high), doppler.shifted(frequency, @low))
-  Extremes {
-    best: Placement { strength, noise: least, peak: none },
-    worst: Placement { strength, noise: most, peak: none },
-  }
+  Extremes { best: Signal { strength, noise: least }, worst: Signal { strength, noise: most } }
 }
 
 // The lines that would be detectable in the quietest band, the strongest first.
 fn Stretch.strong_lines(self, scale: F64) -> [Size] {
+  Sweep { lines, survey, criteria, .. } = @sweep
   count = @sweep.strongest_first.partition_point(at => {
-    Placement {
-      strength: @sweep.lines[at].strength,
-      noise: @sweep.survey.least_noise,
-      peak: none,
-    }.is_detectable(scale, @sweep.criteria)
+    signal = Signal { strength: lines[at].strength, noise: survey.least_noise }
+    signal.is_detectable(scale, criteria)
   })
 
   @sweep.strongest_first[..count]
@@ -85,14 +79,13 @@ fn Stretch.strong_lines(self, scale: F64) -> [Size] {
 
 // Whether the pairing's line falls on its peak at every velocity in the stretch.
 fn Stretch.is_steady(self, pairing: Pairing) -> Bool {
-  rest = @sweep.lines[pairing.line].frequency
-  [@low, @high].all(
-    end => @sweep.survey.peak_under(rest, end, @sweep.criteria.tolerance) == pairing.peak
-  )
+  Sweep { lines, survey, criteria, .. } = @sweep
+  rest = lines[pairing.line].frequency
+  [@low, @high].all(end => survey.peak_under(rest, end, criteria.tolerance) == pairing.peak)
 }
 
-// Returns the peaks that could be among the three that give the scales, each with the highest that
-// it could give. Once three peaks are sure to have a line, no less prominent line has a say.
+// Returns the peaks that could be among those that give the scales, each with the highest that it
+// could give. Once enough peaks are sure to have a line, no less prominent line has a say.
 fn Stretch.leading_peaks(self) -> Map<Size, F64> {
   Sweep { lines, survey, .. } = @sweep
 
@@ -100,10 +93,10 @@ fn Stretch.leading_peaks(self) -> Map<Size, F64> {
   ranked = @held.map(it => (it, (@extremes(it.line).best.prominence(), -it.line)))
   var leading = Map<Size, F64>(), sure = Set<Size>(), cutoff = ((F64.infinity(), 0.0), 0)
   for _, (it, rank) in reverse ranked.sorted_by(entry => entry.1) {
-    if sure.size == 3 and rank < cutoff { break }
+    if sure.size == scale_peaks and rank < cutoff { break }
     edit highest = leading.get_or_insert(it.peak, 0.0)
     highest = max(highest, survey.peaks[it.peak].intensity / lines[it.line].strength * slack)
-    if sure.size < 3 and @is_steady(it) and sure.add(it.peak) {
+    if sure.size < scale_peaks and @is_steady(it) and sure.add(it.peak) {
       worst = (@extremes(it.line).worst.prominence(), -it.line)
       if worst < cutoff { cutoff = worst }
     }

@@ -376,8 +376,8 @@ fn Trial.detectable_outcomes(self, scale: F64) -> List<Outcome> {
 
   // A peak is taken to be too weak for its lines until they've been weighed.
   unweighed = @placements.map(line => {
-    if line.noise is none { return Outcome.out_of_band }
-    if not line.is_detectable(scale, @criteria) { return :too_faint }
+    if line.signal.noise is none { return Outcome.out_of_band }
+    if not line.signal.is_detectable(scale, @criteria) { return :too_faint }
     if line.peak is some(peak) { :too_weak(peak) } else { :absent }
   })
 
@@ -394,7 +394,7 @@ fn Trial.faint_matches(self, scale: F64) -> Set<Size> {
   for pile in @piles {
     peak = @survey.peaks[pile.peak]
     faint = pile.lines.filter(at => {
-      not @placements[at].is_detectable(scale, @criteria)
+      not @placements[at].signal.is_detectable(scale, @criteria)
         and agreement(peak, @lines[at].strength, scale, @criteria) is not :too_weak
     })
 
@@ -487,7 +487,7 @@ fn Trial.supports_scale(self, fit: Fit) -> Bool {
 
   peaks = fit.supporting_peaks()
   piles = placement.piles_of(placements).filter(pile => peaks.has(pile.peak))
-  fit.scale * leeway >= placement.least_scale(piles, placements, @survey)
+  fit.scale * leeway >= placement.scale_limit(piles, placements, @survey)
 }
 
 fn tally_of(lines: [Line], outcomes: [Outcome], lone_peaks: Size) -> Tally {
@@ -548,7 +548,7 @@ pub fn outcomes_at(
 }
 
 fn Trial.usual_scales(self) -> List<F64> {
-  placement.trial_scales(@piles, @placements, @survey, @criteria)
+  placement.usual_scales(@piles, @placements, @survey, @criteria)
 }
 
 // The shared scales that aren't among the usual ones.

@@ -4,10 +4,36 @@ import ./criteria { Criteria, leeway }
 import ./doppler { Velocity }
 import ./survey { Level, Survey, is_quietest }
 
-pub data Placement {
+// The scales come from this many peaks, which are those of the most prominent lines. The limit on
+// the scale goes by as many, and bound.stet relies on no other peak's having a say.
+pub const scale_peaks = 3
+
+// A line's strength, and the noise where it falls.
+pub data Signal {
   strength: Level,
   noise: Level?,  // none outside the bands
-  peak: Size?,    // the nearest within tolerance
+}
+
+pub fn Signal.new(line: Line, survey: Survey, velocity: Velocity) -> Signal {
+  claim identical(result.strength, line.strength)
+  claim is_quietest(result.noise, survey.bands, doppler.shifted(line.frequency, velocity))
+
+  noise = survey.noise_at(doppler.shifted(line.frequency, velocity))
+  Signal { strength: line.strength, noise }
+}
+
+pub fn Signal.is_detectable(self, scale: F64, criteria: Criteria) -> Bool {
+  @noise is some(level) and scale * @strength / criteria.sigma * leeway >= level
+}
+
+// Lines become detectable in falling order of this, as the scale rises.
+pub fn Signal.prominence(self) -> (F64, F64) {
+  (if @noise is some(level) { @strength / level } else { 0.0 }, @strength)
+}
+
+pub data Placement {
+  signal: Signal,
+  peak: Size?,  // the nearest within tolerance
 }
 
 pub spec fn Placement.describes(
@@ -17,8 +43,8 @@ pub spec fn Placement.describes(
   velocity: Velocity,
   criteria: Criteria,
 ) -> Bool {
-  identical(@strength, line.strength)
-    and is_quietest(@noise, survey.bands, doppler.shifted(line.frequency, velocity))
+  identical(@signal.strength, line.strength)
+    and is_quietest(@signal.noise, survey.bands, doppler.shifted(line.frequency, velocity))
     and match @peak {
       some(peak) => survey.is_near(peak, line.frequency, velocity, criteria.tolerance)
       none => every peak in 0..survey.peaks.size {
@@ -36,19 +62,9 @@ pub fn Placement.new(
   claim result.describes(line, survey, velocity, criteria)
 
   Placement {
-    strength: line.strength,
-    noise: survey.noise_at(doppler.shifted(line.frequency, velocity)),
+    signal: Signal(line, survey, velocity),
     peak: survey.peak_under(line.frequency, velocity, criteria.tolerance),
   }
-}
-
-pub fn Placement.is_detectable(self, scale: F64, criteria: Criteria) -> Bool {
-  @noise is some(level) and scale * @strength / criteria.sigma * leeway >= level
-}
-
-// Lines become detectable in falling order of this, as the scale rises.
-pub fn Placement.prominence(self) -> (F64, F64) {
-  (if @noise is some(level) { @strength / level } else { 0.0 }, @strength)
 }
 
 // The indexes of the lines that fall on one peak, the most prominent first.
@@ -61,11 +77,15 @@ pub fn piles_of(placements: [Placement]) -> List<Pile> {
     if line.peak is some(peak) { landed.push((at, peak)) }
   }
 
-  landed.sort_with((a, b) => placements[a.0].prominence() > placements[b.0].prominence())
+  landed.sort_with(
+    (a, b) => placements[a.0].signal.prominence() > placements[b.0].signal.prominence()
+  )
   var lines_by_peak = Map<Size, List<Size>>()
   for (at, peak) in landed { lines_by_peak.get_or_insert(peak, []).push(at) }
   lines_by_peak.map((peak, lines) => Pile { peak, lines })
 }
+
+fn leading(piles: [Pile]) -> [Pile] { piles.first_items(scale_peaks) }
 
 // The scale at which the pile's first line, with any others that are detectable at the result, is
 // exactly as intense as its peak. Returns none if even the first isn't detectable then.
@@ -73,8 +93,8 @@ fn Pile.scale(self, placements: [Placement], survey: Survey, criteria: Criteria)
   intensity = survey.peaks[@peak].intensity
   var scale: F64? = none, total = 0.0
   for at in @lines {
-    total += placements[at].strength
-    if not placements[at].is_detectable(intensity / total, criteria) { break }
+    total += placements[at].signal.strength
+    if not placements[at].signal.is_detectable(intensity / total, criteria) { break }
     scale = intensity / total
   }
 
@@ -82,7 +102,7 @@ fn Pile.scale(self, placements: [Placement], survey: Survey, criteria: Criteria)
 }
 
 pub fn Pile.strength(self, placements: [Placement]) -> F64 {
-  @lines.sum(at => F64(placements[at].strength))
+  @lines.sum(at => F64(placements[at].signal.strength))
 }
 
 // The scale at which all of the pile's lines, however faint, add up to its peak.
@@ -97,30 +117,30 @@ fn lower_median(scales: [F64]) -> F64 {
   scales.sorted_by(scale => scale)[(scales.size - 1) / 2]
 }
 
-// Returns the lowest scale that these piles support, which is half the median of the first three.
-pub fn least_scale(piles: [Pile], placements: [Placement], survey: Survey) -> F64 {
-  lower_median(piles.first_items(3).map(pile => pile.shared_scale(placements, survey))) / 2.0
+// Returns the lowest scale that these piles support, which is half the leading ones' median.
+pub fn scale_limit(piles: [Pile], placements: [Placement], survey: Survey) -> F64 {
+  lower_median(leading(piles).map(pile => pile.shared_scale(placements, survey))) / 2.0
 }
 
-// Returns the scales of the three most prominent piles: the median, and then the others from the
-// lowest. Other piles have no say, since a catalog has so many weak lines that some always fall on
-// other molecules' peaks.
+// Returns the scales of the leading piles: the median, and then the others from the lowest. Other
+// piles have no say, since a catalog has so many weak lines that some always fall on other
+// molecules' peaks.
 //
 // For rule 3, a scale has to stay in this list when lines are added that are undetectable at it.
-// Those are less prominent, so they can't push its pile out of the first three, and `Pile.scale`
-// leaves them out of its sum.
-pub fn trial_scales(
+// Those are less prominent, so they can't push its pile out of the lead, and `Pile.scale` leaves
+// them out of its sum.
+pub fn usual_scales(
   piles: [Pile],
   placements: [Placement],
   survey: Survey,
   criteria: Criteria,
 ) -> List<F64> {
-  median_first(piles.first_items(3).filter_map(pile => pile.scale(placements, survey, criteria)))
+  median_first(leading(piles).filter_map(pile => pile.scale(placements, survey, criteria)))
 }
 
-// Returns the scales at which the same three piles' peaks are shared by all their lines.
+// Returns the scales at which the same piles' peaks are shared by all their lines.
 pub fn shared_scales(piles: [Pile], placements: [Placement], survey: Survey) -> List<F64> {
-  median_first(piles.first_items(3).map(pile => pile.shared_scale(placements, survey)))
+  median_first(leading(piles).map(pile => pile.shared_scale(placements, survey)))
 }
 
 fn median_first(scales: [F64]) -> List<F64> {

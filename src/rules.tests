@@ -552,7 +552,7 @@ fn rests_on_faint_lines(candidate: Candidate, world: World) -> Bool {
   Candidate { molecule, fit, .. } = candidate
   spectrum = world.survey()
   placed = molecule.lines.map(line => Placement(line, spectrum, fit.velocity, world.criteria))
-  usual = placement.trial_scales(placement.piles_of(placed), placed, spectrum, world.criteria)
+  usual = placement.usual_scales(placement.piles_of(placed), placed, spectrum, world.criteria)
   fit.tally.peaks == 0 or not usual.has(fit.scale)
 }
 

@@ -4,7 +4,7 @@ import ./catalog { Line }
 import ./criteria { Criteria }
 import ./doppler { Frequency, Velocity }
 import ./fit { Fit, Standing, Tally }
-import ./placement { Placement }
+import ./placement { Signal }
 import ./scatter { Scatter, own_velocity }
 import ./survey { Survey }
 import ./sweep { Pairing, Sweep }
@@ -71,8 +71,7 @@ fn main_line_velocities(
 }
 
 fn prominence(line: Line, velocity: Velocity, survey: Survey) -> (F64, F64, Frequency) {
-  noise = survey.noise_at(doppler.shifted(line.frequency, velocity))
-  (against_noise, strength) = Placement { strength: line.strength, noise, peak: none }.prominence()
+  (against_noise, strength) = Signal(line, survey, velocity).prominence()
   (against_noise, strength, line.frequency)
 }
 
