@@ -5,8 +5,10 @@ import ./catalog { Line }
 import ./criteria { Criteria }
 import ./doppler { Velocity }
 import ./fit { Standing, Tally }
-import ./placement { Signal, scale_peaks }
+import ./placement { Signal }
+import ./scaling { scale_peaks }
 import ./sweep { Pairing, Sweep, turning_points }
+import ./trial { is_detectable_peak }
 
 // The bound adds strengths in another order than a fit does, so it leaves this much for rounding,
 // and for a fit's own leeway.
@@ -53,7 +55,7 @@ fn Stretch.lowest_scale_from(self, peak: Size) -> F64 {
 
 fn Stretch.detectable_peaks(self) -> Size {
   Sweep { survey, criteria, .. } = @sweep
-  @loads.count((peak, _) => fit.is_detectable_peak(survey.peaks[peak], survey, criteria))
+  @loads.count((peak, _) => is_detectable_peak(survey.peaks[peak], survey, criteria))
 }
 
 // The line where its noise is least in the stretch, and where it's most.
@@ -204,7 +206,7 @@ fn collect(sweep: Sweep, goal: Standing, points: [Velocity], edit promising: Lis
     // The bound is loose, so the lines that matter are fitted at each point.
     lines = here.lines_that_matter(goal, scale)
     reaches = parallel.map(points, point => {
-      fit.reaches_at_some_scale(goal, scale, lines, sweep.survey, point, sweep.criteria)
+      scaling.reaches_at_some_scale(goal, scale, lines, sweep.survey, point, sweep.criteria)
     })
 
     for at, point in points {

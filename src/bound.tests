@@ -10,9 +10,9 @@ fn check_sweep(lines: [Line], world: World) {
   points = turning_points(lines, sweep.pairings, spectrum, criteria)
   kept = Standing.all.map(it => promising_velocities(sweep, it))
   for velocity in criteria.min_velocity..=criteria.max_velocity {
-    here = fit.fit_at(lines, spectrum, velocity, criteria) else continue
+    here = scaling.fit_at(lines, spectrum, velocity, criteria) else continue
     point = points.last_where(it => it <= velocity) else panic("the range starts at a point")
-    expect fit.fit_at(lines, spectrum, point, criteria) == fit.Fit { ..here, velocity: point }
+    expect scaling.fit_at(lines, spectrum, point, criteria) == fit.Fit { ..here, velocity: point }
     for goal in 0..=Int(here.tally.standing(criteria)) {
       expect kept[goal].has(point) and could_reach(sweep, Standing.all[goal], velocity)
     }

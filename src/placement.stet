@@ -1,12 +1,8 @@
-// Where a molecule's lines fall at one velocity, and the scales that their peaks suggest.
+// Where a molecule's lines fall at one velocity, and the scale that each of their peaks suggests.
 import ./catalog { Line }
 import ./criteria { Criteria, leeway }
 import ./doppler { Velocity }
 import ./survey { Level, Survey, is_quietest }
-
-// The scales come from this many peaks, which are those of the most prominent lines. The limit on
-// the scale goes by as many, and bound.stet relies on no other peak's having a say.
-pub const scale_peaks = 3
 
 // A line's strength, and the noise where it falls.
 pub data Signal {
@@ -85,11 +81,9 @@ pub fn piles_of(placements: [Placement]) -> List<Pile> {
   lines_by_peak.map((peak, lines) => Pile { peak, lines })
 }
 
-fn leading(piles: [Pile]) -> [Pile] { piles.first_items(scale_peaks) }
-
 // The scale at which the pile's first line, with any others that are detectable at the result, is
 // exactly as intense as its peak. Returns none if even the first isn't detectable then.
-fn Pile.scale(self, placements: [Placement], survey: Survey, criteria: Criteria) -> F64? {
+pub fn Pile.scale(self, placements: [Placement], survey: Survey, criteria: Criteria) -> F64? {
   intensity = survey.peaks[@peak].intensity
   var scale: F64? = none, total = 0.0
   for at in @lines {
@@ -106,46 +100,6 @@ pub fn Pile.strength(self, placements: [Placement]) -> F64 {
 }
 
 // The scale at which all of the pile's lines, however faint, add up to its peak.
-fn Pile.shared_scale(self, placements: [Placement], survey: Survey) -> F64 {
+pub fn Pile.shared_scale(self, placements: [Placement], survey: Survey) -> F64 {
   survey.peaks[@peak].intensity / @strength(placements)
-}
-
-// The median, or the lower of the middle two.
-fn lower_median(scales: [F64]) -> F64 {
-  require not scales.is_empty()
-
-  scales.sorted_by(scale => scale)[(scales.size - 1) / 2]
-}
-
-// Returns the lowest scale that these piles support, which is half the leading ones' median.
-pub fn scale_limit(piles: [Pile], placements: [Placement], survey: Survey) -> F64 {
-  lower_median(leading(piles).map(pile => pile.shared_scale(placements, survey))) / 2.0
-}
-
-// Returns the scales of the leading piles: the median, and then the others from the lowest. Other
-// piles have no say, since a catalog has so many weak lines that some always fall on other
-// molecules' peaks.
-//
-// For rule 3, a scale has to stay in this list when lines are added that are undetectable at it.
-// Those are less prominent, so they can't push its pile out of the lead, and `Pile.scale` leaves
-// them out of its sum.
-pub fn usual_scales(
-  piles: [Pile],
-  placements: [Placement],
-  survey: Survey,
-  criteria: Criteria,
-) -> List<F64> {
-  median_first(leading(piles).filter_map(pile => pile.scale(placements, survey, criteria)))
-}
-
-// Returns the scales at which the same piles' peaks are shared by all their lines.
-pub fn shared_scales(piles: [Pile], placements: [Placement], survey: Survey) -> List<F64> {
-  median_first(leading(piles).map(pile => pile.shared_scale(placements, survey)))
-}
-
-fn median_first(scales: [F64]) -> List<F64> {
-  if scales.is_empty() { return [] }
-  var ordered: List<F64> = [lower_median(scales)]
-  for scale in scales.sorted_by(it => it) { ordered.push_unique(scale) }
-  ordered
 }

@@ -3,8 +3,9 @@ import random
 import ./catalog { Line, Molecule }
 import ./fit { Fit, Outcome }
 import ./identify { Candidate, Identification }
-import ./placement { Placement }
+import ./scaling
 import ./survey { Band, Peak }
+import ./trial { Trial }
 import ./worlds {
   World, any_level, base, rough_world_from, shared_world_from, split_world_from, world_from,
 }
@@ -261,7 +262,7 @@ fn own_velocity(candidate: Candidate, world: World) -> Int {
       .filled_by(max_velocity - min_velocity + 1, at => min_velocity + at)
       .filter(velocity => velocities.all(it => (it - velocity).abs() <= tolerance))
       .filter(velocity => {
-        there = fit.outcomes_at(lines, spectrum, velocity, found.scale, world.criteria)
+        there = Trial(lines, spectrum, velocity, world.criteria).outcomes(found.scale)
         matched.all(at => there[at] is :matched(_))
       })
       .min_by(velocity => (velocity - median).abs())
@@ -272,7 +273,7 @@ fn own_velocity(candidate: Candidate, world: World) -> Int {
 fn check_velocity(candidate: Candidate, world: World) {
   Candidate { molecule: Molecule { lines, .. }, fit: found, .. } = candidate
   velocity = own_velocity(candidate, world)
-  for at, outcome in fit.outcomes_at(lines, world.survey(), velocity, found.scale, world.criteria) {
+  for at, outcome in Trial(lines, world.survey(), velocity, world.criteria).outcomes(found.scale) {
     if outcome is :absent | :too_weak(_) { expect is_detectable(lines[at], found, world) }
   }
 }
@@ -280,7 +281,7 @@ fn check_velocity(candidate: Candidate, world: World) {
 // The molecule at another velocity, unless it would stand lower or lose a matched line there.
 fn moved_to(velocity: Int, candidate: Candidate, world: World) -> Candidate? {
   Candidate { molecule, fit: found, .. } = candidate
-  there = try fit.fit_at(molecule.lines, world.survey(), velocity, world.criteria)
+  there = try scaling.fit_at(molecule.lines, world.survey(), velocity, world.criteria)
   for at, outcome in found.outcomes {
     if outcome is :matched(_) and there.outcomes[at] is :absent | :too_weak(_) { return none }
   }
@@ -511,7 +512,7 @@ fn all_outcomes(world: World) -> List<List<Outcome>> {
   for molecule in catalog.molecules_of(world.rows) {
     for velocity in world.criteria.min_velocity..=world.criteria.max_velocity {
       outcomes.push(
-        fit.fit_at(molecule.lines, spectrum, velocity, world.criteria)?.outcomes else []
+        scaling.fit_at(molecule.lines, spectrum, velocity, world.criteria)?.outcomes else []
       )
     }
   }
@@ -550,9 +551,7 @@ fn check_among_rivals(molecule: Molecule, more: Molecule, world: World) {
 // Whether the fit depends on sharing its peaks among all their lines, however faint.
 fn rests_on_faint_lines(candidate: Candidate, world: World) -> Bool {
   Candidate { molecule, fit, .. } = candidate
-  spectrum = world.survey()
-  placed = molecule.lines.map(line => Placement(line, spectrum, fit.velocity, world.criteria))
-  usual = placement.usual_scales(placement.piles_of(placed), placed, spectrum, world.criteria)
+  usual = scaling.usual_scales(Trial(molecule.lines, world.survey(), fit.velocity, world.criteria))
   fit.tally.peaks == 0 or not usual.has(fit.scale)
 }
 

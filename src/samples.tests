@@ -3,6 +3,7 @@ import ./catalog { Line }
 import ./criteria { Criteria }
 import ./doppler { Frequency, Velocity }
 import ./fit { Fit }
+import ./scaling
 import ./survey { Band, Level, Peak, Survey }
 import ./thermal { ThermalLine }
 
@@ -57,7 +58,7 @@ pub const three_lines: List<Line> = [line(90.0), line(91.0), line(92.0)]
 // Fits three lines that match their peaks exactly, along with the given lines and peaks.
 pub fn fit_with(lines: [Line], peaks: [Peak], criteria: Criteria = usual) -> Fit {
   spectrum = observed([peak(90.0), peak(91.0), peak(92.0)] + peaks)
-  fit.fit_at(three_lines + lines, spectrum, 0, criteria) else panic("three lines match")
+  scaling.fit_at(three_lines + lines, spectrum, 0, criteria) else panic("three lines match")
 }
 
 // Like `fit_with`, with components that are up to 1 MHz apart. At 100 GHz, that's 3 km/s.

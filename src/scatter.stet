@@ -5,14 +5,15 @@ import ./doppler { Velocity }
 import ./fit { Fit }
 import ./survey { Survey }
 import ./sweep
+import ./trial { Trial }
 
 // Where the velocities lie of the lines that support a fit, which are usually its matched ones.
 pub data Scatter { lowest: Int, median: Int, highest: Int }
 
-pub fn Scatter.new(trial: Fit, lines: [Line], survey: Survey) -> Scatter {
+pub fn Scatter.new(fit: Fit, lines: [Line], survey: Survey) -> Scatter {
   var velocities = List<Int>()
-  for at, outcome in trial.outcomes {
-    peak = trial.supporting_peak(outcome) else continue
+  for at, outcome in fit.outcomes {
+    peak = fit.supporting_peak(outcome) else continue
     velocities.push(doppler.implied_velocity(lines[at].frequency, survey.peaks[peak].frequency))
   }
 
@@ -34,8 +35,8 @@ pub fn Scatter.narrow(self, criteria: Criteria) -> Criteria {
 
 // Returns the nearest velocity to the lines' median that keeps the matched ones matched, or the
 // lower of two. Short of that, one is out of tolerance, is undetectable, or takes the wrong peak.
-pub fn own_velocity(trial: Fit, lines: [Line], survey: Survey, criteria: Criteria) -> Velocity {
-  scatter = Scatter(trial, lines, survey)
+pub fn own_velocity(fit: Fit, lines: [Line], survey: Survey, criteria: Criteria) -> Velocity {
+  scatter = Scatter(fit, lines, survey)
   narrowed = scatter.narrow(criteria)
 
   // A line that's near no peak has no effect on the others. The range is at most two tolerances
@@ -43,7 +44,7 @@ pub fn own_velocity(trial: Fit, lines: [Line], survey: Survey, criteria: Criteri
   ends = [narrowed.min_velocity, narrowed.max_velocity]
   var near = List<Line>(), matched = List<Size>()
   for at, line in lines {
-    if trial.outcomes[at] is :matched(_) { matched.push(near.size) }
+    if fit.outcomes[at] is :matched(_) { matched.push(near.size) }
     if ends.any(end => survey.peak_under(line.frequency, end, criteria.tolerance) is not none) {
       near.push(line)
     }
@@ -55,7 +56,7 @@ pub fn own_velocity(trial: Fit, lines: [Line], survey: Survey, criteria: Criteri
   velocities.push(scatter.median.clamp(narrowed.min_velocity, narrowed.max_velocity))
   velocities.sort_by(velocity => ((velocity - scatter.median).abs(), velocity))
   for velocity in velocities {
-    outcomes = fit.outcomes_at(near, survey, velocity, trial.scale, criteria)
+    outcomes = Trial(near, survey, velocity, criteria).outcomes(fit.scale)
     if matched.all(at => outcomes[at] is :matched(_)) { return velocity }
   }
 
@@ -65,11 +66,11 @@ pub fn own_velocity(trial: Fit, lines: [Line], survey: Survey, criteria: Criteri
 // Returns the velocity that the fit's peaks give, if a line is absent there that the fit excuses by
 // putting it outside the bands or in a noisier one. A fit with no matched line belongs at its
 // median, so nor may it put that line under a stronger peak.
-pub fn strayed_from(trial: Fit, lines: [Line], survey: Survey, criteria: Criteria) -> Velocity? {
-  narrowed = Scatter(trial, lines, survey).narrow(criteria)
+pub fn strayed_from(fit: Fit, lines: [Line], survey: Survey, criteria: Criteria) -> Velocity? {
+  narrowed = Scatter(fit, lines, survey).narrow(criteria)
   var excused = List<Size>()
-  for at, outcome in trial.outcomes {
-    if outcome is :buried(_) and trial.tally.peaks == 0 { excused.push(at) }
+  for at, outcome in fit.outcomes {
+    if outcome is :buried(_) and fit.tally.peaks == 0 { excused.push(at) }
     if outcome is not (:uncounted(_) | :too_faint | :out_of_band) { continue }
     low = doppler.shifted(lines[at].frequency, narrowed.max_velocity)
     high = doppler.shifted(lines[at].frequency, narrowed.min_velocity)
@@ -77,7 +78,7 @@ pub fn strayed_from(trial: Fit, lines: [Line], survey: Survey, criteria: Criteri
   }
 
   if excused.is_empty() { return none }
-  velocity = own_velocity(trial, lines, survey, criteria)
-  outcomes = fit.outcomes_at(lines, survey, velocity, trial.scale, criteria)
+  velocity = own_velocity(fit, lines, survey, criteria)
+  outcomes = Trial(lines, survey, velocity, criteria).outcomes(fit.scale)
   if excused.any(at => outcomes[at].counts_against()) { velocity } else { none }
 }

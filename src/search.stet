@@ -5,9 +5,11 @@ import ./criteria { Criteria }
 import ./doppler { Frequency, Velocity }
 import ./fit { Fit, Standing, Tally }
 import ./placement { Signal }
+import ./scaling
 import ./scatter { Scatter, own_velocity }
 import ./survey { Survey }
 import ./sweep { Pairing, Sweep }
+import ./trial { Trial }
 
 // Up to this many alignments are always tried one by one, even where a grid would be quicker.
 const few_alignments = 500
@@ -78,7 +80,7 @@ fn prominence(line: Line, velocity: Velocity, survey: Survey) -> (F64, F64, Freq
 // The fit at another velocity, if it stands as well, and none of the matched lines is absent there.
 fn moved(trial: Fit, to: Velocity, lines: [Line], survey: Survey, criteria: Criteria) -> Fit? {
   if to == trial.velocity { return trial }
-  there = try fit.fit_at(lines, survey, to, criteria)
+  there = try scaling.fit_at(lines, survey, to, criteria)
   for at, outcome in trial.outcomes {
     if outcome is :matched(_) and there.outcomes[at].counts_against() { return none }
   }
@@ -123,7 +125,7 @@ fn is_exact(trial: Fit, lines: [Line], survey: Survey, criteria: Criteria) -> Bo
   scatter = Scatter(trial, lines, survey)
   if 100 * (scatter.highest - scatter.lowest) > criteria.tolerance { return false }
   strict = Criteria { ..criteria, factor: 1.01 }
-  outcomes = fit.outcomes_at(lines, survey, trial.velocity, trial.scale, strict)
+  outcomes = Trial(lines, survey, trial.velocity, strict).outcomes(trial.scale)
   outcomes.all(it => it is not (:buried(_) | :too_weak(_)))
 }
 
@@ -192,7 +194,7 @@ fn best_fit(
       continue
     }
 
-    for trial in take fit.fits_around(lines, survey, velocity, criteria, to_beat: bar) {
+    for trial in take scaling.fits_around(lines, survey, velocity, criteria, to_beat: bar) {
       if best is some(so_far) and not is_better(trial, so_far, lines, survey, criteria) { continue }
       best = trial
     }
@@ -251,6 +253,6 @@ pub fn best_velocity(all_lines: [Line], survey: Survey, criteria: Criteria) -> V
 pub fn fit_alone(lines: [Line], survey: Survey, criteria: Criteria) -> Fit? {
   claim if result is some(found) { found.is_fair(lines, survey, criteria) }
 
-  fit.fit_at(lines, survey, try best_velocity(lines, survey, criteria), criteria)
+  scaling.fit_at(lines, survey, try best_velocity(lines, survey, criteria), criteria)
     else panic("the search found a fit at this velocity")
 }

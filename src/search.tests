@@ -12,7 +12,7 @@ fn peaks_at(velocities: [Velocity]) -> List<Peak> {
 
 fn fit_of(lines: [Line], peaks: [Peak], criteria: Criteria = usual) -> Fit? {
   velocity = try best_velocity(lines, observed(peaks), criteria)
-  fit.fit_at(lines, observed(peaks), velocity, criteria)
+  scaling.fit_at(lines, observed(peaks), velocity, criteria)
 }
 
 test "a shared velocity is found, up to the ends of the range" {
@@ -57,7 +57,7 @@ fn judged_in_band(peaks: [Peak], missing: F64, lower_edge: Int, upper_edge: Int)
   high = doppler.shifted(hertz(110.0), upper_edge)
   spectrum = Survey(peaks, [Band { low, high, noise: 0.0625 }])
   velocity = try best_velocity(lines, spectrum, usual)
-  (velocity, (try fit.fit_at(lines, spectrum, velocity, usual)).tally.absences)
+  (velocity, (try scaling.fit_at(lines, spectrum, velocity, usual)).tally.absences)
 }
 
 test "components are joined through a line that no velocity puts in a band" {
@@ -233,7 +233,8 @@ test "nearer peaks in the middle of an alignment don't hide the velocity that's 
   spectrum = Survey(peaks, [Band { low: hertz(80.0), high: hertz(120.0), noise: 0.05 }])
   velocity = best_velocity(three_lines, spectrum, usual) else panic("three lines match")
   expect velocity == 0
-  expect fit.fit_at(three_lines, spectrum, velocity, usual)?.tally.standing(usual) == :acceptable
+  expect scaling.fit_at(three_lines, spectrum, velocity, usual)?.tally.standing(usual)
+    == :acceptable
 }
 
 test "lines that only one velocity holds are found between the steps of the grid" {
@@ -248,7 +249,8 @@ test "lines that only one velocity holds are found between the steps of the grid
 // The best standing at any of these velocities, or -1 if there's no fit.
 fn best_standing(lines: [Line], world: World, velocities: [Int]) -> Int {
   spectrum = world.survey()
-  fits = velocities.filter_map(velocity => fit.fit_at(lines, spectrum, velocity, world.criteria))
+  fits =
+    velocities.filter_map(velocity => scaling.fit_at(lines, spectrum, velocity, world.criteria))
   fits.map(it => Int(it.tally.standing(world.criteria))).max() else -1
 }
 
