@@ -49,70 +49,108 @@ fn Trial.outcome_on(self, peak: Size, strength: F64, scale: F64) -> Outcome {
   }
 }
 
-// Judges again each line whose peak is called too weak, by the total strength of such lines there.
-fn Trial.weigh_together(self, outcomes: [Outcome], scale: F64) -> List<Outcome> {
-  proved require outcomes.size == @lines.size
+// A line while the peaks are being weighed.
+type Draft =
+  | unweighed(Size)  // It's detectable, and has yet to be compared with this peak.
+  | judged(Outcome)
 
-  claim result.size == outcomes.size
-  claim every at in 0..outcomes.size {
-    match outcomes[at] {
-      :too_weak(peak) =>
-        result[at] == :matched(peak) or result[at] == :buried(peak) or result[at] == outcomes[at]
-      else => result[at] == outcomes[at]
+// Picks the lines that have yet to be compared with the peak.
+spec fn waiting_on(peak: Size, drafts: [Draft]) -> [Bool] {
+  drafts.map(draft => draft == :unweighed(peak))
+}
+
+// Picks those, and the ones that are already assigned there.
+spec fn bound_for(peak: Size, drafts: [Draft]) -> [Bool] {
+  drafts.map(it => {
+    it == :unweighed(peak) or it == :judged(:matched(peak)) or it == :judged(:buried(peak))
+  })
+}
+
+// However its lines are weighed, each will have an outcome that's allowed, and no peak will be
+// overloaded.
+spec fn Trial.is_ready_to_weigh(self, drafts: [Draft], scale: F64) -> Bool {
+  setting = @setting(scale)
+  drafts.size == @lines.size
+    and (every at in 0..@lines.size {
+      match drafts[at] {
+        :unweighed(peak) => setting.is_near(peak, @lines[at]) and setting.should_appear(@lines[at])
+        :judged(:too_weak(_) | :uncounted(_)) => false
+        :judged(outcome) => setting.allows(outcome, @lines[at])
+      }
+    })
+    and every at in 0..@lines.size {
+      if drafts[at] is :judged(:matched(peak) | :buried(peak)) {
+        not setting.is_too_weak_for(peak, @lines, bound_for(peak, drafts))
+      }
+    }
+}
+
+// Judges each unweighed line by the total strength of such lines on its peak.
+fn Trial.weigh_together(self, drafts: [Draft], scale: F64) -> List<Outcome> {
+  spec setting = @setting(scale)
+  proved require @is_ready_to_weigh(drafts, scale)
+
+  claim result.size == @lines.size and setting.overloads_no_peak(@lines, result)
+  claim every at in 0..@lines.size {
+    setting.allows(result[at], @lines[at]) and result[at] is not :uncounted(_)
+  }
+
+  claim every at in 0..@lines.size {
+    match drafts[at] {
+      :unweighed(peak) =>
+        result[at] == :matched(peak) or result[at] == :buried(peak) or result[at] == :too_weak(peak)
+      :judged(outcome) => result[at] == outcome
     }
   }
 
-  spec setting = @setting(scale)
-  claim every at in 0..outcomes.size {
+  claim every at in 0..@lines.size {
     if result[at] is :too_weak(peak) {
-      setting.is_too_weak_for(peak, @lines, left_on(peak, outcomes))
+      setting.is_too_weak_for(peak, @lines, waiting_on(peak, drafts))
         and setting.is_too_weak_for(peak, @lines, left_on(peak, result))
     }
   }
 
-  claim if setting.overloads_no_peak(@lines, outcomes) { setting.overloads_no_peak(@lines, result) }
-
   var loads = Map<Size, F64>()
-  for at, outcome in outcomes {
+  for at, draft in drafts {
     invariant every peak: Size {
-      identical(loads.get(peak) else 0.0, strength_of(@lines, left_on(peak, outcomes), at))
+      identical(loads.get(peak) else 0.0, strength_of(@lines, waiting_on(peak, drafts), at))
     }
 
-    if outcome is :too_weak(peak) { loads.get_or_insert(peak, 0.0) += @lines[at].strength }
+    if draft is :unweighed(peak) { loads.get_or_insert(peak, 0.0) += @lines[at].strength }
   }
 
-  weighed = outcomes.map(outcome => {
-    :too_weak(peak) = outcome else return outcome
-    @outcome_on(peak, loads.get(peak) else panic("the line is part of its peak's load"), scale)
+  weighed = drafts.map(draft => match draft {
+    :unweighed(peak) =>
+      @outcome_on(peak, loads.get(peak) else panic("the line is part of its peak's load"), scale)
+    :judged(outcome) => outcome
   })
 
-  prove every at in 0..outcomes.size {
-    if outcomes[at] is :too_weak(peak) {
+  prove every at in 0..drafts.size {
+    if drafts[at] is :unweighed(peak) {
       (weighed[at] == :too_weak(peak))
-        == setting.is_too_weak_for(peak, @lines, left_on(peak, outcomes))
+        == setting.is_too_weak_for(peak, @lines, waiting_on(peak, drafts))
     }
   }
 
-  prove every at in 0..outcomes.size {
+  prove every at in 0..drafts.size {
     if weighed[at] is :too_weak(peak) {
       setting.is_too_weak_for(peak, @lines, left_on(peak, weighed))
     }
   } by {
     if weighed[at] is :too_weak(peak) {
-      fairness.same_strength(@lines, left_on(peak, outcomes), left_on(peak, weighed), @lines.size)
+      fairness.same_strength(@lines, waiting_on(peak, drafts), left_on(peak, weighed), @lines.size)
     }
   }
 
-  prove every at in 0..outcomes.size {
-    if setting.overloads_no_peak(@lines, outcomes)
-        and weighed[at] is :matched(peak) | :buried(peak) {
+  prove every at in 0..drafts.size {
+    if weighed[at] is :matched(peak) | :buried(peak) {
       not setting.is_too_weak_for(peak, @lines, judged_by(peak, weighed))
     }
   } by {
     if weighed[at] is :matched(peak) | :buried(peak) {
       // Either the peak already had a line, or it has just the ones that were weighed.
-      setting.stays_too_weak(peak, @lines, judged_by(peak, weighed), judged_by(peak, outcomes))
-      setting.stays_too_weak(peak, @lines, judged_by(peak, weighed), left_on(peak, outcomes))
+      setting.stays_too_weak(peak, @lines, judged_by(peak, weighed), bound_for(peak, drafts))
+      setting.stays_too_weak(peak, @lines, judged_by(peak, weighed), waiting_on(peak, drafts))
     }
   }
 
@@ -156,28 +194,23 @@ spec fn bidding_for(peak: Size, outcomes: [Outcome], wanted: [Size?]) -> [Bool] 
 }
 
 // A weak peak that happens to be nearer mustn't hide a line's own. So such a line moves to another,
-// if that's enough for all that would move there and all that are nearest to it. A line that moves
-// has yet to be weighed.
-fn Trial.after_moves(self, outcomes: [Outcome], scale: F64) -> List<Outcome> {
+// if that's enough for all that would move there and all that are nearest to it. Whether it moves
+// or stays, it has to be weighed again.
+fn Trial.after_moves(self, outcomes: [Outcome], scale: F64) -> List<Draft> {
   spec setting = @setting(scale)
   proved require outcomes.size == @lines.size and setting.overloads_no_peak(@lines, outcomes)
   proved require every at in 0..@lines.size {
     setting.allows(outcomes[at], @lines[at]) and outcomes[at] is not :uncounted(_)
   }
 
-  claim result.size == @lines.size and setting.overloads_no_peak(@lines, result)
+  claim @is_ready_to_weigh(result, scale)
   claim every at in 0..@lines.size {
-    setting.allows(result[at], @lines[at]) and result[at] is not :uncounted(_)
-  }
-
-  claim every at in 0..@lines.size {
-    if result[at] is :too_weak(peak)
-        and setting.is_too_weak_for(peak, @lines, left_on(peak, result)) {
+    if result[at] is :unweighed(peak)
+        and setting.is_too_weak_for(peak, @lines, waiting_on(peak, result)) {
       setting.has_nowhere_to_go(@lines[at], peak, @lines)
     }
   }
 
-  if not outcomes.any(it => it is :too_weak(_)) { return copy outcomes }
   wanted = List.filled_by(outcomes.size, at => {
     :too_weak(nearest) = outcomes[at] else return none
     @other_peak_for(@lines[at], nearest, scale)
@@ -196,30 +229,33 @@ fn Trial.after_moves(self, outcomes: [Outcome], scale: F64) -> List<Outcome> {
     if wanted[at] is some(peak) { loads.get_or_insert(peak, 0.0) += line.strength }
   }
 
-  moved = List.filled_by(outcomes.size, at => {
-    peak = wanted[at] else return outcomes[at]
-    load = loads.get(peak) else panic("the line is part of the load on the peak that it wants")
-    if @outcome_on(peak, load, scale) is :too_weak(_) { outcomes[at] } else { :too_weak(peak) }
+  moved: List<Draft> = List.filled_by(outcomes.size, at => {
+    :too_weak(nearest) = outcomes[at] else return :judged(outcomes[at])
+    other = wanted[at] else return :unweighed(nearest)
+    load = loads.get(other) else panic("the line is part of the load on the peak that it wants")
+    :unweighed(if @outcome_on(other, load, scale) is :too_weak(_) { nearest } else { other })
   })
 
   prove every at in 0..@lines.size {
     if wanted[at] is some(peak)
         and not setting.is_too_weak_for(peak, @lines, bidding_for(peak, outcomes, wanted)) {
-      moved[at] == :too_weak(peak)
+      moved[at] == :unweighed(peak)
+    } else if outcomes[at] is :too_weak(nearest) {
+      moved[at] == :unweighed(nearest)
     } else {
-      moved[at] == outcomes[at]
+      moved[at] == :judged(outcomes[at])
     }
   }
 
   prove every at in 0..@lines.size {
-    if moved[at] is :matched(peak) | :buried(peak) {
-      not setting.is_too_weak_for(peak, @lines, judged_by(peak, moved))
+    if moved[at] is :judged(:matched(peak) | :buried(peak)) {
+      not setting.is_too_weak_for(peak, @lines, bound_for(peak, moved))
     }
   } by {
-    if moved[at] is :matched(peak) | :buried(peak) {
-      spec here = judged_by(peak, moved)
+    if moved[at] is :judged(:matched(peak) | :buried(peak)) {
+      spec here = bound_for(peak, moved)
       spec bidding = bidding_for(peak, outcomes, wanted)
-      prove here[at] and outcomes[at] == moved[at]
+      prove here[at] and moved[at] == :judged(outcomes[at])
       if setting.is_too_weak_for(peak, @lines, bidding) {
         // No line moved there.
         prove is_subset(here, judged_by(peak, outcomes))
@@ -234,8 +270,8 @@ fn Trial.after_moves(self, outcomes: [Outcome], scale: F64) -> List<Outcome> {
   }
 
   prove every at in 0..@lines.size {
-    if moved[at] is :too_weak(peak)
-        and setting.is_too_weak_for(peak, @lines, left_on(peak, moved)) {
+    if moved[at] is :unweighed(peak)
+        and setting.is_too_weak_for(peak, @lines, waiting_on(peak, moved)) {
       setting.has_nowhere_to_go(@lines[at], peak, @lines)
     }
   } by {
@@ -248,7 +284,7 @@ fn Trial.after_moves(self, outcomes: [Outcome], scale: F64) -> List<Outcome> {
         setting.stays_too_weak(other, @lines, bidding, setting.within_reach(other, @lines))
       } else {
         // The line moved, so its peak is enough.
-        prove left_on(other, moved)[at] and is_subset(left_on(other, moved), bidding)
+        prove waiting_on(other, moved)[at] and is_subset(waiting_on(other, moved), bidding)
       }
     }
   }
@@ -262,17 +298,17 @@ fn Trial.detectable_outcomes(self, scale: F64) -> List<Outcome> {
   claim @setting(scale).overloads_no_peak(@lines, result)
   claim every at in 0..@lines.size { result[at] is not :uncounted(_) }
 
-  // A peak is taken to be too weak for its lines until they've been weighed.
-  unweighed = @placements.map(line => {
-    if line.signal.noise is none { return Outcome.out_of_band }
-    if not line.signal.is_detectable(scale, @criteria) { return :too_faint }
-    if line.peak is some(peak) { :too_weak(peak) } else { :absent }
+  drafts: List<Draft> = @placements.map(line => {
+    if line.signal.noise is none { return :judged(:out_of_band) }
+    if not line.signal.is_detectable(scale, @criteria) { return :judged(:too_faint) }
+    if line.peak is some(peak) { :unweighed(peak) } else { :judged(:absent) }
   })
 
-  moved = @after_moves(@weigh_together(unweighed, scale), scale)
+  on_nearest = @weigh_together(drafts, scale)
+  if not on_nearest.any(it => it is :too_weak(_)) { return on_nearest }
 
-  // This weighs the lines that moved, and a peak may now be enough for those that stayed on it.
-  @weigh_together(moved, scale)
+  // Once some lines have moved off a peak, it may be enough for those that stay.
+  @weigh_together(@after_moves(on_nearest, scale), scale)
 }
 
 // Returns the undetectable lines that could account for their peaks. One that's enough, and is
