@@ -48,6 +48,8 @@ fn shared_scales(trial: Trial) -> List<F64> {
   median_first(shared).filter(scale => not usual.has(scale))
 }
 
+fn all_scales(trial: Trial) -> List<F64> { usual_scales(trial) + shared_scales(trial) }
+
 // Whether the fit's peaks support its scale, which has to be at least half the leading ones'
 // median. A lower one would excuse missing lines.
 fn supports_scale(trial: Trial, fit: Fit) -> Bool {
@@ -63,95 +65,103 @@ fn supports_scale(trial: Trial, fit: Fit) -> Bool {
   fit.scale * leeway >= lower_median(scales) / 2.0
 }
 
-// Takes the first scale that leaves nothing wanting, or else the one that fits best, of those that
-// reach `least`. A fit is refused if its peaks don't support its scale or its velocity. `instead`
-// gets the velocities that they do support.
-fn best_of(
-  trial: Trial,
-  scales: [F64],
-  edit instead: List<Velocity>,
-  least: Standing = :contradicted,
-) -> Fit? {
-  claim if result is some(fit) { fit.is_fair(trial.lines, trial.survey, trial.criteria) }
+// Chooses among a trial's scales.
+type Chooser {
+  trial: read Trial,
 
+  // For each fit that's been refused for straying, the velocity that its peaks give.
+  own_velocities: List<Velocity> = [],
+}
+
+// Takes the first scale that leaves nothing wanting, or else the one that fits best, of those that
+// reach `least`. A fit is refused if its peaks don't support its scale or its velocity.
+fn Chooser.best_of(edit self, scales: [F64], least: Standing = :contradicted) -> Fit? {
+  claim if result is some(fit) { fit.is_fair(@trial.lines, @trial.survey, @trial.criteria) }
+
+  Trial { lines, survey, criteria, .. } = @trial
   var best: Fit? = none
   for scale in scales {
-    fit = trial.fit(scale)
+    fit = @trial.fit(scale)
     tally = fit.tally
-    if not fit.has_evidence() or not tally.reaches(least, trial.criteria) { continue }
-    if best is some(so_far) and tally.merit(trial.criteria) <= so_far.tally.merit(trial.criteria) {
-      continue
-    }
-
-    if not supports_scale(trial, fit) { continue }
-    if scatter.strayed_from(fit, trial.lines, trial.survey, trial.criteria) is some(velocity) {
-      instead.push_unique(velocity)
+    if not fit.has_evidence() or not tally.reaches(least, criteria) { continue }
+    if not has_more_merit(fit, best, criteria) or not supports_scale(@trial, fit) { continue }
+    if scatter.strayed_from(fit, lines, survey, criteria) is some(velocity) {
+      @own_velocities.push_unique(velocity)
       continue
     }
 
     best = fit
-    if tally.absences == 0 and tally.standing(trial.criteria) is :acceptable { break }
+    if tally.absences == 0 and tally.standing(criteria) is :acceptable { break }
   }
 
   best
 }
 
-fn is_spared(best: Fit?, criteria: Criteria) -> Bool {
-  best is some(fit) and not fit.tally.is_contradicted(criteria)
+fn has_more_merit(fit: Fit, other: Fit?, criteria: Criteria) -> Bool {
+  fit.tally.merit(criteria) > (other else return true).tally.merit(criteria)
 }
 
-fn is_acceptable(best: Fit?, criteria: Criteria) -> Bool {
-  best is some(fit) and fit.tally.standing(criteria) is :acceptable
+fn Chooser.best_fit(edit self) -> Fit? {
+  claim if result is some(fit) { fit.is_fair(@trial.lines, @trial.survey, @trial.criteria) }
+
+  usual = @best_of(usual_scales(@trial))
+  @shared_fit(usual) else usual
 }
 
-// A shared scale is used if the usual ones would reject the molecule or not match it, or if it gets
-// the molecule accepted and they don't.
-fn best_fit(trial: Trial, edit instead: List<Velocity>) -> Fit? {
-  claim if result is some(fit) { fit.is_fair(trial.lines, trial.survey, trial.criteria) }
+// The rule on shared scales. A fit at one replaces the usual fit only if all of these hold:
+// 1. A shared scale is called for, and this fit is the better one.
+// 2. It would be called for at the velocity that the fit's peaks give, too.
+// 3. The molecule isn't tentative there with a lower standing.
+//
+// Straying takes lines off their peaks, which can bring on a rejection or change a shared scale.
+// The last two keep a molecule from getting further that way, so a rejected fit needn't meet them.
+fn Chooser.shared_fit(edit self, usual: Fit?) -> Fit? {
+  claim if result is some(fit) { fit.is_fair(@trial.lines, @trial.survey, @trial.criteria) }
 
-  usual = best_of(trial, usual_scales(trial), edit instead)
-  if is_acceptable(usual, trial.criteria) { return usual }
-  least: Standing = if is_spared(usual, trial.criteria) { :acceptable } else { :contradicted }
-  var scales = shared_scales(trial)
+  Trial { lines, survey, criteria, .. } = @trial
+  least = try Standing.all.first_where(standing => calls_for_sharing(usual, standing, criteria))
+  var scales = shared_scales(@trial)
   loop {
-    shared = best_of(trial, scales, edit instead, least) else return usual
-    if usual is some(fit)
-        and shared.tally.merit(trial.criteria) <= fit.tally.merit(trial.criteria) {
-      return usual
-    }
+    shared = try @best_of(scales, least)
+    if not has_more_merit(shared, usual, criteria) { return none }
+    standing = shared.tally.standing(criteria)
+    if standing is :contradicted { return shared }
 
-    if shared.tally.is_contradicted(trial.criteria) { return shared }
+    own = Trial(lines, survey, scatter.own_velocity(shared, lines, survey, criteria), criteria)
+    var there = Chooser { trial: own }
+    is_allowed = calls_for_sharing(there.best_of(usual_scales(own)), standing, criteria)
+      and not there.is_tentative_below(standing)
+    for velocity in there.own_velocities { @own_velocities.push_unique(velocity) }
+    if is_allowed { return shared }
 
-    // Straying takes lines off their peaks, which can bring on a rejection or change a shared
-    // scale. A molecule that's spared at its peaks' own velocity mustn't get further that way.
-    velocity = scatter.own_velocity(shared, trial.lines, trial.survey, trial.criteria)
-    own = Trial(trial.lines, trial.survey, velocity, trial.criteria)
-    if not holds_back(own, shared.tally.standing(trial.criteria), edit instead) { return shared }
-    instead.push_unique(velocity)
+    @own_velocities.push_unique(own.velocity)
     scales.retain(scale => scale != shared.scale)
   }
 }
 
-// Whether a molecule whose peaks give this velocity is barred from reaching `standing` at a shared
-// scale. It is if it's spared here with a lower standing, or has no need of a shared scale.
-fn holds_back(trial: Trial, standing: Standing, edit instead: List<Velocity>) -> Bool {
-  usual = best_of(trial, usual_scales(trial), edit instead)
-  if standing is :acceptable {
-    return is_acceptable(usual, trial.criteria) or is_ever_tentative(trial, edit instead)
+// A shared scale is called for if the usual ones reject the molecule or don't match it, or if its
+// standing would get the molecule accepted and they don't.
+fn calls_for_sharing(usual: Fit?, shared: Standing, criteria: Criteria) -> Bool {
+  match (usual else return true).tally.standing(criteria) {
+    :contradicted => true
+    :faint | :implausible | :plausible => shared is :acceptable
+    :acceptable => false
   }
-
-  if is_spared(usual, trial.criteria) { return true }
-  shared = best_of(trial, shared_scales(trial), edit instead, least: :faint) else return false
-  not shared.tally.reaches(standing, trial.criteria)
 }
 
-// Whether the molecule is tentative here, or would be with a higher --max-absent. Otherwise a lower
-// one could reject it here, and so free it to be accepted elsewhere.
-fn is_ever_tentative(trial: Trial, edit instead: List<Velocity>) -> Bool {
-  scales = usual_scales(trial) + shared_scales(trial)
-  tallies = scales.filter_map(scale => best_of(trial, [scale], edit instead)?.tally)
-  for max_absent in trial.criteria.max_absent..=100 {
-    lenient = Criteria { ..trial.criteria, max_absent }
+// Given that the usual scales call for sharing, says if the molecule is tentative below `standing`.
+fn Chooser.is_tentative_below(edit self, standing: Standing) -> Bool {
+  criteria = @trial.criteria
+  if standing is not :acceptable {
+    shared = @best_of(shared_scales(@trial), least: :faint) else return false
+    return not shared.tally.reaches(standing, criteria)
+  }
+
+  // It's enough that a higher --max-absent would leave it tentative. Otherwise a lower one could
+  // reject it here, and so free it to be accepted elsewhere (rule 11).
+  tallies = all_scales(@trial).filter_map(scale => @best_of([scale])?.tally)
+  for max_absent in criteria.max_absent..=100 {
+    lenient = Criteria { ..criteria, max_absent }
     if tallies.any(it => it.reaches(:acceptable, lenient)) { return false }
     if tallies.any(it => not it.is_contradicted(lenient)) { return true }
   }
@@ -163,8 +173,9 @@ fn is_ever_tentative(trial: Trial, edit instead: List<Velocity>) -> Bool {
 pub fn fit_at(lines: [Line], survey: Survey, velocity: Velocity, criteria: Criteria) -> Fit? {
   claim if result is some(fit) { fit.is_fair(lines, survey, criteria) }
 
-  var instead = List<Velocity>()
-  best_fit(Trial(lines, survey, velocity, criteria), edit instead)
+  trial = Trial(lines, survey, velocity, criteria)
+  var chooser = Chooser { trial }
+  chooser.best_fit()
 }
 
 // Returns the fit at this velocity. For any that's refused for straying, it adds the fit at the
@@ -179,13 +190,13 @@ pub fn fits_around(
 ) -> List<Fit> {
   trial = Trial(lines, survey, velocity, criteria)
   if to_beat is some(tally) and not could_equal(trial, tally) { return [] }
-  var instead = List<Velocity>(), fits = List<Fit>()
-  if best_fit(trial, edit instead) is some(fit) { fits.push(fit) }
-  fits + instead.filter_map(it => fit_at(lines, survey, it, criteria))
+  var chooser = Chooser { trial }, fits = List<Fit>()
+  if chooser.best_fit() is some(fit) { fits.push(fit) }
+  fits + chooser.own_velocities.filter_map(it => fit_at(lines, survey, it, criteria))
 }
 
 fn could_equal(trial: Trial, other: Tally) -> Bool {
-  (usual_scales(trial) + shared_scales(trial)).any(scale => {
+  all_scales(trial).any(scale => {
     fit = trial.fit(scale)
     fit.tally.merit(trial.criteria) >= other.merit(trial.criteria) and fit.has_evidence()
   })
@@ -202,7 +213,7 @@ pub fn reaches_at_some_scale(
   criteria: Criteria,
 ) -> Bool {
   trial = Trial(lines, survey, velocity, criteria)
-  (usual_scales(trial) + shared_scales(trial)).any(scale => {
+  all_scales(trial).any(scale => {
     if scale > highest { return false }
     fit = trial.fit(scale)
     fit.tally.reaches(goal, criteria) and fit.has_evidence() and supports_scale(trial, fit)
