@@ -14,7 +14,7 @@ import ./trial { Trial }
 // Up to this many alignments are always tried one by one, even where a grid would be quicker.
 const few_alignments = 500
 
-// Of the velocities that the trials missed, this many are compared at a time.
+// Of the velocities that the first two passes missed, this many are compared at a time.
 const sample_size = 50
 
 // An alignment is a run of pairings that one velocity can hold within tolerance, and that isn't
@@ -36,7 +36,7 @@ fn alignments(pairings: [Int], criteria: Criteria) -> List<Velocity> {
 // A molecule with thousands of lines has an alignment almost everywhere, and trying them all would
 // take time in proportion to the square of its lines. It's tried on a grid instead, which comes
 // within a quarter of the tolerance of every velocity.
-fn trial_velocities(pairings: [Pairing], criteria: Criteria) -> List<Velocity> {
+fn aligned_velocities(pairings: [Pairing], criteria: Criteria) -> List<Velocity> {
   aligned = alignments(pairings.map(pairing => pairing.velocity), criteria)
   step = max(criteria.tolerance / 2, 1)
   steps = (criteria.max_velocity - criteria.min_velocity).ceil_div(step)
@@ -47,12 +47,8 @@ fn trial_velocities(pairings: [Pairing], criteria: Criteria) -> List<Velocity> {
 // Returns each velocity that puts the line that's most prominent there exactly on a peak. The
 // middle of an alignment, or a step of the grid, can be far enough off for close lines to swap
 // peaks.
-fn main_line_velocities(
-  pairings: [Pairing],
-  lines: [Line],
-  survey: Survey,
-  criteria: Criteria,
-) -> List<Velocity> {
+fn main_line_velocities(sweep: Sweep) -> List<Velocity> {
+  Sweep { lines, pairings, survey, criteria, .. } = sweep
   var velocities = List<Velocity>(), main: Size = 0
   for pairing in pairings {
     velocity = pairing.velocity.clamp(criteria.min_velocity, criteria.max_velocity)
@@ -78,97 +74,137 @@ fn prominence(line: Line, velocity: Velocity, survey: Survey) -> (F64, F64, Freq
 }
 
 // The fit at another velocity, if it stands as well, and none of the matched lines is absent there.
-fn moved(trial: Fit, to: Velocity, lines: [Line], survey: Survey, criteria: Criteria) -> Fit? {
-  if to == trial.velocity { return trial }
+fn moved(fit: Fit, to: Velocity, sweep: Sweep) -> Fit? {
+  Sweep { lines, survey, criteria, .. } = sweep
+  if to == fit.velocity { return fit }
   there = try scaling.fit_at(lines, survey, to, criteria)
-  for at, outcome in trial.outcomes {
+  for at, outcome in fit.outcomes {
     if outcome is :matched(_) and there.outcomes[at].counts_against() { return none }
   }
 
-  if there.tally.reaches(trial.tally.standing(criteria), criteria) { there } else { none }
+  if there.tally.reaches(fit.tally.standing(criteria), criteria) { there } else { none }
 }
 
 // Moves to the matched lines' median, or else to the nearest velocity to it that keeps them all.
-fn toward_median(trial: Fit, lines: [Line], survey: Survey, criteria: Criteria) -> Fit {
-  scatter = Scatter(trial, lines, survey)
+fn toward_median(fit: Fit, sweep: Sweep) -> Fit {
+  Sweep { lines, survey, criteria, .. } = sweep
+  scatter = Scatter(fit, lines, survey)
   median = scatter.median.clamp(criteria.min_velocity, criteria.max_velocity)
   nearest = median.clamp(scatter.highest - criteria.tolerance, scatter.lowest + criteria.tolerance)
   for velocity in [median, nearest] {
-    if moved(trial, velocity, lines, survey, criteria) is some(there) { return there }
+    if moved(fit, velocity, sweep) is some(there) { return there }
   }
 
   // It may have gone further than its lines need, and brought a missing one into a band.
-  own = own_velocity(trial, lines, survey, criteria)
-  there = moved(trial, own, lines, survey, criteria) else return trial
-  if there.absent_components() < trial.absent_components() { there } else { trial }
+  own = own_velocity(fit, lines, survey, criteria)
+  there = moved(fit, own, sweep) else return fit
+  if there.absent_components() < fit.absent_components() { there } else { fit }
 }
 
 // The best score is often off center, where it gains a weak line by coincidence. Moving to the
 // median can give lines other peaks, and so another median. So the molecule moves until it stays
 // put, or comes round in a circle, of which it takes the lowest velocity.
-fn centered(take start: Fit, lines: [Line], survey: Survey, criteria: Criteria) -> Velocity {
-  var trial = start, visited = List<Velocity>()
+fn centered(take start: Fit, sweep: Sweep) -> Velocity {
+  var fit = start, visited = List<Velocity>()
   loop {
-    if visited.find(trial.velocity) is some(first) {
+    if visited.find(fit.velocity) is some(first) {
       return visited[first..].min() else panic("a circle has a velocity")
     }
 
-    visited.push(trial.velocity)
-    trial = toward_median(trial, lines, survey, criteria)
+    visited.push(fit.velocity)
+    fit = toward_median(fit, sweep)
   }
 }
 
 // Whether the matched lines are the whole spectrum, to a hundredth of the tolerance and of each
 // peak's intensity.
-fn is_exact(trial: Fit, lines: [Line], survey: Survey, criteria: Criteria) -> Bool {
-  if trial.tally.score() < survey.peaks.size { return false }
-  scatter = Scatter(trial, lines, survey)
+fn is_exact(fit: Fit, sweep: Sweep) -> Bool {
+  Sweep { lines, survey, criteria, .. } = sweep
+  if fit.tally.score() < survey.peaks.size { return false }
+  scatter = Scatter(fit, lines, survey)
   if 100 * (scatter.highest - scatter.lowest) > criteria.tolerance { return false }
   strict = Criteria { ..criteria, factor: 1.01 }
-  outcomes = Trial(lines, survey, trial.velocity, strict).outcomes(trial.scale)
+  outcomes = Trial(lines, survey, fit.velocity, strict).outcomes(fit.scale)
   outcomes.all(it => it is not (:buried(_) | :too_weak(_)))
 }
 
 // Between fits of equal merit, this prefers an exact one, then more faint peaks or stronger lines,
 // then closer agreement, and then the middle of the range.
-fn tie_break(
-  trial: Fit,
-  lines: [Line],
-  survey: Survey,
-  criteria: Criteria,
-) -> (Bool, Int, F64, Int, Int) {
-  scatter = Scatter(trial, lines, survey)
-  from_middle = (2 * trial.velocity - criteria.min_velocity - criteria.max_velocity).abs()
+fn tie_break(fit: Fit, sweep: Sweep) -> (Bool, Int, F64, Int, Int) {
+  Sweep { lines, survey, criteria, .. } = sweep
+  scatter = Scatter(fit, lines, survey)
+  from_middle = (2 * fit.velocity - criteria.min_velocity - criteria.max_velocity).abs()
   (
-    is_exact(trial, lines, survey, criteria),
-    trial.faint_peaks.size,
-    trial.tally.matched_strength,
+    is_exact(fit, sweep),
+    fit.faint_peaks.size,
+    fit.tally.matched_strength,
     scatter.lowest - scatter.highest,
     -from_middle,
   )
 }
 
-fn is_better(trial: Fit, best: Fit, lines: [Line], survey: Survey, criteria: Criteria) -> Bool {
-  merit = trial.tally.merit(criteria)
-  best_merit = best.tally.merit(criteria)
+fn is_better(fit: Fit, best: Fit, sweep: Sweep) -> Bool {
+  merit = fit.tally.merit(sweep.criteria)
+  best_merit = best.tally.merit(sweep.criteria)
   if merit != best_merit { return merit > best_merit }
-  tie_break(trial, lines, survey, criteria) > tie_break(best, lines, survey, criteria)
+  tie_break(fit, sweep) > tie_break(best, sweep)
 }
 
-// Whether the fit is better by more than a choice between chance matches.
-fn is_clearly_better(
-  trial: Fit,
-  best: Fit?,
-  lines: [Line],
-  survey: Survey,
-  criteria: Criteria,
-) -> Bool {
-  other = best else return true
-  if is_exact(trial, lines, survey, criteria) {
-    return is_better(trial, other, lines, survey, criteria)
+// Returns the best fit at or around these velocities. It may pass over any that can't equal
+// `to_beat`.
+fn best_among(velocities: [Velocity], sweep: Sweep, to_beat: Tally? = none) -> Fit? {
+  Sweep { lines, survey, criteria, .. } = sweep
+  var best: Fit? = none
+  for velocity in velocities {
+    bar = best?.tally else to_beat
+    if bar is some(tally) and not bound.could_reach(sweep, tally.standing(criteria), velocity) {
+      continue
+    }
+
+    for fit in take scaling.fits_around(lines, survey, velocity, criteria, to_beat: bar) {
+      if best is some(so_far) and not is_better(fit, so_far, sweep) { continue }
+      best = fit
+    }
   }
 
-  trial.tally.is_plausible(criteria) and trial.tally.merit(criteria) > other.tally.merit(criteria)
+  best
+}
+
+// Returns a fit with the main line exactly on a peak, if it's better than `best` by more than a
+// choice between chance matches. So it has to be exact, or else plausible and of greater merit.
+fn better_on_main_line(best: Fit?, sweep: Sweep) -> Fit? {
+  criteria = sweep.criteria
+
+  // An exact fit is plausible too, so long as the spectrum has more than one peak for it to match.
+  must_be_plausible = sweep.survey.peaks.size != 1
+  velocities = main_line_velocities(sweep)
+    .filter(it => not must_be_plausible or bound.could_reach(sweep, :plausible, it))
+  found = try best_among(velocities, sweep, to_beat: best?.tally)
+  other = best else return found
+  is_taken = if is_exact(found, sweep) {
+    is_better(found, other, sweep)
+  } else {
+    found.tally.is_plausible(criteria) and found.tally.merit(criteria) > other.tally.merit(criteria)
+  }
+
+  if is_taken { found } else { none }
+}
+
+// Returns a fit that stands better than `best`, or none only if no velocity has one. A large
+// molecule may do so at hundreds of points in a row, with much the same fit, so a sample of them is
+// tried first.
+fn standing_above(best: Fit?, sweep: Sweep) -> Fit? {
+  next = if best is some(fit) { Int(fit.tally.standing(sweep.criteria)) + 1 } else { 0 }
+  goal = try Standing.all.get(next)
+  promising = bound.promising_velocities(sweep, goal)
+  step = max(promising.size.ceil_div(sample_size), 1)
+  for offset in 0..step {
+    sample = promising.chunks(step).filter_map(chunk => chunk.get(offset))
+    found = best_among(sample, sweep) else continue
+    if found.tally.reaches(goal, sweep.criteria) { return found }
+  }
+
+  none
 }
 
 // Whether some velocity in the range puts a line at `rest` on a peak or in a band.
@@ -179,74 +215,20 @@ pub fn can_matter(rest: Frequency, survey: Survey, criteria: Criteria) -> Bool {
   first < end or survey.observes_any(low, high)
 }
 
-fn best_fit(
-  velocities: [Velocity],
-  sweep: Sweep,
-  lines: [Line],
-  survey: Survey,
-  criteria: Criteria,
-  to_beat: Tally? = none,
-) -> Fit? {
-  var best: Fit? = none
-  for velocity in velocities {
-    bar = best?.tally else to_beat
-    if bar is some(tally) and not bound.could_reach(sweep, tally.standing(criteria), velocity) {
-      continue
-    }
-
-    for trial in take scaling.fits_around(lines, survey, velocity, criteria, to_beat: bar) {
-      if best is some(so_far) and not is_better(trial, so_far, lines, survey, criteria) { continue }
-      best = trial
-    }
-  }
-
-  best
-}
-
-// Returns none only if no velocity reaches the goal. A large molecule may reach it at hundreds of
-// points in a row, with much the same fit, so a sample of them is tried first.
-fn fit_that_reaches(
-  goal: Standing,
-  sweep: Sweep,
-  lines: [Line],
-  survey: Survey,
-  criteria: Criteria,
-) -> Fit? {
-  promising = bound.promising_velocities(sweep, goal)
-  step = max(promising.size.ceil_div(sample_size), 1)
-  for offset in 0..step {
-    sample = promising.chunks(step).filter_map(chunk => chunk.get(offset))
-    found = best_fit(sample, sweep, lines, survey, criteria) else continue
-    if found.tally.reaches(goal, criteria) { return found }
-  }
-
-  none
-}
-
 // Returns a velocity at which the molecule stands as well as at any in the range, or none if no
 // velocity has a fit.
 pub fn best_velocity(all_lines: [Line], survey: Survey, criteria: Criteria) -> Velocity? {
   // Most of a catalog is usually far from the bands.
   lines = all_lines.filter(line => can_matter(line.frequency, survey, criteria))
   sweep = Sweep(lines, survey, criteria)
-  var best = best_fit(trial_velocities(sweep.pairings, criteria), sweep, lines, survey, criteria)
 
-  // To be clearly better, a fit has to be plausible, unless there's only one peak to match.
-  on_peaks = main_line_velocities(sweep.pairings, lines, survey, criteria)
-    .filter(it => survey.peaks.size == 1 or bound.could_reach(sweep, :plausible, it))
-  if best_fit(on_peaks, sweep, lines, survey, criteria, to_beat: best?.tally) is some(it)
-      and is_clearly_better(it, best, lines, survey, criteria) {
-    best = it
-  }
+  // The first two passes look for the best score. They can miss a better standing, since lines
+  // change peaks and bands between the velocities that they try, so the third covers the rest.
+  var best = best_among(aligned_velocities(sweep.pairings, criteria), sweep)
+  if better_on_main_line(best, sweep) is some(better) { best = better }
+  while standing_above(best, sweep) is some(better) { best = better }
 
-  // The trials can miss a better standing, since lines change peaks and bands between them.
-  loop {
-    next_standing = if best is some(so_far) { Int(so_far.tally.standing(criteria)) + 1 } else { 0 }
-    goal = Standing.all.get(next_standing) else break
-    best = fit_that_reaches(goal, sweep, lines, survey, criteria) else break
-  }
-
-  centered(try best, lines, survey, criteria)
+  centered(try best, sweep)
 }
 
 // Judges a molecule by itself. Returns none if it has no match.

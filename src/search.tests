@@ -213,7 +213,7 @@ test "any set of pairings that one velocity holds is held by an alignment" (
   pairings = offsets.map(offset => Int(offset)).sorted()
   held = pairings.filter(pairing => (pairing - Int(velocity)).abs() <= 20)
   if held.is_empty() { return }
-  expect alignments(pairings, criteria).any(trial => held.all(it => (it - trial).abs() <= 20))
+  expect alignments(pairings, criteria).any(middle => held.all(it => (it - middle).abs() <= 20))
 }
 
 test "three strong lines are found among a crowd of weak ones" {
@@ -224,7 +224,7 @@ test "three strong lines are found among a crowd of weak ones" {
     + List.filled_by(3000, _ => peak(80.0 + 40.0 * rng.float(), 10.0))
 
   pairings = copy Sweep(lines, observed(peaks), usual).pairings
-  expect trial_velocities(pairings, usual).size == 401  // It takes the grid.
+  expect aligned_velocities(pairings, usual).size == 401  // It takes the grid.
   expect fit_of(lines, peaks)?.velocity == velocity
 }
 
