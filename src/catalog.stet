@@ -22,19 +22,26 @@ pub fn Line.is_part_of(self, multiplet: Size?) -> Bool {
 // A molecule's lines are sorted by this.
 pub fn Line.order(self) -> (Frequency, Level, Str) { (@frequency, @strength, @transition[..]) }
 
-pub data Molecule { name: Text, lines: List<Line> }
+// Either form of a catalog's line.
+pub trait Listed { is_before(self, other: Self) -> Bool }
+
+pub Line is Listed {
+  fn is_before(self, other: Line) -> Bool { @order() < other.order() }
+}
+
+// A molecule, with its lines in either of the catalog's forms.
+pub data Entry<L> { name: Text, lines: List<L> }
+
+pub type Molecule = Entry<Line>
 
 // Gathers each molecule's lines. Names and lines are sorted, so that the order of a catalog's rows
 // can't break a tie later on. Names keep their case, since CO and Co are different things.
-pub fn molecules_of(take rows: List<(Text, Line)>) -> List<Molecule> {
-  var lines_by_name = Map<Text, List<Line>>()
+pub fn molecules_of<L: Listed + Copy>(take rows: List<(Text, L)>) -> List<Entry<L>> {
+  var lines_by_name = Map<Text, List<L>>()
   for (name, line) in take rows { lines_by_name.get_or_insert(name, []).push(line) }
 
-  var molecules = lines_by_name.map((name, lines) => Molecule {
-    name,
-    lines: lines.sorted_by(line => line.order()),
-  })
-
+  var molecules = lines_by_name.map((name, lines) => Entry { name, lines })
+  for edit molecule in molecules { molecule.lines.sort_with((a, b) => a.is_before(b)) }
   molecules.sort_by(molecule => molecule.name[..])
   molecules
 }

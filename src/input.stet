@@ -156,5 +156,5 @@ pub fn read_catalog(text: Str) -> Catalog {
     fail Mistake { line, message: "{name} has energies here, and a strength in another row" }
   }
 
-  Catalog { plain: catalog.molecules_of(plain), thermal: thermal.molecules_of(with_energies) }
+  Catalog { plain: catalog.molecules_of(plain), thermal: catalog.molecules_of(with_energies) }
 }

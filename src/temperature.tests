@@ -82,7 +82,7 @@ fn split_cloud_from(seed: u64) -> Cloud {
 fn Cloud.resolved(self, should_fit: Bool = true) -> Resolved {
   var resolved = Resolved { molecules: [], temperatures: Map() }
   policy = Policy { assumed: @assumed, should_fit }
-  resolved.add(thermal.molecules_of(@rows), policy, @spectrum, @criteria)
+  resolved.add(catalog.molecules_of(@rows), policy, @spectrum, @criteria)
   resolved
 }
 

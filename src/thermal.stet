@@ -31,18 +31,15 @@ pub data ThermalLine {
   transition: Text = "",
 }
 
-pub data ThermalMolecule { name: Text, lines: List<ThermalLine> }
-
-// Gathers each molecule's lines, in an order that doesn't depend on the rows'.
-pub fn molecules_of(take rows: List<(Text, ThermalLine)>) -> List<ThermalMolecule> {
-  rows.sort_by(
-    ((name, it)) => (name[..], it.frequency, it.log_intensity, it.lower_energy, it.transition[..])
-  )
-
-  var lines_by_name = Map<Text, List<ThermalLine>>()
-  for (name, line) in take rows { lines_by_name.get_or_insert(name, []).push(line) }
-  lines_by_name.map((name, lines) => ThermalMolecule { name, lines })
+fn ThermalLine.order(self) -> (Frequency, LogIntensity, Wavenumber, Str) {
+  (@frequency, @log_intensity, @lower_energy, @transition[..])
 }
+
+pub ThermalLine is catalog.Listed {
+  fn is_before(self, other: ThermalLine) -> Bool { @order() < other.order() }
+}
+
+pub type ThermalMolecule = catalog.Entry<ThermalLine>
 
 fn to_float(kelvin: Kelvin) -> F64 { F64(kelvin.units) / 10.0 }
 
