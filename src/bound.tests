@@ -24,7 +24,7 @@ test "the sweep leaves out no fit that reaches its goal" {
   for seed in 0..200 {
     world = world_from(u64(seed))
     for it in [copy world, world.moved(41_000_000, 1, 7), world.moved(90_000_000_000, 1100, 4)] {
-      for molecule in catalog.molecules_of(it.rows) { check_sweep(molecule.lines, it) }
+      for molecule in it.molecules() { check_sweep(molecule.lines, it) }
     }
   }
 }
@@ -33,7 +33,7 @@ test "the sweep leaves out no fit in rough worlds, or those of hyperfine lines" 
   set_time_limit(120s)
   for seed in 0..200 {
     for world in [rough_world_from(u64(seed)), split_world_from(u64(seed))] {
-      for molecule in catalog.molecules_of(world.rows) { check_sweep(molecule.lines, world) }
+      for molecule in world.molecules() { check_sweep(molecule.lines, world) }
     }
   }
 }

@@ -49,22 +49,27 @@ pub fn molecules_of<L: Listed + Copy>(take rows: List<(Text, L)>) -> List<Entry<
 // In hertz.
 pub type Spacing = Int where it >= 0
 
-// Joins those of a molecule's lines that steps of at most `spacing` lead between.
-pub fn join_components(edit lines: List<Line>, spacing: Spacing) {
-  require every at in 1..lines.size { lines[at - 1].frequency <= lines[at].frequency }
+// Joins those of a molecule's lines that steps of at most `hyperfine` lead between, if it's given.
+pub fn join_components(edit lines: List<Line>, hyperfine: Spacing?) {
+  require hyperfine is none
+    or every at in 1..lines.size { lines[at - 1].frequency <= lines[at].frequency }
 
+  claim if hyperfine is none { identical(lines, old lines) }
   claim lines.size == (old lines).size
   claim every at in 0..lines.size {
     identical(lines[at], Line { ..(old lines)[at], multiplet: lines[at].multiplet })
   }
 
-  claim every j in 0..lines.size {
-    every i in 0..j {
-      fairness.are_components(lines[i], lines[j])
-        == every at in i..j { lines[at + 1].frequency - lines[at].frequency <= spacing }
+  claim if hyperfine is some(step) {
+    every j in 0..lines.size {
+      every i in 0..j {
+        fairness.are_components(lines[i], lines[j])
+          == every at in i..j { lines[at + 1].frequency - lines[at].frequency <= step }
+      }
     }
   }
 
+  spacing = hyperfine else return
   var first: Size = 0
   for at in 0..lines.size {
     invariant lines.size == (old lines).size and (first < at or first == 0)

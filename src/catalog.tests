@@ -21,6 +21,7 @@ test "a spacing of zero joins only lines at the same frequency" {
 }
 
 test "with no spacing, not even lines at the same frequency are joined" {
-  lines = lines_at([0, 0])
+  var lines = lines_at([0, 0])
+  join_components(edit lines, none)
   expect not lines[0].is_part_of(lines[1].multiplet)
 }

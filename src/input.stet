@@ -1,10 +1,11 @@
 // Reads the three CSV files. Columns are found by name, and any others are ignored.
 import csv
 import unicode
-import ./catalog { Line, Molecule }
+import ./catalog { Line }
 import ./doppler { Frequency }
+import ./resolve { Catalog }
 import ./survey { Band, Level, Peak }
-import ./thermal { LogIntensity, ThermalLine, ThermalMolecule, Wavenumber }
+import ./thermal { LogIntensity, ThermalLine, Wavenumber }
 
 pub data Mistake { line: Size, message: Text }
 
@@ -131,9 +132,6 @@ fn thermal_line_in(row: Row, frequency: Frequency, take transition: Text) -> The
     else fail mistake(row, "with no strength, lower_energy_cm has to be a number from 0 to 100000")
   ThermalLine { frequency, log_intensity, lower_energy, transition }
 }
-
-// A molecule has either strengths or energies.
-pub data Catalog { plain: List<Molecule>, thermal: List<ThermalMolecule> }
 
 pub fn read_catalog(text: Str) -> Catalog {
   var plain = List<(Text, Line)>(), with_energies = List<(Text, ThermalLine)>()

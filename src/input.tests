@@ -1,3 +1,6 @@
+import ./catalog { Molecule }
+import ./thermal { ThermalMolecule }
+
 test "columns are found by name, however a spreadsheet wrote them" {
   text = "\u{feff}Intensity, width, Frequency_MHz\r\n2.5e-1, 3, 115271.2018\r\n\r\n"
   expect read_peaks(text) == [Peak { frequency: 115_271_201_800, intensity: 0.25 }]

@@ -2,13 +2,12 @@
 import cli
 import io
 import system
-import ./catalog
 import ./criteria { Criteria, Multiple, PeakCount, Percent }
 import ./identify
 import ./input
 import ./report
 import ./survey { Survey }
-import ./temperature { Policy, Resolved }
+import ./temperature { Policy }
 import ./thermal { Kelvin }
 
 type KilometersPerSecond = Decimal(3)
@@ -65,6 +64,10 @@ fn Options.criteria(self) -> Criteria {
   }
 }
 
+fn Options.policy(self) -> Policy? {
+  Policy { assumed: try @temperature, should_fit: not @no_fit }
+}
+
 data Failure { exit_code: u8, message: Text }
 
 fn load<T: Owned>(file: cli.File, parse: fn(Str) -> T fails input.Mistake) -> T {
@@ -84,24 +87,13 @@ fn warn_of_stray_peaks(spectrum: Survey) {
 
 fn run(options: Options) {
   peaks = load(options.peaks, input.read_peaks)
-  input.Catalog { plain, thermal } = load(options.catalog, input.read_catalog)
+  catalog = load(options.catalog, input.read_catalog)
   spectrum = Survey(peaks, load(options.bands, input.read_bands))
   warn_of_stray_peaks(spectrum)
 
   thresholds = options.criteria()
-  var resolved = Resolved { molecules: plain, temperatures: Map() }
-  if thresholds.hyperfine is some(spacing) {
-    for edit molecule in resolved.molecules {
-      catalog.join_components(edit molecule.lines, spacing)
-    }
-  }
-
-  if not thermal.is_empty() {
-    assumed = options.temperature
-      else fail Failure { exit_code: 2, message: "a catalog with energies needs --temperature" }
-    resolved.add(thermal, Policy { assumed, should_fit: not options.no_fit }, spectrum, thresholds)
-  }
-
+  resolved = catalog.resolve(options.policy(), spectrum, thresholds)
+    else fail Failure { exit_code: 2, message: "a catalog with energies needs --temperature" }
   found = identify.identify(resolved.molecules, spectrum, thresholds)
   output = if options.explain is some(name) {
     report.explanation(found, resolved.temperatures, name, spectrum)

@@ -509,7 +509,7 @@ test "the units of intensity and strength don't change a line's outcome" {
 fn all_outcomes(world: World) -> List<List<Outcome>> {
   spectrum = world.survey()
   var outcomes = List<List<Outcome>>()
-  for molecule in catalog.molecules_of(world.rows) {
+  for molecule in world.molecules() {
     for velocity in world.criteria.min_velocity..=world.criteria.max_velocity {
       outcomes.push(
         scaling.fit_at(molecule.lines, spectrum, velocity, world.criteria)?.outcomes else []
@@ -536,7 +536,7 @@ fn judged_alone(molecule: Molecule, world: World) -> Candidate? {
 
 // Where the added lines leave the velocity and the scale alone, they cost no unblended peak.
 fn check_among_rivals(molecule: Molecule, more: Molecule, world: World) {
-  rivals = catalog.molecules_of(world.rows).filter(it => it.name != molecule.name)
+  rivals = world.molecules().filter(it => it.name != molecule.name)
   [before, after] = [copy molecule, copy more].map(own => {
     identify.identify(rivals + [own], world.survey(), world.criteria).candidates
         .first_where(it => it.molecule.name == own.name)
@@ -561,7 +561,7 @@ fn rests_on_faint_lines(candidate: Candidate, world: World) -> Bool {
 fn check_undetectable_lines(seed: u64) -> Int {
   world = world_from(seed)
   var rng = random.new(seed), tried = 0
-  for molecule in catalog.molecules_of(world.rows) {
+  for molecule in world.molecules() {
     before = judged_alone(molecule, world) else continue
     centered = Fit { ..before.fit, velocity: own_velocity(before, world) }
     is_shared = rests_on_faint_lines(before, world)

@@ -1,8 +1,9 @@
 // Helpers for writing small spectra in tests. Frequencies are given in gigahertz.
-import ./catalog { Line }
+import ./catalog { Line, Molecule }
 import ./criteria { Criteria }
 import ./doppler { Frequency, Velocity }
 import ./fit { Fit }
+import ./resolve { Catalog }
 import ./scaling
 import ./survey { Band, Level, Peak, Survey }
 import ./thermal { ThermalLine }
@@ -51,6 +52,12 @@ pub fn joined(lines: [Line], megahertz: F64) -> List<Line> {
   var sorted = lines.sorted_by(it => it.order())
   catalog.join_components(edit sorted, (megahertz * 1e6).round().to_int() else panic("too high"))
   sorted
+}
+
+// The molecules that the command would make of a catalog with these rows.
+pub fn resolved(rows: [(Text, Line)], spectrum: Survey, criteria: Criteria) -> List<Molecule> {
+  listed = Catalog { plain: catalog.molecules_of(copy rows) }
+  listed.resolve(none, spectrum, criteria)?.molecules else panic("strengths need no temperature")
 }
 
 pub const three_lines: List<Line> = [line(90.0), line(91.0), line(92.0)]

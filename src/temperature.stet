@@ -1,11 +1,9 @@
 // Chooses a temperature for each molecule that has energies.
-import parallel
-import ./catalog { Molecule }
 import ./criteria { Criteria }
 import ./fit { Fit }
 import ./search
 import ./survey { Survey }
-import ./thermal { Excited, Kelvin, ThermalLine, ThermalMolecule }
+import ./thermal { Excited, Kelvin, ThermalLine }
 
 const starts: [Kelvin; 4] = [5, 20, 80, 320]
 
@@ -95,7 +93,12 @@ fn fitted_kelvin(
   if is_spared_elsewhere { none } else { best.kelvin }
 }
 
-fn choose(lines: [ThermalLine], policy: Policy, survey: Survey, criteria: Criteria) -> Temperature {
+pub fn choose(
+  lines: [ThermalLine],
+  policy: Policy,
+  survey: Survey,
+  criteria: Criteria,
+) -> Temperature {
   claim if result.basis is :assumed { result.kelvin == policy.assumed }
   claim if not policy.should_fit { result.basis is :assumed }
 
@@ -106,32 +109,4 @@ fn choose(lines: [ThermalLine], policy: Policy, survey: Survey, criteria: Criter
   }
 
   Temperature { kelvin: policy.assumed, basis: :assumed }
-}
-
-// A catalog that's ready to be judged, since every line has a strength.
-pub data Resolved {
-  molecules: List<Molecule>,             // by name
-  temperatures: Map<Text, Temperature>,  // of those that had energies
-}
-
-// Adds molecules that have energies, each with its strengths at its temperature.
-pub fn Resolved.add(
-  edit self,
-  molecules: [ThermalMolecule],
-  policy: Policy,
-  survey: Survey,
-  criteria: Criteria,
-) {
-  chosen = parallel.map(molecules, molecule => {
-    temperature = choose(molecule.lines, policy, survey, criteria)
-    lines = Excited(molecule.lines, temperature.kelvin, survey, criteria).lines
-    (Molecule { name: molecule.name, lines }, temperature)
-  })
-
-  for (molecule, temperature) in take chosen {
-    @temperatures[molecule.name] = temperature
-    @molecules.push(molecule)
-  }
-
-  @molecules.sort_by(molecule => molecule.name[..])
 }

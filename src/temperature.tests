@@ -1,8 +1,9 @@
 // Compares the fitting with the ticket's own steps, which are taken here with plain strengths.
 import random
-import ./catalog { Line }
+import ./catalog { Line, Molecule }
 import ./identify { Candidate }
 import ./report
+import ./resolve { Catalog, Resolved }
 import ./samples { plain_strength, upper_level }
 import ./survey { Band, Peak }
 import ./thermal { Tenths }
@@ -80,10 +81,9 @@ fn split_cloud_from(seed: u64) -> Cloud {
 }
 
 fn Cloud.resolved(self, should_fit: Bool = true) -> Resolved {
-  var resolved = Resolved { molecules: [], temperatures: Map() }
-  policy = Policy { assumed: @assumed, should_fit }
-  resolved.add(catalog.molecules_of(@rows), policy, @spectrum, @criteria)
-  resolved
+  listed = Catalog { thermal: catalog.molecules_of(@rows) }
+  listed.resolve(Policy { assumed: @assumed, should_fit }, @spectrum, @criteria)
+    else panic("there's a policy")
 }
 
 fn Cloud.report(self, molecules: [Molecule], temperatures: Map<Text, Temperature>) -> Text {
@@ -107,7 +107,7 @@ fn Cloud.plain_rows(self, name: Str, tenths: Int) -> List<(Text, Line)> {
 }
 
 fn Cloud.judged(self, name: Str, tenths: Int) -> Candidate? {
-  molecules = worlds.molecules_of(@plain_rows(name, tenths), @criteria)
+  molecules = samples.resolved(@plain_rows(name, tenths), @spectrum, @criteria)
   identify.identify(molecules, @spectrum, @criteria).candidates.first()
 }
 
@@ -195,7 +195,7 @@ fn check_cloud(cloud: Cloud) -> List<Text> {
   }
 
   expect cloud.report(molecules, temperatures)
-    == cloud.report(worlds.molecules_of(plain, cloud.criteria), temperatures)
+    == cloud.report(samples.resolved(plain, cloud.spectrum, cloud.criteria), temperatures)
 
   found = identify.identify(molecules, cloud.spectrum, cloud.criteria)
   for name, Temperature { kelvin, basis } in temperatures {

@@ -95,7 +95,7 @@ pub fn Excited.new(
 
   order = List.filled_by(lines.size, at => Size(at)).sorted_by(at => plain[at].order())
   var sorted = order.map(at => copy plain[at])
-  if criteria.hyperfine is some(spacing) { catalog.join_components(edit sorted, spacing) }
+  catalog.join_components(edit sorted, criteria.hyperfine)
   Excited {
     lines: sorted,
     kelvin,

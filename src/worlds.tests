@@ -4,6 +4,7 @@ import ./catalog { Line, Molecule }
 import ./criteria { Criteria }
 import ./identify { Identification }
 import ./report
+import ./samples
 import ./survey { Band, Peak, Survey }
 
 // Near this frequency, a velocity of one meter per second lowers a line by exactly one hertz, once
@@ -185,19 +186,9 @@ pub fn World.joined(self, seed: u64) -> World {
   World { ..self, criteria: Criteria { ..@criteria, hyperfine: [0, 1, 2, 4, 12][rng.below(5)] } }
 }
 
-// Gathers the rows' molecules, and joins their components as the command does.
-pub fn molecules_of(rows: [(Text, Line)], criteria: Criteria) -> List<Molecule> {
-  var molecules = catalog.molecules_of(copy rows)
-  if criteria.hyperfine is some(spacing) {
-    for edit molecule in molecules { catalog.join_components(edit molecule.lines, spacing) }
-  }
-
-  molecules
-}
-
 pub fn World.survey(self) -> Survey { Survey(@peaks, @bands) }
 
-pub fn World.molecules(self) -> List<Molecule> { molecules_of(@rows, @criteria) }
+pub fn World.molecules(self) -> List<Molecule> { samples.resolved(@rows, @survey(), @criteria) }
 
 pub fn World.identify(self) -> Identification {
   identify.identify(@molecules(), @survey(), @criteria)
