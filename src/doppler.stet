@@ -11,6 +11,10 @@ pub type Frequency = Int where 1_000_000 <= it <= 1_000_000_000_000_000
 // In meters per second.
 pub type Velocity = Int where -speed_of_light < it < speed_of_light
 
+// As people write them. A value's `units` are hertz, or meters per second.
+pub type Megahertz = Decimal(6)
+pub type KilometersPerSecond = Decimal(3)
+
 // Returns where a line appears when its source moves at `velocity`, to the nearest hertz.
 pub fn shifted(rest: Frequency, velocity: Velocity) -> Int {
   claim 2 * (result * speed_of_light - rest * (speed_of_light - velocity)).abs() <= speed_of_light

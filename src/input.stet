@@ -2,14 +2,12 @@
 import csv
 import unicode
 import ./catalog { Line }
-import ./doppler { Frequency }
+import ./doppler { Frequency, Megahertz }
 import ./resolve { Catalog }
 import ./survey { Band, Level, Peak }
 import ./thermal { LogIntensity, ThermalLine, Wavenumber }
 
 pub data Mistake { line: Size, message: Text }
-
-type Megahertz = Decimal(6)
 
 data Row { line: Size, names: [Text], cells: [Text] }
 

@@ -3,6 +3,7 @@ import cli
 import io
 import system
 import ./criteria { Criteria, Multiple, PeakCount, Percent }
+import ./doppler { KilometersPerSecond, Megahertz }
 import ./identify
 import ./input
 import ./report
@@ -10,24 +11,24 @@ import ./survey { Survey }
 import ./temperature { Policy }
 import ./thermal { Kelvin }
 
-type KilometersPerSecond = Decimal(3)
+type VelocityOption = KilometersPerSecond
   where -299_792.458 < it < 299_792.458, "has to be slower than light"
 
-type Megahertz = Decimal(6) where 0 <= it <= 1000, "has to be from 0 to 1000"
+type SpacingOption = Megahertz where 0 <= it <= 1000, "has to be from 0 to 1000"
 
 // Assigns the peaks in a spectrum to the molecules in a catalog. Each file is CSV with a header.
 data Options {
   peaks: cli.File,  // frequency_mhz, intensity
   catalog: cli.File,  // molecule, frequency_mhz, strength or log_intensity and lower_energy_cm
   bands: cli.File,  // low_mhz, high_mhz, noise
-  min_velocity: KilometersPerSecond = -100,  // the lowest velocity to try
-  max_velocity: KilometersPerSecond = 100,  // the highest velocity to try
-  tolerance: KilometersPerSecond = 1,  // how far a line may be from its molecule's velocity
+  min_velocity: VelocityOption = -100,  // the lowest velocity to try
+  max_velocity: VelocityOption = 100,  // the highest velocity to try
+  tolerance: VelocityOption = 1,  // how far a line may be from its molecule's velocity
   min_peaks: PeakCount = 3,  // the unblended peaks needed to accept a molecule
   max_absent: Percent = 20,  // the share of a molecule's strength that may be absent
   sigma: Multiple = 3.0,  // a line should appear from N times the noise
   factor: Multiple = 5.0,  // a peak may be N times more or less than predicted
-  hyperfine: Megahertz?,  // count a molecule's lines as one if they're at most this far apart
+  hyperfine: SpacingOption?,  // count a molecule's lines as one if they're at most this far apart
   temperature: Kelvin?,  // assumed for a molecule with energies, if none is fitted
   no_fit: Bool,  // use the assumed temperature for every molecule with energies
   explain: Text?,  // list every line of this molecule, in place of the report

@@ -3,7 +3,7 @@ import printf
 import unicode { Align }
 import ./catalog { Line }
 import ./criteria { Criteria }
-import ./doppler
+import ./doppler { KilometersPerSecond, Megahertz }
 import ./fit { Outcome }
 import ./identify { Candidate, Identification }
 import ./survey { Peak, Survey }
@@ -12,11 +12,8 @@ import ./temperature { Temperature }
 // A wrong molecule can have thousands of absent lines, and its strongest few make the case.
 const absent_lines_shown = 3
 
-type Thousandths = Decimal(3)
-type Millionths = Decimal(6)
-
-fn megahertz(hertz: Int) -> Text { Millionths.units(hertz).text() }
-fn kilometers_per_second(velocity: Int) -> Text { Thousandths.units(velocity).text() }
+fn megahertz(hertz: Int) -> Text { Megahertz.units(hertz).text() }
+fn kilometers_per_second(velocity: Int) -> Text { KilometersPerSecond.units(velocity).text() }
 fn level(value: F64) -> Text { printf.format_double(value, 'g', 4) }
 
 // A heading that starts with > is of a column that's aligned right.
