@@ -1,14 +1,54 @@
 // These tests run the real main on a simulated machine.
 import server/scenarios { CommandResult, run_command, start_command, write_file }
 
-const example_peaks: [u8] = embed "../example/peaks.csv"
-const example_catalog: [u8] = embed "../example/catalog.csv"
-const example_bands: [u8] = embed "../example/bands.csv"
-const example_report: [u8] = embed "../example/report.txt"
+const example_files = embed "../example/"
 
-fn with_example(scene: fn()) {
-  files = [("peaks", example_peaks), ("catalog", example_catalog), ("bands", example_bands)]
+pub table Example | folder: Str {
+  cloud           | ""
+  protostar       | "protostar/"
+  hyperfine       | "hyperfine/"
+}
+
+pub fn Example.file(self, name: Str) -> Text {
+  (_, contents) = example_files.first_where(it => it.0 == "{@folder}{name}")
+    else panic("the example has no such file")
+  contents.utf8_lossy()
+}
+
+// What the command gives when it prints the example's report.
+pub fn Example.result(self) -> CommandResult { CommandResult { stdout: @file("report.txt") } }
+
+fn with_files(peaks: Str, catalog: Str, bands: Str, scene: fn()) {
+  files = [("peaks", peaks.bytes), ("catalog", catalog.bytes), ("bands", bands.bytes)]
   scenarios.run(main, autostart: false, files: files, scene)
+}
+
+// Runs the scene with the example's three files, named peaks, catalog and bands.
+pub fn with_example(it: Example, scene: fn()) {
+  with_files(it.file("peaks.csv"), it.file("catalog.csv"), it.file("bands.csv"), scene)
+}
+
+// Other columns that a test's catalog may have.
+pub const with_transitions = "molecule,transition,frequency_mhz,strength"
+pub const with_energies = "molecule,frequency_mhz,log_intensity,lower_energy_cm"
+
+// Each file is given without its header, and with semicolons between its rows.
+pub fn expect_report(
+  report: Str,
+  peaks: Str,
+  catalog: Str,
+  bands: Str,
+  options: Str = "",
+  columns: Str = "molecule,frequency_mhz,strength",
+) {
+  with_files(
+    "frequency_mhz,intensity;{peaks}".replace(";", "\n"),
+    "{columns};{catalog}".replace(";", "\n"),
+    "low_mhz,high_mhz,noise;{bands}".replace(";", "\n"),
+    () => {
+      expect run_command("peaks catalog bands {options}") == CommandResult { stdout: report }
+    },
+  )
 }
 
 // Runs the example, and returns a molecule's verdict.
@@ -26,14 +66,13 @@ fn refusal(exit_code: u8, message: Str) -> CommandResult {
 }
 
 test "the example gives its report" with scenarios {
-  with_example(() => {
-    expect run_command("peaks catalog bands")
-      == CommandResult { stdout: example_report.utf8_lossy() }
+  with_example(:cloud, () => {
+    expect run_command("peaks catalog bands") == Example.cloud.result()
   })
 }
 
 test "each option changes a verdict" with scenarios {
-  with_example(() => {
+  with_example(:cloud, () => {
     expect verdict_of("OCS", "") == "accepted"
     expect verdict_of("OCS", "--min-peaks 4") == "tentative"
     expect verdict_of("OCS", "--tolerance 0.04") == "rejected"
@@ -48,7 +87,7 @@ test "each option changes a verdict" with scenarios {
 }
 
 test "--explain says what became of each line" with scenarios {
-  with_example(() => {
+  with_example(:cloud, () => {
     rows = run_command("peaks catalog bands --explain HC3N").stdout.lines().map(row => "{row}")
     expect rows[0] == "HC3N is accepted at 5.814 km/s"
     expect rows[2..].map(row => (row.split_text("  ").last() else "").trim())
@@ -62,8 +101,8 @@ test "--explain says what became of each line" with scenarios {
 }
 
 test "a peak that's too weak is shown beside its absent line" with scenarios {
-  with_example(() => {
-    write_file("peaks", concat([example_peaks, "99006.935,0.11\n"]))
+  with_example(:cloud, () => {
+    write_file("peaks", Example.cloud.file("peaks.csv") + "99006.935,0.11\n")
     expect run_command("peaks catalog bands --factor 2").stdout.contains("0.375   0.03  0.11\n")
     expect run_command("peaks catalog bands --factor 2 --explain Decoy").stdout
       .contains("0.11  absent: the peak is too weak\n")
@@ -71,17 +110,17 @@ test "a peak that's too weak is shown beside its absent line" with scenarios {
 }
 
 test "a peak below the noise doesn't excuse a molecule's absent lines" with scenarios {
-  with_example(() => {
-    write_file("peaks", concat([example_peaks, "99006.935,0.07\n"]))
+  with_example(:cloud, () => {
+    write_file("peaks", Example.cloud.file("peaks.csv") + "99006.935,0.07\n")
     expect verdict_of("Decoy", "--factor 2") == "rejected"
   })
 }
 
 test "an undetectable line explains its peak, but isn't counted" with scenarios {
-  with_example(() => {
-    write_file("peaks", concat([example_peaks, "90684.593,0.07\n"]))
+  with_example(:cloud, () => {
+    write_file("peaks", Example.cloud.file("peaks.csv") + "90684.593,0.07\n")
     report = run_command("peaks catalog bands").stdout
-    expect report.lines()[..9] == example_report.utf8_lossy().lines()[..9]
+    expect report.lines()[..9] == Example.cloud.file("report.txt").lines()[..9]
     expect report.contains("90686.381000  5.911      0.024  not counted\n")
     expect run_command("peaks catalog bands --explain CCS").stdout
       .contains("0.07  assigned, but not counted\n")
@@ -106,7 +145,7 @@ test "a bad option is refused" with scenarios {
     "--temperature 1000.1",
     "--temperature 12.55",
   )
-  with_example(() => {
+  with_example(:cloud, () => {
     result = run_command("peaks catalog bands {option}")
     expect result.exit_code == 2 and result.stdout == ""
     expect result.stderr.contains(option.cut(' ').0)
@@ -114,7 +153,7 @@ test "a bad option is refused" with scenarios {
 }
 
 test "a bad file is named" with scenarios {
-  with_example(() => {
+  with_example(:cloud, () => {
     expect run_command("peaks nothing bands") == refusal(2, "nothing: no such file or folder")
     expect run_command("peaks bands catalog")
       == refusal(1, "bands: line 1: the header has no column named molecule")
@@ -122,7 +161,7 @@ test "a bad file is named" with scenarios {
 }
 
 test "bands that miss the peaks get a warning" with scenarios {
-  with_example(() => {
+  with_example(:cloud, () => {
     write_file("bands", "low_mhz,high_mhz,noise\n80,110,0.02\n")
     expect run_command("peaks catalog bands").stderr
       == "assign-lines: warning: no band covers 18 peaks\n"
@@ -130,7 +169,7 @@ test "bands that miss the peaks get a warning" with scenarios {
 }
 
 test "a name can't send the terminal a command" with scenarios {
-  with_example(() => {
+  with_example(:cloud, () => {
     write_file("catalog", "molecule,frequency_mhz,strength\nA\u{1b}c,5,1\nB\u{1b}c,101234.5,1\n")
     result = run_command("peaks catalog bands")
     expect result.stdout.count("\u{fffd}c") == 3 and not result.stdout.contains("\u{1b}")
@@ -138,26 +177,10 @@ test "a name can't send the terminal a command" with scenarios {
 }
 
 test "a reader that goes away ends the tool with 141" with scenarios {
-  with_example(() => {
+  with_example(:cloud, () => {
     process = start_command("peaks catalog bands")
     process.close_output()
     expect process.wait_for_exit(1m) == 141
-  })
-}
-
-// Each file is given without its header, and with spaces between its rows.
-fn expect_report(
-  report: Str,
-  peaks: Str,
-  catalog: Str,
-  bands: Str = "80000,120000,0.05",
-  options: Str = "",
-) {
-  scenarios.run(main, autostart: false, () => {
-    write_file("peaks", "frequency_mhz,intensity {peaks}".replace(" ", "\n"))
-    write_file("catalog", "molecule,frequency_mhz,strength {catalog}".replace(" ", "\n"))
-    write_file("bands", "low_mhz,high_mhz,noise {bands}".replace(" ", "\n"))
-    expect run_command("peaks catalog bands {options}") == CommandResult { stdout: report }
   })
 }
 
@@ -184,8 +207,9 @@ test "one low peak doesn't excuse strong missing lines" with scenarios {
     """
   expect_report(
     report,
-    peaks: "90000,0.7 100000,0.7 110000,0.16",
-    catalog: "A,90000,1 A,100000,1 A,110000,1 A,95000,0.8 A,105000,0.8 A,115000,0.8",
+    peaks: "90000,0.7;100000,0.7;110000,0.16",
+    catalog: "A,90000,1;A,100000,1;A,110000,1;A,95000,0.8;A,105000,0.8;A,115000,0.8",
+    bands: "80000,120000,0.05",
   )
 }
 
@@ -208,8 +232,9 @@ test "a scale of exactly half the median may be used" with scenarios {
     """
   expect_report(
     report,
-    peaks: "90000,0.32 100000,0.32 110000,0.16",
-    catalog: "A,90000,1 A,100000,1 A,110000,1 A,95000,0.8 A,105000,0.8 A,115000,0.8",
+    peaks: "90000,0.32;100000,0.32;110000,0.16",
+    catalog: "A,90000,1;A,100000,1;A,110000,1;A,95000,0.8;A,105000,0.8;A,115000,0.8",
+    bands: "80000,120000,0.05",
   )
 }
 
@@ -234,8 +259,9 @@ test "the velocity doesn't stray to put a missing main line outside the band" wi
     """
   expect_report(
     report,
-    peaks: "100000,1 105000,1 110000,1",
-    catalog: "A,80000.2,10 A,100000,1 A,105000,1 A,110000,1",
+    peaks: "100000,1;105000,1;110000,1",
+    catalog: "A,80000.2,10;A,100000,1;A,105000,1;A,110000,1",
+    bands: "80000,120000,0.05",
   )
 }
 
@@ -260,9 +286,9 @@ test "the velocity doesn't stray to put a missing main line in a noisier band" w
     """
   expect_report(
     report,
-    peaks: "100000,1 105000,1 110000,1",
-    catalog: "A,90000,10 A,100000,1 A,105000,1 A,110000,1",
-    bands: "80000,89999.8,5 89999.8,120000,0.05",
+    peaks: "100000,1;105000,1;110000,1",
+    catalog: "A,90000,10;A,100000,1;A,105000,1;A,110000,1",
+    bands: "80000,89999.8,5;89999.8,120000,0.05",
   )
 }
 
@@ -286,8 +312,9 @@ test "a move that keeps a line matched may put a missing one outside the band" w
     """
   expect_report(
     report,
-    peaks: "95000,1 100000,1 105000,1 109999.412927,1",
-    catalog: "A,80000.1,10 A,95000,1 A,100000,1 A,105000,1 A,110000,1",
+    peaks: "95000,1;100000,1;105000,1;109999.412927,1",
+    catalog: "A,80000.1,10;A,95000,1;A,100000,1;A,105000,1;A,110000,1",
+    bands: "80000,120000,0.05",
   )
 }
 
@@ -310,10 +337,11 @@ test "triplets that are each below the noise leave a molecule tentative" with sc
     """
   expect_report(
     report,
-    peaks: "90000,0.3 100000,0.3 110000,0.3",
-    catalog: "A,89999.98,1 A,90000,1 A,90000.02,1 A,99999.98,1 A,100000,1 A,100000.02,1 "
-      + "A,109999.98,1 A,110000,1 A,110000.02,1 A,85000,1 A,95000,1 A,105000,1 "
+    peaks: "90000,0.3;100000,0.3;110000,0.3",
+    catalog: "A,89999.98,1;A,90000,1;A,90000.02,1;A,99999.98,1;A,100000,1;A,100000.02,1;"
+      + "A,109999.98,1;A,110000,1;A,110000.02,1;A,85000,1;A,95000,1;A,105000,1;"
       + "A,115000,1",
+    bands: "80000,120000,0.05",
   )
 }
 
@@ -335,9 +363,10 @@ test "only the lines that are detectable at a shared scale count" with scenarios
     """
   expect_report(
     report,
-    peaks: "90000,0.48 100000,0.48",
-    catalog: "A,89999.98,0.14 A,90000,0.2 A,90000.02,0.14 A,99999.98,0.14 A,100000,0.2 "
-      + "A,100000.02,0.14 A,95000,0.14 A,105000,0.14",
+    peaks: "90000,0.48;100000,0.48",
+    catalog: "A,89999.98,0.14;A,90000,0.2;A,90000.02,0.14;A,99999.98,0.14;A,100000,0.2;"
+      + "A,100000.02,0.14;A,95000,0.14;A,105000,0.14",
+    bands: "80000,120000,0.05",
   )
 }
 
@@ -362,20 +391,11 @@ test "a line that's missing even at the shared scale still rejects a molecule" w
     """
   expect_report(
     report,
-    peaks: "90000,0.3 100000,0.3 110000,0.3",
-    catalog: "A,89999.98,1 A,90000,1 A,90000.02,1 A,99999.98,1 A,100000,1 A,100000.02,1 "
-      + "A,109999.98,1 A,110000,1 A,110000.02,1 A,95000,6",
+    peaks: "90000,0.3;100000,0.3;110000,0.3",
+    catalog: "A,89999.98,1;A,90000,1;A,90000.02,1;A,99999.98,1;A,100000,1;A,100000.02,1;"
+      + "A,109999.98,1;A,110000,1;A,110000.02,1;A,95000,6",
+    bands: "80000,120000,0.05",
   )
-}
-
-const protostar_peaks: [u8] = embed "../example/protostar/peaks.csv"
-const protostar_catalog: [u8] = embed "../example/protostar/catalog.csv"
-const protostar_bands: [u8] = embed "../example/protostar/bands.csv"
-const protostar_report: [u8] = embed "../example/protostar/report.txt"
-
-fn with_protostar(scene: fn()) {
-  files = [("peaks", protostar_peaks), ("catalog", protostar_catalog), ("bands", protostar_bands)]
-  scenarios.run(main, autostart: false, files: files, scene)
 }
 
 test "--no-fit judges molecules with energies at the assumed temperature" with scenarios {
@@ -416,7 +436,7 @@ test "--no-fit judges molecules with energies at the assumed temperature" with s
     Absent lines: none
 
     """
-  with_protostar(() => {
+  with_example(:protostar, () => {
     expect run_command("peaks catalog bands --temperature 150 --no-fit")
       == CommandResult { stdout: report }
     expect run_command("peaks catalog bands --temperature 150 --explain SiO").stdout
@@ -427,27 +447,27 @@ test "--no-fit judges molecules with energies at the assumed temperature" with s
 }
 
 test "energies need a temperature, and strengths ignore one" with scenarios {
-  with_protostar(() => {
+  with_example(:protostar, () => {
     expect run_command("peaks catalog bands {each("", "--no-fit")}")
       == refusal(2, "a catalog with energies needs --temperature")
-    write_file("peaks", example_peaks)
-    write_file("catalog", example_catalog)
-    write_file("bands", example_bands)
+    write_file("peaks", Example.cloud.file("peaks.csv"))
+    write_file("catalog", Example.cloud.file("catalog.csv"))
+    write_file("bands", Example.cloud.file("bands.csv"))
     expect run_command("peaks catalog bands --temperature {each("3", "1000.0 --no-fit")}")
-      == CommandResult { stdout: example_report.utf8_lossy() }
+      == Example.cloud.result()
   })
 }
 
 test "a molecule with rows of both forms is a mistake in the catalog" with scenarios {
-  with_protostar(() => {
-    write_file("catalog", concat([protostar_catalog, "HC3N,145560.946,0.1,,\n"]))
+  with_example(:protostar, () => {
+    write_file("catalog", Example.protostar.file("catalog.csv") + "HC3N,145560.946,0.1,,\n")
     expect run_command("peaks catalog bands --temperature 150")
       == refusal(1, "catalog: line 2: HC3N has energies here, and a strength in another row")
   })
 }
 
 test "molecules with no match are listed by name, and still bring the two columns" with scenarios {
-  with_protostar(() => {
+  with_example(:protostar, () => {
     header = "molecule,frequency_mhz,strength,log_intensity,lower_energy_cm\n"
     write_file("catalog", header + "C,5,1,,\nB,5,,-4,1\nA,5,1,,\nPlain,88000,1,,\n")
     rows = run_command("peaks catalog bands --temperature 150").stdout.lines().map(row => "{row}")
@@ -470,22 +490,10 @@ test "each molecule of the protostar gets its own temperature" with scenarios {
                 136464.426000  136461.785861     0.3461   0.02  136461.786000      0.341  unblended
 
     """
-  with_protostar(() => {
-    expect run_command("peaks catalog bands --temperature 150")
-      == CommandResult { stdout: protostar_report.utf8_lossy() }
+  with_example(:protostar, () => {
+    expect run_command("peaks catalog bands --temperature 150") == Example.protostar.result()
     expect run_command("peaks catalog bands --temperature 150 --explain HC3N")
       == CommandResult { stdout: explanation }
-  })
-}
-
-// Like `expect_report`, for a catalog of energies.
-fn expect_fitted_report(report: Str, kelvin: Str, peaks: Str, catalog: Str, options: Str = "") {
-  with_protostar(() => {
-    write_file("peaks", "frequency_mhz,intensity {peaks}".replace(" ", "\n"))
-    header = "molecule,frequency_mhz,log_intensity,lower_energy_cm"
-    write_file("catalog", "{header} {catalog}".replace(" ", "\n"))
-    expect run_command("peaks catalog bands --temperature {kelvin} {options}")
-      == CommandResult { stdout: report }
   })
 }
 
@@ -510,23 +518,25 @@ test "a fitted temperature is used even if it rejects what the assumed one would
     Warm                  140000.000000  139998.598564     0.7248   0.02  none
 
     """
-  expect_fitted_report(
+  expect_report(
     report,
-    kelvin: "12",
-    peaks: "79999.199,0.775 89999.099,0.692 99998.999,0.559",
-    catalog: "Warm,80000,-5.8988,1.5017 Warm,90000,-5.8588,6.7284 Warm,100000,-5.8287,14.0402 "
-      + "Warm,130000,-5.3017,44.3161 Warm,140000,-5.1732,57.8832",
+    peaks: "79999.199,0.775;89999.099,0.692;99998.999,0.559",
+    catalog: "Warm,80000,-5.8988,1.5017;Warm,90000,-5.8588,6.7284;Warm,100000,-5.8287,14.0402;"
+      + "Warm,130000,-5.3017,44.3161;Warm,140000,-5.1732,57.8832",
+    bands: "70000,150000,0.02",
+    options: "--temperature 12",
+    columns: with_energies,
   )
 }
 
-const pairs_peaks = "83200.595,1.38 90000.63,0.9 98000.686,0.699 104000.734,1.53 112000.785,0.484 "
-  + "124800.873,1.3 145601.011,1.07"
+const pairs_peaks = "83200.595,1.38;90000.63,0.9;98000.686,0.699;104000.734,1.53;112000.785,0.484;"
+  + "124800.873,1.3;145601.011,1.07"
 
-const pairs_catalog = "Pairs,83200,-4.0928,9.7134 Pairs,83200.1,-4.3233,13.8836 "
-  + "Pairs,104000,-3.8150,15.6108 Pairs,104000.1,-4.0456,19.7810 "
-  + "Pairs,124800,-3.5934,22.8958 Pairs,124800.1,-3.8239,27.0660 "
-  + "Pairs,145600,-3.4113,31.5685 Pairs,145600.1,-3.6419,35.7387 "
-  + "Narrow,90000,-5.8675,10.8986 Narrow,98000,-5.9286,11.3268 "
+const pairs_catalog = "Pairs,83200,-4.0928,9.7134;Pairs,83200.1,-4.3233,13.8836;"
+  + "Pairs,104000,-3.8150,15.6108;Pairs,104000.1,-4.0456,19.7810;"
+  + "Pairs,124800,-3.5934,22.8958;Pairs,124800.1,-3.8239,27.0660;"
+  + "Pairs,145600,-3.4113,31.5685;Pairs,145600.1,-3.6419,35.7387;"
+  + "Narrow,90000,-5.8675,10.8986;Narrow,98000,-5.9286,11.3268;"
   + "Narrow,112000,-5.9973,11.9024"
 
 test "blended peaks give a temperature, and levels that are too close don't" with scenarios {
@@ -552,7 +562,14 @@ test "blended peaks give a temperature, and levels that are too close don't" wit
     Absent lines: none
 
     """
-  expect_fitted_report(report, kelvin: "12.5", peaks: pairs_peaks, catalog: pairs_catalog)
+  expect_report(
+    report,
+    peaks: pairs_peaks,
+    catalog: pairs_catalog,
+    bands: "70000,150000,0.02",
+    options: "--temperature 12.5",
+    columns: with_energies,
+  )
 }
 
 test "chance peaks don't reject a faint molecule" with scenarios {
@@ -574,25 +591,17 @@ test "chance peaks don't reject a faint molecule" with scenarios {
     Absent lines: none
 
     """
-  expect_fitted_report(
+  expect_report(
     report,
-    kelvin: "8",
-    peaks: "79998.399,0.4 86998.259,0.327 95012.675,0.64 103013.743,0.585 111014.81,0.538",
-    catalog: "Faint,80000,-5.8973,0.8067 Faint,87000,-5.8635,1.9632 "
-      + "Faint,95000,-5.8226,38.5332 Faint,103000,-5.7627,73.0181 "
-      + "Faint,111000,-5.6918,114.4533 Faint,124000,-5.4918,51.4666 "
-      + "Faint,131000,-5.5344,92.9352 Faint,142000,-5.4322,78.6676",
+    peaks: "79998.399,0.4;86998.259,0.327;95012.675,0.64;103013.743,0.585;111014.81,0.538",
+    catalog: "Faint,80000,-5.8973,0.8067;Faint,87000,-5.8635,1.9632;"
+      + "Faint,95000,-5.8226,38.5332;Faint,103000,-5.7627,73.0181;"
+      + "Faint,111000,-5.6918,114.4533;Faint,124000,-5.4918,51.4666;"
+      + "Faint,131000,-5.5344,92.9352;Faint,142000,-5.4322,78.6676",
+    bands: "70000,150000,0.02",
+    options: "--temperature 8",
+    columns: with_energies,
   )
-}
-
-// Like `expect_report`, for a catalog with transitions. Here rows have semicolons between them.
-fn expect_joined_report(report: Str, options: Str, peaks: Str, catalog: Str) {
-  scenarios.run(main, autostart: false, () => {
-    write_file("peaks", "frequency_mhz,intensity;{peaks}".replace(";", "\n"))
-    write_file("catalog", "molecule,transition,frequency_mhz,strength;{catalog}".replace(";", "\n"))
-    write_file("bands", "low_mhz,high_mhz,noise\n70000,150000,0.01\n")
-    expect run_command("peaks catalog bands {options}") == CommandResult { stdout: report }
-  })
 }
 
 test "resolved components give several peaks, and the missing ones count once" with scenarios {
@@ -615,19 +624,21 @@ test "resolved components give several peaks, and the missing ones count once" w
     Wide      1-0 d       88636.600000  88634.884877        0.2   0.01  none
 
     """
-  expect_joined_report(
+  expect_report(
     report,
-    options: "--hyperfine 3",
     peaks: "88628.685,1.2;88630.085,2.0;88632.185,0.7",
     catalog: "Wide,1-0 a,88630.4,0.6;Wide,1-0 b,88631.8,1;Wide,1-0 c,88633.9,0.35;"
       + "Wide,1-0 d,88636.6,0.1;Wide,1-0 e,88639.5,0.15",
+    bands: "70000,150000,0.01",
+    options: "--hyperfine 3",
+    columns: with_transitions,
   )
 }
 
 test "--hyperfine changes nothing if no lines are that close" with scenarios {
-  with_example(() => {
+  with_example(:cloud, () => {
     expect run_command("peaks catalog bands --hyperfine {each("0", "0.000001", "1000")}")
-      == CommandResult { stdout: example_report.utf8_lossy() }
+      == Example.cloud.result()
   })
 }
 
@@ -653,13 +664,15 @@ test "components are joined up to the limit exactly, and by a chain" with scenar
     Absent lines: none
 
     """
-  expect_joined_report(
+  expect_report(
     report,
-    options: "--hyperfine 0.05",
     peaks: "80998.433,2.0;89998.259,1.6;98998.085,1.3;107997.911,0.9",
     catalog: "Edge,chain c,81000.05,0.4;Edge,over a,98999.975,0.2;Edge,chain a,80999.95,0.25;"
       + "Edge,single,108000,0.5;Edge,at b,90000.025,0.5;Edge,over b,99000.025001,0.4;"
       + "Edge,at a,89999.975,0.3;Edge,chain b,81000.0,0.35",
+    bands: "70000,150000,0.01",
+    options: "--hyperfine 0.05",
+    columns: with_transitions,
   )
 }
 
@@ -688,15 +701,17 @@ test "a plausible rival still makes a blend of a line's components" with scenari
     Absent lines: none
 
     """
-  expect_joined_report(
+  expect_report(
     report,
-    options: "--hyperfine 0.1",
     peaks: "80998.433,2.0;89998.259,2.1;98998.085,1.2;103997.919,1.0;116997.658,0.8;130997.378,0.7",
     catalog: "Nitrile,9-8 a,80999.97,0.25;Nitrile,9-8 b,81000.0,0.35;Nitrile,9-8 c,81000.03,0.4;"
       + "Nitrile,10-9 a,89999.97,0.2;Nitrile,10-9 b,90000.0,0.28;Nitrile,10-9 c,90000.03,0.32;"
       + "Nitrile,11-10 a,98999.97,0.15;Nitrile,11-10 b,99000.0,0.21;"
       + "Nitrile,11-10 c,99000.03,0.24;Rival,p,90000.06,0.5;Rival,q,104000,1;Rival,r,117000,0.8;"
       + "Rival,s,131000,0.7",
+    bands: "70000,150000,0.01",
+    options: "--hyperfine 0.1",
+    columns: with_transitions,
   )
 }
 
@@ -742,9 +757,8 @@ test "a missing line counts once, and each component keeps its row" with scenari
     Decoy     (3 more)
 
     """
-  expect_joined_report(
+  expect_report(
     report,
-    options: "--hyperfine 0.1",
     peaks: "75998.479,1.0;80998.433,2.0;84999.149,0.5;89998.259,1.6;94999.049,0.45;98998.085,1.2;"
       + "103997.919,0.8;111998.879,0.4;116997.736,0.4;130997.378,0.7",
     catalog: "Nitrile,9-8 a,80999.97,0.25;Nitrile,9-8 b,81000.0,0.35;Nitrile,9-8 c,81000.03,0.4;"
@@ -756,6 +770,9 @@ test "a missing line counts once, and each component keeps its row" with scenari
       + "Decoy,p,85000,1;Decoy,q,95000,0.9;Decoy,r,112000,0.8;Decoy,s a,121999.97,0.25;"
       + "Decoy,s b,122000.0,0.35;Decoy,s c,122000.03,0.4;Decoy,t a,135999.97,0.15;"
       + "Decoy,t b,136000.0,0.21;Decoy,t c,136000.03,0.24",
+    bands: "70000,150000,0.01",
+    options: "--hyperfine 0.1",
+    columns: with_transitions,
   )
 }
 
@@ -771,12 +788,14 @@ test "--hyperfine 0 joins only lines at the same frequency" with scenarios {
     3 b         99000.000001  98998.085006        0.8   0.01  98998.085000        1.3  blended
 
     """
-  expect_joined_report(
+  expect_report(
     report,
-    options: "--hyperfine 0 --explain Twins",
     peaks: "80998.433,2.0;89998.259,1.6;98998.085,1.3",
     catalog: "Twins,1 a,81000,0.4;Twins,1 b,81000,0.6;Twins,2 a,90000,0.3;Twins,2 b,90000,0.5;"
       + "Twins,3 a,99000,0.2;Twins,3 b,99000.000001,0.4",
+    bands: "70000,150000,0.01",
+    options: "--hyperfine 0 --explain Twins",
+    columns: with_transitions,
   )
 }
 
@@ -803,14 +822,16 @@ test "a peak that holds only one line's components isn't a blend" with scenarios
     Absent lines: none
 
     """
-  expect_joined_report(
+  expect_report(
     report,
-    options: "--hyperfine 0.1",
     peaks: "80998.433,2.0;89998.259,1.6;98998.085,1.3",
     catalog: "Nitrile,9-8 a,80999.97,0.25;Nitrile,9-8 b,81000.0,0.35;Nitrile,9-8 c,81000.03,0.4;"
       + "Nitrile,10-9 a,89999.97,0.2;Nitrile,10-9 b,90000.0,0.28;Nitrile,10-9 c,90000.03,0.32;"
       + "Nitrile,11-10 a,98999.97,0.15;Nitrile,11-10 b,99000.0,0.21;"
       + "Nitrile,11-10 c,99000.03,0.24",
+    bands: "70000,150000,0.01",
+    options: "--hyperfine 0.1",
+    columns: with_transitions,
   )
 }
 
@@ -840,19 +861,19 @@ test "components are joined in a catalog of energies too" with scenarios {
     Absent lines: none
 
     """
-  expect_fitted_report(report, "12.5", pairs_peaks, pairs_catalog, options: "--hyperfine 0.1")
+  expect_report(
+    report,
+    peaks: pairs_peaks,
+    catalog: pairs_catalog,
+    bands: "70000,150000,0.02",
+    options: "--temperature 12.5 --hyperfine 0.1",
+    columns: with_energies,
+  )
 }
 
-const nitrile_peaks: [u8] = embed "../example/hyperfine/peaks.csv"
-const nitrile_catalog: [u8] = embed "../example/hyperfine/catalog.csv"
-const nitrile_bands: [u8] = embed "../example/hyperfine/bands.csv"
-const nitrile_report: [u8] = embed "../example/hyperfine/report.txt"
-
 test "the hyperfine example gives its report, and is tentative without the option" with scenarios {
-  files = [("peaks", nitrile_peaks), ("catalog", nitrile_catalog), ("bands", nitrile_bands)]
-  scenarios.run(main, autostart: false, files: files, () => {
-    expect run_command("peaks catalog bands --hyperfine 0.1")
-      == CommandResult { stdout: nitrile_report.utf8_lossy() }
+  with_example(:hyperfine, () => {
+    expect run_command("peaks catalog bands --hyperfine 0.1") == Example.hyperfine.result()
     expect run_command("peaks catalog bands").stdout.lines()[2]
       == "   1  Nitrile   tentative  5.799      1      4          1       3  13.3%"
   })
@@ -883,8 +904,8 @@ test "a second weak peak doesn't excuse strong missing lines" with scenarios {
     """
   expect_report(
     report,
-    peaks: "85000,1 90000,1 100000,1 110000,0.2 110000.3,0.2",
-    catalog: "A,85000,1 A,90000,1 A,100000,1 A,110000,0.9 A,110000,0.9 A,110000,0.9",
+    peaks: "85000,1;90000,1;100000,1;110000,0.2;110000.3,0.2",
+    catalog: "A,85000,1;A,90000,1;A,100000,1;A,110000,0.9;A,110000,0.9;A,110000,0.9",
     bands: "80000,120000,0.01",
   )
 }
@@ -915,9 +936,9 @@ test "a second weak peak doesn't excuse a missing line's components" with scenar
     """
   expect_report(
     report,
-    peaks: "85000,1 90000,1 100000,1 110000,0.12 110000.3,0.12",
-    catalog: "A,85000,1 A,90000,1 A,100000,1 A,109999.975,0.5 A,109999.985,0.5 "
-      + "A,109999.995,0.5 A,110000.005,0.5 A,110000.015,0.5 A,110000.025,0.5",
+    peaks: "85000,1;90000,1;100000,1;110000,0.12;110000.3,0.12",
+    catalog: "A,85000,1;A,90000,1;A,100000,1;A,109999.975,0.5;A,109999.985,0.5;"
+      + "A,109999.995,0.5;A,110000.005,0.5;A,110000.015,0.5;A,110000.025,0.5",
     bands: "80000,120000,0.01",
     options: "--hyperfine 0.1",
   )
@@ -946,8 +967,8 @@ test "lines move together to a peak that's enough for their sum" with scenarios 
     """
   expect_report(
     report,
-    peaks: "85000,1 90000,1 100000,1 110000,0.05 110000.3,1",
-    catalog: "A,85000,1 A,90000,1 A,100000,1 A,110000,0.5 A,110000,0.5",
+    peaks: "85000,1;90000,1;100000,1;110000,0.05;110000.3,1",
+    catalog: "A,85000,1;A,90000,1;A,100000,1;A,110000,0.5;A,110000,0.5",
     bands: "80000,120000,0.01",
   )
 }
@@ -972,9 +993,9 @@ test "a shared scale that gets a molecule accepted is used, though the usual one
     """
   expect_report(
     report,
-    peaks: "90000,1.35 100000,1.35 110000,1.35",
-    catalog: "A,90000,1 A,90000,0.35 A,90000,0.25 A,90000,0.25 A,100000,1 A,100000,0.35 "
-      + "A,100000,0.25 A,100000,0.25 A,110000,1 A,110000,0.35 A,110000,0.25 A,110000,0.25",
+    peaks: "90000,1.35;100000,1.35;110000,1.35",
+    catalog: "A,90000,1;A,90000,0.35;A,90000,0.25;A,90000,0.25;A,100000,1;A,100000,0.35;"
+      + "A,100000,0.25;A,100000,0.25;A,110000,1;A,110000,0.35;A,110000,0.25;A,110000,0.25",
     bands: "80000,120000,0.1",
   )
 }
@@ -998,9 +1019,9 @@ test "a line that's below the noise at that shared scale changes nothing" with s
     """
   expect_report(
     report,
-    peaks: "90000,1.35 100000,1.35 110000,1.35",
-    catalog: "A,90000,1 A,90000,0.35 A,90000,0.25 A,90000,0.25 A,100000,1 A,100000,0.35 "
-      + "A,100000,0.25 A,100000,0.25 A,110000,1 A,110000,0.35 A,110000,0.25 A,110000,0.25 "
+    peaks: "90000,1.35;100000,1.35;110000,1.35",
+    catalog: "A,90000,1;A,90000,0.35;A,90000,0.25;A,90000,0.25;A,100000,1;A,100000,0.35;"
+      + "A,100000,0.25;A,100000,0.25;A,110000,1;A,110000,0.35;A,110000,0.25;A,110000,0.25;"
       + "A,85000,0.4",
     bands: "80000,120000,0.1",
     options: "--max-absent {each(0, 20)}",
@@ -1028,8 +1049,8 @@ test "the velocity is the median of the lines that the report shows" with scenar
     """
   expect_report(
     report,
-    peaks: "90000,1 100000,1 100000.4,1 110000.2,1",
-    catalog: "A,90000,1 A,100000,1 A,110000,1",
+    peaks: "90000,1;100000,1;100000.4,1;110000.2,1",
+    catalog: "A,90000,1;A,100000,1;A,110000,1",
     bands: "80000,120000,0.01",
   )
 }
@@ -1056,8 +1077,8 @@ test "a spectrum that's exactly a molecule's doublets gets their velocity" with 
     """
   expect_report(
     report,
-    peaks: "84000,0.3 84000.39,0.09 90000,0.3 90000.42,0.09 96000,0.3 96000.45,0.09",
-    catalog: "A,84000,0.3 A,84000.39,0.09 A,90000,0.3 A,90000.42,0.09 A,96000,0.3 "
+    peaks: "84000,0.3;84000.39,0.09;90000,0.3;90000.42,0.09;96000,0.3;96000.45,0.09",
+    catalog: "A,84000,0.3;A,84000.39,0.09;A,90000,0.3;A,90000.42,0.09;A,96000,0.3;"
       + "A,96000.45,0.09",
     bands: "80000,120000,0.01",
   )
@@ -1088,11 +1109,11 @@ test "a spectrum that's exactly a molecule's shifted triplets gets their velocit
     """
   expect_report(
     report,
-    peaks: "83998.374876,0.1 83998.738869,0.04 83999.103862,0.025 89998.258795,0.1 "
-      + "89998.648788,0.04 89999.039780,0.025 95998.142715,0.1 95998.558707,0.04 "
+    peaks: "83998.374876,0.1;83998.738869,0.04;83999.103862,0.025;89998.258795,0.1;"
+      + "89998.648788,0.04;89999.039780,0.025;95998.142715,0.1;95998.558707,0.04;"
       + "95998.975699,0.025",
-    catalog: "A,84000.000000,1 A,84000.364000,0.4 A,84000.729000,0.25 A,90000.000000,1 "
-      + "A,90000.390000,0.4 A,90000.781000,0.25 A,96000.000000,1 A,96000.416000,0.4 "
+    catalog: "A,84000.000000,1;A,84000.364000,0.4;A,84000.729000,0.25;A,90000.000000,1;"
+      + "A,90000.390000,0.4;A,90000.781000,0.25;A,96000.000000,1;A,96000.416000,0.4;"
       + "A,96000.833000,0.25",
     bands: "80000,120000,0.008",
   )
