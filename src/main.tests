@@ -41,13 +41,15 @@ pub fn expect_report(
   bands: Str,
   options: Str = "",
   columns: Str = "molecule,frequency_mhz,strength",
+  warning: Str = "",
 ) {
   with_files(
     "frequency_mhz,intensity;{peaks}".replace(";", "\n"),
     "{columns};{catalog}".replace(";", "\n"),
     "low_mhz,high_mhz,noise;{bands}".replace(";", "\n"),
     () => {
-      expect run_command("peaks catalog bands {options}") == CommandResult { stdout: report }
+      expect run_command("peaks catalog bands {options}")
+        == CommandResult { stdout: report, stderr: warning }
     },
   )
 }
@@ -143,6 +145,14 @@ test "a bad file is named" with scenarios {
     expect run_command("peaks nothing bands") == refusal(2, "nothing: no such file or folder")
     expect run_command("peaks bands catalog")
       == refusal(1, "bands: line 1: the header has no column named molecule")
+  })
+}
+
+test "two peaks that round to one frequency are a mistake in the file" with scenarios {
+  with_example(:cloud, () => {
+    write_file("peaks", "frequency_mhz,intensity\n90000,1\n100000,1\n90000.0000001,2\n")
+    expect run_command("peaks catalog bands")
+      == refusal(1, "peaks: line 4: line 2 already has a peak at this frequency")
   })
 }
 

@@ -274,3 +274,43 @@ test "a second weak peak doesn't excuse a missing line's components" with scenar
     options: "--hyperfine 0.1",
   )
 }
+
+test "components are joined in both forms of one catalog" with scenarios {
+  report = """
+    Molecules
+    rank  molecule  verdict    km/s  score  peaks  unblended  absent  share     K  basis
+       1  Plain     accepted  0.000      3      3          3       0   0.0%
+       2  Warm      accepted  0.000      3      3          3       0   0.0%  30.0  fitted
+
+    Assigned peaks
+         peak MHz  intensity  molecule  transition       rest MHz    km/s  predicted  note
+     84000.000000          2  Warm                   83999.980000  -0.071          1
+     84000.000000          2  Warm                   84000.020000   0.071          1
+     87000.000000        0.6  Plain                  86999.980000  -0.069        0.3
+     87000.000000        0.6  Plain                  87000.020000   0.069        0.3
+     96000.000000      1.234  Warm                   95999.980000  -0.062     0.6172
+     96000.000000      1.234  Warm                   96000.020000   0.062     0.6171
+    101000.000000        0.6  Plain                 100999.980000  -0.059        0.3
+    101000.000000        0.6  Plain                 101000.020000   0.059        0.3
+    108000.000000      0.461  Warm                  107999.980000  -0.056     0.2305
+    108000.000000      0.461  Warm                  108000.020000   0.056     0.2305
+    117000.000000        0.6  Plain                 116999.980000  -0.051        0.3
+    117000.000000        0.6  Plain                 117000.020000   0.051        0.3
+
+    Unidentified peaks: none
+
+    Absent lines: none
+
+    """
+  expect_report(
+    report,
+    peaks: "84000,2.0000;96000,1.2343;108000,0.4610;87000,0.6;101000,0.6;117000,0.6",
+    catalog: "Warm,83999.98,,-4,2;Warm,84000.02,,-4,2;Warm,95999.98,,-3.9,15;"
+      + "Warm,96000.02,,-3.9,15;Warm,107999.98,,-3.8,40;Warm,108000.02,,-3.8,40;"
+      + "Plain,86999.98,0.5,,;Plain,87000.02,0.5,,;Plain,100999.98,0.5,,;"
+      + "Plain,101000.02,0.5,,;Plain,116999.98,0.5,,;Plain,117000.02,0.5,,",
+    bands: "80000,120000,0.01",
+    options: "--temperature 100 --hyperfine 0.05",
+    columns: "molecule,frequency_mhz,strength,log_intensity,lower_energy_cm",
+  )
+}

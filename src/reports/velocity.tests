@@ -172,3 +172,59 @@ test "a move that keeps a line matched may put a missing one outside the band" w
     bands: "80000,120000,0.05",
   )
 }
+
+test "a narrow range picks the fainter of two clouds" with scenarios {
+  report = """
+    Molecules
+    rank  molecule  verdict    km/s  score  peaks  unblended  absent  share
+       1  A         accepted  6.011      2      2          2       0   0.0%
+
+    Assigned peaks
+        peak MHz  intensity  molecule  transition       rest MHz   km/s  predicted  note
+    89998.200000        0.6  A                      90000.000000  5.996        0.6
+    99997.990000        0.3  A                     100000.000000  6.026        0.3
+
+    Unidentified peaks
+        peak MHz  intensity  may include  note
+    89991.000000          2
+    99990.000000          1
+
+    Absent lines: none
+
+    """
+  expect_report(
+    report,
+    peaks: "89991,2;99990,1;89998.2,0.6;99997.99,0.3",
+    catalog: "A,90000,1;A,100000,0.5",
+    bands: "80000,120000,0.01",
+    options: "--min-velocity 0 --max-velocity 12 --tolerance 0.2 --min-peaks 2",
+  )
+}
+
+test "where moves to the median go round in a circle, the report has its lowest velocity"
+    with scenarios {
+  report = """
+    Molecules
+    rank  molecule  verdict    km/s  score  peaks  unblended  absent  share
+       1  A         accepted  0.200      3      3          3       0   0.0%
+
+    Assigned peaks
+         peak MHz  intensity  molecule  transition       rest MHz   km/s  predicted  note
+     89999.820000          1  A                      90000.000000  0.600          1
+    100000.000000          1  A                     100000.000000  0.000          1
+    109999.853000          1  A                     110000.000000  0.401          1
+
+    Unidentified peaks: none
+
+    Absent lines: none
+
+    """
+  expect_report(
+    report,
+    peaks: "89999.82,1;100000,1;109999.853,1",
+    catalog: "A,90000,1;A,100000,1;A,110000,1",
+    bands: "89999.895,120000,0.01",
+    options: "--min-peaks 2",
+    warning: "assign-lines: warning: no band covers 1 peak\n",
+  )
+}
