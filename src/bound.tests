@@ -29,7 +29,7 @@ test "the sweep leaves out no fit that reaches its goal" {
   }
 }
 
-test "the sweep leaves out no fit in rough worlds, or those of hyperfine lines" {
+test "the sweep leaves out no fit in rough worlds, or those of split lines" {
   set_time_limit(120s)
   for seed in 0..200 {
     for world in [rough_world_from(u64(seed)), split_world_from(u64(seed))] {

@@ -1,9 +1,8 @@
 // Makes up molecules whose right verdict is known from how they were made, and judges each alone.
 import random
-import ./catalog { Line, Molecule }
-import ./identify { Candidate }
+import ./catalog { Line }
 import ./doppler
-import ./samples { hertz, joined, line, observed, peak, usual }
+import ./samples { hertz, joined, judged_alone, line, observed, peak, usual }
 import ./search
 import ./survey { Band, Peak, Survey }
 
@@ -12,12 +11,6 @@ const limit = 0.1875
 
 fn any_between(edit rng: random.Rng, low: F64, high: F64) -> F64 {
   low + (high - low) * rng.float()
-}
-
-fn judged(lines: [Line], spectrum: Survey) -> Candidate {
-  molecule = Molecule { name: "A", lines: copy lines }
-  identify.identify([molecule], spectrum, usual).candidates.first()
-    else panic("the molecule is listed as having no match")
 }
 
 // Three equal lines, or groups of them, have peaks within the factor of each other. Three more
@@ -37,7 +30,7 @@ test "no low peak saves a molecule whose strong lines are missing" {
       lines.push(line(gigahertz + 5.0, any_between(edit rng, 2.05 * limit / middle, 1.0)))
     }
 
-    expect judged(lines, observed(peaks)).verdict == :rejected
+    expect judged_alone(lines, observed(peaks))?.verdict == :rejected
   }
 }
 
@@ -63,7 +56,7 @@ test "no stray velocity saves a molecule whose main line is missing" {
       bands[0].high = doppler.shifted(main.frequency, velocity - rng.below(1000))
     }
 
-    found = judged(lines, Survey(peaks, bands))
+    found = judged_alone(lines, Survey(peaks, bands)) else panic("it has no match")
     expect (found.verdict, found.fit.velocity) == (:rejected, velocity)
   }
 }
@@ -93,7 +86,7 @@ test "no line below the noise rejects a real molecule" {
       )
     }
 
-    expect judged(lines, observed(peaks)).verdict != :rejected
+    expect judged_alone(lines, observed(peaks)) is some(found) and found.verdict != :rejected
   }
 }
 
@@ -115,7 +108,7 @@ test "no line below the noise keeps a real molecule from being accepted" {
       }
     }
 
-    expect judged(lines, observed(peaks)).verdict == :accepted
+    expect judged_alone(lines, observed(peaks))?.verdict == :accepted
   }
 }
 
@@ -140,7 +133,8 @@ test "with --hyperfine, a molecule is accepted exactly if three of its lines hav
       }
     }
 
-    expect (judged(joined(lines, 0.1), observed(peaks)).verdict is :accepted) == (count >= 3)
+    found = judged_alone(joined(lines, 0.1), observed(peaks)) else panic("it has no match")
+    expect (found.verdict is :accepted) == (count >= 3)
   }
 }
 
@@ -193,8 +187,8 @@ test "close lines get their velocity beside a stranger's peak, and with one of t
   })
 
   peaks = lines.map(it => Peak { frequency: it.frequency, intensity: it.strength }) + [peak(115.0)]
-  found = judged(lines + [line(100.0, 0.2)], observed(peaks)).fit
-  expect (found.velocity, found.tally.peaks) == (0, 6)
+  found = judged_alone(lines + [line(100.0, 0.2)], observed(peaks))?.fit
+  expect (found?.velocity, found?.tally.peaks) == (0, 6)
 }
 
 test "2,000 exact spectra get their velocities" {

@@ -3,6 +3,7 @@ import random
 import ./catalog { Line, Molecule }
 import ./fit { Fit, Outcome }
 import ./identify { Candidate, Identification }
+import ./samples { judged_alone }
 import ./scaling
 import ./survey { Band, Peak }
 import ./trial { Trial }
@@ -10,6 +11,8 @@ import ./worlds {
   World, any_level, base, rough_world_from, shared_world_from, split_world_from, world_from,
 }
 import ./criteria { Criteria }
+
+fn indexes(count: Size) -> List<Size> { List.filled_by(count, at => Size(at)) }
 
 fn is_detectable(line: Line, fit: Fit, world: World) -> Bool {
   world.bands.any(band => {
@@ -67,7 +70,7 @@ fn lines_on(peak: Size, candidate: Candidate, world: World) -> Int {
 // The peak that each detectable line ends up being compared with, in the words of NOTES.md.
 fn final_peaks(candidate: Candidate, world: World) -> List<Peak?> {
   Candidate { molecule: Molecule { lines, .. }, fit, .. } = candidate
-  all = List.filled_by(lines.size, at => Size(at))
+  all = indexes(lines.size)
   nearest: List<Peak?> = lines.map(line => {
     if not is_detectable(line, fit, world) { return none }
     peaks_near(line, fit, world).min_by(it => (it.frequency - line.frequency + fit.velocity).abs())
@@ -96,7 +99,7 @@ fn is_enough(peak: Peak, sharing: [Size], candidate: Candidate, world: World) ->
 // Each detectable line has the right peak, and is absent exactly if that's too weak for its lines.
 fn check_peaks(candidate: Candidate, world: World) {
   peaks = final_peaks(candidate, world)
-  all = List.filled_by(peaks.size, at => Size(at))
+  all = indexes(peaks.size)
   for at, outcome in candidate.fit.outcomes {
     peak = peaks[at] else continue
     expect outcome.peak() is some(it) and world.peaks[it] == peak
@@ -179,7 +182,7 @@ fn peak_of(candidate: Candidate, at: Size, world: World) -> Peak? {
 fn supporting_lines(candidate: Candidate, world: World) -> List<Size> {
   Candidate { molecule: Molecule { lines, .. }, fit, .. } = candidate
   Criteria { sigma, factor, .. } = world.criteria
-  all = List.filled_by(lines.size, at => Size(at))
+  all = indexes(lines.size)
   matched = all.filter(at => fit.outcomes[at] is :matched(_))
   if not matched.is_empty() { return matched }
   all.filter(at => {
@@ -212,7 +215,7 @@ fn check_faint(candidate: Candidate, world: World) {
 // Rule 4. The scale is at least half of what the three most prominent supporting peaks give.
 fn check_scale(candidate: Candidate, world: World) {
   Candidate { molecule: Molecule { lines, .. }, fit, .. } = candidate
-  all = List.filled_by(lines.size, at => Size(at))
+  all = indexes(lines.size)
   by_prominence = all.sorted_by(at => {
     frequency = lines[at].frequency - fit.velocity
     covering = world.bands.filter(band => band.low <= frequency <= band.high)
@@ -253,8 +256,7 @@ fn median_of(velocities: [Int]) -> Int {
 fn own_velocity(candidate: Candidate, world: World) -> Int {
   Candidate { molecule: Molecule { lines, .. }, fit: found, .. } = candidate
   Criteria { min_velocity, max_velocity, tolerance, .. } = world.criteria
-  matched =
-    List.filled_by(lines.size, at => Size(at)).filter(at => found.outcomes[at] is :matched(_))
+  matched = indexes(lines.size).filter(at => found.outcomes[at] is :matched(_))
   velocities = supporting_velocities(candidate, world)
   median = median_of(velocities)
   spectrum = world.survey()
@@ -381,6 +383,27 @@ fn check_printed(found: Identification, sections: [Text], world: World) {
   }
 }
 
+// Rule 5, in the report itself.
+fn check_peaks_are_listed(found: Identification, sections: [Text], world: World) {
+  for at, peak in world.peaks {
+    accepted = found.candidates.filter(it => it.verdict is :accepted)
+    is_uncounted = accepted.any(it => it.fit.outcomes.has(:uncounted(at)))
+    is_explained = is_uncounted or accepted.any(it => matched_peaks(it).has(at))
+    row_start = "\n299.{(peak.frequency % 1_000_000).zero_pad(6)} "
+    expect sections[1].contains(row_start) == is_explained
+    expect sections[2].count(row_start) == if is_explained { 0 } else { 1 }
+    if not is_explained { continue }
+    rows = sections[1].lines().filter(row => row.starts_with(row_start[1..]))
+    plausible = found.candidates.filter(it => is_plausible(it, world))
+    expect rows.size
+      == plausible.sum(it => it.fit.outcomes.count(line => line.assigned_peak() == at))
+    is_unblended = accepted.any(it => it.unblended_peaks.has(at))
+      or (is_uncounted and plausible.sum(it => lines_on(at, it, world)) == 1)
+    if is_uncounted { expect rows.any(row => row.contains("not counted")) }
+    expect rows.all(row => row.contains("blend") != is_unblended)
+  }
+}
+
 fn check_rules(world: World) -> Identification {
   found = world.identify()
   for candidate in found.candidates {
@@ -400,26 +423,7 @@ fn check_rules(world: World) -> Identification {
 
   sections = world.report().split_text("\n\n").list().map(section => "{section}")
   check_printed(found, sections, world)
-
-  // Rule 5, in the report itself.
-  for at, peak in world.peaks {
-    accepted = found.candidates.filter(it => it.verdict is :accepted)
-    is_uncounted = accepted.any(it => it.fit.outcomes.has(:uncounted(at)))
-    is_explained = is_uncounted or accepted.any(it => matched_peaks(it).has(at))
-    row_start = "\n299.{(peak.frequency % 1_000_000).zero_pad(6)} "
-    expect sections[1].contains(row_start) == is_explained
-    expect sections[2].count(row_start) == if is_explained { 0 } else { 1 }
-    if not is_explained { continue }
-    rows = sections[1].lines().filter(row => row.starts_with(row_start[1..]))
-    plausible = found.candidates.filter(it => is_plausible(it, world))
-    expect rows.size
-      == plausible.sum(it => it.fit.outcomes.count(line => line.assigned_peak() == at))
-    is_unblended = accepted.any(it => it.unblended_peaks.has(at))
-      or (is_uncounted and plausible.sum(it => lines_on(at, it, world)) == 1)
-    if is_uncounted { expect rows.any(row => row.contains("not counted")) }
-    expect rows.all(row => row.contains("blend") != is_unblended)
-  }
-
+  check_peaks_are_listed(found, sections, world)
   found
 }
 
@@ -439,7 +443,7 @@ test "the rules hold in 1,000 rough worlds" {
   for seed in 0..1000 { _ = check_rules(rough_world_from(u64(seed))) }
 }
 
-test "the rules hold in 1,000 worlds of hyperfine lines, where some molecules are faint" {
+test "the rules hold in 1,000 worlds of split lines, where some molecules are faint" {
   set_time_limit(120s)
   var faint = 0
   for seed in 0..1000 {
@@ -530,10 +534,6 @@ test "a strong line far outside the bands doesn't change the report" (seed: u64)
   expect more.report() == world.report()
 }
 
-fn judged_alone(molecule: Molecule, world: World) -> Candidate? {
-  identify.identify([molecule], world.survey(), world.criteria).candidates.first()
-}
-
 // Where the added lines leave the velocity and the scale alone, they cost no unblended peak.
 fn check_among_rivals(molecule: Molecule, more: Molecule, world: World) {
   rivals = world.molecules().filter(it => it.name != molecule.name)
@@ -562,7 +562,7 @@ fn check_undetectable_lines(seed: u64) -> Int {
   world = world_from(seed)
   var rng = random.new(seed), tried = 0
   for molecule in world.molecules() {
-    before = judged_alone(molecule, world) else continue
+    before = judged_alone(molecule.lines, world.survey(), world.criteria) else continue
     centered = Fit { ..before.fit, velocity: own_velocity(before, world) }
     is_shared = rests_on_faint_lines(before, world)
     var more = copy molecule
@@ -579,7 +579,8 @@ fn check_undetectable_lines(seed: u64) -> Int {
       near = peaks_near(line, before.fit, world) + peaks_near(line, centered, world)
       if is_shared and not near.is_empty() { continue }
       more.lines.push(line)
-      after = judged_alone(more, world) else panic("a line made its molecule match nothing")
+      after = judged_alone(more.lines, world.survey(), world.criteria)
+        else panic("a line made its molecule match nothing")
       expect Int(after.verdict) <= Int(before.verdict)
       check_among_rivals(molecule, more, world)
       tried += 1
@@ -637,8 +638,10 @@ test "--hyperfine never lowers the verdict that a molecule gets by itself" {
     for apart in [rough_world_from(u64(seed)), split_world_from(u64(seed))] {
       world = apart.joined(u64(seed))
       for at, molecule in world.molecules() {
-        before = judged_alone(apart.molecules()[at], apart) else continue
-        after = judged_alone(molecule, world) else panic("the option left it with no match")
+        before =
+          judged_alone(apart.molecules()[at].lines, apart.survey(), apart.criteria) else continue
+        after = judged_alone(molecule.lines, world.survey(), world.criteria)
+          else panic("the option left it with no match")
         expect Int(after.verdict) <= Int(before.verdict)
       }
     }
@@ -649,8 +652,8 @@ test "--hyperfine never lowers the verdict that a molecule gets by itself" {
 fn check_stricter_limits(world: World) {
   for molecule in world.molecules() {
     verdicts = [100, 40, 20, 10, 0].map(max_absent => {
-      limited = World { ..world, criteria: Criteria { ..world.criteria, max_absent } }
-      judged_alone(molecule, limited).map(it => Int(it.verdict)) else 3
+      limited = Criteria { ..world.criteria, max_absent }
+      judged_alone(molecule.lines, world.survey(), limited).map(it => Int(it.verdict)) else 3
     })
 
     expect verdicts.is_sorted()

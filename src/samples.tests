@@ -3,6 +3,7 @@ import ./catalog { Line, Molecule }
 import ./criteria { Criteria }
 import ./doppler { Frequency, Velocity }
 import ./fit { Fit }
+import ./identify { Candidate }
 import ./resolve { Catalog }
 import ./scaling
 import ./survey { Band, Level, Peak, Survey }
@@ -58,6 +59,12 @@ pub fn joined(lines: [Line], megahertz: F64) -> List<Line> {
 pub fn resolved(rows: [(Text, Line)], spectrum: Survey, criteria: Criteria) -> List<Molecule> {
   listed = Catalog { plain: catalog.molecules_of(copy rows) }
   listed.resolve(none, spectrum, criteria)?.molecules else panic("strengths need no temperature")
+}
+
+// What becomes of a molecule that's the only one in the catalog, or none if it has no match.
+pub fn judged_alone(lines: [Line], spectrum: Survey, criteria: Criteria = usual) -> Candidate? {
+  molecule = Molecule { name: "A", lines: copy lines }
+  identify.identify([molecule], spectrum, criteria).candidates.first()
 }
 
 pub const three_lines: List<Line> = [line(90.0), line(91.0), line(92.0)]

@@ -1,4 +1,4 @@
-// Compares the fitting with the ticket's own steps, which are taken here with plain strengths.
+// Compares the fitting with the steps in README.md, which are taken here with plain strengths.
 import random
 import ./catalog { Line, Molecule }
 import ./identify { Candidate }
@@ -106,9 +106,9 @@ fn Cloud.plain_rows(self, name: Str, tenths: Int) -> List<(Text, Line)> {
   rows
 }
 
-fn Cloud.judged(self, name: Str, tenths: Int) -> Candidate? {
+fn Cloud.candidate_at(self, name: Str, tenths: Int) -> Candidate? {
   molecules = samples.resolved(@plain_rows(name, tenths), @spectrum, @criteria)
-  identify.identify(molecules, @spectrum, @criteria).candidates.first()
+  samples.judged_alone(molecules[0].lines, @spectrum, @criteria)
 }
 
 fn Cloud.given(self, candidate: Candidate, tenths: Int) -> Int? {
@@ -148,7 +148,7 @@ fn Cloud.given(self, candidate: Candidate, tenths: Int) -> Int? {
 fn Cloud.settled(self, name: Str, start: Int) -> (Int, Int)? {
   var chain: List<Int> = [start]
   for round in 0..=5 {
-    chain.push(try @given(try @judged(name, chain[round]), chain[round]))
+    chain.push(try @given(try @candidate_at(name, chain[round]), chain[round]))
     if round > 0 and 20 * (chain[round + 1] - chain[round]).abs() <= chain[round] {
       return (chain[round], chain[round + 1])
     }
@@ -162,28 +162,28 @@ fn peaks_under(candidate: Candidate) -> List<Size> {
   if matched.is_empty() { candidate.fit.faint_peaks.keys() } else { matched }
 }
 
-// Returns a molecule's temperature, and which of the ticket's cases gave it.
+// Returns a molecule's temperature, and which of README.md's cases gave it.
 fn Cloud.expected(self, name: Str) -> (Temperature, Str) {
   assumed = Temperature { kelvin: @assumed, basis: :assumed }
   settled = [50, 200, 800, 3200].filter_map(start => @settled(name, start))
   (tenths, _) = settled.min_by(((tenths, given)) => {
-    it = @judged(name, tenths) else panic("it has peaks")
+    it = @candidate_at(name, tenths) else panic("it has peaks")
     (Int(it.verdict), -it.fit.tally.score(), -it.fit.tally.peaks, (given - tenths).abs(), tenths)
   }) else return (assumed, "none settled")
 
   fitted = Temperature { kelvin: Tenths.units(tenths), basis: :fitted }
-  best = @judged(name, tenths) else panic("it has peaks")
+  best = @candidate_at(name, tenths) else panic("it has peaks")
   if best.verdict is not :rejected {
     return (fitted, if settled.all(it => it.0 == tenths) { "one settled" } else { "several" })
   }
 
-  other = @judged(name, @assumed.units) else return (fitted, "rejected at both")
+  other = @candidate_at(name, @assumed.units) else return (fitted, "rejected at both")
   if other.verdict is :rejected { return (fitted, "rejected at both") }
   if peaks_under(other).any(peak => peaks_under(best).has(peak)) { return (fitted, "rejected") }
   (assumed, "dropped")
 }
 
-// Rules 8 and 9, and the choice itself. Returns the ticket's cases that came up.
+// Rules 8 and 9, and the choice itself. Returns the cases that came up.
 fn check_cloud(cloud: Cloud) -> List<Text> {
   Resolved { molecules, temperatures } = cloud.resolved()
   var cases = List<Text>(), plain = List<(Text, Line)>()
@@ -208,11 +208,11 @@ fn check_cloud(cloud: Cloud) -> List<Text> {
   cases
 }
 
-test "the fitting agrees with the ticket's steps in any small cloud" (seed: u64) {
+test "the fitting agrees with README.md's steps in any small cloud" (seed: u64) {
   _ = check_cloud(cloud_from(seed))
 }
 
-test "the fitting agrees with the ticket's steps in 500 clouds, which reach every case" {
+test "the fitting agrees with README.md's steps in 500 clouds, which reach every case" {
   set_time_limit(120s)
   var counts = Map<Text, Int>()
   for seed in 0..500 {
@@ -222,7 +222,7 @@ test "the fitting agrees with the ticket's steps in 500 clouds, which reach ever
   expect counts.size == 6 and counts.all((_, count) => count >= 5)
 }
 
-test "the fitting agrees with them with --hyperfine, which changes some temperatures" {
+test "the fitting agrees with those steps with --hyperfine, which changes some temperatures" {
   set_time_limit(120s)
   var changed = 0
   for seed in 0..300 {
