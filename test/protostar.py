@@ -4,27 +4,14 @@
 usage: protostar.py [MOLECULES [LINES_EACH]]
 """
 import math
-import os
 import random
-import subprocess
-import sys
-import time
 
-SPEED_OF_LIGHT = 299792.458
-LOW_MHZ, HIGH_MHZ = 80000, 116000
-NOISE = 0.01
+from harness import ENERGIES, HIGH_MHZ, LOW_MHZ, NOISE, rows_of, run, shifted, sizes
+
 PRESENT = 40
 
-sizes = [int(word) for word in sys.argv[1:]]
-molecule_count, lines_each = sizes + [100, 400][len(sizes):]
+molecule_count, lines_each = sizes(100, 400)
 rng = random.Random(1)
-
-
-def write_csv(path, header, rows):
-    with open(path, "w") as file:
-        print(header, file=file)
-        for row in rows:
-            print(*row, sep=",", file=file)
 
 
 def made_up_line():
@@ -50,27 +37,14 @@ for name, kelvin in temperatures.items():
     strengths = [strength(*line, kelvin) for line in catalog[name]]
     scale = rng.uniform(1, 3) / max(strengths)
     for line, relative in zip(catalog[name], strengths):
-        frequency = round(line[0] * (1 - (velocity + rng.gauss(0, 0.15)) / SPEED_OF_LIGHT), 3)
+        frequency = round(shifted(line[0], velocity + rng.gauss(0, 0.15)), 3)
         intensity = scale * relative * rng.lognormvariate(0, 0.2)
         if intensity >= 3 * NOISE and LOW_MHZ <= frequency <= HIGH_MHZ:
             peaks[frequency] = peaks.get(frequency, 0) + intensity
 
-write_csv("peaks.csv", "frequency_mhz,intensity", peaks.items())
-write_csv("bands.csv", "low_mhz,high_mhz,noise", [(LOW_MHZ, HIGH_MHZ, NOISE)])
-write_csv(
-    "catalog.csv",
-    "molecule,frequency_mhz,log_intensity,lower_energy_cm",
-    ((name, *line) for name, lines in catalog.items() for line in lines),
-)
-
-start = time.monotonic()
-command = [os.environ["PROGRAM"], "peaks.csv", "catalog.csv", "bands.csv", "--temperature", "50"]
-report = subprocess.run(command, check=True, stdout=subprocess.PIPE, text=True).stdout
-seconds = time.monotonic() - start
-print(f"{molecule_count * lines_each} lines, {len(peaks)} peaks: {seconds:.1f} s")
-
-ranking = [row.split() for row in report.split("\n\n")[0].splitlines()[2:]]
-accepted = {row[1]: row[9:] for row in ranking if row[2] == "accepted"}
+options = ["--temperature", "50"]
+ranking = run("protostar", peaks.items(), rows_of(catalog), options=options, columns=ENERGIES)
+accepted = {name: row[7:] for name, row in ranking.items() if row[0] == "accepted"}
 wrong = accepted.keys() ^ temperatures.keys()
 assert not wrong, f"wrong verdicts: {wrong}"
 assert all(basis == "fitted" for _, basis in accepted.values()), accepted

@@ -3,29 +3,15 @@
 
 usage: survey.py [MOLECULES [LINES_EACH [BANDS]]]
 """
-import os
 import random
-import subprocess
-import sys
-import time
 
-SPEED_OF_LIGHT = 299792.458
-LOW_MHZ, HIGH_MHZ = 80000, 116000
-NOISE = 0.01
+from harness import HIGH_MHZ, LOW_MHZ, NOISE, rows_of, run, shifted, sizes
+
 PRESENT = 40
 UNKNOWN_PEAKS = 300
 
-sizes = [int(word) for word in sys.argv[1:]]
-molecule_count, lines_each, band_count = sizes + [300, 400, 100][len(sizes):]
+molecule_count, lines_each, band_count = sizes(300, 400, 100)
 rng = random.Random(1)
-
-
-def write_csv(path, header, rows):
-    with open(path, "w") as file:
-        print(header, file=file)
-        for row in rows:
-            print(*row, sep=",", file=file)
-
 
 # The bands cover nine tenths of the survey, and half of the catalog lies beyond it.
 width = (HIGH_MHZ - LOW_MHZ) / band_count
@@ -54,8 +40,7 @@ for name, velocity in velocities.items():
     for rest, strength in catalog[name]:
         intensity = scale * strength * rng.lognormvariate(0, 0.2)
         if intensity > NOISE / 10:
-            shift = (velocity + rng.gauss(0, 0.15)) / SPEED_OF_LIGHT
-            emission.append((rest * (1 - shift), intensity))
+            emission.append((shifted(rest, velocity + rng.gauss(0, 0.15)), intensity))
 
 # Lines within 0.2 MHz of each other make one peak.
 merged = []
@@ -67,22 +52,8 @@ for frequency, intensity in sorted(emission):
     merged.append((frequency, intensity))
 peaks = [peak for peak in merged if peak[1] >= 3 * NOISE and is_observed(peak[0])]
 
-write_csv("peaks.csv", "frequency_mhz,intensity", peaks)
-write_csv("bands.csv", "low_mhz,high_mhz,noise", bands)
-write_csv(
-    "catalog.csv",
-    "molecule,frequency_mhz,strength",
-    ((name, *line) for name, lines in catalog.items() for line in lines),
-)
-
-start = time.monotonic()
-command = [os.environ["PROGRAM"], "peaks.csv", "catalog.csv", "bands.csv"]
-report = subprocess.run(command, check=True, stdout=subprocess.PIPE, text=True).stdout
-seconds = time.monotonic() - start
-print(f"{molecule_count * lines_each} lines, {len(peaks)} peaks: {seconds:.1f} s")
-
-ranking = [row.split() for row in report.split("\n\n")[0].splitlines()[2:]]
-accepted = {row[1]: float(row[3]) for row in ranking if row[2] == "accepted"}
+ranking = run("survey", peaks, rows_of(catalog), bands)
+accepted = {name: float(row[1]) for name, row in ranking.items() if row[0] == "accepted"}
 assert accepted.keys() == velocities.keys(), f"wrong verdicts: {accepted.keys() ^ velocities.keys()}"
 error = max(abs(accepted[name] - velocity) for name, velocity in velocities.items())
 assert error < 0.3, f"a velocity is off by {error} km/s"

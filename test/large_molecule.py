@@ -1,14 +1,10 @@
 #!/usr/bin/env python3
 """Runs $PROGRAM on one molecule of thousands of lines. Each run takes a few seconds at most."""
-import os
 import random
-import subprocess
-import time
+
+from harness import HIGH_MHZ, LOW_MHZ, ONE_BAND, run, shifted
 
 LIMIT_SECONDS = 60
-SPEED_OF_LIGHT = 299792.458
-LOW_MHZ, HIGH_MHZ = 80000, 116000
-ONE_BAND = [(LOW_MHZ, HIGH_MHZ, 0.01)]
 
 
 def scattered(rng, count, highest, decades):
@@ -21,22 +17,10 @@ def scattered(rng, count, highest, decades):
 
 def judge(name, peaks, lines, bands=ONE_BAND, options=()):
     """Returns the molecule's verdict, and its velocity and counts if it has any."""
-    files = {
-        "peaks.csv": ["frequency_mhz,intensity"] + [f"{at:.6f},{it:.4g}" for at, it in peaks],
-        "catalog.csv": ["molecule,frequency_mhz,strength"]
-        + [f"A,{at:.4f},{it:.4g}" for at, it in lines],
-        "bands.csv": ["low_mhz,high_mhz,noise"] + [",".join(map(str, band)) for band in bands],
-    }
-    for path, rows in files.items():
-        with open(path, "w") as file:
-            file.write("\n".join(rows))
-
-    start = time.monotonic()
-    command = [os.environ["PROGRAM"], *files, *options]
-    report = subprocess.check_output(command, text=True, timeout=LIMIT_SECONDS)
-    print(f"{name}: {time.monotonic() - start:.1f} s", flush=True)
-    rows = [row.split() for row in report.splitlines()]
-    return next((row[2:] for row in rows if row[:2] == ["1", "A"]), ["unmatched"])
+    peak_rows = [(f"{at:.6f}", f"{it:.4g}") for at, it in peaks]
+    rows = [("A", f"{at:.4f}", f"{it:.4g}") for at, it in lines]
+    ranking = run(name, peak_rows, rows, bands, options, limit_seconds=LIMIT_SECONDS)
+    return ranking.get("A", ["unmatched"])
 
 
 def check_absent():
@@ -78,7 +62,7 @@ def check_hidden(seed):
     rng = random.Random(seed)
     velocity = rng.uniform(-90, 90)
     main = [(90000, -0.998), (100000, 0), (110000, 0.998)]
-    peaks = [(rest * (1 - (velocity + off) / SPEED_OF_LIGHT), 0.05) for rest, off in main]
+    peaks = [(shifted(rest, velocity + off), 0.05) for rest, off in main]
     lines = [(rest, 1) for rest, _ in main] + scattered(rng, 5000, 0.5, 4)
     # A stranger's peak that's nearer to one of the three would bury it.
     strangers = scattered(rng, 6000, 30, 2)
