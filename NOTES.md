@@ -45,8 +45,6 @@ These add to "How it decides" in README.md, and use its terms. A line is *buried
 - **Which velocity is preferred.** After one that sees the molecule accepted comes one that makes it plausible, then one that matches a line and doesn't reject it, and then one where it only explains peaks. So it's rejected only if every velocity and scale that's tried rejects it. One whose main line has a barely detectable peak can be tentative on that peak alone, if the other lines would then be buried or undetectable. Ties in the score go to more peaks, a fit that's the whole spectrum to within a hundredth of the tolerance and of each intensity, stronger lines, closer agreement, and then the middle of the range.
 - **Which velocities are compared.** The score is compared only in the middle of each alignment of lines with peaks, or at the peaks' own velocity if the middle would excuse a missing line. A molecule with over 500 alignments is tried in steps of half the tolerance, if that's fewer. A velocity that puts its most prominent line exactly on a peak is taken if it's plausible there and does better without a tie, or if it fits the whole spectrum exactly. Any other velocity is taken only if the molecule stands better there. If over 50 might, only an even sample of them is compared, so long as one of those does.
 - **The reported velocity** is the median of the matched lines', as the report shows them, unless that would make one of them absent or lower the molecule's standing. The move from it that's needed to keep lines matched includes keeping one detectable, or away from a nearer peak that would bury it. Of two equal moves, it's the one to the lower velocity. Lines may take other peaks when the molecule moves, so it moves again until it stays put. If that goes round in a circle, it takes the lowest velocity in the circle.
-- A molecule has one velocity, so a second cloud's peaks are left unidentified. A peak that only tentative molecules match or explain is unidentified, and names them.
-- If no scale and velocity that matches a line is allowed, the molecule is listed as having no match.
 
 ### Temperatures
 - A molecule's strengths at a temperature can span 200 powers of ten, as plain ones can. If they span more, those beyond an end count as being at it, in `--explain` too, and so as equal to each other. At least 100 powers of ten are kept on each side of the strongest line that could be in a band or on a peak. The temperature that peaks give always comes from the true strengths.
