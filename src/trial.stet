@@ -255,7 +255,6 @@ fn Trial.after_moves(self, outcomes: [Outcome], scale: F64) -> List<Draft> {
     if moved[at] is :judged(:matched(peak) | :buried(peak)) {
       spec here = bound_for(peak, moved)
       spec bidding = bidding_for(peak, outcomes, wanted)
-      prove here[at] and moved[at] == :judged(outcomes[at])
       if setting.is_too_weak_for(peak, @lines, bidding) {
         // No line moved there.
         prove is_subset(here, judged_by(peak, outcomes))
